@@ -1,0 +1,43 @@
+# Notes
+
+## Open questions
+The brief leaves these open. Each has the answer that the app gives today.
+
+- **Where do bookings come from?** The app has no link to a reservation system. A traveler types the booking's reference, airline and name, and an agent confirms them against the reservation.
+- **What about a booking with several passengers?** A reference stands for one passenger. A party needs a reference each, such as their ticket numbers.
+- **Do a swap and a middle name count against the airline's limit?** No, since no letter of the booked name is respelled. But either one together with any other change is a larger change.
+- **Is every change within the limit small?** No. Two edits turn Li into Bo, so a spelling fix may not rewrite more than half of the given names, or of the family name.
+- **May agents read a supervisor's notes?** Yes. The brief hides them only from travelers.
+
+## Rules that must always hold
+
+### Who may see and do what
+- A **traveler** sees only their own bookings. They ask for a correction, and can reword or withdraw it until it's decided.
+- An **agent** sees everyone's requests, confirms the name first booked, approves or declines the simple cases, and can hand one to a supervisor.
+- A **supervisor** also decides the rest, writes notes, and sets each airline's limit.
+- An **admin** also gives out the roles.
+- On a booking of their own, staff are only travelers.
+
+### Corrections
+- Edits are always counted from the name first booked, so small corrections can't add up to another person without a supervisor.
+- Nothing is approved until staff have confirmed the name first booked.
+- Once a correction has been approved, the name first booked never changes. Before that, only a supervisor can undo a confirmation.
+- Nobody starts the count again by adding the same booking twice, from any account.
+- A booking has only one open request.
+- Only the traveler words a request, and the name that's approved is the one that they asked for.
+- An approval fails if the traveler has changed the wording since the approver saw it, even if they've changed it back.
+- A traveler can't see a note, or tell that there is one.
+- A booking's history and its notes are never edited or removed.
+
+## Other rules that a user would notice
+- A name is written in Latin letters, as on a passport, with up to 60 characters each for the given names and the family name. Both are needed.
+- An edit adds, removes or replaces a letter, or swaps two neighbors. Spaces, hyphens, apostrophes and periods count as letters. Capitals, accents and extra spaces don't count.
+- Swapped name order means the same words in other places.
+- An added middle name is one new word after the first given name. A second one is a larger change.
+- An airline's limit is 0 to 9 edits. A new limit applies at once to open requests, and a closed one keeps the count and the limit that it was closed with.
+- A reference is 5 to 15 letters and digits, in either case. It's held while it has an open request, and for as long as it's confirmed. Anyone else who enters it is told that it's held, and nothing more.
+- An agent may decline a request whose booking they can't confirm, which frees its reference.
+- A request that's declined has a reason, which the traveler sees.
+- A booking that's handed to the supervisors stays with them until one of them approves a request on it, so withdrawing and asking again doesn't get it back to an agent.
+- A request can't be made for a day that's over everywhere on Earth. One that's already open is marked as departed, and can still be decided.
+- The traveler gets an email when their request is decided.
