@@ -1,0 +1,84 @@
+// The fewest edits that turn one spelling into another. An edit adds, removes or replaces a
+// letter, or swaps two neighbors, and no letter is edited twice.
+
+pub type Step =
+  | kept(u8)
+  | added(u8)
+  | removed(u8)
+  | replaced(u8, u8)  // the old letter and the new
+  | swapped(u8, u8)   // two neighbors, in their old order
+
+pub fn count(steps: [Step]) -> Size { steps.count(step => step is not :kept(_)) }
+
+spec fn old_letters(step: Step) -> [u8] {
+  match step {
+    :kept(letter) | :removed(letter) | :replaced(letter, _) => [letter]
+    :swapped(first, second) => [first, second]
+    :added(_) => []
+  }
+}
+
+spec fn new_letters(step: Step) -> [u8] {
+  match step {
+    :kept(letter) | :added(letter) | :replaced(_, letter) => [letter]
+    :swapped(first, second) => [second, first]
+    :removed(_) => []
+  }
+}
+
+pub fn between(from: [u8], to: [u8]) -> List<Step> {
+  // The steps spell out both names in full, so no difference goes unmarked or uncounted.
+  claim result.flat_map(old_letters) == from
+  claim result.flat_map(new_letters) == to
+
+  costs = cost_table(from, to)
+  var steps = List<Step>(), i: Size = 0, j: Size = 0
+  while i < from.size or j < to.size {
+    step = best_step(from[i..], to[j..], (used, made) => costs[i + used][j + made])
+    (used, made) = step.widths()
+    steps.push(step)
+    i += used
+    j += made
+  }
+
+  steps
+}
+
+// How many letters a step covers in the old spelling, and in the new.
+table Step.widths(self) -> (Size, Size) {
+  :kept(_) or :replaced(_, _) => (1, 1)
+  :added(_)                   => (0, 1)
+  :removed(_)                 => (1, 0)
+  :swapped(_, _)              => (2, 2)
+}
+
+// Row i, column j has the number of edits from `from[i..]` to `to[j..]`.
+fn cost_table(from: [u8], to: [u8]) -> List<List<Int>> {
+  var costs = List.filled(from.size + 1, List.filled(to.size + 1, 0))
+  for i in reverse 0..=from.size {
+    for j in reverse 0..=to.size {
+      if i == from.size and j == to.size { continue }
+      step = best_step(from[i..], to[j..], (used, made) => costs[i + used][j + made])
+      (used, made) = step.widths()
+      costs[i][j] = costs[i + used][j + made] + count([step])
+    }
+  }
+
+  costs
+}
+
+// The first step of a shortest way. `cost_after` says how many edits are left once that many
+// letters of each spelling are dealt with.
+fn best_step(from: [u8], to: [u8], cost_after: fn(Size, Size) -> Int) -> Step {
+  require not from.is_empty() or not to.is_empty()
+
+  if from.is_empty() { return :added(to[0]) }
+  if to.is_empty() { return :removed(from[0]) }
+  if from[0] == to[0] { return :kept(from[0]) }
+
+  least = min(cost_after(1, 1), min(cost_after(1, 0), cost_after(0, 1)))
+  can_swap = from.size > 1 and to.size > 1 and from[0] == to[1] and from[1] == to[0]
+  if can_swap and cost_after(2, 2) <= least { return :swapped(from[0], from[1]) }
+  if cost_after(1, 1) == least { return :replaced(from[0], to[0]) }
+  if cost_after(1, 0) == least { :removed(from[0]) } else { :added(to[0]) }
+}
