@@ -1,0 +1,68 @@
+// Tells a typo from another traveler.
+import ./edits
+import ./names { Name, letters, words }
+
+pub table Label | title: Str {
+  swapped_order | "Swapped name order"
+  middle_name   | "Added middle name"
+  spelling      | "Small spelling fix"
+  larger        | "Larger change"
+}
+
+// `edits` is 0 for a swap or a middle name, since no word of the booked name is respelled.
+pub data Measure { label: Label, edits: Int, limit: Int }
+
+// The simple cases are the ones that an agent may approve.
+pub fn Measure.is_simple(self) -> Bool { @label is not :larger }
+
+pub fn measure(original: Name, wanted: Name, limit: Int) -> Measure {
+  claim result.limit == limit
+  claim if result.label is :spelling { result.edits == count_edits(original, wanted) <= limit }
+
+  // Whatever it's called, a simple case is within the limit or keeps every word that was booked.
+  claim if result.is_simple() {
+    count_edits(original, wanted) <= limit
+      or (every word in all_words(original) { all_words(wanted).has(word) })
+  }
+
+  if is_reordered(original, wanted) { return Measure { label: :swapped_order, edits: 0, limit } }
+  if added_middle_name(original, wanted) is not none {
+    return Measure { label: :middle_name, edits: 0, limit }
+  }
+
+  count = count_edits(original, wanted)
+  is_small = count <= limit
+    and not is_rewritten(original.given, wanted.given)
+    and not is_rewritten(original.family, wanted.family)
+
+  Measure { label: if is_small { :spelling } else { :larger }, edits: count, limit }
+}
+
+pub fn count_edits(from: Name, to: Name) -> Int {
+  part_edits(from.given, to.given) + part_edits(from.family, to.family)
+}
+
+fn part_edits(from: Str, to: Str) -> Size { edits.count(edits.between(letters(from), letters(to))) }
+
+// A short name can be replaced outright within the limit, as Li is by Bo.
+fn is_rewritten(from: Str, to: Str) -> Bool {
+  part_edits(from, to) > max(letters(from).size, letters(to).size) / 2
+}
+
+fn all_words(name: Name) -> List<Text> { words(name.given) + words(name.family) }
+
+fn is_reordered(original: Name, wanted: Name) -> Bool {
+  all_words(original).sorted() == all_words(wanted).sorted()
+    and original.on_ticket() != wanted.on_ticket()
+}
+
+// If all that's new is one given name after the first, returns its position among them.
+pub fn added_middle_name(original: Name, wanted: Name) -> Size? {
+  (booked, asked) = (words(original.given), words(wanted.given))
+  if words(original.family) != words(wanted.family) or asked.size != booked.size + 1 { return none }
+  for at in 1..asked.size {
+    if asked[..at] == booked[..at] and asked[at + 1..] == booked[at..] { return at }
+  }
+
+  none
+}

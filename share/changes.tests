@@ -1,0 +1,50 @@
+import ./names { named }
+
+fn judge(original: Str, wanted: Str, limit: Int = 3) -> (Label, Int) {
+  found = measure(named(original), named(wanted), limit)
+  (found.label, found.edits)
+}
+
+test "the same words in other places are a swap, whatever the limit" {
+  expect judge("Chen/Wei", "Wei/Chen", limit: 0) == (:swapped_order, 0)
+  expect judge("Ana Garcia/Lopez", "Ana/García López") == (:swapped_order, 0)
+  expect judge("Ana/Lopez Garcia", "Ana/Garcia Lopez") == (:swapped_order, 0)
+}
+
+test "a swap can't hide anything else" {
+  expect judge("Chen/Wei", each("Wen/Chen", "Wei Ming/Chen", "Chen/Chen")).0 is :larger
+  expect judge("Maria Maria/Jones", "Jones Maria/Jones").0 is :larger
+}
+
+test "one new name after the first is a middle name, whatever the limit" {
+  expect judge("Ann/Lee", "Ann Margaret/Lee", limit: 0) == (:middle_name, 0)
+  expect judge("Ann May/Lee", each("Ann Rose May/Lee", "Ann May Rose/Lee")) == (:middle_name, 0)
+}
+
+test "any other added or dropped name is a larger change" {
+  wanted = each("Rose Ann/Lee", "Ann/Lee Smith", "Ann Rose May/Lee", "Ann-Rose/Lee", "Ann Rose/Lea")
+  expect judge("Ann/Lee", wanted).0 is :larger
+  expect judge("Ann Rose/Lee", each("Ann/Lee", "Ann Ruby May/Lee")).0 is :larger
+}
+
+test "edits in both names count toward one limit, which may be reached but not passed" {
+  expect judge("Jhon/Smyth", "John/Smith", limit: 2) == (:spelling, 2)
+  expect judge("Jhon/Smyth", "John/Smith", limit: 1) == (:larger, 2)
+}
+
+test "capitals, accents and extra spaces are free, and punctuation isn't" {
+  expect judge("ZOE/MULLER", " Zoë /Müller", limit: 0) == (:spelling, 0)
+  expect judge("Mary Ann/OBrien", "Mary-Ann/O'Brien") == (:spelling, 2)
+}
+
+test "a name that's mostly replaced is a larger change, even within the limit" {
+  expect judge("Li/Zhang", "Bo/Zhang") == (:larger, 2)
+  expect judge("Daniel/Kim", "Daniel/Lam") == (:larger, 2)
+  expect judge("Li/Zhang", "Lu/Zhang") == (:spelling, 1)
+}
+
+test "two small fixes can add up to a larger change" {
+  expect judge("Maria/Larsen", "Mario/Larson") == (:spelling, 2)
+  expect judge("Mario/Larson", "Marco/Carson") == (:spelling, 2)
+  expect judge("Maria/Larsen", "Marco/Carson") == (:larger, 4)
+}
