@@ -3,6 +3,8 @@
 import server/members
 import server/saved_state
 import server/store
+import ./booking_rules { Change }
+import ./records { Action, Booking, Event }
 import ./roles { Role }
 
 // A form shows the message that follows each `where`.
@@ -16,13 +18,41 @@ pub type EditLimit = Int where 0 <= it <= 9, "Choose a limit from 0 to 9."
 
 pub data Airline { name: AirlineName, limit: EditLimit }
 
+pub data BookingIndexes {
+  traveler: store.Index<Text>,
+  reference: store.Index<Text>,
+  open_since: store.Index<Moment>,
+}
+
+pub BookingIndexes is store.Indexes<Text, Booking> {
+  fn add_keys(edit self, _id: Text, booking: Booking) {
+    @traveler.add(booking.traveler_id)
+    if booking.holds_reference() { @reference.add_unique(booking.reference) }
+    if booking.request is some(request) { @open_since.add(request.asked_at) }
+  }
+}
+
 pub type State {
   // By user id. Show these to others, and not email addresses.
   pub names: store.Table<Text, UserName> = store.Table(),
   pub airlines: store.Table<Text, Airline> = store.Table(),  // by id
+  pub bookings: store.Table<Text, Booking, store.InMemory, BookingIndexes> = store.Table(),
+
+  // By booking, and then in the order that they happened.
+  pub events: store.Table<(Text, Int), Event> = store.Table(),
 }
 
 pub State is store.Tables
+
+// Saves a booking, and adds what was done to its history.
+pub fn State.record(edit self, tx: saved_state.Tx, id: Str, take booking: Booking, action: Action) {
+  @bookings.put(id, booking)
+  @events.insert((id, @events.count_under(id)), Event { at: tx.now, by_id: tx.user_id, action })
+}
+
+pub fn State.airline_of(self, booking: Booking) -> Airline {
+  @airlines.get(booking.airline_id) else panic("a booking's airline is listed")
+}
 
 pub const database = saved_state.Database<State>.new()
 
@@ -46,7 +76,7 @@ pub State is saved_state.Stored {
   // nothing is saved. To add a rule, copy one of these, and test it in state.tests.
   fn rules(before: State, after: State, edit tx: saved_state.Tx) {
     // A new table won't compile until it's listed here. Give it a rule, or write `name: _`.
-    State { names, airlines } = after
+    State { names, airlines, bookings, events } = after
 
     only_own_name = names.all_changes(before.names, (member_id, _, _) => member_id == tx.user_id)
     tx.guard_rule(
@@ -60,5 +90,64 @@ pub State is saved_state.Stored {
 
     kept_limits = tx.keeps_rule("only supervisors set limits, and airlines stay", may_set_limits)
     proved require kept_limits
+
+    has_airline =
+      bookings.all_new_values(before.bookings, it => it.airline_id, id => airlines.has(id))
+    kept_airline = tx.keeps_rule("a booking's airline is listed", has_airline)
+    proved require kept_airline
+
+    kept_identity = tx.keeps_rule(
+      "a booking keeps its traveler and its reference",
+      all_bookings(before, after, tx, booking_rules.keeps_identity),
+    )
+    proved require kept_identity
+
+    kept_original = tx.keeps_rule(
+      "the desk confirms the name first booked, and a correction locks it",
+      all_bookings(before, after, tx, booking_rules.protects_original),
+    )
+    proved require kept_original
+
+    kept_wording = tx.keeps_rule(
+      "only the traveler words a request, and each wording is a new revision",
+      all_bookings(before, after, tx, booking_rules.protects_wording),
+    )
+    proved require kept_wording
+
+    kept_name = tx.keeps_rule(
+      "a name only changes as asked, and a larger change needs a supervisor",
+      all_bookings(before, after, tx, booking_rules.protects_name),
+    )
+    proved require kept_name
+
+    kept_request = tx.keeps_rule(
+      "a request is closed by its traveler, or by someone who may decide it",
+      all_bookings(before, after, tx, booking_rules.protects_request),
+    )
+    proved require kept_request
+
+    kept_referral = tx.keeps_rule(
+      "only a supervisor ends a referral",
+      all_bookings(before, after, tx, booking_rules.protects_referral),
+    )
+    proved require kept_referral
+
+    is_recorded = events.all_old_rows(before.events, _ => false)
+      and bookings.all_changes(before.bookings, (id, _, _) => {
+        events.count_under(id) > before.events.count_under(id)
+      })
+
+    kept_history = tx.keeps_rule("each change adds to a history that's never edited", is_recorded)
+    proved require kept_history
   }
+}
+
+// Whether each booking that was added or edited passes `rule`. One that was removed never does.
+fn all_bookings(before: State, after: State, tx: saved_state.Tx, rule: fn(Change) -> Bool) -> Bool {
+  after.bookings.all_changes(before.bookings, (_, old_booking, new_booking) => {
+    to = new_booking else return false
+    from = old_booking else booking_rules.blank(tx.user_id, to)
+    limit = before.airlines.get(from.airline_id)?.limit
+    rule(Change { from, to, user_id: tx.user_id, rank: tx.role, limit })
+  })
 }
