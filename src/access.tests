@@ -1,7 +1,12 @@
+import calls { Seen }
 import server/access_test { Customer }
 import server/scenarios { anonymous }
 import server/two_worlds
+import ../share/names { named }
 import ./account { joined, signed_in }
+import ./airlines { Airline }
+import ./bookings { NewBooking }
+import ./helpers { wording }
 import ./main { play }
 import ./people { invited }
 
@@ -13,7 +18,10 @@ test "each route keeps users apart" with scenarios {
   access_test.run(play, set_up_users, [
     :shared("/_calls/account/join"),
     :shared("/_calls/reset/*"),
+
+    // Every traveler chooses from the same airlines.
     :shared("/_calls/airlines/list"),
+    :shared_input("POST /_calls/bookings/add", "airline_id"),
   ])
 }
 
@@ -46,6 +54,17 @@ fn set_up_users(name: Str) -> Customer {
   expect signed_out.post("/_calls/sign_out", "").status() == 204
   ((clerk, _), (leaver, leaver_id)) =
     (invited("clerk-{name}", :agent), invited("left-{name}", :agent))
+  airline_id = admin.send(Server.airlines.add(Airline { name: "Air {name.size}", limit: 3 }))
+  booking = NewBooking {
+    reference: name,
+    airline_id,
+    booked: named("Jon/{name}"),
+    wording: wording("John/{name}"),
+  }
+
+  id = user.send(Server.bookings.add(booking))
+  user.send(Server.bookings.withdraw(id, Seen.of(1)))
+  user.send(Server.bookings.ask_again(id, booking.wording))
   Customer {
     people: [user],
     staff: [copy admin, copy clerk],  // They may see every user's data.

@@ -1,0 +1,119 @@
+// What a traveler does with their own bookings.
+import calls { Edit, Seen }
+import time
+import unicode
+import server/backend { Tx, User }
+import ../share/names { Name }
+import ./access
+import ./closing
+import ./records { Booking, Reference, Request, Wording }
+import ./shown { ShownBooking, show }
+import ./state { State }
+
+pub data NewBooking { reference: Text, airline_id: Text, booked: Name, wording: Wording }
+
+// Newest first.
+export query mine(user: User, db: State) -> List<ShownBooking> {
+  ids = db.bookings.all_with_key(it => it.traveler, user.id).reversed().keys()
+  ids.map(id => show(db, id, access.own_booking(db, user, id)))
+}
+
+export query one(user: User, db: State, id: Text) -> ShownBooking {
+  show(db, id, access.own_booking(db, user, id))
+}
+
+// Adds a booking with its first request, and returns its id.
+export mutation add(user: User, edit db: State, edit tx: Tx, details: NewBooking) -> Text {
+  reference = Reference.of(unicode.trim(details.reference).upper_ascii())
+    else fail calls.invalid("A reference has 5 to 15 letters and digits.", field: "reference")
+  if not db.airlines.has(details.airline_id) {
+    fail calls.invalid("Choose an airline.", field: "airline_id")
+  }
+
+  if db.bookings
+      .all_with_key(it => it.traveler, user.id)
+      .values()
+      .any(it => it.reference == reference) {
+    fail calls.invalid(
+      "You've already added this booking. Open it from My bookings.",
+      field: "reference",
+    )
+  }
+
+  id = tx.new_id()
+  booking = Booking {
+    traveler_id: user.id,
+    reference,
+    airline_id: details.airline_id,
+    stated: details.booked,
+  }
+
+  open_request(edit db, tx, id, booking, details.wording)
+  id
+}
+
+export mutation ask_again(user: User, edit db: State, edit tx: Tx, id: Text, wording: Wording) {
+  open_request(edit db, tx, id, access.own_booking(db, user, id), wording)
+}
+
+export mutation reword(
+  user: User,
+  edit db: State,
+  edit tx: Tx,
+  id: Text,
+  change: Edit<Wording>,
+) -> Wording {
+  booking = access.own_booking(db, user, id)
+  request = closing.still_open(booking)
+  wording = change.over(request.wording)
+
+  // A new revision stops an approval, so saving the form as it was mustn't make one.
+  if wording == request.wording { return wording }
+  db.record(
+    tx,
+    id,
+    with_request(booking, Request { ..request, wording }, tx.now),
+    :reworded(wording),
+  )
+  wording
+}
+
+export mutation withdraw(user: User, edit db: State, edit tx: Tx, id: Text, revision: Seen<Int>) {
+  booking = access.own_booking(db, user, id)
+  revision.check_unchanged(booking.revision)
+  closing.close(edit db, edit tx, id, booking, :withdrawn, "")
+}
+
+fn open_request(edit db: State, tx: Tx, id: Str, booking: Booking, wording: Wording) {
+  claim if booking.request is not none { fails }
+
+  if booking.request is not none {
+    fail calls.invalid("This booking already has an open request. Change that one instead.")
+  }
+
+  if db.bookings.find(it => it.reference, booking.reference) is some((holder, _)) and holder != id {
+    fail calls.invalid(
+      "Another account has brought us this booking. If it's yours, please contact support."
+    )
+  }
+
+  db.record(
+    tx,
+    id,
+    with_request(booking, Request { wording, asked_at: tx.now }, tx.now),
+    :asked(wording),
+  )
+}
+
+fn with_request(booking: Booking, request: Request, now: Moment) -> Booking {
+  if request.wording.name.is_written_as(booking.current_name()) {
+    fail calls.invalid("The booking already has that name.")
+  }
+
+  // The last time zone to finish a day is twelve hours behind UTC.
+  if request.wording.departs < time.date(now - 12h) {
+    fail calls.invalid("That date has passed. Enter the date of your next flight.")
+  }
+
+  Booking { ..booking, request, revision: booking.revision + 1 }
+}

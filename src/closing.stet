@@ -1,0 +1,29 @@
+// Ends a request, whether it's approved, declined or withdrawn.
+import calls
+import server/backend { Tx }
+import ./records { Booking, Closing, Message, Outcome, Request }
+import ./stages
+import ./state { State }
+
+pub fn still_open(booking: Booking) -> Request {
+  booking.request else fail calls.invalid("This request has already been decided or withdrawn.")
+}
+
+pub fn close(
+  edit db: State,
+  edit tx: Tx,
+  id: Str,
+  booking: Booking,
+  outcome: Outcome,
+  reply: Message,
+) {
+  wanted = still_open(booking).wording.name
+  measure = stages.measure_of(db, booking)
+  closed = match outcome {
+    :approved => Booking { ..booking, request: none, corrected: wanted, is_referred: false }
+    :declined | :withdrawn => Booking { ..booking, request: none }
+  }
+
+  closing = Closing { outcome, booked: booking.booked_name(), wanted, measure, reply }
+  db.record(tx, id, closed, :closed(closing))
+}

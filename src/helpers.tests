@@ -1,0 +1,49 @@
+// What the scenes share.
+import calls { Edit, Seen }
+import time
+import server/scenarios { TestClient }
+import ../share/names { named }
+import ./account { joined, signed_in }
+import ./airlines { Airline }
+import ./bookings { NewBooking }
+import ./people { invited }
+import ./records { Wording }
+import ./shown { ShownBooking }
+
+// Ann is a traveler, Al an agent and Sue a supervisor. `tern` is an airline that allows three
+// edits.
+pub data Cast { ann: TestClient, al: TestClient, sue: TestClient, tern: Text }
+
+pub fn Cast.new() -> Cast {
+  Cast {
+    ann: joined("ann"),
+    al: invited("al", :agent).0,
+    sue: invited("sue", :supervisor).0,
+    tern: signed_in("admin").send(Server.airlines.add(Airline { name: "Tern Air", limit: 3 })),
+  }
+}
+
+// A scene begins on March 1, 2027.
+pub fn wording(name: Str, departs: Str = "2027-03-20", message: Str = "") -> Wording {
+  Wording { name: named(name), departs: time.Date.parse(departs) else never, message }
+}
+
+pub fn Cast.new_booking(self, booked: Str, wanted: Str, reference: Str = "ABC123") -> NewBooking {
+  NewBooking { reference, airline_id: @tern, booked: named(booked), wording: wording(wanted) }
+}
+
+// Has Ann add a booking and ask for a correction. Returns the booking's id.
+pub fn Cast.ask(self, booked: Str, wanted: Str, reference: Str = "ABC123") -> Text {
+  @ann.send(Server.bookings.add(@new_booking(booked, wanted, reference)))
+}
+
+pub fn Cast.booking(self, id: Str) -> ShownBooking { @ann.send(Server.bookings.one(id)) }
+
+pub fn Cast.reword(self, id: Str, wanted: Str) {
+  saved = @booking(id).request?.wording else panic("no request is open")
+  _ = @ann.send(Server.bookings.reword(id, Edit.of(saved, wording(wanted))))
+}
+
+pub fn Cast.withdraw(self, id: Str) {
+  @ann.send(Server.bookings.withdraw(id, Seen.of(@booking(id).revision)))
+}
