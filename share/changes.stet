@@ -51,7 +51,7 @@ fn is_rewritten(from: Str, to: Str) -> Bool {
 
 fn all_words(name: Name) -> List<Text> { words(name.given) + words(name.family) }
 
-fn is_reordered(original: Name, wanted: Name) -> Bool {
+pub fn is_reordered(original: Name, wanted: Name) -> Bool {
   all_words(original).sorted() == all_words(wanted).sorted()
     and original.on_ticket() != wanted.on_ticket()
 }

@@ -2,6 +2,8 @@
 
 @palette { color: #1f4e9e; gray: cool }
 
+:root { --ticket-font: ui-monospace, "SF Mono", Menlo, Consolas, "DejaVu Sans Mono", monospace }
+
 .role { text-transform: capitalize }
 .short-form { max-width: 28rem }
 

@@ -1,0 +1,86 @@
+// Two names on a departure board, with the letters that differ lit up, and the count of edits.
+import ../../share/changes { Label, Measure }
+import ../../share/names { Name }
+import ./tiles { Column, Tile }
+
+pub view Comparison(booked: Name, wanted: Name) {
+  live board = tiles.lay_out(booked, wanted)
+
+  <div
+    class="board"
+    role="img"
+    aria-label="First booked as {booked.full()}, requested as {wanted.full()}"
+  >
+    <div class="legend"><span>"First booked"</span><span>"Requested"</span></div>
+    <div class="parts">
+      <Part title="Given names" columns={@board.given}/>
+      <Part title="Family name" columns={@board.family}/>
+    </div>
+  </div>
+}
+
+view Part(title: Str, columns: [Column]) {
+  <div class="part">
+    <small>{title}</small>
+    <div class="letters">
+      for i, column in columns key i {
+        <span class="pair"><Flap tile={column.top}/><Flap tile={column.bottom}/></span>
+      }
+    </div>
+  </div>
+}
+
+view Flap(tile: Tile) { <b class="flap mark-{tile.mark.name}">{tile.letter}</b> }
+
+pub view LabelBadge(label: Label) {
+  <span class="badge" class.success={label is not :larger} class.danger={label is :larger}>
+    {label.title}
+  </span>
+}
+
+// The label, the count against the limit, and the reason.
+pub view Verdict(booked: Name, wanted: Name, measure: Measure, airline: Str) {
+  live edits = tiles.describe_edits(booked, wanted)
+
+  <div class="verdict">
+    <div class="row"><LabelBadge label={measure.label}/><Tally measure={measure}/></div>
+    <p>{reason(measure, airline)}</p>
+
+    // Past a dozen, a list of edits says less than the board does.
+    if 0 < measure.edits <= 12 {
+      <ol class="edits" aria-label="Edits">
+        for i, description in @edits key i { <li>{description}</li> }
+      </ol>
+    }
+  </div>
+}
+
+// A pip for each edit that the airline allows, and a red one for each of the first few beyond.
+pub view Tally(measure: Measure) {
+  live beyond = (measure.edits - measure.limit).clamp(0, 4)
+
+  if measure.label is :spelling | :larger {
+    <span class="tally">
+      <span class="pips" aria-hidden="true">
+        for i in 0..measure.limit { <i class.used={i < measure.edits}></i> }
+        for _ in 0..@beyond { <i class="over"></i> }
+      </span>
+      "{measure.edits.with_noun("edit", "edits")}, limit {measure.limit}"
+    </span>
+  } else {
+    <span class="tally muted">"No letters respelled"</span>
+  }
+}
+
+fn reason(measure: Measure, airline: Str) -> Text {
+  match measure.label {
+    :swapped_order => "These are the names that were booked, in a different order."
+    :middle_name => "One middle name is added, and the rest stays as it was booked."
+    :spelling if measure.edits == 0 =>
+      "On a ticket this reads as it was first booked. Capitals and accents don't count."
+    :spelling => "This is within what {airline} accepts as a spelling fix."
+    :larger if measure.edits > measure.limit =>
+      "This is more than {airline} accepts as a spelling fix."
+    :larger => "This is within the limit, but it rewrites more than half of a name."
+  }
+}
