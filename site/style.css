@@ -2,9 +2,12 @@
 
 @palette { color: #1f4e9e; gray: cool }
 
-:root { --ticket-font: ui-monospace, "SF Mono", Menlo, Consolas, "DejaVu Sans Mono", monospace }
+:root { --font-size: 15px; --ticket-font: ui-monospace, "SF Mono", Menlo, Consolas, "DejaVu Sans Mono", monospace }
 
 .role { text-transform: capitalize }
+.reading { width: 100%; max-width: 48rem; margin-inline: auto }
+.ticket-link { color: inherit; text-decoration: none }
+.ticket-link:hover { --ticket-edge: var(--primary) }
 .short-form { max-width: 28rem }
 
 .sign-in { width: 100%; max-width: 24rem; margin-inline: auto }

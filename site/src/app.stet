@@ -1,10 +1,12 @@
 // The page. Each screen is a view with an address. To add one, write it in a file of its own and
 // import that file here.
 import calls { CallError }
+import router
 import site
 import ./layout { Layout, Shell }
 import ./account_screen
 import ./airlines_screen
+import ./bookings_screen
 import ./people_screen
 import ./reset_screens
 import ./welcome { Welcome }
@@ -12,7 +14,9 @@ import ./welcome { Welcome }
 // The page's settings, which an ordinary app leaves as they are.
 const config = site.Config {}
 
-view Home() at "/" in Shell { <h1>"Name Desk"</h1> }
+view Home() at "/" in Shell {
+  task go_on { router.replace("/bookings") }
+}
 
 // This takes a screen's place if there's no such address, or if a query that the screen awaits is
 // refused.

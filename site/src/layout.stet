@@ -39,6 +39,7 @@ pub view Shell(children: view()) in Layout {
           <NavLink section="airlines"><Icon name={icons.plane}/>"Airlines"</NavLink>
           <NavLink section="people"><Icon name={icons.users}/>"People"</NavLink>
         }
+        <NavLink section="bookings"><Icon name={icons.ticket}/>"My bookings"</NavLink>
       </nav>
       <AccountMenu me={@me}/>
     </header>

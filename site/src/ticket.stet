@@ -1,0 +1,64 @@
+// A booking, drawn as a boarding pass.
+import locale
+import ../../src/records { Closing, Outcome }
+import ../../src/shown { ShownBooking }
+import ../../src/stages { Stage }
+
+pub view Ticket(booking: ShownBooking) {
+  <div class="ticket">
+    <dl class="pass">
+      <div class="passenger">
+        <dt>
+          if booking.is_confirmed {
+            "Name on the booking"
+          } else {
+            "Name on the booking, not yet confirmed"
+          }
+        </dt>
+        <dd>{(booking.corrected else booking.booked).on_ticket()}</dd>
+      </div>
+      <div><dt>"Airline"</dt><dd>{booking.airline}</dd></div>
+      if booking.request is some(request) {
+        <div><dt>"Flies"</dt><dd>{locale.date(request.wording.departs)}</dd></div>
+      }
+      if booking.corrected is not none {
+        <div><dt>"First booked as"</dt><dd>{booking.booked.full()}</dd></div>
+      }
+    </dl>
+    <div class="stub">
+      <dl><dt>"Booking"</dt><dd class="code">{booking.reference}</dd></dl>
+      if booking.request is some(request) {
+        <StageStatus stage={request.stage}/>
+      } else if last_closing(booking) is some(closing) {
+        <OutcomeStatus outcome={closing.outcome}/>
+      }
+    </div>
+  </div>
+}
+
+// How each of a booking's earlier requests ended, oldest first.
+pub fn closings(booking: ShownBooking) -> List<Closing> {
+  booking.history.filter_map(entry => if entry.action is :closed(closing) {
+    some(copy closing)
+  } else {
+    none
+  })
+}
+
+pub fn last_closing(booking: ShownBooking) -> Closing? { closings(booking).last() }
+
+pub view StageStatus(stage: Stage) {
+  match stage {
+    :to_confirm => <span class="status">"To be confirmed"</span>
+    :for_agent => <span class="status primary">"With an agent"</span>
+    :for_supervisor => <span class="status warning">"With a supervisor"</span>
+  }
+}
+
+pub view OutcomeStatus(outcome: Outcome) {
+  match outcome {
+    :approved => <span class="status success">"Approved"</span>
+    :declined => <span class="status danger">"Declined"</span>
+    :withdrawn => <span class="status">"Withdrawn"</span>
+  }
+}
