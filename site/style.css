@@ -8,6 +8,8 @@
 .reading { width: 100%; max-width: 48rem; margin-inline: auto }
 .ticket-link { color: inherit; text-decoration: none }
 .ticket-link:hover { --ticket-edge: var(--primary) }
+.cards { gap: 1.25rem }
+.quoted { padding-inline-start: .7rem; border-inline-start: 3px solid var(--border); white-space: pre-wrap; overflow-wrap: anywhere }
 .short-form { max-width: 28rem }
 
 .sign-in { width: 100%; max-width: 24rem; margin-inline: auto }

@@ -6,6 +6,7 @@ import site
 import ./layout { Layout, Shell }
 import ./account_screen
 import ./airlines_screen
+import ./booking_screen
 import ./bookings_screen
 import ./people_screen
 import ./reset_screens

@@ -1,0 +1,138 @@
+// One of a traveler's bookings, where they follow a request, reword it, withdraw it or ask again.
+import calls
+import editing { Draft }
+import widgets/dialog
+import ../../src/bookings
+import ../../src/records { Wording }
+import ../../src/shown { OpenRequest, ShownBooking }
+import ../../src/stages { Stage }
+import ./comparison { Comparison, Verdict }
+import ./history { History }
+import ./layout { Shell }
+import ./ticket { Ticket }
+import ./wording_fields { WordingFields }
+
+view BookingScreen(id: Text) at "/bookings/{id}" in Shell {
+  live booking = await Server.bookings.one(id)
+
+  <title>"Booking {@booking.reference}"</title>
+  <div class="stack reading cards">
+    <h1>"Your booking"</h1>
+    <Ticket booking={@booking}/>
+    if @booking.request is some(request) {
+      <YourRequest booking={@booking} request={request}/>
+    } else {
+      <Answer booking={@booking}/>
+    }
+    <History entries={@booking.history}/>
+  </div>
+}
+
+table next_step(stage: Stage) -> Str {
+  :to_confirm     => "We have your request. An agent will first check the name that was booked."
+  :for_agent      => "We've checked the name that was booked. An agent will decide next."
+  :for_supervisor => "A supervisor will decide this request."
+}
+
+view YourRequest(booking: ShownBooking, request: OpenRequest) {
+  live decision = calls.deciding_on(booking.revision)
+  var is_editing = false
+
+  fn withdraw() {
+    if await dialog.confirm(
+      "Withdraw this request?",
+      detail: "The name on your booking will stay as it is.",
+      accept: "Withdraw it",
+      is_destructive: true,
+    ) {
+      await Server.bookings.withdraw(booking.id, @decision.seen)
+    }
+  }
+
+  if @is_editing {
+    <RewordForm booking={booking} wording={request.wording} on.close={@is_editing = false}/>
+    return
+  }
+  <div class="card stack">
+    <hgroup>
+      <h2>"You asked for {request.wording.name.full()}"</h2>
+      <p role="status">{next_step(request.stage)}</p>
+    </hgroup>
+    <Comparison booked={booking.booked} wanted={request.wording.name}/>
+    if request.measure is some(measure) {
+      <Verdict
+        booked={booking.booked}
+        wanted={request.wording.name}
+        measure={measure}
+        airline={booking.airline}
+      />
+    }
+    <div class="row">
+      <button on.click={@is_editing = true}>"Change my request"</button>
+      <button class="ghost" on.click={await withdraw()}>"Withdraw"</button>
+    </div>
+  </div>
+}
+
+view RewordForm(booking: ShownBooking, wording: Wording, on.close) {
+  var draft = Draft.of(wording)
+
+  <form
+    class="card"
+    edits={edit @draft}
+    key={booking.id}
+    on.submit={
+      await Server.bookings.reword(booking.id, form)
+      on.close()
+    }
+  >
+    <WordingFields booked={booking.booked} wording={edit @draft}/>
+    <footer>
+      <button class="primary">"Save changes"</button>
+      <button type="button" on.click={on.close()}>"Cancel"</button>
+    </footer>
+  </form>
+}
+
+// How the last request ended.
+view Answer(booking: ShownBooking) {
+  var is_asking = false
+
+  closing = ticket.last_closing(booking) else return
+
+  if @is_asking {
+    <AskAgainForm booking={booking} on.close={@is_asking = false}/>
+    return
+  }
+  <div class="card stack answer">
+    <h2>
+      match closing.outcome {
+        :approved => "Your name has been corrected to {closing.wanted.full()}"
+        :declined => "We couldn't change the name to {closing.wanted.full()}"
+        :withdrawn => "You withdrew your request"
+      }
+    </h2>
+    if not closing.reply.is_blank() { <p class="quoted">{closing.reply}</p> }
+    <div class="row">
+      <button on.click={@is_asking = true}>"Ask for another correction"</button>
+    </div>
+  </div>
+}
+
+view AskAgainForm(booking: ShownBooking, on.close) {
+  var draft =
+    Draft<Wording>.blank().preset((edit new) => new.name.set(booking.corrected else booking.booked))
+
+  <form
+    class="card"
+    edits={edit @draft}
+    key={booking.id}
+    on.submit={await Server.bookings.ask_again(booking.id, form)}
+  >
+    <WordingFields booked={booking.booked} wording={edit @draft}/>
+    <footer>
+      <button class="primary">"Send request"</button>
+      <button type="button" on.click={on.close()}>"Cancel"</button>
+    </footer>
+  </form>
+}
