@@ -4,6 +4,7 @@ import calls
 import server/backend { User }
 import ./records { Booking }
 import ./roles { Role }
+import ./stages
 import ./state { State }
 
 pub fn is_supervisor(user: User) -> Bool { user.role >= Role.supervisor.rank() }
@@ -17,4 +18,29 @@ pub fn own_booking(db: State, user: User, id: Str) -> Booking {
 
   if db.bookings.get(id) is some(booking) and booking.traveler_id == user.id { return booking }
   fail calls.not_found("We can't find that booking.")
+}
+
+pub fn check_staff(user: User) {
+  if user.role < Role.agent.rank() { fail calls.forbidden("This is only for the desk's staff.") }
+}
+
+// A booking for the desk to work on.
+pub fn desk_booking(db: State, user: User, id: Str) -> Booking {
+  claim succeeds
+    == (user.role >= Role.agent.rank()
+      and db.bookings.get(id) is some(saved)
+      and saved.traveler_id != user.id)
+
+  check_staff(user)
+  booking = db.bookings.get(id) else fail calls.not_found("We can't find that booking.")
+  if booking.traveler_id == user.id {
+    fail calls.forbidden("This booking is your own, so a colleague has to handle it.")
+  }
+
+  booking
+}
+
+// For a booking that came from `desk_booking`.
+pub fn may_decide(db: State, user: User, booking: Booking) -> Bool {
+  is_supervisor(user) or stages.stage_of(db, booking) is not :for_supervisor
 }

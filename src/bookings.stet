@@ -41,6 +41,7 @@ export mutation add(user: User, edit db: State, edit tx: Tx, details: NewBooking
   }
 
   id = tx.new_id()
+  if db.bookings.has(id) { panic("a new id isn't in use") }
   booking = Booking {
     traveler_id: user.id,
     reference,

@@ -6,6 +6,7 @@ import ../share/names { named }
 import ./account { joined, signed_in }
 import ./airlines { Airline }
 import ./bookings { NewBooking }
+import ./desk { Basis, Reservation }
 import ./people { invited }
 import ./records { Wording }
 import ./shown { ShownBooking }
@@ -46,4 +47,32 @@ pub fn Cast.reword(self, id: Str, wanted: Str) {
 
 pub fn Cast.withdraw(self, id: Str) {
   @ann.send(Server.bookings.withdraw(id, Seen.of(@booking(id).revision)))
+}
+
+pub fn Cast.ask_again(self, id: Str, wanted: Str) {
+  @ann.send(Server.bookings.ask_again(id, wording(wanted)))
+}
+
+// Has Al confirm what the traveler said.
+pub fn Cast.confirm(self, id: Str) {
+  booking = @al.send(Server.desk.review(id)).booking
+  @al.send(Server.desk.confirm(id, Reservation {
+    name: booking.booked,
+    airline_id: booking.airline_id,
+  }))
+}
+
+pub fn Cast.confirmed(self, booked: Str, wanted: Str, reference: Str = "ABC123") -> Text {
+  id = @ask(booked, wanted, reference)
+  @confirm(id)
+  id
+}
+
+// What a desk screen that was opened now would send with a decision.
+pub fn Cast.seen(self, id: Str) -> Seen<Basis> { Seen.of(@al.send(Server.desk.review(id)).basis) }
+
+pub fn Cast.approve(self, by: TestClient, id: Str) { by.send(Server.desk.approve(@seen(id), "")) }
+
+pub fn Cast.decline(self, by: TestClient, id: Str, reply: Str) {
+  by.send(Server.desk.decline(@seen(id), reply))
 }

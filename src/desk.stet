@@ -1,0 +1,125 @@
+// What agents and supervisors do with a request: confirm the name first booked, and then decide.
+import calls { Seen }
+import server/backend { Tx, User }
+import ../share/names { Name }
+import ./access
+import ./account
+import ./closing
+import ./records { Booking, Message }
+import ./shown { ShownBooking }
+import ./state { State }
+
+// All that a decision rests on. The page sends back the one that it showed.
+pub data Basis { id: Text, revision: Int, original: Name?, limit: Int, is_referred: Bool }
+
+// What an agent found in the reservation system.
+pub data Reservation { name: Name, airline_id: Text }
+
+pub data Review {
+  booking: ShownBooking,
+  basis: Basis,
+  traveler: Text,
+  stated: Name,
+  may_decide: Bool,
+  is_supervisor: Bool,
+}
+
+export query review(user: User, db: State, id: Text) -> Review {
+  booking = access.desk_booking(db, user, id)
+  Review {
+    booking: shown.show(db, id, booking),
+    basis: basis_of(db, id, booking),
+    traveler: account.name_of(db, booking.traveler_id),
+    stated: booking.stated,
+    may_decide: access.may_decide(db, user, booking),
+    is_supervisor: access.is_supervisor(user),
+  }
+}
+
+// The airline is confirmed too, or a traveler could pick the one with the highest limit.
+export mutation confirm(user: User, edit db: State, edit tx: Tx, id: Text, found: Reservation) {
+  booking = access.desk_booking(db, user, id)
+  _ = closing.still_open(booking)
+  if booking.original is some(original) {
+    fail calls.invalid("The name first booked has already been confirmed, as {original.full()}.")
+  }
+
+  if not db.airlines.has(found.airline_id) { fail calls.invalid("Choose an airline.") }
+  confirmed = Booking { ..booking, original: found.name, airline_id: found.airline_id }
+  db.record(tx, id, confirmed, :confirmed(found.name))
+}
+
+// This is for an agent's slip. After a correction, it would start the count again.
+export mutation undo_confirmation(user: User, edit db: State, edit tx: Tx, seen: Seen<Basis>) {
+  access.check_supervisor(user)
+  booking = as_seen(db, user, seen)
+  if booking.original is none { fail calls.invalid("That name hasn't been confirmed.") }
+  if booking.corrected is not none {
+    fail calls.invalid("A correction has been approved, so the name first booked is locked.")
+  }
+
+  db.record(tx, seen.value.id, Booking { ..booking, original: none }, :unconfirmed)
+}
+
+export mutation approve(
+  user: User,
+  edit db: State,
+  edit tx: Tx,
+  seen: Seen<Basis>,
+  reply: Message,
+) {
+  // With the rule that each wording is a new revision, nobody approves one that they haven't seen.
+  claim if succeeds {
+    (old db).bookings.get(seen.value.id)?.revision == seen.value.revision
+  }
+
+  booking = to_decide(db, user, seen)
+  if booking.original is none {
+    fail calls.invalid("Confirm the name first booked before you approve.")
+  }
+
+  closing.close(edit db, edit tx, seen.value.id, booking, :approved, reply)
+}
+
+export mutation decline(
+  user: User,
+  edit db: State,
+  edit tx: Tx,
+  seen: Seen<Basis>,
+  reply: Message,
+) {
+  booking = to_decide(db, user, seen)
+  if reply.is_blank() {
+    fail calls.invalid("Tell the traveler why it's declined.", field: "reply")
+  }
+
+  closing.close(edit db, edit tx, seen.value.id, booking, :declined, reply)
+}
+
+fn to_decide(db: State, user: User, seen: Seen<Basis>) -> Booking {
+  booking = as_seen(db, user, seen)
+  _ = closing.still_open(booking)
+  if not access.may_decide(db, user, booking) {
+    fail calls.forbidden("A supervisor has to decide this request.")
+  }
+
+  booking
+}
+
+// Returns the booking, unless it has changed since the user's screen showed it.
+fn as_seen(db: State, user: User, seen: Seen<Basis>) -> Booking {
+  booking = access.desk_booking(db, user, seen.value.id)
+  message = if booking.revision != seen.value.revision {
+    "The traveler has changed the wording since you saw it. Read it again before you decide."
+  } else {
+    "This request or its airline's limit has changed since you saw it. Look at it again."
+  }
+
+  seen.check_unchanged(basis_of(db, seen.value.id, booking), message: message)
+  booking
+}
+
+fn basis_of(db: State, id: Str, booking: Booking) -> Basis {
+  Booking { revision, original, is_referred, .. } = booking
+  Basis { id, revision, original, limit: db.airline_of(booking).limit, is_referred }
+}

@@ -1,0 +1,155 @@
+import calls { Edit }
+import tasks
+import server/scenarios { kill, start }
+import ../share/changes { Measure }
+import ../share/names { named }
+import ./account { joined, signed_in }
+import ./airlines { Airline }
+import ./helpers { Cast, wording }
+import ./main { play }
+import ./bookings
+
+with scenarios
+
+test "an agent approves each kind of simple case, but only once the name is confirmed" {
+  play(() => {
+    cast = Cast()
+    wanted = each("Smith/Jhon", "Jhon Paul/Smith", "John/Smith")
+    id = cast.ask("Jhon/Smith", wanted)
+    expect cast.approve(cast.sue, id) fails e
+      and e.message.contains("Confirm the name first booked")
+    cast.confirm(id)
+    cast.approve(cast.al, id)
+    expect cast.booking(id).corrected == named(wanted) and cast.booking(id).request is none
+  })
+}
+
+test "small corrections add up, even across a restart, until a supervisor has to decide" {
+  play(() => {
+    cast = Cast()
+    id = cast.confirmed("Maria/Larsen", "Mario/Larson")
+    cast.approve(cast.al, id)
+    kill()
+    start([])
+    cast.ask_again(id, "Marco/Carson")
+    expect cast.booking(id).request?.measure == Measure { label: :larger, edits: 4, limit: 3 }
+    expect cast.approve(cast.al, id) fails e and e.kind is :forbidden
+    expect cast.decline(cast.al, id, "No.") fails e and e.kind is :forbidden
+
+    // Not even a supervisor's approval starts the count again.
+    cast.approve(cast.sue, id)
+    cast.ask_again(id, "Marco/Carsons")
+    expect cast.booking(id).request?.measure?.edits == 5
+  })
+}
+
+test "what the agent finds counts, and not what the traveler said" {
+  play(() => {
+    cast = Cast()
+    strict = cast.sue.send(Server.airlines.add(Airline { name: "Auk Airways", limit: 1 }))
+    id = cast.ask("Mario/Larsen", "Mario/Larson")
+    cast.al.send(Server.desk.confirm(id, Reservation {
+      name: named("Maria/Larsen"),
+      airline_id: strict,
+    }))
+
+    expect cast.booking(id).request?.measure == Measure { label: :larger, edits: 2, limit: 1 }
+    expect cast.confirm(id) fails e and e.message.contains("confirmed, as Maria Larsen")
+  })
+}
+
+test "only a supervisor undoes a confirmation, and only before a correction" {
+  play(() => {
+    cast = Cast()
+    id = cast.confirmed("Jon/Lee", "John/Lee")
+    undoing = Server.desk.undo_confirmation(cast.seen(id))
+    expect cast.al.send(undoing) fails e and e.kind is :forbidden
+    cast.sue.send(undoing)
+    cast.confirm(id)
+    cast.approve(cast.al, id)
+    expect cast.sue.send(undoing) fails e and e.message.contains("is locked")
+  })
+}
+
+test "an approval fails after a new wording, one that's changed back, or a new request" {
+  play(() => {
+    cast = Cast()
+    id = cast.confirmed("Jon/Lee", "John/Lee")
+    approving = Server.desk.approve(cast.seen(id), "")
+    match each("reworded", "changed back", "asked again") {
+      "reworded" => cast.reword(id, "Joan/Lee")
+      "changed back" => for name in ["Joan/Lee", "John/Lee"] { cast.reword(id, name) }
+      else => {
+        cast.withdraw(id)
+        expect cast.al.send(approving) fails e and e.message.contains("decided or withdrawn")
+        cast.ask_again(id, "John/Lee")
+      }
+    }
+
+    expect cast.sue.send(approving) fails e and e.message.contains("has changed the wording")
+    expect cast.booking(id).corrected is none
+  })
+}
+
+test "a lower limit applies to an open request at once" {
+  play(() => {
+    cast = Cast()
+    id = cast.confirmed("Jhon/Smyth", "John/Smith")
+    (seen, tern) = (cast.seen(id), Airline { name: "Tern Air", limit: 3 })
+    _ = cast.sue.send(Server.airlines.update(cast.tern, Edit.of(tern, Airline {
+      ..tern,
+      limit: 1,
+    })))
+
+    expect cast.sue.send(Server.desk.approve(seen, "")) fails e
+      and e.message.contains("limit has changed")
+    expect cast.approve(cast.al, id) fails e and e.kind is :forbidden
+  })
+}
+
+test "of an approval, a refusal and a rewording that race, exactly one is saved" {
+  play(() => {
+    cast = Cast()
+    id = cast.confirmed("Jon/Lee", "John/Lee")
+    (seen, change) = (cast.seen(id), Edit.of(wording("John/Lee"), wording("Joan/Lee")))
+    simulate(only: [], () => {
+      replies = tasks.map_index(3, i => match i {
+        0 => cast.al.post_call(Server.desk.approve(seen, ""))
+        1 => cast.sue.post_call(Server.desk.decline(seen, "No."))
+        else => cast.ann.post_call(Server.bookings.reword(id, change))
+      })
+
+      expect replies.count(reply => reply.status() == 200) == 1
+      expected = if replies[0].status() == 200 { some(named("John/Lee")) } else { none }
+      expect cast.booking(id).corrected == expected
+    })
+  })
+}
+
+test "declining takes a reason, and frees a reference only if it wasn't confirmed" {
+  play(() => {
+    (cast, is_confirmed) = (Cast(), each(false, true))
+    id = cast.ask("Jon/Lee", "John/Lee")
+    if is_confirmed { cast.confirm(id) }
+    expect cast.decline(cast.al, id, " ") fails e and e.message.contains("Tell the traveler why")
+    cast.decline(cast.al, id, "That isn't your booking.")
+    expect cast.booking(id).corrected is none
+    adding = Server.bookings.add(cast.new_booking("Bo/Ek", "Bob/Ek"))
+    expect (joined("bo").send(adding) fails _) == is_confirmed
+  })
+}
+
+test "travelers can't work the desk, and nor can staff on a booking of their own" {
+  play(() => {
+    cast = Cast()
+    owner = signed_in(each("ann", "admin"))
+    id = owner.send(Server.bookings.add(cast.new_booking("Jon/Lee", "John/Lee")))
+    confirming =
+      Server.desk.confirm(id, Reservation { name: named("Jon/Lee"), airline_id: cast.tern })
+    expect owner.send(Server.desk.review(id)) fails e and e.kind is :forbidden
+    expect owner.send(confirming) fails e and e.kind is :forbidden
+    cast.al.send(confirming)
+    expect cast.approve(owner, id) fails e and e.kind is :forbidden
+    expect owner.send(Server.desk.undo_confirmation(cast.seen(id))) fails e and e.kind is :forbidden
+  })
+}
