@@ -10,6 +10,7 @@ import ./booking_screen
 import ./bookings_screen
 import ./people_screen
 import ./reset_screens
+import ./review_screen
 import ./welcome { Welcome }
 
 // The page's settings, which an ordinary app leaves as they are.

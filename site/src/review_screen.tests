@@ -1,0 +1,111 @@
+import test_tabs { css }
+import server/scenarios { becomes_true, wait }
+import ../../src/helpers { Cast }
+import ../../src/main { play }
+
+with scenarios, test_tabs
+
+test "an agent confirms and approves a spelling fix, and the traveler sees it happen" {
+  play(() => {
+    cast = Cast()
+    id = cast.ask("Jhon/Smith", "John/Smith")
+    (traveler, tab) = (cast.ann.open_tab("/bookings/{id}"), cast.al.open_tab("/desk/{id}"))
+    expect not tab.is_visible("Approve") and tab.count(css(".verdict")) == 0
+    tab.type("Booked family name", "Smyth")
+    tab.click("Confirm this name")
+    expect tab.is_visible("Small spelling fix") and tab.texts(css(".tally")) == ["2 edits, limit 3"]
+    expect (tab.count(css(".pips i")), tab.count(css(".pips .used"))) == (3, 2)
+    expect tab.texts(css(".edits li")) == ["H and O swapped", "Y becomes I"]
+    expect tab.has_text(css(".findings"), "said that it was first booked as Jhon Smith")
+
+    tab.set_network(each(:ok, :lost_reply(1)))
+    tab.click("Approve")
+    wait(45s)
+    expect traveler.is_visible("Your name has been corrected to John Smith")
+    expect traveler.texts(css(".ticket dd")) == ["SMITH/JOHN", "Tern Air", "Jhon Smyth", "ABC123"]
+    expect tab.texts(css(".happening"))
+      == ["Approved John Smith", "Confirmed as first booked: Jhon Smyth", "Asked for John Smith"]
+  })
+}
+
+test "corrections that add up are called out, and only a supervisor gets the buttons" {
+  play(() => {
+    cast = Cast()
+    id = cast.confirmed("Maria/Larsen", "Marie/Larsen")
+    cast.decline(cast.al, id, "No.")
+    cast.ask_again(id, "Mario/Larson")
+    cast.approve(cast.al, id)
+    cast.ask_again(id, "Marco/Carson")
+    agent = cast.al.open_tab("/desk/{id}")
+    expect agent.is_visible("Larger change") and not agent.is_visible("Approve")
+    expect agent.has_text(css(".drift"), "Mario Larson, but it's 4 edits from Maria Larsen")
+    expect agent.texts(css(".mark-replaced")).join("") == "ICAOLCEO"
+    expect agent.count(css(".verdict .over")) == 1
+    expect agent.texts(css(".trail strong")) == ["Maria Larsen", "Mario Larson", "Marco Carson"]
+    expect agent.texts(css(".trail .tally")) == ["2 edits, limit 3", "4 edits, limit 3"]
+
+    supervisor = cast.sue.open_tab("/desk/{id}")
+    expect not supervisor.is_visible("Undo confirmation")
+    supervisor.click("Approve")
+    supervisor.click("It's the same traveler")
+    expect supervisor.is_visible("CARSON/MARCO")
+    expect supervisor.texts(css(".measured"))[0]
+      == "Larger change, 4 edits from the name first booked"
+  })
+}
+
+test "Approve is stopped once if a new wording has just appeared on the screen" {
+  play(() => {
+    cast = Cast()
+    id = cast.confirmed("Jon/Lee", "John/Lee")
+    tab = cast.al.open_tab("/desk/{id}")
+    if each(true, false) {
+      cast.reword(id, "Joan/Lee")
+    } else {
+      cast.withdraw(id)
+      expect becomes_true(15s, () => not tab.is_visible("Approve"))
+      cast.ask_again(id, "Joan/Lee")
+    }
+
+    expect becomes_true(15s, () => tab.is_visible("The traveler asks for Joan Lee"))
+    tab.click("Approve")
+    expect cast.booking(id).corrected is none
+    expect tab.has_text(css(".decision"), "The traveler changed the wording")
+    tab.click("Approve")
+    expect tab.is_visible("LEE/JOAN")
+  })
+}
+
+test "an approval that a new wording overtakes is refused, and the agent is told why" {
+  play(() => {
+    cast = Cast()
+    id = cast.confirmed("Jon/Lee", "John/Lee")
+    tab = cast.al.open_tab("/desk/{id}")
+    tab.set_network(:late_request(2s))
+    tab.click("Approve")
+    cast.reword(id, "Joan/Lee")
+    expect becomes_true(
+      15s,
+      () => tab.has_text(css("body"), "has changed the wording since you saw it"),
+    )
+    expect cast.booking(id).corrected is none
+  })
+}
+
+test "a supervisor undoes a confirmation and declines, and the traveler reads why" {
+  play(() => {
+    cast = Cast()
+    id = cast.confirmed("Wei/Chen", "Chen/Wei")
+    tab = cast.sue.open_tab("/desk/{id}")
+    expect tab.is_visible("Swapped name order") and tab.is_visible("No letters respelled")
+    tab.click("Undo confirmation")
+    tab.click("Undo it")
+    expect tab.is_visible("Confirm this name")
+    tab.click("Decline")
+    expect tab.has_text(css("body"), "Tell the traveler why it's declined.")
+    tab.type("Message to the traveler", "We can't find that reservation.")
+    tab.click("Decline")
+    expect cast.ann.open_tab("/bookings/{id}")
+      .has_text(css(".answer"), "We can't find that reservation.")
+  })
+}
