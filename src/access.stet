@@ -2,7 +2,8 @@
 // themselves.
 import calls
 import server/backend { User }
-import ./records { Booking }
+import server/private_rows
+import ./records { Booking, Note }
 import ./roles { Role }
 import ./stages
 import ./state { State }
@@ -43,4 +44,17 @@ pub fn desk_booking(db: State, user: User, id: Str) -> Booking {
 // For a booking that came from `desk_booking`.
 pub fn may_decide(db: State, user: User, booking: Booking) -> Bool {
   is_supervisor(user) or stages.stage_of(db, booking) is not :for_supervisor
+}
+
+// A claim in main.stet makes this the only way to read a note.
+pub fn notes(db: State, user: User, id: Str) -> List<Note> {
+  claim if succeeds {
+    user.role >= Role.agent.rank() and db.bookings.get(id)?.traveler_id != user.id
+  }
+
+  claim before private_rows.read_as(owner) { owner == id }
+
+  _ = desk_booking(db, user, id)
+  reader = private_rows.read_as(id)
+  db.notes.all().under(id).values().filter_map(stored => copy stored.read(reader))
 }

@@ -1,4 +1,4 @@
-// A booking as it's saved, with its open request and its history.
+// A booking as it's saved, with its open request, its history and its notes.
 import time
 import ../share/changes { Measure }
 import ../share/names { Name }
@@ -53,3 +53,9 @@ pub type Action =
   | closed(Closing)
 
 pub data Event { at: Moment, by_id: Text, action: Action }
+
+pub type NoteText = Text
+  where not it.is_blank() and it.char_count() <= 2_000, "Write a note of up to 2,000 characters."
+
+// A booking's traveler never sees this.
+pub data Note { at: Moment, by_id: Text, text: NoteText }

@@ -6,6 +6,7 @@ import ./account_mail
 import ./airlines
 import ./bookings
 import ./desk
+import ./notes
 import ./people
 import ./reset
 import ./state { database }
@@ -23,6 +24,7 @@ pub fn add(edit router: backend.Router) {
   airlines.add_routes(edit router)
   bookings.add_routes(edit router)
   desk.add_routes(edit router)
+  notes.add_routes(edit router)
   people.add_routes(edit router)
   reset.add_routes(edit router)
   backend.add_sign_out(edit router, database)

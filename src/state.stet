@@ -1,10 +1,11 @@
 // What the server saves, and the rules that it follows. Rows are held in memory, and each change is
 // synced to a log on disk before the reply is sent.
 import server/members
+import server/private_rows { Private }
 import server/saved_state
 import server/store
 import ./booking_rules { Change }
-import ./records { Action, Booking, Event }
+import ./records { Action, Booking, Event, Note }
 import ./roles { Role }
 
 // A form shows the message that follows each `where`.
@@ -40,6 +41,9 @@ pub type State {
 
   // By booking, and then in the order that they happened.
   pub events: store.Table<(Text, Int), Event> = store.Table(),
+
+  // These are keyed as events are. A note's owner is its booking.
+  pub notes: store.Table<(Text, Int), Private<Note>> = store.Table(),
 }
 
 pub State is store.Tables
@@ -76,7 +80,7 @@ pub State is saved_state.Stored {
   // nothing is saved. To add a rule, copy one of these, and test it in state.tests.
   fn rules(before: State, after: State, edit tx: saved_state.Tx) {
     // A new table won't compile until it's listed here. Give it a rule, or write `name: _`.
-    State { names, airlines, bookings, events } = after
+    State { names, airlines, bookings, events, notes } = after
 
     only_own_name = names.all_changes(before.names, (member_id, _, _) => member_id == tx.user_id)
     tx.guard_rule(
@@ -139,6 +143,17 @@ pub State is saved_state.Stored {
 
     kept_history = tx.keeps_rule("each change adds to a history that's never edited", is_recorded)
     proved require kept_history
+
+    may_note = notes.all_changes(before.notes, (key, old_note, _) => {
+      booking = bookings.get(key.0) else return false
+      is_handover = booking.is_referred and before.bookings.get(key.0)?.is_referred == false
+      old_note is none
+        and booking.traveler_id != tx.user_id
+        and (tx.role >= Role.supervisor.rank() or is_handover)
+    })
+
+    kept_notes = tx.keeps_rule("notes are only added, by a supervisor or in a handover", may_note)
+    proved require kept_notes
   }
 }
 

@@ -38,6 +38,12 @@ fn is_allowed(user_id: Str, role: Role, saved: Booking? = none, make_edit: fn(ed
   before.airlines.insert("tern", Airline { name: "Tern Air", limit: 2 })
   before.airlines.insert("auk", Airline { name: "Auk Airways", limit: 9 })
   if saved is some(booking) { save(edit before, booking) }
+  before.notes.insert(("1", 0), Private("1", Note {
+    at: Moment.epoch(),
+    by_id: "sue",
+    text: "Old",
+  }))
+
   var after = copy before
   make_edit(edit after)
   saved_state.run_rules(before, after, edit tx)
@@ -124,4 +130,12 @@ test "a referred booking is out of an agent's hands" {
 test "each change adds to a history that's never edited" {
   expect not is_allowed("al", :agent, unconfirmed(), db => db.bookings.put("1", confirmed()))
   expect not is_allowed("sue", :admin, confirmed(), db => db.events.remove(("1", 0)))
+}
+
+test "notes are only added, by a supervisor or in a handover" {
+  note = Private("1", Note { at: Moment.epoch(), by_id: "sue", text: "Hm." })
+  expect is_allowed("sue", :supervisor, confirmed(), db => db.notes.put(("1", 1), note))
+  expect not is_allowed("sue", :supervisor, confirmed(), db => db.notes.put(("1", 0), note))
+  expect not is_allowed("ann", :supervisor, confirmed(), db => db.notes.put(("1", 1), note))
+  expect not is_allowed("al", :agent, confirmed(), db => db.notes.put(("1", 1), note))
 }

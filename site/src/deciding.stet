@@ -5,6 +5,7 @@ import widgets/dialog
 import widgets/toasts
 import ../../src/desk { Review }
 import ../../src/shown { OpenRequest }
+import ./notes_card { HandOver }
 
 // This stays on the screen between requests, so it also notices one that replaces another.
 pub view Decision(review: Review) {
@@ -53,6 +54,7 @@ pub view Decision(review: Review) {
           </button>
         }
         <button on.click={await decline()}><Icon name={icons.x}/>"Decline"</button>
+        if not review.is_supervisor { <div class="end"><HandOver id={review.booking.id}/></div> }
       </div>
     } else {
       <p class="muted">"A supervisor has to decide this request. It's in their queue."</p>

@@ -1,15 +1,18 @@
 // One booking on the desk, with all that's needed to decide its request.
 import ../../src/desk { Review }
+import ../../src/notes
 import ./comparison { Comparison, Verdict }
 import ./confirming { ConfirmForm, UndoConfirmation }
 import ./deciding { Decision }
 import ./history { History }
 import ./layout { Shell }
+import ./notes_card { NotesCard }
 import ./ticket { OutcomeStatus, Ticket }
 import ./trail { DriftWarning, Trail }
 
 view ReviewScreen(id: Text) at "/desk/{id}" in Shell {
   live review = await Server.desk.review(id)
+  live written = await Server.notes.list(id)
   live booking = @review.booking
 
   <title>"Desk: {@booking.reference}"</title>
@@ -28,6 +31,7 @@ view ReviewScreen(id: Text) at "/desk/{id}" in Shell {
     </div>
     <div class="stack cards">
       if @booking.corrected is not none { <Trail booking={@booking}/> }
+      <NotesCard id={id} written={@written} may_write={@review.is_supervisor}/>
       <History entries={@booking.history}/>
     </div>
   </div>
