@@ -10,6 +10,10 @@
 .ticket-link:hover { --ticket-edge: var(--primary) }
 .cards { gap: 1.25rem }
 .quoted { padding-inline-start: .7rem; border-inline-start: 3px solid var(--border); white-space: pre-wrap; overflow-wrap: anywhere }
+.two-lines { display: grid; justify-items: start; gap: .15rem; padding-block: .3rem }
+.two-lines small { color: var(--muted-foreground) }
+.two-lines .row-link { font-weight: 600 }
+.reference { font-family: var(--ticket-font) }
 .short-form { max-width: 28rem }
 
 .sign-in { width: 100%; max-width: 24rem; margin-inline: auto }

@@ -21,7 +21,7 @@ pub fn own_booking(db: State, user: User, id: Str) -> Booking {
   fail calls.not_found("We can't find that booking.")
 }
 
-pub fn check_staff(user: User) {
+fn check_staff(user: User) {
   if user.role < Role.agent.rank() { fail calls.forbidden("This is only for the desk's staff.") }
 }
 
@@ -39,6 +39,13 @@ pub fn desk_booking(db: State, user: User, id: Str) -> Booking {
   }
 
   booking
+}
+
+// The bookings with an open request, and their ids, apart from the user's own.
+pub fn open_bookings(db: State, user: User) -> List<(Text, Booking)> {
+  check_staff(user)
+  open = db.bookings.all_by(it => it.open_since).to_list()
+  open.filter(((_, booking)) => booking.traveler_id != user.id)
 }
 
 // For a booking that came from `desk_booking`.

@@ -8,6 +8,7 @@ import ./bookings
 import ./desk
 import ./notes
 import ./people
+import ./queue
 import ./reset
 import ./state { database }
 
@@ -26,6 +27,7 @@ pub fn add(edit router: backend.Router) {
   desk.add_routes(edit router)
   notes.add_routes(edit router)
   people.add_routes(edit router)
+  queue.add_routes(edit router)
   reset.add_routes(edit router)
   backend.add_sign_out(edit router, database)
   router.background(() => account_mail.send_codes(database))

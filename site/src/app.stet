@@ -3,12 +3,14 @@
 import calls { CallError }
 import router
 import site
+import ../../src/account
 import ./layout { Layout, Shell }
 import ./account_screen
 import ./airlines_screen
 import ./booking_screen
 import ./bookings_screen
 import ./people_screen
+import ./queue_screen
 import ./reset_screens
 import ./review_screen
 import ./welcome { Welcome }
@@ -17,7 +19,11 @@ import ./welcome { Welcome }
 const config = site.Config {}
 
 view Home() at "/" in Shell {
-  task go_on { router.replace("/bookings") }
+  live me = await Server.account.me()
+
+  task go_to_first_screen {
+    router.replace(if @me.role is :traveler { "/bookings" } else { "/desk" })
+  }
 }
 
 // This takes a screen's place if there's no such address, or if a query that the screen awaits is

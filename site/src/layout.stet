@@ -36,6 +36,7 @@ pub view Shell(children: view()) in Layout {
       <a class="brand" href="/"><Icon name={icons.tickets_plane}/>"Name Desk"</a>
       <nav>
         if @me.role is not :traveler {
+          <NavLink section="desk"><Icon name={icons.inbox}/>"Desk"</NavLink>
           <NavLink section="airlines"><Icon name={icons.plane}/>"Airlines"</NavLink>
           <NavLink section="people"><Icon name={icons.users}/>"People"</NavLink>
         }

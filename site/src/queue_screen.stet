@@ -1,0 +1,99 @@
+// The desk's first screen, which has every open request.
+import locale
+import time
+import extra/data_table
+import widgets/relative_time { RelativeTime }
+import widgets/tabs
+import ../../src/queue { Waiting }
+import ../../src/stages { Stage }
+import ./layout { Shell }
+import ./request_cells { BookingCell, ChangeCell, NamesCell }
+import ./ticket { StageStatus }
+
+table Pile    | title: Str         | stage: Stage? {
+  everything  | "All"              | none
+  to_confirm  | "To confirm"       | :to_confirm
+  agents      | "For an agent"     | :for_agent
+  supervisors | "For a supervisor" | :for_supervisor
+}
+
+fn Pile.has(self, request: Waiting) -> Bool { @stage is none or @stage == request.stage }
+
+view QueueScreen(edit pile: Pile = :everything) at "/desk" in Shell {
+  live open = await Server.queue.open()
+  live in_pile = @open.filter(request => @pile.has(request))
+  live columns = [
+    data_table.column("wanted", "Requested name", cell_class: "wrap", also_shows: ["booked"]),
+    data_table.column("reference", "Booking", also_shows: ["airline"]),
+    data_table.column("change", "Change", has_data: false),
+    data_table.column("stage", "Status", searchable: false),
+    data_table.column("departs", "Flies"),
+    data_table.column("asked_at", "Asked", cell_class: "wide-only"),
+  ]
+  live table = data_table.table(@in_pile, request => request.id, @columns)
+  var now = Clock.now()
+
+  // A desk's screen stays open past midnight.
+  task keep_time {
+    loop {
+      await sleep(5m)
+      @now = Clock.now()
+    }
+  }
+
+  <title>"Open requests ({@open.size})"</title>
+  <header>
+    <hgroup>
+      <h1>"Open requests"</h1>
+      <p>"Each is measured from the name first booked. The soonest flights come first."</p>
+    </hgroup>
+    <data_table.Search table={@table}/>
+  </header>
+  <tabs.Tabs
+    id="piles"
+    aria-label="Whose turn it is"
+    items={Pile.all}
+    selected={@pile}
+    on.select={@pile = value}
+  >
+    view label(choice) {
+      "{choice.title} " <span class="badge">"{@open.count(request => choice.has(request))}"</span>
+    }
+  </tabs.Tabs>
+  <tabs.Panel id="piles" class="stack">
+    <data_table.Table
+      table={@table}
+      label="Requests"
+      class="requests"
+      empty="Nobody is waiting here."
+    >
+      view cell(request, field) {
+        match field {
+          "wanted" => <NamesCell
+            id={request.id}
+            booked={request.booked}
+            wanted={request.wanted}
+            was_corrected={request.was_corrected}
+          />
+          "reference" => <BookingCell reference={request.reference} airline={request.airline}/>
+          "change" => <ChangeCell measure={request.measure}/>
+          "stage" => <StageStatus stage={request.stage}/>
+          "departs" => <Departure day={request.departs} today={locale.local_date(@now)}/>
+          else => <RelativeTime at={request.asked_at} is_past={true}/>
+        }
+      }
+    </data_table.Table>
+    <data_table.Footer table={@table}/>
+  </tabs.Panel>
+}
+
+view Departure(day: time.Date, today: time.Date?) {
+  <span class="departure">
+    match today.map(it => day.day_number() - it.day_number()) {
+      some(0) => <span class="badge danger">"Today"</span>
+      some(1) => <span class="badge warning">"Tomorrow"</span>
+      some(days) if days < 0 => <span class="muted">"Departed"</span>
+      else => "{locale.date(day)}"
+    }
+  </span>
+}

@@ -1,0 +1,48 @@
+import test_tabs { css }
+import server/scenarios { wait }
+import ./bookings { NewBooking }
+import ./helpers { Cast, wording }
+import ./main { play }
+
+with scenarios, test_tabs
+
+fn flying(cast: Cast, booked: Str, wanted: Str, day: Int) -> Text {
+  booking = cast.new_booking(booked, wanted, "MARCH{day}")
+  departs = "2027-03-{day.zero_pad(2)}"
+  cast.ann.send(Server.bookings.add(NewBooking { ..booking, wording: wording(wanted, departs) }))
+}
+
+test "the queue has the open requests by flight, each with its label and in its pile" {
+  play(() => {
+    cast = Cast()
+    cast.confirm(flying(cast, "Ann/Lee", "Ann May/Lee", 20))
+    cast.confirm(flying(cast, "Li/Zhang", "Bo/Zhang", 3))
+    _ = flying(cast, "Chen/Wei", "Wei/Chen", 1)
+    cast.confirm(flying(cast, "Jon/Berg", "John/Berg", 2))
+    cast.withdraw(flying(cast, "Eva/Ek", "Eve/Ek", 4))
+    wait(24h)
+
+    tab = cast.al.open_tab("/")
+    expect tab.texts(css(".row-link")) == ["Wei Chen", "John Berg", "Bo Zhang", "Ann May Lee"]
+    expect tab.texts(css(".departure")) == ["Departed", "Today", "Tomorrow", "Mar 20, 2027"]
+    expect tab.texts(css(".two-lines .badge"))
+      == ["Small spelling fix", "Larger change", "Added middle name"]
+    expect tab.texts(css(".tally"))
+      == ["1 edit, limit 3", "2 edits, limit 3", "No letters respelled"]
+    expect tab.texts(css("[role=tab] .badge")) == ["4", "1", "2", "1"]
+    tab.click("For a supervisor 1")
+    expect tab.texts(css(".row-link")) == ["Bo Zhang"]
+    tab.click("Bo Zhang")
+    expect tab.has_text(css(".verdict"), "it rewrites more than half of a name")
+  })
+}
+
+test "a supervisor's own request is only in their colleagues' queues" {
+  play(() => {
+    cast = Cast()
+    _ = cast.sue.send(Server.bookings.add(cast.new_booking("Su/Lee", "Sue/Lee")))
+    expect cast.sue.open_tab("/desk").is_visible("Nobody is waiting here.")
+    expect cast.al.open_tab("/desk").is_visible("Sue Lee")
+    expect cast.ann.open_tab("/desk").is_visible("This is only for the desk's staff.")
+  })
+}
