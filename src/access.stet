@@ -48,6 +48,13 @@ pub fn open_bookings(db: State, user: User) -> List<(Text, Booking)> {
   open.filter(((_, booking)) => booking.traveler_id != user.id)
 }
 
+// The keys of the events that closed a request, oldest first, apart from the user's own.
+pub fn closing_keys(db: State, user: User) -> List<(Text, Int)> {
+  check_staff(user)
+  own = db.bookings.all_with_key(it => it.traveler, user.id).keys()
+  db.events.all_by(it => it.closed_at).keys().filter(((id, _)) => not own.has(id))
+}
+
 // For a booking that came from `desk_booking`.
 pub fn may_decide(db: State, user: User, booking: Booking) -> Bool {
   is_supervisor(user) or stages.stage_of(db, booking) is not :for_supervisor

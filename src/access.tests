@@ -69,8 +69,8 @@ fn set_up_users(name: Str) -> Customer {
     people: [user],
     staff: [copy admin, copy clerk],  // They may see every user's data.
     staff_only: [
-      "/_calls/desk/*", "/_calls/queue/*", "/_calls/notes/*", "/_calls/people/*",
-      "/_calls/airlines/add", "/_calls/airlines/update",
+      "/_calls/desk/*", "/_calls/archive/*", "/_calls/queue/*", "/_calls/notes/*",
+      "/_calls/people/*", "/_calls/airlines/add", "/_calls/airlines/update",
     ],
     refused: [(signed_out, "/_calls/account/me"), (clerk, only_for_admins)],
     leavers: [(leaver, admin.new_call(Server.people.set_disabled(leaver_id, true)))],

@@ -4,6 +4,7 @@ import server/http
 import ./account
 import ./account_mail
 import ./airlines
+import ./archive
 import ./bookings
 import ./desk
 import ./notes
@@ -23,6 +24,7 @@ pub fn config() -> http.Config {
 pub fn add(edit router: backend.Router) {
   account.add_routes(edit router)
   airlines.add_routes(edit router)
+  archive.add_routes(edit router)
   bookings.add_routes(edit router)
   desk.add_routes(edit router)
   notes.add_routes(edit router)

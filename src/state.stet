@@ -33,6 +33,14 @@ pub BookingIndexes is store.Indexes<Text, Booking> {
   }
 }
 
+pub data EventIndexes { closed_at: store.Index<Moment> }
+
+pub EventIndexes is store.Indexes<(Text, Int), Event> {
+  fn add_keys(edit self, _key: (Text, Int), event: Event) {
+    if event.action is :closed(_) { @closed_at.add(event.at) }
+  }
+}
+
 pub type State {
   // By user id. Show these to others, and not email addresses.
   pub names: store.Table<Text, UserName> = store.Table(),
@@ -40,7 +48,7 @@ pub type State {
   pub bookings: store.Table<Text, Booking, store.InMemory, BookingIndexes> = store.Table(),
 
   // By booking, and then in the order that they happened.
-  pub events: store.Table<(Text, Int), Event> = store.Table(),
+  pub events: store.Table<(Text, Int), Event, store.InMemory, EventIndexes> = store.Table(),
 
   // These are keyed as events are. A note's owner is its booking.
   pub notes: store.Table<(Text, Int), Private<Note>> = store.Table(),

@@ -7,6 +7,7 @@ import ../../src/account
 import ./layout { Layout, Shell }
 import ./account_screen
 import ./airlines_screen
+import ./archive_screen
 import ./booking_screen
 import ./bookings_screen
 import ./people_screen

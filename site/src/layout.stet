@@ -37,6 +37,7 @@ pub view Shell(children: view()) in Layout {
       <nav>
         if @me.role is not :traveler {
           <NavLink section="desk"><Icon name={icons.inbox}/>"Desk"</NavLink>
+          <NavLink section="closed"><Icon name={icons.archive}/>"Closed"</NavLink>
           <NavLink section="airlines"><Icon name={icons.plane}/>"Airlines"</NavLink>
           <NavLink section="people"><Icon name={icons.users}/>"People"</NavLink>
         }

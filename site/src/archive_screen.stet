@@ -1,0 +1,68 @@
+// The requests that have been decided or withdrawn, to search through.
+import locale
+import extra/data_table { DataTable, Query }
+import ../../src/archive
+import ./layout { Shell }
+import ./request_cells { BookingCell, ChangeCell, NamesCell }
+import ./ticket { OutcomeStatus }
+
+view ArchiveScreen(
+  edit search: Text = "",
+  edit filter: Text = "",
+  edit sort: Text = "",
+  edit page: Int = 1,
+  edit page_size: Int = 25,
+) at "/closed" in Shell {
+  live query = Query {
+    search: @search,
+    filter: @filter,
+    sort: @sort,
+    page: @page,
+    page_size: @page_size,
+  }
+
+  live found = await Server.archive.list(Query {
+    search: @search,
+    filter: @filter,
+    sort: @sort,
+    page: @page,
+    page_size: @page_size,
+  })
+
+  live columns = [
+    data_table.column("wanted", "Requested name", sortable: false, cell_class: "wrap"),
+    data_table.column("reference", "Booking", sortable: false),
+    data_table.column("change", "Change", has_data: false),
+    data_table.column("outcome", "Outcome", sortable: false, filter: true),
+    data_table.column("at", "Closed"),
+  ]
+  live table = data_table.table(
+    @found.rows,
+    row => "{row.booking_id}/{row.number}",
+    @columns,
+    @query,
+    default_sort: "-at",
+    server_total: @found.total,
+    is_loading: @found.query != @query,
+    on.query: (@search, @filter, @sort, @page, @page_size) = value.parts(),
+  )
+
+  <title>"Closed requests"</title>
+  <hgroup>
+    <h1>"Closed requests"</h1>
+    <p>"Each keeps the count and the limit that it was closed with."</p>
+  </hgroup>
+  <DataTable table={@table} label="Requests" empty="No request has been closed yet.">
+    view cell(row, field) {
+      match field {
+        "wanted" => <NamesCell id={row.booking_id} booked={row.booked} wanted={row.wanted}/>
+        "reference" => <BookingCell reference={row.reference} airline={row.airline}/>
+        "change" => <ChangeCell measure={row.measure}/>
+        "outcome" => <OutcomeStatus outcome={row.outcome}/>
+        else => <div class="two-lines">
+          {locale.date_time(row.at)}<small class="closer">"by {row.by}"</small>
+        </div>
+      }
+    }
+  </DataTable>
+}

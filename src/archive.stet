@@ -1,0 +1,61 @@
+// The requests that have been decided or withdrawn. These only grow, so they're sent in pages.
+import fields
+import text_search
+import extra/data_table { Query, ServerPage }
+import server/backend { User }
+import ../share/changes { Measure }
+import ./access
+import ./account
+import ./records { Outcome }
+import ./state { State }
+
+pub data ClosedRequest {
+  booking_id: Text,
+  number: Int,  // its place in the booking's history
+  reference: Text,
+  airline: Text,
+  booked: Text,
+  wanted: Text,
+  measure: Measure?,
+  outcome: Outcome,
+  by: Text,
+  at: Moment,
+}
+
+pub ClosedRequest is fields.Fields
+
+export query list(user: User, db: State, query: Query) -> ServerPage<ClosedRequest> {
+  (words, outcomes) = (query.search_words(), query.filter_values("outcome"))
+  var keys = access.closing_keys(db, user)
+  if query.is_filtered() {
+    keys.retain(key => describe(db, key).matches(words, outcomes))
+  }
+
+  if query.order("-at").is_descending { keys.reverse() }
+  page = query.page_of(keys)
+  ServerPage { rows: page.rows.map(key => describe(db, key)), total: page.total, query: page.query }
+}
+
+fn ClosedRequest.matches(self, words: [Text], outcomes: [Text]) -> Bool {
+  if not outcomes.is_empty() and not outcomes.has(@outcome.name) { return false }
+  text = text_search.fold("{@reference} {@airline} {@booked} {@wanted} {@by}")
+  words.all(word => text.contains(word))
+}
+
+fn describe(db: State, key: (Text, Int)) -> ClosedRequest {
+  booking = db.bookings.get(key.0) else panic("a booking is never removed")
+  event = db.events.get(key) else panic("an event is never removed")
+  :closed(closing) = event.action else panic("only closings are indexed")
+  ClosedRequest {
+    booking_id: key.0,
+    number: key.1,
+    reference: booking.reference,
+    airline: db.airline_of(booking).name,
+    booked: closing.booked.full(),
+    wanted: closing.wanted.full(),
+    measure: closing.measure,
+    outcome: closing.outcome,
+    by: account.name_of(db, event.by_id),
+    at: event.at,
+  }
+}
