@@ -1,6 +1,7 @@
 // Ends a request, whether it's approved, declined or withdrawn.
 import calls
 import server/backend { Tx }
+import ./decision_mail
 import ./records { Booking, Closing, Message, Outcome, Request }
 import ./stages
 import ./state { State }
@@ -26,4 +27,7 @@ pub fn close(
 
   closing = Closing { outcome, booked: booking.booked_name(), wanted, measure, reply }
   db.record(tx, id, closed, :closed(closing))
+  if outcome is not :withdrawn {
+    decision_mail.add(edit tx, id, booking, is_approved: outcome is :approved)
+  }
 }

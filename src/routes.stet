@@ -6,6 +6,7 @@ import ./account_mail
 import ./airlines
 import ./archive
 import ./bookings
+import ./decision_mail
 import ./desk
 import ./notes
 import ./people
@@ -34,6 +35,7 @@ pub fn add(edit router: backend.Router) {
   backend.add_sign_out(edit router, database)
   router.background(() => account_mail.send_codes(database))
   router.background(() => account_mail.send_links(database))
+  router.background(() => decision_mail.send_all())
 }
 
 // Says who sent each request.
