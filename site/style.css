@@ -9,6 +9,9 @@
 .ticket-link { color: inherit; text-decoration: none }
 .ticket-link:hover { --ticket-edge: var(--primary) }
 .cards { gap: 1.25rem }
+.cards h2 { overflow-wrap: anywhere }
+.cards .alert { max-width: none }
+form > * + hgroup { margin-top: .75rem }
 .quoted { padding-inline-start: .7rem; border-inline-start: 3px solid var(--border); white-space: pre-wrap; overflow-wrap: anywhere }
 .two-lines { display: grid; justify-items: start; gap: .15rem; padding-block: .3rem }
 .two-lines small { color: var(--muted-foreground) }

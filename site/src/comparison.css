@@ -33,12 +33,13 @@
 .mark-same { color: #f2f6fc }
 .mark-gap { background: none; box-shadow: inset 0 0 0 1px #2b4169 }
 .mark-added { --lit: #6ee7a8 }
-.mark-removed { --lit: #ff9b91; text-decoration: line-through }
+.mark-removed { --lit: #ff9b91 }
 .mark-replaced { --lit: #ffcd4d }
 .mark-swapped, .mark-earlier { --lit: #7fd1ff }
 .mark-later { --lit: #d2b4ff }
 
 .verdict { display: grid; gap: .6rem }
+.verdict p { margin: 0 }
 .verdict :global(.badge) { font-size: .9rem; padding: .25rem .7rem }
 .edits { display: flex; flex-wrap: wrap; gap: .4rem; margin: 0; padding: 0; list-style: none; counter-reset: edit }
 .edits li { margin: 0; padding: .15rem .55rem; border: 1px solid var(--border); border-radius: 99px; font-size: .85rem }

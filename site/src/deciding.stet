@@ -54,7 +54,7 @@ pub view Decision(review: Review) {
           </button>
         }
         <button on.click={await decline()}><Icon name={icons.x}/>"Decline"</button>
-        if not review.is_supervisor { <div class="end"><HandOver id={review.booking.id}/></div> }
+        if not review.is_supervisor { <HandOver id={review.booking.id}/> }
       </div>
     } else {
       <p class="muted">"A supervisor has to decide this request. It's in their queue."</p>

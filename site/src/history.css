@@ -1,6 +1,7 @@
 .timeline { margin: 0; padding: 0; list-style: none; overflow-wrap: anywhere }
 .timeline li { position: relative; display: grid; gap: .15rem; margin: 0; margin-inline-start: .3rem; padding-block-end: 1rem; padding-inline-start: 1.1rem }
 .timeline li:last-child { padding-block-end: 0 }
+.timeline p { margin: 0 }
 .timeline small { color: var(--muted-foreground) }
 .happening { font-weight: 500 }
 

@@ -47,7 +47,7 @@ view QueueScreen(edit pile: Pile = :everything) at "/desk" in Shell {
       <h1>"Open requests"</h1>
       <p>"Each is measured from the name first booked. The soonest flights come first."</p>
     </hgroup>
-    <data_table.Search table={@table}/>
+    <div><data_table.Search table={@table}/></div>
   </header>
   <tabs.Tabs
     id="piles"
@@ -61,12 +61,7 @@ view QueueScreen(edit pile: Pile = :everything) at "/desk" in Shell {
     }
   </tabs.Tabs>
   <tabs.Panel id="piles" class="stack">
-    <data_table.Table
-      table={@table}
-      label="Requests"
-      class="requests"
-      empty="Nobody is waiting here."
-    >
+    <data_table.Table table={@table} label="Requests" empty="Nobody is waiting here.">
       view cell(request, field) {
         match field {
           "wanted" => <NamesCell

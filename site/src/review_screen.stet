@@ -22,16 +22,21 @@ view ReviewScreen(id: Text) at "/desk/{id}" in Shell {
       <p>"From the account of {@review.traveler}"</p>
     </hgroup>
     if @review.is_supervisor { <UndoConfirmation review={@review}/> }
+    if @booking.request is none {
+      <a class="button primary" href="/desk">"Back to open requests"</a>
+    }
   </header>
   <div class="workbench">
     <div class="stack cards">
       <Ticket booking={@booking}/>
       <Findings review={@review}/>
+    </div>
+    <div class="stack cards beside">
       <Decision review={@review}/>
+      <NotesCard id={id} written={@written} may_write={@review.is_supervisor}/>
     </div>
     <div class="stack cards">
       if @booking.corrected is not none { <Trail booking={@booking}/> }
-      <NotesCard id={id} written={@written} may_write={@review.is_supervisor}/>
       <History entries={@booking.history}/>
     </div>
   </div>
