@@ -3,8 +3,8 @@
 ## Open questions
 The brief leaves these open. Each has the answer that the app gives today.
 
-- **Where do bookings come from?** The app has no link to a reservation system. A traveler types the booking's reference, airline and name, and an agent confirms them against the reservation.
-- **What about a booking with several passengers?** A reference stands for one passenger. A party needs a reference each, such as their ticket numbers.
+- **Where do bookings come from?** The app has no link to a reservation system. A traveler types the booking's reference, airline and name, and an agent confirms them against the reservation, and checks that it belongs to the traveler's email address. Staff pass an approved name on to the airline themselves.
+- **What about a booking with several passengers?** A reference stands for one passenger. A party needs a reference each, such as their ticket numbers. References are taken never to be reused.
 - **Do a swap and a middle name count against the airline's limit?** No, since no letter of the booked name is respelled. But either one together with any other change is a larger change.
 - **Is every change within the limit small?** No. Two edits turn Li into Bo, so a spelling fix may not rewrite more than half of the given names, or of the family name.
 - **May agents read a supervisor's notes?** Yes. The brief hides them only from travelers.
@@ -15,6 +15,7 @@ The brief leaves these open. Each has the answer that the app gives today.
 - A **traveler** sees only their own bookings. They ask for a correction, and can reword or withdraw it until it's decided.
 - An **agent** sees everyone's requests, confirms the name first booked, approves or declines the simple cases, and can hand one to a supervisor.
 - A **supervisor** also decides the rest, writes notes, and sets each airline's limit.
+- All staff see who has an account, and can invite travelers and disable anyone of a lower rank.
 - An **admin** also gives out the roles.
 - On a booking of their own, staff are only travelers.
 
@@ -36,7 +37,7 @@ The brief leaves these open. Each has the answer that the app gives today.
 - An added middle name is one new word after the first given name. A second one is a larger change.
 - An airline's limit is 0 to 9 edits. A new limit applies at once to open requests, and a closed one keeps the count and the limit that it was closed with.
 - A reference is 5 to 15 letters and digits, in either case. It's held while it has an open request, and for as long as it's confirmed. Anyone else who enters it is told that it's held, and nothing more.
-- An agent may decline a request whose booking they can't confirm, which frees its reference.
+- An agent may decline a request whose booking they can't confirm, which frees its reference. If another account enters it later, the desk is shown both.
 - A request that's declined has a reason, which the traveler sees.
 - A booking that's handed to the supervisors stays with them until one of them approves a request on it, so withdrawing and asking again doesn't get it back to an agent.
 - A request can't be made for a day that's over everywhere on Earth. One that's already open is marked as departed, and can still be decided.

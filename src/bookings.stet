@@ -92,7 +92,8 @@ fn open_request(edit db: State, tx: Tx, id: Str, booking: Booking, wording: Word
     fail calls.invalid("This booking already has an open request. Change that one instead.")
   }
 
-  if db.bookings.find(it => it.reference, booking.reference) is some((holder, _)) and holder != id {
+  if db.bookings.find(it => it.held_reference, booking.reference) is some((holder, _))
+      and holder != id {
     fail calls.invalid(
       "Another account has brought us this booking. If it's yours, please contact support."
     )

@@ -7,7 +7,7 @@ import ./account
 import ./closing
 import ./records { Booking, Message }
 import ./shown { ShownBooking }
-import ./state { State }
+import ./state { database, State }
 
 // All that a decision rests on. The page sends back the one that it showed.
 pub data Basis { id: Text, revision: Int, original: Name?, limit: Int, is_referred: Bool }
@@ -20,20 +20,29 @@ pub data Review {
   basis: Basis,
   traveler: Text,
   stated: Name,
+  other_attempts: List<Text>,  // the ids under which other accounts have entered this reference
   may_decide: Bool,
   is_supervisor: Bool,
 }
 
 export query review(user: User, db: State, id: Text) -> Review {
   booking = access.desk_booking(db, user, id)
+  attempts = db.bookings.all_with_key(it => it.reference, booking.reference).keys()
   Review {
     booking: shown.show(db, id, booking),
     basis: basis_of(db, id, booking),
     traveler: account.name_of(db, booking.traveler_id),
     stated: booking.stated,
+    other_attempts: attempts.filter(other => other != id),
     may_decide: access.may_decide(db, user, booking),
     is_supervisor: access.is_supervisor(user),
   }
+}
+
+// An agent compares this with the reservation's, since anyone can type in a reference.
+export query traveler_email(user: User, id: Text) -> Text {
+  booking = access.desk_booking(database.state(), user, id)
+  database.members().get(booking.traveler_id)?.name else fail calls.not_found()
 }
 
 // The airline is confirmed too, or a traveler could pick the one with the highest limit.

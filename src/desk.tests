@@ -1,5 +1,6 @@
 import calls { Edit }
 import tasks
+import test_tabs
 import server/scenarios { kill, start }
 import ../share/changes { Measure }
 import ../share/names { named }
@@ -151,5 +152,18 @@ test "travelers can't work the desk, and nor can staff on a booking of their own
     cast.al.send(confirming)
     expect cast.approve(owner, id) fails e and e.kind is :forbidden
     expect owner.send(Server.desk.undo_confirmation(cast.seen(id))) fails e and e.kind is :forbidden
+  })
+}
+
+test "an agent sees whose account is asking, and who else has tried the reference" with test_tabs {
+  play(() => {
+    cast = Cast()
+    cast.withdraw(cast.ask("Jon/Lee", "John/Lee"))
+    id = joined("bo").send(Server.bookings.add(cast.new_booking("Jon/Lee", "Bo/Lee")))
+    tab = cast.al.open_tab("/desk/{id}")
+    expect tab.is_visible("From the account of bo, bo@example.com")
+    tab.click("See their request")
+    expect tab.is_visible("From the account of ann, ann@example.com")
+    expect cast.ann.send(Server.desk.traveler_email(id)) fails e and e.kind is :forbidden
   })
 }

@@ -22,13 +22,15 @@ pub data Airline { name: AirlineName, limit: EditLimit }
 pub data BookingIndexes {
   traveler: store.Index<Text>,
   reference: store.Index<Text>,
+  held_reference: store.Index<Text>,
   open_since: store.Index<Moment>,
 }
 
 pub BookingIndexes is store.Indexes<Text, Booking> {
   fn add_keys(edit self, _id: Text, booking: Booking) {
     @traveler.add(booking.traveler_id)
-    if booking.holds_reference() { @reference.add_unique(booking.reference) }
+    @reference.add(booking.reference)
+    if booking.holds_reference() { @held_reference.add_unique(booking.reference) }
     if booking.request is some(request) { @open_since.add(request.asked_at) }
   }
 }

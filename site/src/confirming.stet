@@ -24,7 +24,7 @@ pub view ConfirmForm(booking: ShownBooking, wanted: Name) {
     <hgroup>
       <h3>"Confirm the name first booked"</h3>
       <p>
-        "This is what the traveler told us. Look up {booking.reference} in the reservation system, and put right anything that differs. All edits will be counted from this name."
+        "This is what the traveler told us. Look up {booking.reference} in the reservation system, check that it belongs to their email address, and put right anything that differs. All edits will be counted from this name."
       </p>
     </hgroup>
     <NameFields which="Booked" name={edit @draft.name}/>

@@ -13,13 +13,14 @@ import ./trail { DriftWarning, Trail }
 view ReviewScreen(id: Text) at "/desk/{id}" in Shell {
   live review = await Server.desk.review(id)
   live written = await Server.notes.list(id)
+  live email = await Server.desk.traveler_email(id)
   live booking = @review.booking
 
   <title>"Desk: {@booking.reference}"</title>
   <header>
     <hgroup>
       <h1>"Booking {@booking.reference}"</h1>
-      <p>"From the account of {@review.traveler}"</p>
+      <p>"From the account of {@review.traveler}, {@email}"</p>
     </hgroup>
     if @review.is_supervisor { <UndoConfirmation review={@review}/> }
     if @booking.request is none {
@@ -29,6 +30,14 @@ view ReviewScreen(id: Text) at "/desk/{id}" in Shell {
   <div class="workbench">
     <div class="stack cards">
       <Ticket booking={@booking}/>
+      for other in @review.other_attempts {
+        <p class="alert warning">
+          <span>
+            "Another account has also entered this reference. "
+            <a href="/desk/{other}">"See their request"</a>
+          </span>
+        </p>
+      }
       <Findings review={@review}/>
     </div>
     <div class="stack cards beside">
