@@ -1,5 +1,6 @@
 import test_tabs { css }
 import server/scenarios { wait }
+import ./account { signed_in }
 import ./bookings { NewBooking }
 import ./helpers { Cast, wording }
 import ./main { play }
@@ -44,5 +45,13 @@ test "a supervisor's own request is only in their colleagues' queues" {
     expect cast.sue.open_tab("/desk").is_visible("Nobody is waiting here.")
     expect cast.al.open_tab("/desk").is_visible("Sue Lee")
     expect cast.ann.open_tab("/desk").is_visible("This is only for the desk's staff.")
+  })
+}
+
+test "a new desk leads its admin to the airlines" {
+  play(() => {
+    tab = signed_in("admin").open_tab("/")
+    tab.click("adds an airline")
+    expect tab.is_visible("Add an airline")
   })
 }

@@ -4,6 +4,7 @@ import time
 import extra/data_table
 import widgets/relative_time { RelativeTime }
 import widgets/tabs
+import ../../src/airlines
 import ../../src/queue { Waiting }
 import ../../src/stages { Stage }
 import ./layout { Shell }
@@ -21,6 +22,7 @@ fn Pile.has(self, request: Waiting) -> Bool { @stage is none or @stage == reques
 
 view QueueScreen(edit pile: Pile = :everything) at "/desk" in Shell {
   live open = await Server.queue.open()
+  live listing = await Server.airlines.list()
   live in_pile = @open.filter(request => @pile.has(request))
   live columns = [
     data_table.column("wanted", "Requested name", cell_class: "wrap", also_shows: ["booked"]),
@@ -49,6 +51,14 @@ view QueueScreen(edit pile: Pile = :everything) at "/desk" in Shell {
     </hgroup>
     <div><data_table.Search table={@table}/></div>
   </header>
+  if @listing.airlines.is_empty() {
+    <p class="alert warning">
+      <span>
+        "Travelers can't ask for anything until a supervisor "
+        <a href="/airlines">"adds an airline"</a> "."
+      </span>
+    </p>
+  }
   <tabs.Tabs
     id="piles"
     aria-label="Whose turn it is"
