@@ -48,3 +48,8 @@ test "two small fixes can add up to a larger change" {
   expect judge("Mario/Larson", "Marco/Carson") == (:spelling, 2)
   expect judge("Maria/Larsen", "Marco/Carson") == (:larger, 4)
 }
+
+test "the longest names are measured too" {
+  (long, other) = ("ß".repeat(60), "æ".repeat(60))  // Each is two letters on a ticket.
+  expect judge("{long}/{long}", "{other}/{other}", limit: 9) == (:larger, 240)
+}

@@ -11,8 +11,7 @@ import ./main { play }
 import ./people { invited }
 
 // This fails if a user can see or change what's another's, or use what's only for staff. It finds
-// each export by itself, so keep it when you replace the example. If the app is meant to share
-// something, list that here.
+// each export by itself. If the app is meant to share something, list that here.
 test "each route keeps users apart" with scenarios {
   set_time_limit(5m)
   access_test.run(play, set_up_users, [
@@ -47,6 +46,12 @@ const only_for_admins = """
   /_calls/people/set_disabled
   """
 
+const only_for_supervisors = """
+  /_calls/airlines/* /_calls/notes/* /_calls/desk/* except /_calls/airlines/list /_calls/notes/list
+  /_calls/notes/refer /_calls/desk/review /_calls/desk/traveler_email /_calls/desk/confirm
+  /_calls/desk/approve /_calls/desk/decline
+  """
+
 // This is called for each of two users, on one server. If the test can't make an export work, it
 // prints a line to add here, and a release waits for that.
 fn set_up_users(name: Str) -> Customer {
@@ -72,7 +77,12 @@ fn set_up_users(name: Str) -> Customer {
       "/_calls/desk/*", "/_calls/archive/*", "/_calls/queue/*", "/_calls/notes/*",
       "/_calls/people/*", "/_calls/airlines/add", "/_calls/airlines/update",
     ],
-    refused: [(signed_out, "/_calls/account/me"), (clerk, only_for_admins)],
+    refused: [
+      (signed_out, "/_calls/account/me"),
+      (copy clerk, only_for_admins),
+      (clerk, only_for_supervisors),
+      (invited("boss-{name}", :supervisor).0, only_for_admins),
+    ],
     leavers: [(leaver, admin.new_call(Server.people.set_disabled(leaver_id, true)))],
   }
 }

@@ -167,3 +167,16 @@ test "an agent sees whose account is asking, and who else has tried the referenc
     expect cast.ann.send(Server.desk.traveler_email(id)) fails e and e.kind is :forbidden
   })
 }
+
+test "an approval is saved once, even if the server crashes or its disk fails" {
+  set_time_limit(5m)
+  play(() => {
+    cast = Cast()
+    id = cast.confirmed("Jon/Lee", "John/Lee")
+    same_call = cast.al.with_header("idempotency-key", "approval")
+    approving = Server.desk.approve(cast.seen(id), "")
+    _ = simulate(() => same_call.post_call(approving))
+    same_call.send(approving)
+    expect cast.booking(id).corrected == named("John/Lee") and cast.booking(id).history.size == 3
+  })
+}

@@ -82,5 +82,8 @@ test "a traveler can't tell why their booking was handed over" {
       () => cast.al.post_call(Server.notes.refer(id, "His sister?")),
       () => cast.al.post_call(Server.notes.refer(id, "I'm new, and would like a second opinion.")),
     )
+
+    expect cast.approve(cast.ann, id) fails e and e.kind is :forbidden
+    expect cast.decline(cast.ann, id, "No.") fails e and e.kind is :forbidden
   })
 }
