@@ -27,6 +27,7 @@ test "closed requests are listed newest first, with the limit that applied then"
 
     tab = cast.al.open_tab("/closed")
     expect tab.texts(css(".row-link")) == ["Eve Ek", "Bo Zhang", "Zoë Müller"]
+    expect tab.texts(css(".row-link + small"))[2] == "First booked as Zoe Muler"
     expect tab.texts(css("td .status")) == ["Withdrawn", "Declined", "Approved"]
     expect tab.texts(css(".closer")) == ["by ann", "by sue", "by al"]
     expect tab.texts(css(".tally")) == ["2 edits, limit 3", "1 edit, limit 3"]

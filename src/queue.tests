@@ -55,3 +55,14 @@ test "a new desk leads its admin to the airlines" {
     expect tab.is_visible("Add an airline")
   })
 }
+
+test "a second request is listed beside the name first booked, and flagged" {
+  play(() => {
+    cast = Cast()
+    id = cast.confirmed("Jon/Lee", "John/Lee")
+    cast.approve(cast.al, id)
+    cast.ask_again(id, "John/Lea")
+    tab = cast.al.open_tab("/desk")
+    expect tab.texts(css(".row-link + small")) == ["First booked as Jon Lee · corrected before"]
+  })
+}

@@ -52,3 +52,19 @@ test "someone else's link to a booking shows nothing of it" {
     expect joined("bo").open_tab("/bookings/{id}").is_visible("We can't find that booking.")
   })
 }
+
+test "a second request is shown against the name first booked, as it's typed and once it's sent" {
+  play(() => {
+    cast = Cast()
+    id = cast.confirmed("Jon/Lee", "John/Lee")
+    cast.approve(cast.al, id)
+    tab = cast.ann.open_tab("/bookings/{id}")
+    tab.click("Ask for another correction")
+    tab.type("Correct family name", "Lees")
+    tab.type("Date of your next flight", "2027-03-09")
+    expect tab.texts(css(".mark-added")) == ["H", "S"]
+    tab.click("Send request")
+    expect tab.texts(css(".mark-added")) == ["H", "S"]
+    expect tab.texts(css(".tally")) == ["2 edits, limit 3"]
+  })
+}

@@ -109,3 +109,14 @@ test "a supervisor undoes a confirmation and declines, and the traveler reads wh
       .has_text(css(".answer"), "We can't find that reservation.")
   })
 }
+
+test "there's no warning if corrections stay within the limit, or if the last is large by itself" {
+  play(() => {
+    cast = Cast()
+    id = cast.confirmed("Jon/Lee", "John/Lee")
+    cast.approve(cast.al, id)
+    cast.ask_again(id, each("John/Lees", "Sofia/Keller"))
+    tab = cast.al.open_tab("/desk/{id}")
+    expect tab.count(css(".verdict")) == 1 and tab.count(css(".drift")) == 0
+  })
+}
