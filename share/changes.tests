@@ -18,6 +18,7 @@ test "a swap can't hide anything else" {
 
 test "one new name after the first is a middle name, whatever the limit" {
   expect judge("Ann/Lee", "Ann Margaret/Lee", limit: 0) == (:middle_name, 0)
+  expect judge("John/Smith", "John Paul/Smith") == (:middle_name, 0)
   expect judge("Ann May/Lee", each("Ann Rose May/Lee", "Ann May Rose/Lee")) == (:middle_name, 0)
 }
 
@@ -41,6 +42,32 @@ test "a name that's mostly replaced is a larger change, even within the limit" {
   expect judge("Li/Zhang", "Bo/Zhang") == (:larger, 2)
   expect judge("Daniel/Kim", "Daniel/Lam") == (:larger, 2)
   expect judge("Li/Zhang", "Lu/Zhang") == (:spelling, 1)
+}
+
+test "a word that's mostly replaced is a larger change, whatever stands beside it" {
+  expect judge("Tim James/Smith", "Bob James/Smith") == (:larger, 3)
+  expect judge("Wei Ming/Li", "Jun Ming/Li") == (:larger, 3)
+  expect judge("Wei-Ming/Li", "Jun-Ming/Li") == (:larger, 3)
+  expect judge("Ana/Li Garcia", "Ana/Wu Garcia") == (:larger, 2)
+}
+
+test "a word that's added or dropped is a larger change, even within the limit" {
+  expect judge("John/Smith", "John/Smith Jr") == (:larger, 3)
+  expect judge("Jonathon/Smith", "Jonathan J/Smith") == (:larger, 3)
+  expect judge("Ann Jo/Lee", "Ann/Lee") == (:larger, 3)
+  expect judge("Li James/Smith", "Bojames/Smith") == (:larger, 3)
+}
+
+test "up to half of each word may be respelled" {
+  expect judge("Jhon Paul/Smyth", "John Paul/Smith") == (:spelling, 2)
+  expect judge("Li Ming/Zhang", "Lu Ming/Zhang") == (:spelling, 1)
+  expect judge("Mario/Rossi Jr", each("Maria/Rossi Jr", "Mario/Rossi Sr")) == (:spelling, 1)
+}
+
+test "words may be split or joined, if that's all that happens to their part of the name" {
+  expect judge("Johnpaul/Smyth", "John Paul/Smith") == (:spelling, 2)
+  expect judge("Mary Ann/O Brien", "Mary-Ann/O'Brien") == (:spelling, 2)
+  expect judge("Johnpaul/Smith", "John Pual/Smith") == (:larger, 2)
 }
 
 test "two small fixes can add up to a larger change" {

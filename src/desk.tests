@@ -25,6 +25,17 @@ test "an agent approves each kind of simple case, but only once the name is conf
   })
 }
 
+test "only a supervisor approves a new first name, even beside an unchanged middle name" {
+  play(() => {
+    cast = Cast()
+    id = cast.confirmed("Tim James/Smith", "Bob James/Smith")
+    expect cast.approve(cast.al, id) fails e and e.kind is :forbidden
+    expect cast.booking(id).request?.measure == Measure { label: :larger, edits: 3, limit: 3 }
+    cast.approve(cast.sue, id)
+    expect cast.booking(id).corrected == named("Bob James/Smith")
+  })
+}
+
 test "small corrections add up, even across a restart, until a supervisor has to decide" {
   play(() => {
     cast = Cast()

@@ -54,6 +54,19 @@ test "corrections that add up are called out, and only a supervisor gets the but
   })
 }
 
+test "corrections that add up to another first name are called out, even within the limit" {
+  play(() => {
+    cast = Cast()
+    id = cast.confirmed("Jan James/Smith", "Jon James/Smith")
+    cast.approve(cast.al, id)
+    cast.ask_again(id, "Ron James/Smith")
+    tab = cast.al.open_tab("/desk/{id}")
+    expect tab.is_visible("Larger change") and not tab.is_visible("Approve")
+    expect tab.texts(css(".verdict .tally")) == ["2 edits, limit 3"]
+    expect tab.has_text(css(".drift"), "Jon James Smith, but it's 2 edits from Jan James Smith")
+  })
+}
+
 test "Approve is stopped once if a new wording has just appeared on the screen" {
   play(() => {
     cast = Cast()
