@@ -1,6 +1,6 @@
 // Tells a typo from another traveler.
 import ./edits
-import ./names { Name, letters, words }
+import ./names { Name, bare_letters, letters, spelled_words, words }
 
 pub table Label | title: Str {
   swapped_order | "Swapped name order"
@@ -19,6 +19,11 @@ pub fn measure(original: Name, wanted: Name, limit: Int) -> Measure {
   claim result.limit == limit
   claim if result.label is :spelling { result.edits == count_edits(original, wanted) <= limit }
 
+  claim if result.label is :spelling {
+    keeps_each_word(original.given, wanted.given)
+      and keeps_each_word(original.family, wanted.family)
+  }
+
   // Whatever it's called, a simple case is within the limit or keeps every word that was booked.
   claim if result.is_simple() {
     count_edits(original, wanted) <= limit
@@ -36,6 +41,16 @@ pub fn measure(original: Name, wanted: Name, limit: Int) -> Measure {
     and not is_rewritten(original.family, wanted.family)
 
   Measure { label: if is_small { :spelling } else { :larger }, edits: count, limit }
+}
+
+// No word is added, dropped or mostly replaced, unless only spacing or punctuation has changed.
+spec fn keeps_each_word(from: Str, to: Str) -> Bool {
+  (booked, asked) = (spelled_words(from), spelled_words(to))
+  bare_letters(from) == bare_letters(to)
+    or (booked.size == asked.size
+      and (every i in 0..booked.size {
+        2 * edits.count(edits.between(booked[i], asked[i])) <= max(booked[i].size, asked[i].size)
+      }))
 }
 
 pub fn count_edits(from: Name, to: Name) -> Int {

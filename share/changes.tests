@@ -1,3 +1,4 @@
+import ./edits { fewest_edits }
 import ./names { named }
 
 fn judge(original: Str, wanted: Str, limit: Int = 3) -> (Label, Int) {
@@ -79,4 +80,57 @@ test "two small fixes can add up to a larger change" {
 test "the longest names are measured too" {
   (long, other) = ("ß".repeat(60), "æ".repeat(60))  // Each is two letters on a ticket.
   expect judge("{long}/{long}", "{other}/{other}", limit: 9) == (:larger, 240)
+}
+
+// ## Against a plain model
+
+// One part of a name. It's built from its words, so that the model needn't split it.
+data Part { words: List<Text>, joint: Text = "" }
+
+fn Part.text(self) -> Text { @words.join(@joint) }
+
+// Some of these words are half of another, and "LIBO" is two of them joined.
+fn small_parts() -> List<Part> {
+  short: List<Text> = ["LI", "LU", "BO", "J", "LEO"]
+  var parts = (short + ["LIBO", "L'I", "LI."]).map(word => Part { words: [word] })
+  for first in short {
+    for second in short {
+      for joint in [" ", "-"] { parts.push(Part { words: [first, second], joint }) }
+    }
+  }
+
+  parts
+}
+
+fn is_half_kept(from: Str, to: Str) -> Bool {
+  2 * fewest_edits(from, to) <= max(from.size, to.size)
+}
+
+fn is_typo(from: Part, to: Part, limit: Int) -> Bool {
+  (booked, asked) = (from.words, to.words)
+  are_same_letters = booked.join("").bytes.filter(c => c is 'A'..='Z')
+    == asked.join("").bytes.filter(c => c is 'A'..='Z')
+  are_same_words = booked.size == asked.size
+    and List.filled_by(booked.size, i => is_half_kept(booked[i], asked[i])).all(it => it)
+
+  (are_same_letters or are_same_words)
+    and fewest_edits(from.text(), to.text()) <= limit
+    and is_half_kept(from.text(), to.text())
+}
+
+test "between any two small names, a spelling fix is just what the model says" {
+  parts = small_parts()
+  var wrong = List<(Text, Text, Label)>()
+  for from in parts {
+    for to in parts {
+      expected = if is_typo(from, to, 3) { Label.spelling } else { :larger }
+      for form in ["*/Smith", "Ann/*"] {
+        (booked, asked) = (form.replace("*", from.text()), form.replace("*", to.text()))
+        label = judge(booked, asked).0
+        if label is :spelling | :larger and label != expected { wrong.push((booked, asked, label)) }
+      }
+    }
+  }
+
+  expect wrong == []
 }

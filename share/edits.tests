@@ -5,7 +5,7 @@ expect between("", "").is_empty()
 expect count(between("KITTEN", "SITTING")) == 3
 
 // This tries every way, working from the other end.
-fn fewest_edits(from: [u8], to: [u8]) -> Int {
+pub fn fewest_edits(from: [u8], to: [u8]) -> Int {
   (m, n) = (from.size, to.size)
   if m == 0 or n == 0 { return m + n }
   var ways: List<Int> = [

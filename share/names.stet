@@ -30,6 +30,15 @@ pub fn words(part: Str) -> List<Text> {
 pub fn letters(part: Str) -> List<u8> { words(part).join(" ").into_bytes() }
 
 const punctuation = ascii_set(" -'.")
+const word_breaks = ascii_set(" -")
+
+// The letters without any spaces, hyphens, apostrophes or periods.
+pub fn bare_letters(part: Str) -> List<u8> { letters(part).filter(c => not punctuation.has(c)) }
+
+// The words that a spelling fix is judged by. Unlike `words`, this splits "Wei-Ming" in two.
+pub fn spelled_words(part: Str) -> List<List<u8>> {
+  letters(part).split_in(word_breaks).filter(word => not word.is_empty()).map(word => word.list())
+}
 
 // Other alphabets are refused, since a Cyrillic "а" would pass for a Latin one on an agent's
 // screen.
