@@ -1,12 +1,15 @@
 # Notes
 
 ## Open questions
-The brief leaves these open. Each has the answer that the app gives today.
+There are none.
+
+## Decided
+The brief left these open, and the owner has settled them.
 
 - **Where do bookings come from?** The app has no link to a reservation system. A traveler types the booking's reference, airline and name, and an agent confirms them against the reservation, and checks that it belongs to the traveler's email address. Staff pass an approved name on to the airline themselves.
 - **What about a booking with several passengers?** A reference stands for one passenger. A party needs a reference each, such as their ticket numbers. References are taken never to be reused.
 - **Do a swap and a middle name count against the airline's limit?** No, since no letter of the booked name is respelled. But either one together with any other change is a larger change.
-- **Is every change within the limit small?** No. Two edits turn Li into Bo, so a spelling fix may not rewrite more than half of the given names, or of the family name.
+- **Is every change within the limit small?** No. Two edits turn Li into Bo, so a spelling fix may not rewrite more than half of the given names, or of the family name. Each of those two must also either keep its letters, ignoring spaces, hyphens, apostrophes and periods, or keep its number of words, with none needing more edits than half the length of its longer spelling. Here words are split at spaces and hyphens, and compared in order.
 - **May agents read a supervisor's notes?** Yes. The brief hides them only from travelers.
 
 ## Rules that must always hold
@@ -21,6 +24,8 @@ The brief leaves these open. Each has the answer that the app gives today.
 
 ### Corrections
 - Edits are always counted from the name first booked, so small corrections can't add up to another person without a supervisor.
+- An agent can never approve, as a spelling fix, a request that replaces most of any one word of the name first booked, unless only spacing or punctuation changed.
+- A spelling fix never adds or drops a word, unless only spacing or punctuation changed. In both of these rules, the given names and the family name are judged separately.
 - Nothing is approved until staff have confirmed the name first booked.
 - Once a correction has been approved, the name first booked never changes. Before that, only a supervisor can undo a confirmation.
 - Nobody starts the count again by adding the same booking twice, from any account.
@@ -35,7 +40,8 @@ The brief leaves these open. Each has the answer that the app gives today.
 - An edit adds, removes or replaces a letter, or swaps two neighbors. Spaces, hyphens, apostrophes and periods count as letters. Capitals, accents and extra spaces don't count.
 - Swapped name order means the same words in other places.
 - An added middle name is one new word after the first given name. A second one is a larger change.
-- An airline's limit is 0 to 9 edits. A new limit applies at once to open requests, and a closed one keeps the count and the limit that it was closed with.
+- If a larger change is within the limit, the screen says why: a name is mostly replaced, or is added or dropped.
+- An airline's limit is 0 to 9 edits. A new limit or a new rule for labels applies at once to open requests, and a closed one keeps the label, the count and the limit that it was closed with.
 - A reference is 5 to 15 letters and digits, in either case. It's held while it has an open request, and for as long as it's confirmed. Anyone else who enters it is told that it's held, and nothing more.
 - An agent may decline a request whose booking they can't confirm, which frees its reference. If another account enters it later, the desk is shown both.
 - A request that's declined has a reason, which the traveler sees.

@@ -36,10 +36,7 @@ pub fn measure(original: Name, wanted: Name, limit: Int) -> Measure {
   }
 
   count = count_edits(original, wanted)
-  is_small = count <= limit
-    and not is_rewritten(original.given, wanted.given)
-    and not is_rewritten(original.family, wanted.family)
-
+  is_small = count <= limit and objection(original, wanted) is none
   Measure { label: if is_small { :spelling } else { :larger }, edits: count, limit }
 }
 
@@ -59,9 +56,30 @@ pub fn count_edits(from: Name, to: Name) -> Int {
 
 fn part_edits(from: Str, to: Str) -> Size { edits.count(edits.between(letters(from), letters(to))) }
 
+// Why a change isn't a spelling fix, however many edits the airline allows.
+pub type Objection = mostly_replaced | added_or_dropped
+
+pub fn objection(original: Name, wanted: Name) -> Objection? {
+  part_objection(original.given, wanted.given) else part_objection(original.family, wanted.family)
+}
+
+fn part_objection(from: Str, to: Str) -> Objection? {
+  claim if result is none { keeps_each_word(from, to) }
+
+  if bare_letters(from) != bare_letters(to) {
+    (booked, asked) = (spelled_words(from), spelled_words(to))
+    if booked.size != asked.size { return :added_or_dropped }
+    for i, word in booked {
+      if is_rewritten(word, asked[i]) { return :mostly_replaced }
+    }
+  }
+
+  if is_rewritten(letters(from), letters(to)) { :mostly_replaced } else { none }
+}
+
 // A short name can be replaced outright within the limit, as Li is by Bo.
-fn is_rewritten(from: Str, to: Str) -> Bool {
-  part_edits(from, to) > max(letters(from).size, letters(to).size) / 2
+fn is_rewritten(from: [u8], to: [u8]) -> Bool {
+  edits.count(edits.between(from, to)) > max(from.size, to.size) / 2
 }
 
 fn all_words(name: Name) -> List<Text> { words(name.given) + words(name.family) }

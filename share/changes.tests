@@ -71,6 +71,14 @@ test "words may be split or joined, if that's all that happens to their part of 
   expect judge("Johnpaul/Smith", "John Pual/Smith") == (:larger, 2)
 }
 
+fn why(original: Str, wanted: Str) -> Objection? { objection(named(original), named(wanted)) }
+
+test "the objection is to what really changed" {
+  expect why("Ann Jo/Lee", "Ann/Lee") == :added_or_dropped
+  expect why("Ann/Li", "Ann/Li Jr") == :added_or_dropped  // That's also over half of the letters.
+  expect why("Johnpaul/Li", "John Paul/Bo") == :mostly_replaced  // A space isn't a new name.
+}
+
 test "two small fixes can add up to a larger change" {
   expect judge("Maria/Larsen", "Mario/Larson") == (:spelling, 2)
   expect judge("Mario/Larson", "Marco/Carson") == (:spelling, 2)

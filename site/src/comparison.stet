@@ -44,7 +44,7 @@ pub view Verdict(booked: Name, wanted: Name, measure: Measure, airline: Str) {
 
   <div class="verdict">
     <div class="row"><LabelBadge label={measure.label}/><Tally measure={measure}/></div>
-    <p>{reason(measure, airline)}</p>
+    <p>{reason(booked, wanted, measure, airline)}</p>
 
     // Past a dozen, a list of edits says less than the board does.
     if 0 < measure.edits <= 12 {
@@ -72,7 +72,7 @@ pub view Tally(measure: Measure) {
   }
 }
 
-fn reason(measure: Measure, airline: Str) -> Text {
+fn reason(booked: Name, wanted: Name, measure: Measure, airline: Str) -> Text {
   match measure.label {
     :swapped_order => "These are the names that were booked, in a different order."
     :middle_name => "One middle name is added, and the rest stays as it was booked."
@@ -81,6 +81,8 @@ fn reason(measure: Measure, airline: Str) -> Text {
     :spelling => "This is within what {airline} accepts as a spelling fix."
     :larger if measure.edits > measure.limit =>
       "This is more than {airline} accepts as a spelling fix."
+    :larger if changes.objection(booked, wanted) == :added_or_dropped =>
+      "This is within the limit, but it adds or drops a name."
     :larger => "This is within the limit, but it rewrites more than half of a name."
   }
 }

@@ -67,6 +67,22 @@ test "corrections that add up to another first name are called out, even within 
   })
 }
 
+test "the desk and the traveler are told why a change within the limit is larger" {
+  play(() => {
+    (booked, wanted, why) = each(
+      ("Tim James/Smith", "Bob James/Smith", "it rewrites more than half of a name"),
+      ("John/Smith", "John/Smith Jr", "it adds or drops a name"),
+    )
+
+    cast = Cast()
+    id = cast.confirmed(booked, wanted)
+    for tab in [cast.al.open_tab("/desk/{id}"), cast.ann.open_tab("/bookings/{id}")] {
+      expect tab.is_visible("Larger change") and tab.texts(css(".tally")) == ["3 edits, limit 3"]
+      expect tab.texts(css(".verdict p")) == ["This is within the limit, but {why}."]
+    }
+  })
+}
+
 test "Approve is stopped once if a new wording has just appeared on the screen" {
   play(() => {
     cast = Cast()
