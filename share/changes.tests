@@ -52,6 +52,13 @@ test "a word that's mostly replaced is a larger change, whatever stands beside i
   expect judge("Ana/Li Garcia", "Ana/Wu Garcia") == (:larger, 2)
 }
 
+test "a period or an apostrophe doesn't count as the half of a word that's kept" {
+  expect judge("Tim J./Smith", each("Tim B./Smith", "Tim ../Smith")) == (:larger, 1)
+  expect judge("A.J./Smith", "B.K./Smith") == (:larger, 2)
+  expect judge("Tim/O'Li", "Tim/O'Bo") == (:larger, 2)
+  expect judge("Tim J./Smith Jr.", "Tim Jo/Smith Sr.") == (:spelling, 2)
+}
+
 test "a word that's added or dropped is a larger change, even within the limit" {
   expect judge("John/Smith", "John/Smith Jr") == (:larger, 3)
   expect judge("Jonathon/Smith", "Jonathan J/Smith") == (:larger, 3)
