@@ -1,6 +1,6 @@
 // Tells a typo from another traveler.
 import ./edits
-import ./names { Name, bare_letters, letters, spelled_words, words }
+import ./names { Name, bare_letters, is_letter, letters, spelled_words, words }
 
 pub table Label | title: Str {
   swapped_order | "Swapped name order"
@@ -47,7 +47,13 @@ spec fn keeps_each_word(from: Str, to: Str) -> Bool {
     or (booked.size == asked.size
       and (every i in 0..booked.size {
         2 * edits.count(edits.between(booked[i], asked[i])) <= max(booked[i].size, asked[i].size)
+          and is_still_there(booked[i], asked[i])
       }))
+}
+
+// At least half of the booked word's letters are in the new one, however edits are counted.
+spec fn is_still_there(booked: [u8], asked: [u8]) -> Bool {
+  2 * booked.count(c => is_letter(c) and not asked.has(c)) <= booked.count(is_letter)
 }
 
 pub fn count_edits(from: Name, to: Name) -> Int {

@@ -107,7 +107,7 @@ fn Part.text(self) -> Text { @words.join(@joint) }
 // Some of these words are half of another, and "LIBO" is two of them joined.
 fn small_parts() -> List<Part> {
   short: List<Text> = ["LI", "LU", "BO", "J", "LEO"]
-  var parts = (short + ["LIBO", "L'I", "LI."]).map(word => Part { words: [word] })
+  var parts = (short + ["LIBO", "L'I", "LI.", "J.", "L."]).map(word => Part { words: [word] })
   for first in short {
     for second in short {
       for joint in [" ", "-"] { parts.push(Part { words: [first, second], joint }) }
@@ -121,12 +121,17 @@ fn is_half_kept(from: Str, to: Str) -> Bool {
   2 * fewest_edits(from, to) <= max(from.size, to.size)
 }
 
+fn is_same_word(from: Str, to: Str) -> Bool {
+  booked = from.bytes.filter(c => c is 'A'..='Z')
+  is_half_kept(from, to) and 2 * booked.count(c => to.bytes.has(c)) >= booked.size
+}
+
 fn is_typo(from: Part, to: Part, limit: Int) -> Bool {
   (booked, asked) = (from.words, to.words)
   are_same_letters = booked.join("").bytes.filter(c => c is 'A'..='Z')
     == asked.join("").bytes.filter(c => c is 'A'..='Z')
   are_same_words = booked.size == asked.size
-    and List.filled_by(booked.size, i => is_half_kept(booked[i], asked[i])).all(it => it)
+    and List.filled_by(booked.size, i => is_same_word(booked[i], asked[i])).all(it => it)
 
   (are_same_letters or are_same_words)
     and fewest_edits(from.text(), to.text()) <= limit

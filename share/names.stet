@@ -32,8 +32,10 @@ pub fn letters(part: Str) -> List<u8> { words(part).join(" ").into_bytes() }
 const punctuation = ascii_set(" -'.")
 const word_breaks = ascii_set(" -")
 
+pub fn is_letter(c: u8) -> Bool { c is 'A'..='Z' }
+
 // The letters without any spaces, hyphens, apostrophes or periods.
-pub fn bare_letters(part: Str) -> List<u8> { letters(part).filter(c => not punctuation.has(c)) }
+pub fn bare_letters(part: Str) -> List<u8> { letters(part).filter(is_letter) }
 
 // The words that a spelling fix is judged by. Unlike `words`, this splits "Wei-Ming" in two.
 pub fn spelled_words(part: Str) -> List<List<u8>> {
