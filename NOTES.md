@@ -1,7 +1,7 @@
 # Notes
 
 ## Open questions
-There are none.
+- **Is Tim J. to Tim B. a spelling fix?** By a word's length it would be, since the period makes one edit exactly half. But it replaces the whole initial, which an agent must never approve. So the app takes the safer side: a word may not lose more than half of its letters from A to Z either, and this goes to a supervisor, as Tim J to Tim B does.
 
 ## Decided
 The brief left these open, and the owner has settled them.

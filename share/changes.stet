@@ -1,5 +1,5 @@
 // Tells a typo from another traveler.
-import ./edits
+import ./edits { Step }
 import ./names { Name, bare_letters, is_letter, letters, spelled_words, words }
 
 pub table Label | title: Str {
@@ -76,7 +76,9 @@ fn part_objection(from: Str, to: Str) -> Objection? {
     (booked, asked) = (spelled_words(from), spelled_words(to))
     if booked.size != asked.size { return :added_or_dropped }
     for i, word in booked {
-      if is_rewritten(word, asked[i]) { return :mostly_replaced }
+      if is_rewritten(word, asked[i]) or loses_most_letters(word, asked[i]) {
+        return :mostly_replaced
+      }
     }
   }
 
@@ -86,6 +88,25 @@ fn part_objection(from: Str, to: Str) -> Objection? {
 // A short name can be replaced outright within the limit, as Li is by Bo.
 fn is_rewritten(from: [u8], to: [u8]) -> Bool {
   edits.count(edits.between(from, to)) > max(from.size, to.size) / 2
+}
+
+// By its length alone, "J." to "B." would be only half rewritten.
+fn loses_most_letters(from: [u8], to: [u8]) -> Bool {
+  claim if not result { is_still_there(from, to) }
+
+  steps = edits.between(from, to)
+  proof missing_letters_were_lost(steps, to)
+  steps.count(loses_letter) > from.count(is_letter) / 2
+}
+
+fn loses_letter(step: Step) -> Bool { step is :removed(c) | :replaced(c, _) and is_letter(c) }
+
+proof fn missing_letters_were_lost(steps: [Step], to: [u8]) {
+  require every c in steps.flat_map(edits.new_letters) { to.has(c) }
+  claim steps.flat_map(edits.old_letters).count(c => is_letter(c) and not to.has(c))
+    <= steps.count(loses_letter)
+
+  if steps.size > 0 { missing_letters_were_lost(steps[..steps.size - 1], to) }
 }
 
 fn all_words(name: Name) -> List<Text> { words(name.given) + words(name.family) }

@@ -10,7 +10,7 @@ pub type Step =
 
 pub fn count(steps: [Step]) -> Size { steps.count(step => step is not :kept(_)) }
 
-spec fn old_letters(step: Step) -> [u8] {
+pub spec fn old_letters(step: Step) -> [u8] {
   match step {
     :kept(letter) | :removed(letter) | :replaced(letter, _) => [letter]
     :swapped(first, second) => [first, second]
@@ -18,7 +18,7 @@ spec fn old_letters(step: Step) -> [u8] {
   }
 }
 
-spec fn new_letters(step: Step) -> [u8] {
+pub spec fn new_letters(step: Step) -> [u8] {
   match step {
     :kept(letter) | :added(letter) | :replaced(_, letter) => [letter]
     :swapped(first, second) => [second, first]
