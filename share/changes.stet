@@ -63,7 +63,7 @@ pub fn count_edits(from: Name, to: Name) -> Int {
 fn part_edits(from: Str, to: Str) -> Size { edits.count(edits.between(letters(from), letters(to))) }
 
 // Why a change isn't a spelling fix, however many edits the airline allows.
-pub type Objection = mostly_replaced | added_or_dropped
+pub type Objection = mostly_replaced | added_or_dropped | mostly_punctuation
 
 pub fn objection(original: Name, wanted: Name) -> Objection? {
   part_objection(original.given, wanted.given) else part_objection(original.family, wanted.family)
@@ -72,17 +72,20 @@ pub fn objection(original: Name, wanted: Name) -> Objection? {
 fn part_objection(from: Str, to: Str) -> Objection? {
   claim if result is none { keeps_each_word(from, to) }
 
-  if bare_letters(from) != bare_letters(to) {
-    (booked, asked) = (spelled_words(from), spelled_words(to))
-    if booked.size != asked.size { return :added_or_dropped }
-    for i, word in booked {
-      if is_rewritten(word, asked[i]) or loses_most_letters(word, asked[i]) {
-        return :mostly_replaced
-      }
+  is_over_half = is_rewritten(letters(from), letters(to))
+  if bare_letters(from) == bare_letters(to) {
+    return if is_over_half { :mostly_punctuation } else { none }
+  }
+
+  (booked, asked) = (spelled_words(from), spelled_words(to))
+  if booked.size != asked.size { return :added_or_dropped }
+  for i, word in booked {
+    if is_rewritten(word, asked[i]) or loses_most_letters(word, asked[i]) {
+      return :mostly_replaced
     }
   }
 
-  if is_rewritten(letters(from), letters(to)) { :mostly_replaced } else { none }
+  if is_over_half { :mostly_replaced } else { none }
 }
 
 // A short name can be replaced outright within the limit, as Li is by Bo.

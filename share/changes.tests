@@ -84,6 +84,8 @@ test "the objection is to what really changed" {
   expect why("Ann Jo/Lee", "Ann/Lee") == :added_or_dropped
   expect why("Ann/Li", "Ann/Li Jr") == :added_or_dropped  // That's also over half of the letters.
   expect why("Johnpaul/Li", "John Paul/Bo") == :mostly_replaced  // A space isn't a new name.
+  expect why("AJ/Smith", "A. J./Smith") == :mostly_punctuation
+  expect why("Li Bo/Smith", "Lu-Ba/Smith") == :mostly_replaced  // Half of each word, and the space.
 }
 
 test "two small fixes can add up to a larger change" {

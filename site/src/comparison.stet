@@ -1,5 +1,5 @@
 // Two names on a departure board, with the letters that differ lit up, and the count of edits.
-import ../../share/changes { Label, Measure }
+import ../../share/changes { Label, Measure, Objection }
 import ../../share/names { Name }
 import ./tiles { Column, Tile }
 
@@ -81,8 +81,17 @@ fn reason(booked: Name, wanted: Name, measure: Measure, airline: Str) -> Text {
     :spelling => "This is within what {airline} accepts as a spelling fix."
     :larger if measure.edits > measure.limit =>
       "This is more than {airline} accepts as a spelling fix."
-    :larger if changes.objection(booked, wanted) == :added_or_dropped =>
-      "This is within the limit, but it adds or drops a name."
-    :larger => "This is within the limit, but it rewrites more than half of a name."
+    :larger => match changes.objection(booked, wanted) {
+      some(found) => "This is within the limit, but {explain(found)}."
+
+      // A closed request keeps its label, even if the rule has been loosened since.
+      none => "This was within the limit, but didn't count as a spelling fix."
+    }
   }
+}
+
+table explain(objection: Objection) -> Str {
+  :mostly_replaced    => "it rewrites more than half of a name"
+  :added_or_dropped   => "it adds or drops a name"
+  :mostly_punctuation => "it changes too much spacing or punctuation for so short a name"
 }

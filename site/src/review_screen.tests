@@ -72,6 +72,7 @@ test "the desk and the traveler are told why a change within the limit is larger
     (booked, wanted, why) = each(
       ("Tim James/Smith", "Bob James/Smith", "it rewrites more than half of a name"),
       ("John/Smith", "John/Smith Jr", "it adds or drops a name"),
+      ("AJ/Smith", "A. J./Smith", "it changes too much spacing or punctuation for so short a name"),
     )
 
     cast = Cast()
