@@ -1,0 +1,30 @@
+import time
+import server/saved_state
+import ../share/names { named }
+import ./records { Closing, Request }
+import ./state { Airline }
+
+test "a closed request keeps the label that it was saved with, and an open one is judged afresh" {
+  (booked, wanted) = (named("Tim James/Smith"), named("Bob James/Smith"))
+  wording = Wording { name: wanted, departs: time.date(Moment.epoch()) }
+  booking = Booking {
+    traveler_id: "ann",
+    reference: "ABC123",
+    airline_id: "tern",
+    stated: booked,
+    original: booked,
+    request: Request { wording, asked_at: Moment.epoch() },
+  }
+
+  // An earlier release gave this label.
+  measure = Measure { label: :spelling, edits: 3, limit: 3 }
+  closing = Closing { outcome: :withdrawn, booked, wanted, measure, reply: "" }
+  var db = State {}
+  db.airlines.insert("tern", Airline { name: "Tern Air", limit: 3 })
+  db.record(saved_state.fake_tx("ann", Moment.epoch()), "1", booking, :closed(closing))
+
+  shown = show(db, "1", booking)
+  expect shown.history.map(entry => entry.action) == [:closed(closing)]
+  expect shown.request?.measure == Measure { ..measure, label: :larger }
+  expect shown.request?.stage == :for_supervisor
+}
