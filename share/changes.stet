@@ -18,7 +18,6 @@ pub fn Measure.is_simple(self) -> Bool { @label is not :larger }
 pub fn measure(original: Name, wanted: Name, limit: Int) -> Measure {
   claim result.limit == limit
   claim if result.label is :spelling { result.edits == count_edits(original, wanted) <= limit }
-
   claim if result.label is :spelling {
     keeps_each_word(original.given, wanted.given)
       and keeps_each_word(original.family, wanted.family)
@@ -104,6 +103,7 @@ fn loses_most_letters(from: [u8], to: [u8]) -> Bool {
 
 fn loses_letter(step: Step) -> Bool { step is :removed(c) | :replaced(c, _) and is_letter(c) }
 
+// A booked letter that the new word lacks can only have been removed or replaced.
 proof fn missing_letters_were_lost(steps: [Step], to: [u8]) {
   require every c in steps.flat_map(edits.new_letters) { to.has(c) }
   claim steps.flat_map(edits.old_letters).count(c => is_letter(c) and not to.has(c))
