@@ -10,7 +10,14 @@ import ./shown { ShownBooking }
 import ./state { database, State }
 
 // All that a decision rests on. The page sends back the one that it showed.
-pub data Basis { id: Text, revision: Int, original: Name?, limit: Int, is_referred: Bool }
+pub data Basis {
+  id: Text,
+  revision: Int,
+  original: Name?,
+  airline_id: Text,
+  limit: Int,
+  is_referred: Bool,
+}
 
 // What an agent found in the reservation system.
 pub data Reservation { name: Name, airline_id: Text }
@@ -121,7 +128,7 @@ fn as_seen(db: State, user: User, seen: Seen<Basis>) -> Booking {
   message = if booking.revision != seen.value.revision {
     "The traveler has changed the wording since you saw it. Read it again before you decide."
   } else {
-    "This request or its airline's limit has changed since you saw it. Look at it again."
+    "This request, its airline or the airline's limit has changed since you saw it. Look at it again."
   }
 
   seen.check_unchanged(basis_of(db, seen.value.id, booking), message: message)
@@ -129,6 +136,6 @@ fn as_seen(db: State, user: User, seen: Seen<Basis>) -> Booking {
 }
 
 fn basis_of(db: State, id: Str, booking: Booking) -> Basis {
-  Booking { revision, original, is_referred, .. } = booking
-  Basis { id, revision, original, limit: db.airline_of(booking).limit, is_referred }
+  Booking { revision, original, airline_id, is_referred, .. } = booking
+  Basis { id, revision, original, airline_id, limit: db.airline_of(booking).limit, is_referred }
 }

@@ -119,6 +119,25 @@ test "a lower limit applies to an open request at once" {
   })
 }
 
+test "a decision fails if the booking has been confirmed again under another airline" {
+  play(() => {
+    cast = Cast()
+    auk = cast.sue.send(Server.airlines.add(Airline { name: "Auk Airways", limit: 3 }))
+    id = cast.confirmed("Jon/Lee", "John/Lee")
+    seen = cast.seen(id)
+    cast.sue.send(Server.desk.undo_confirmation(seen))
+    cast.al.send(Server.desk.confirm(id, Reservation { name: named("Jon/Lee"), airline_id: auk }))
+
+    expect cast.al.send(Server.desk.approve(seen, "")) fails e and e.code == "changed_elsewhere"
+    expect cast.al.send(Server.desk.decline(seen, "No.")) fails e and e.code == "changed_elsewhere"
+    expect cast.sue.send(Server.desk.undo_confirmation(seen)) fails e
+      and e.code == "changed_elsewhere"
+
+    cast.approve(cast.al, id)
+    expect cast.booking(id).corrected == named("John/Lee")
+  })
+}
+
 test "of an approval, a refusal and a rewording that race, exactly one is saved" {
   play(() => {
     cast = Cast()
