@@ -17,6 +17,11 @@ pub fn Measure.is_simple(self) -> Bool { @label is not :larger }
 
 pub fn measure(original: Name, wanted: Name, limit: Int) -> Measure {
   claim result.limit == limit
+  claim (result.label is :swapped_order) == is_swap(original, wanted)
+  claim (result.label is :middle_name) == adds_middle_name(original, wanted)
+  claim result.edits
+    == (if result.label is :spelling | :larger { count_edits(original, wanted) } else { 0 })
+
   claim if result.label is :spelling { result.edits == count_edits(original, wanted) <= limit }
   claim if result.label is :spelling {
     keeps_each_word(original.given, wanted.given)
@@ -26,9 +31,14 @@ pub fn measure(original: Name, wanted: Name, limit: Int) -> Measure {
   // Whatever it's called, a simple case is within the limit or keeps every word that was booked.
   claim if result.is_simple() {
     count_edits(original, wanted) <= limit
-      or (every word in all_words(original) { all_words(wanted).has(word) })
+      or (every word in words_in(original) { words_in(wanted).has(word) })
   }
 
+  claim if result.is_simple() and count_edits(original, wanted) > limit {
+    brings_in_nobody(original, wanted)
+  }
+
+  proof skipping_the_limit_is_harmless(original, wanted)
   if is_reordered(original, wanted) { return Measure { label: :swapped_order, edits: 0, limit } }
   if added_middle_name(original, wanted) is not none {
     return Measure { label: :middle_name, edits: 0, limit }
@@ -37,6 +47,36 @@ pub fn measure(original: Name, wanted: Name, limit: Int) -> Measure {
   count = count_edits(original, wanted)
   is_small = count <= limit and objection(original, wanted) is none
   Measure { label: if is_small { :spelling } else { :larger }, edits: count, limit }
+}
+
+spec fn words_in(name: Name) -> [Text] { words(name.given) + words(name.family) }
+
+// The same words, each as often as before, in other places.
+spec fn is_swap(original: Name, wanted: Name) -> Bool {
+  is_permutation(words_in(original), words_in(wanted))
+    and not (words(original.given) == words(wanted.given)
+      and words(original.family) == words(wanted.family))
+}
+
+// Taking out one given name, other than the first, leaves the name that was booked.
+spec fn adds_middle_name(original: Name, wanted: Name) -> Bool {
+  asked = words(wanted.given)
+  words(original.family) == words(wanted.family)
+    and (any at in 1..asked.size { asked[..at] + asked[at + 1..] == words(original.given) })
+}
+
+// At most one word is new, and it's neither the first name nor in the family name.
+spec fn brings_in_nobody(original: Name, wanted: Name) -> Bool {
+  (booked, asked) = (words_in(original), words_in(wanted))
+  asked.size <= booked.size + 1
+    and asked.count(word => not booked.has(word)) <= 1
+    and (if words(wanted.given).first() is some(first) { booked.has(first) })
+    and (every word in words(wanted.family) { booked.has(word) })
+}
+
+proof fn skipping_the_limit_is_harmless(original: Name, wanted: Name) {
+  claim if is_swap(original, wanted) { brings_in_nobody(original, wanted) }
+  claim if adds_middle_name(original, wanted) { brings_in_nobody(original, wanted) }
 }
 
 // No word is added, dropped or mostly replaced, unless only spacing or punctuation has changed.
@@ -115,12 +155,17 @@ proof fn missing_letters_were_lost(steps: [Step], to: [u8]) {
 fn all_words(name: Name) -> List<Text> { words(name.given) + words(name.family) }
 
 pub fn is_reordered(original: Name, wanted: Name) -> Bool {
+  claim result == is_swap(original, wanted)
+
   all_words(original).sorted() == all_words(wanted).sorted()
-    and original.on_ticket() != wanted.on_ticket()
+    and (words(original.given) != words(wanted.given)
+      or words(original.family) != words(wanted.family))
 }
 
 // If all that's new is one given name after the first, returns its position among them.
 pub fn added_middle_name(original: Name, wanted: Name) -> Size? {
+  claim (result is not none) == adds_middle_name(original, wanted)
+
   (booked, asked) = (words(original.given), words(wanted.given))
   if words(original.family) != words(wanted.family) or asked.size != booked.size + 1 { return none }
   for at in 1..asked.size {

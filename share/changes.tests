@@ -1,3 +1,4 @@
+import random
 import ./edits { fewest_edits }
 import ./names { named }
 
@@ -155,4 +156,56 @@ test "between any two small names, a spelling fix is just what the model says" {
   }
 
   expect wrong == []
+}
+
+// ## Swaps and middle names, from the text
+// The claims begin with a name's words. These begin with how it's typed, so they cover finding
+// them.
+
+table Word | plain: Str | fancy: Str {
+  ana      | "ANA"      | " Ána "
+  li       | "LI"       | "li"
+  both     | "LI-ANA"   | "Li-Aña"
+  thor     | "O'THOR."  | "O’Þór."
+}
+
+type Words = List<Word> where 1 <= it.size <= 3
+
+fn typed(given: [Word], family: [Word], spelling: fn(Word) -> Text) -> Text {
+  "{given.map(spelling).join(" ")}/{family.map(spelling).join(" ")}"
+}
+
+fn relabel(given: [Word], family: [Word], new_given: [Word], new_family: [Word]) -> Label {
+  booked = typed(given, family, word => word.plain)
+  judge(booked, typed(new_given, new_family, word => word.fancy), limit: 0).0
+}
+
+test "any other order of the words is a swap" (given: Words, family: Words, seed: u32) {
+  var mixed = given + family, rng = random.new(seed)
+  rng.shuffle(edit mixed)
+  for cut in 1..mixed.size {
+    expected = if mixed[..cut] == given and mixed[cut..] == family {
+      Label.spelling
+    } else {
+      :swapped_order
+    }
+
+    expect relabel(given, family, mixed[..cut], mixed[cut..]) == expected
+  }
+}
+
+test "one new word gets past the limit, and only as a middle name" (
+  given: Words,
+  family: Words,
+  new: Word,
+) {
+  for at in 1..=given.size {
+    longer = given[..at] + [new] + given[at..]
+    expect relabel(given, family, longer, family) == :middle_name
+    expect relabel(given, family, longer + [new], family) == :larger
+    expect relabel(given, family, longer, family + [new]) == :larger
+  }
+
+  expect relabel(given, family, given, family + [new]) == :larger
+  expect (relabel(given, family, [new] + given, family) == :larger) == (new != given[0])
 }
