@@ -1,5 +1,5 @@
 // Tells a typo from another traveler.
-import ./edits { Step }
+import ./edits { Step, distance }
 import ./names { Name, bare_letters, is_letter, letters, spelled_words, words }
 
 pub table Label | title: Str {
@@ -26,6 +26,18 @@ pub fn measure(original: Name, wanted: Name, limit: Int) -> Measure {
   claim if result.label is :spelling {
     keeps_each_word(original.given, wanted.given)
       and keeps_each_word(original.family, wanted.family)
+  }
+
+  claim if result.label is :spelling {
+    is_half_kept(letters(original.given), letters(wanted.given))
+      and is_half_kept(letters(original.family), letters(wanted.family))
+  }
+
+  // A typo is a spelling fix, unless it's also a swap or a middle name.
+  claim if count_edits(original, wanted) <= limit
+      and is_typo(original.given, wanted.given)
+      and is_typo(original.family, wanted.family) {
+    result.is_simple()
   }
 
   // Whatever it's called, a simple case is within the limit or keeps every word that was booked.
@@ -85,8 +97,7 @@ spec fn keeps_each_word(from: Str, to: Str) -> Bool {
   bare_letters(from) == bare_letters(to)
     or (booked.size == asked.size
       and (every i in 0..booked.size {
-        2 * edits.count(edits.between(booked[i], asked[i])) <= max(booked[i].size, asked[i].size)
-          and is_still_there(booked[i], asked[i])
+        is_half_kept(booked[i], asked[i]) and is_still_there(booked[i], asked[i])
       }))
 }
 
@@ -95,7 +106,34 @@ spec fn is_still_there(booked: [u8], asked: [u8]) -> Bool {
   2 * booked.count(c => is_letter(c) and not asked.has(c)) <= booked.count(is_letter)
 }
 
+spec fn is_half_kept(from: [u8], to: [u8]) -> Bool {
+  2 * distance(from, to) <= max(from.size, to.size)
+}
+
+// At most half of this part of a name is rewritten, and the same goes for each of its words, unless
+// only spacing or punctuation has changed. A period or an apostrophe isn't counted on to be the
+// half that's kept.
+spec fn is_typo(from: Str, to: Str) -> Bool {
+  (booked, asked) = (spelled_words(from), spelled_words(to))
+  is_half_kept(letters(from), letters(to))
+    and (bare_letters(from) == bare_letters(to)
+      or (booked.size == asked.size
+        and (every i in 0..booked.size { is_small_slip(booked[i], asked[i]) })))
+}
+
+spec fn is_small_slip(booked: [u8], asked: [u8]) -> Bool {
+  if booked.all(is_letter) {
+    is_half_kept(booked, asked)
+  } else {
+    2 * distance(booked, asked) <= booked.count(is_letter)
+  }
+}
+
 pub fn count_edits(from: Name, to: Name) -> Int {
+  claim result
+    == distance(letters(from.given), letters(to.given))
+      + distance(letters(from.family), letters(to.family))
+
   part_edits(from.given, to.given) + part_edits(from.family, to.family)
 }
 
@@ -109,7 +147,11 @@ pub fn objection(original: Name, wanted: Name) -> Objection? {
 }
 
 fn part_objection(from: Str, to: Str) -> Objection? {
-  claim if result is none { keeps_each_word(from, to) }
+  claim if result is none {
+    keeps_each_word(from, to) and is_half_kept(letters(from), letters(to))
+  }
+
+  claim if is_typo(from, to) { result is none }
 
   is_over_half = is_rewritten(letters(from), letters(to))
   if bare_letters(from) == bare_letters(to) {
@@ -135,9 +177,11 @@ fn is_rewritten(from: [u8], to: [u8]) -> Bool {
 // By its length alone, "J." to "B." would be only half rewritten.
 fn loses_most_letters(from: [u8], to: [u8]) -> Bool {
   claim if not result { is_still_there(from, to) }
+  claim if is_small_slip(from, to) { not result }
 
   steps = edits.between(from, to)
   proof missing_letters_were_lost(steps, to)
+  proof each_loss_is_an_edit(steps)
   steps.count(loses_letter) > from.count(is_letter) / 2
 }
 
@@ -150,6 +194,14 @@ proof fn missing_letters_were_lost(steps: [Step], to: [u8]) {
     <= steps.count(loses_letter)
 
   if steps.size > 0 { missing_letters_were_lost(steps[..steps.size - 1], to) }
+}
+
+// The edits have to pay for each letter that's lost, and for any growth besides.
+proof fn each_loss_is_an_edit(steps: [Step]) {
+  spec growth = steps.flat_map(edits.new_letters).size - steps.flat_map(edits.old_letters).size
+  claim steps.count(loses_letter) + max(growth, 0) <= edits.count(steps)
+
+  if steps.size > 0 { each_loss_is_an_edit(steps[..steps.size - 1]) }
 }
 
 fn all_words(name: Name) -> List<Text> { words(name.given) + words(name.family) }
