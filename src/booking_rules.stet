@@ -33,12 +33,7 @@ pub fn protects_wording(change: Change) -> Bool {
 
 pub fn protects_name(change: Change) -> Bool {
   Change { from, to, .. } = change
-  if to.corrected == from.corrected { return true }
-  request = from.request else return false
-  to.corrected == request.wording.name
-    and to.request is none
-    and from.original is not none
-    and change.is_by_decider()
+  to.corrected == from.corrected or (change.is_approval() and change.is_by_decider())
 }
 
 pub fn protects_request(change: Change) -> Bool {
@@ -48,7 +43,14 @@ pub fn protects_request(change: Change) -> Bool {
 
 pub fn protects_referral(change: Change) -> Bool {
   if change.to.is_referred == change.from.is_referred { return true }
-  change.is_by(if change.to.is_referred { :agent } else { :supervisor })
+  if change.to.is_referred { return change.is_by(:agent) }
+  change.is_by(:supervisor) and change.is_approval()
+}
+
+// The open request is closed, and the booking has the name that it asked for.
+fn Change.is_approval(self) -> Bool {
+  request = @from.request else return false
+  @from.original is not none and @to.request is none and @to.corrected == request.wording.name
 }
 
 fn Change.is_by(self, least: Role) -> Bool {

@@ -141,7 +141,7 @@ pub State is saved_state.Stored {
     proved require kept_request
 
     kept_referral = tx.keeps_rule(
-      "only a supervisor ends a referral",
+      "only a supervisor's approval ends a referral",
       all_bookings(before, after, tx, booking_rules.protects_referral),
     )
     proved require kept_referral

@@ -127,6 +127,14 @@ test "a referred booking is out of an agent's hands" {
   expect not may_change("ann", :traveler, referred, confirmed())
 }
 
+test "only a supervisor's approval ends a referral" {
+  referred = Booking { ..confirmed(), is_referred: true }
+  expect may_change("sue", :supervisor, referred, approved(confirmed()))
+  declined = Booking { ..confirmed(), request: none }
+  expect not may_change("sue", :admin, referred, each(confirmed(), unconfirmed(), declined))
+  expect not may_change("sue", :admin, Booking { ..declined, is_referred: true }, declined)
+}
+
 test "each change adds to a history that's never edited" {
   expect not is_allowed("al", :agent, unconfirmed(), db => db.bookings.put("1", confirmed()))
   expect not is_allowed("sue", :admin, confirmed(), db => db.events.remove(("1", 0)))
