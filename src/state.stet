@@ -5,6 +5,7 @@ import server/private_rows { Private }
 import server/saved_state
 import server/store
 import ./booking_rules { Change }
+import ./history_rules
 import ./records { Action, Booking, Event, Note }
 import ./roles { Role }
 
@@ -154,6 +155,24 @@ pub State is saved_state.Stored {
     kept_history = tx.keeps_rule("each change adds to a history that's never edited", is_recorded)
     proved require kept_history
 
+    is_signed = events.all_changes(before.events, ((id, number), _, event) => {
+      number == before.events.count_under(id) and event?.by_id == tx.user_id and event?.at == tx.now
+    })
+
+    kept_signature = tx.keeps_rule("a change adds one event, with who made it and when", is_signed)
+    proved require kept_signature
+
+    kept_truth = tx.keeps_rule(
+      "an event says just what happened to its booking",
+      all_events(
+        before,
+        after,
+        tx,
+        (change, action) => history_rules.tells_the_change(change, action, tx.now),
+      ),
+    )
+    proved require kept_truth
+
     may_note = notes.all_changes(before.notes, (key, old_note, _) => {
       booking = bookings.get(key.0) else return false
       is_handover = booking.is_referred and before.bookings.get(key.0)?.is_referred == false
@@ -169,10 +188,27 @@ pub State is saved_state.Stored {
 
 // Whether each booking that was added or edited passes `rule`. One that was removed never does.
 fn all_bookings(before: State, after: State, tx: saved_state.Tx, rule: fn(Change) -> Bool) -> Bool {
-  after.bookings.all_changes(before.bookings, (_, old_booking, new_booking) => {
-    to = new_booking else return false
-    from = old_booking else booking_rules.blank(tx.user_id, to)
-    limit = before.airlines.get(from.airline_id)?.limit
-    rule(Change { from, to, user_id: tx.user_id, rank: tx.role, limit })
+  after.bookings.all_changes(before.bookings, (id, _, _) => {
+    change_to(before, after, tx, id) is some(change) and rule(change)
   })
+}
+
+// Whether each new event passes `rule`, which is also given what was done to that event's booking.
+fn all_events(
+  before: State,
+  after: State,
+  tx: saved_state.Tx,
+  rule: fn(Change, Action) -> Bool,
+) -> Bool {
+  after.events.all_changes(before.events, ((id, _), _, new_event) => {
+    event = new_event else return false
+    change_to(before, after, tx, id) is some(change) and rule(change, event.action)
+  })
+}
+
+fn change_to(before: State, after: State, tx: saved_state.Tx, id: Str) -> Change? {
+  to = try after.bookings.get(id)
+  from = before.bookings.get(id) else booking_rules.blank(tx.user_id, to)
+  limit = before.airlines.get(from.airline_id)?.limit
+  Change { from, to, user_id: tx.user_id, rank: tx.role, limit }
 }

@@ -2,16 +2,17 @@
 // would notice if a rule were weakened or removed.
 import time
 import ../share/names { named }
-import ./records { Request, Wording }
+import ../share/changes
+import ./records { Closing, Outcome, Request, Wording }
 
-fn asking_for(name: Str) -> Request {
+pub fn asking_for(name: Str) -> Request {
   wording = Wording { name: named(name), departs: time.date(Moment.epoch()) }
   Request { wording, asked_at: Moment.epoch() }
 }
 
 // Ann's booking as it goes along. By the end, she's two edits from the last name and four from the
 // first, where the limit is two.
-fn unconfirmed() -> Booking {
+pub fn unconfirmed() -> Booking {
   Booking {
     traveler_id: "ann",
     reference: "ABC123",
@@ -22,18 +23,23 @@ fn unconfirmed() -> Booking {
   }
 }
 
-fn confirmed() -> Booking { Booking { ..unconfirmed(), original: named("Maria/Larsen") } }
+pub fn confirmed() -> Booking { Booking { ..unconfirmed(), original: named("Maria/Larsen") } }
 
-fn drifting() -> Booking {
+pub fn drifting() -> Booking {
   Booking { ..approved(confirmed()), request: asking_for("Marco/Carson"), revision: 2 }
 }
 
-fn approved(booking: Booking) -> Booking {
+pub fn approved(booking: Booking) -> Booking {
   Booking { ..booking, corrected: booking.request?.wording.name, request: none }
 }
 
-// Whether the rules allow this edit, to a State in which booking "1" is `saved`.
-fn is_allowed(user_id: Str, role: Role, saved: Booking? = none, make_edit: fn(edit State)) -> Bool {
+// The first rule that this edit breaks, in a State where booking "1" is `saved`.
+pub fn broken_rule(
+  user_id: Str,
+  role: Role,
+  saved: Booking?,
+  make_edit: fn(edit State, saved_state.Tx),
+) -> Text? {
   var before = State {}, tx = saved_state.fake_tx(user_id, Moment.epoch(), role.rank())
   before.airlines.insert("tern", Airline { name: "Tern Air", limit: 2 })
   before.airlines.insert("auk", Airline { name: "Auk Airways", limit: 9 })
@@ -45,17 +51,49 @@ fn is_allowed(user_id: Str, role: Role, saved: Booking? = none, make_edit: fn(ed
   }))
 
   var after = copy before
-  make_edit(edit after)
+  make_edit(edit after, tx)
   saved_state.run_rules(before, after, edit tx)
-  tx.broken_rule is none
+  tx.broken_rule.map(broken => Text(broken.text()))
+}
+
+fn is_allowed(user_id: Str, role: Role, saved: Booking? = none, make_edit: fn(edit State)) -> Bool {
+  broken_rule(user_id, role, saved, (db, _) => make_edit(edit db)) is none
 }
 
 fn save(edit db: State, booking: Booking) {
   db.record(saved_state.fake_tx("", Moment.epoch()), "1", booking, :referred)
 }
 
+pub const false_event = "an event says just what happened to its booking"
+
 fn may_change(user_id: Str, role: Role, from: Booking?, to: Booking) -> Bool {
-  is_allowed(user_id, role, from, db => save(edit db, to))
+  action = likely_action(user_id, from, to)
+  broken = broken_rule(user_id, role, from, (db, tx) => db.record(tx, "1", to, action))
+
+  // No event fits most bad changes, which mustn't hide that their own rule let them through.
+  expect broken != false_event
+  broken is none
+}
+
+fn likely_action(user_id: Str, saved: Booking?, to: Booking) -> Action {
+  from = saved else Booking { ..to, request: none }
+  if to.request != from.request and to.request is some(request) {
+    return if from.request is none { :asked(request.wording) } else { :reworded(request.wording) }
+  }
+
+  if to.request != from.request {
+    decided: Outcome = if to.corrected == from.corrected { :declined } else { :approved }
+    return :closed(closing_of(from, if user_id == from.traveler_id { :withdrawn } else { decided }))
+  }
+
+  if to.original == from.original { return :referred }
+  if to.original is some(name) { :confirmed(name) } else { :unconfirmed }
+}
+
+pub fn closing_of(booking: Booking, outcome: Outcome) -> Closing {
+  wanted = booking.request?.wording.name else panic("no request is open")
+  measure = booking.original.map(original => changes.measure(original, wanted, 2))
+  Closing { outcome, booked: booking.booked_name(), wanted, measure, reply: "As we said." }
 }
 
 test "only staff can set someone else's name" {
@@ -79,10 +117,8 @@ test "a booking begins as its traveler's own, unconfirmed, and with a listed air
 }
 
 test "a booking stays, and keeps its reference" {
-  expect not is_allowed(each("ann", "sue"), :admin, confirmed(), db => {
-    save(edit db, confirmed())
-    db.bookings.remove("1")
-  })
+  broken = broken_rule(each("ann", "sue"), :admin, confirmed(), (db, _) => db.bookings.remove("1"))
+  expect broken == "a booking keeps its traveler and its reference"
 
   expect not may_change("sue", :admin, confirmed(), Booking { ..confirmed(), reference: "XYZ789" })
 }
@@ -137,7 +173,23 @@ test "only a supervisor's approval ends a referral" {
 
 test "each change adds to a history that's never edited" {
   expect not is_allowed("al", :agent, unconfirmed(), db => db.bookings.put("1", confirmed()))
-  expect not is_allowed("sue", :admin, confirmed(), db => db.events.remove(("1", 0)))
+  broken = broken_rule("sue", :admin, confirmed(), (db, _) => db.events.remove(("1", 0)))
+  expect broken == "each change adds to a history that's never edited"
+}
+
+fn may_log_confirmation(numbers: [Int], by_id: Str = "al", at: Moment = Moment.epoch()) -> Bool {
+  event = Event { at, by_id, action: :confirmed(named("Maria/Larsen")) }
+  is_allowed("al", :agent, unconfirmed(), db => {
+    db.bookings.put("1", confirmed())
+    for number in numbers { db.events.insert(("1", number), event) }
+  })
+}
+
+test "a change adds one event, with who made it and when" {
+  expect may_log_confirmation([1])
+  expect not may_log_confirmation([1], by_id: "sue")
+  expect not may_log_confirmation([1], at: Moment.epoch() + 1h)
+  expect not may_log_confirmation([-1]) and not may_log_confirmation([1, 2])
 }
 
 test "notes are only added, by a supervisor or in a handover" {

@@ -1,0 +1,74 @@
+// These save a change that's allowed, under an event that may be false.
+import ../share/names { named }
+import ./roles { Role }
+import ./state {
+  approved, asking_for, broken_rule, closing_of, confirmed, false_event, unconfirmed,
+}
+
+data Step { user_id: Text, role: Role, from: Booking, to: Booking, action: Action }
+
+fn Step.broken_rule(self) -> Text? {
+  broken_rule(@user_id, @role, @from, (db, tx) => db.record(tx, "1", @to, @action))
+}
+
+// One of each kind of change, truly told.
+fn true_steps() -> List<Step> {
+  (open, request) = (confirmed(), asking_for("Marie/Larsen"))
+  (idle, renewed) = (Booking { ..open, request: none }, Booking { ..open, request, revision: 2 })
+  [
+    by_ann(idle, renewed, :asked(request.wording)),
+    by_ann(open, renewed, :reworded(request.wording)),
+    by_ann(open, idle, :closed(closing_of(open, :withdrawn))),
+    by_sue(unconfirmed(), open, :confirmed(named("Maria/Larsen"))),
+    by_sue(open, unconfirmed(), :unconfirmed),
+    by_sue(open, Booking { ..open, is_referred: true }, :referred),
+    by_sue(open, idle, :closed(closing_of(open, :declined))),
+    by_sue(open, approved(open), :closed(closing_of(open, :approved))),
+  ]
+}
+
+fn by_ann(from: Booking, to: Booking, action: Action) -> Step {
+  Step { user_id: "ann", role: :traveler, from, to, action }
+}
+
+fn by_sue(from: Booking, to: Booking, action: Action) -> Step {
+  Step { user_id: "sue", role: :supervisor, from, to, action }
+}
+
+test "each change passes with its own event, and with no other's" {
+  steps = true_steps()
+  for i, step in steps {
+    for j, other in steps {
+      broken = Step { ..step, action: other.action }.broken_rule()
+      expect if i == j { broken is none } else { broken == false_event }
+    }
+  }
+}
+
+test "an event has the wording or the name that was saved" {
+  for step in true_steps() {
+    action: Action = match step.action {
+      :asked(_) => :asked(asking_for("Mary/Larsen").wording)
+      :reworded(_) => :reworded(asking_for("Mary/Larsen").wording)
+      :confirmed(_) => :confirmed(named("Mary/Larsen"))
+      else => continue
+    }
+
+    expect Step { ..step, action }.broken_rule() == false_event
+  }
+}
+
+test "an event can't hide a second change, or tell of one that wasn't made" {
+  for step in true_steps() {
+    expect Step { ..step, to: step.from }.broken_rule() == false_event
+    if step.user_id == "sue" and step.action is not :referred {
+      also_referred = Booking { ..step.to, is_referred: true }
+      expect Step { ..step, to: also_referred }.broken_rule() == false_event
+    }
+  }
+
+  jumped = Request { ..asking_for("Marie/Larsen"), asked_at: Moment.epoch() - 1h }
+  ahead_in_the_queue = Booking { ..confirmed(), request: jumped, revision: 2 }
+  expect by_ann(confirmed(), ahead_in_the_queue, :reworded(jumped.wording)).broken_rule()
+    == false_event
+}
