@@ -1,5 +1,6 @@
 // What a booking's history may say about a change to it. `State.rules` applies these. They're
 // written apart from the mutations, so that one slip can't change both the record and its check.
+import ../share/changes
 import ./booking_rules { Change }
 import ./records { Action, Booking, Outcome, Request }
 
@@ -31,4 +32,21 @@ fn tells_the_outcome(change: Change, outcome: Outcome) -> Bool {
   if outcome is not :approved { return to == Booking { ..from, request: none } }
   from.original is not none
     and to == Booking { ..from, request: none, corrected: request.wording.name, is_referred: false }
+}
+
+// Whether a closing has the names, the label, the count and the limit that the decision rested on.
+pub fn tells_the_grounds(change: Change, action: Action) -> Bool {
+  :closed(closing) = action else return true
+  request = change.from.request else return false
+  wanted = request.wording.name
+  if closing.wanted != wanted { return false }
+  original = change.from.original
+    else return closing.booked == change.from.stated and closing.measure is none
+  limit = change.limit else return false
+  closing.booked == original and closing.measure == changes.measure(original, wanted, limit)
+}
+
+pub fn gives_a_reason(_change: Change, action: Action) -> Bool {
+  :closed(closing) = action else return true
+  closing.outcome is not :declined or not closing.reply.is_blank()
 }

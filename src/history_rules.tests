@@ -1,8 +1,10 @@
 // These save a change that's allowed, under an event that may be false.
+import ../share/changes { Measure }
 import ../share/names { named }
+import ./records { Closing }
 import ./roles { Role }
 import ./state {
-  approved, asking_for, broken_rule, closing_of, confirmed, false_event, unconfirmed,
+  approved, asking_for, broken_rule, closing_of, confirmed, drifting, false_event, unconfirmed,
 }
 
 data Step { user_id: Text, role: Role, from: Booking, to: Booking, action: Action }
@@ -71,4 +73,40 @@ test "an event can't hide a second change, or tell of one that wasn't made" {
   ahead_in_the_queue = Booking { ..confirmed(), request: jumped, revision: 2 }
   expect by_ann(confirmed(), ahead_in_the_queue, :reworded(jumped.wording)).broken_rule()
     == false_event
+}
+
+fn declining(from: Booking, closing: Closing) -> Text? {
+  by_sue(from, Booking { ..from, request: none }, :closed(closing)).broken_rule()
+}
+
+const false_grounds = "a closing has the names and the measure that it rested on"
+
+test "a closing has the names, the label, the count and the limit that it rested on" {
+  measure = Measure { label: :larger, edits: 4, limit: 2 }
+  (booked, wanted) = (named("Maria/Larsen"), named("Marco/Carson"))
+  closing = Closing { outcome: :declined, booked, wanted, measure, reply: "No." }
+  expect declining(drifting(), closing) is none
+  expect false_grounds == declining(
+    drifting(),
+    each(
+      Closing { ..closing, booked: named("Mario/Larson") },  // the last correction
+      Closing { ..closing, wanted: named("Marco/Larsen") },
+      Closing { ..closing, measure: none },
+      Closing { ..closing, measure: Measure { ..measure, label: :spelling } },
+      Closing { ..closing, measure: Measure { ..measure, edits: 2 } },
+      Closing { ..closing, measure: Measure { ..measure, limit: 9 } },
+    ),
+  )
+}
+
+test "an unconfirmed booking is closed under the name that was stated, with no measure" {
+  closing = closing_of(unconfirmed(), :declined)
+  expect declining(unconfirmed(), closing) is none
+  expect declining(unconfirmed(), closing_of(confirmed(), :declined)) == false_grounds
+  expect declining(unconfirmed(), Closing { ..closing, booked: closing.wanted }) == false_grounds
+}
+
+test "a request that's declined has a reason" {
+  silent = Closing { ..closing_of(confirmed(), :declined), reply: each("", " ") }
+  expect declining(confirmed(), silent) == "a request that's declined has a reason"
 }

@@ -173,6 +173,18 @@ pub State is saved_state.Stored {
     )
     proved require kept_truth
 
+    kept_grounds = tx.keeps_rule(
+      "a closing has the names and the measure that it rested on",
+      all_events(before, after, tx, history_rules.tells_the_grounds),
+    )
+    proved require kept_grounds
+
+    kept_reason = tx.keeps_rule(
+      "a request that's declined has a reason",
+      all_events(before, after, tx, history_rules.gives_a_reason),
+    )
+    proved require kept_reason
+
     may_note = notes.all_changes(before.notes, (key, old_note, _) => {
       booking = bookings.get(key.0) else return false
       is_handover = booking.is_referred and before.bookings.get(key.0)?.is_referred == false
