@@ -17,8 +17,8 @@ import ./people
 import ./routes
 import ./state { database }
 
-// Only access.notes can look inside a saved note.
-claim never uses private_rows.read_as except [access.notes]
+// Only access.notes can show a saved note. The store's rules look inside a new one, for its author.
+claim never uses private_rows.read_as except [access.notes, state.State.rules]
 
 fn main() {
   system.private_file_modes()  // so that this machine's other users can't read what it saves

@@ -195,6 +195,18 @@ pub State is saved_state.Stored {
 
     kept_notes = tx.keeps_rule("notes are only added, by a supervisor or in a handover", may_note)
     proved require kept_notes
+
+    is_own_note = notes.all_changes(before.notes, ((id, number), _, new_note) => {
+      stored = new_note else return false
+      note = stored.read(private_rows.read_as(id)) else return false  // It has another owner.
+      number == before.notes.count_under(id) and note.by_id == tx.user_id and note.at == tx.now
+    })
+
+    kept_authors = tx.keeps_rule(
+      "a change adds one note to a booking, which owns it, with who wrote it and when",
+      is_own_note,
+    )
+    proved require kept_authors
   }
 }
 

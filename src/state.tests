@@ -192,10 +192,36 @@ test "a change adds one event, with who made it and when" {
   expect not may_log_confirmation([-1]) and not may_log_confirmation([1, 2])
 }
 
+fn note_by(by_id: Str, owner: Str = "1", at: Moment = Moment.epoch()) -> Private<Note> {
+  Private(owner, Note { at, by_id, text: "Hm." })
+}
+
 test "notes are only added, by a supervisor or in a handover" {
-  note = Private("1", Note { at: Moment.epoch(), by_id: "sue", text: "Hm." })
-  expect is_allowed("sue", :supervisor, confirmed(), db => db.notes.put(("1", 1), note))
-  expect not is_allowed("sue", :supervisor, confirmed(), db => db.notes.put(("1", 0), note))
-  expect not is_allowed("ann", :supervisor, confirmed(), db => db.notes.put(("1", 1), note))
-  expect not is_allowed("al", :agent, confirmed(), db => db.notes.put(("1", 1), note))
+  (user_id, role, number, is_fine) = each(
+    ("sue", Role.supervisor, 1, true),
+    ("sue", Role.supervisor, 0, false),
+    ("ann", Role.supervisor, 1, false),
+    ("al", Role.agent, 1, false),
+  )
+
+  expect is_fine
+    == is_allowed(user_id, role, confirmed(), db => db.notes.put(("1", number), note_by(user_id)))
+  expect not is_allowed("sue", :admin, confirmed(), db => db.notes.remove(("1", 0)))
+}
+
+fn may_hand_over(numbers: [Int], note: Private<Note>) -> Bool {
+  broken = broken_rule("al", :agent, confirmed(), (db, tx) => {
+    db.record(tx, "1", Booking { ..confirmed(), is_referred: true }, :referred)
+    for number in numbers { db.notes.insert(("1", number), note) }
+  })
+
+  broken is none
+}
+
+test "a handover adds one note, which its booking owns, with who wrote it and when" {
+  expect may_hand_over([1], note_by("al"))
+  expect not may_hand_over([1, 2], note_by("al")) and not may_hand_over([-1], note_by("al"))
+  expect not may_hand_over([1], note_by("sue"))
+  expect not may_hand_over([1], note_by("al", owner: "2"))
+  expect not may_hand_over([1], note_by("al", at: Moment.epoch() - 1h))
 }
