@@ -1,6 +1,7 @@
 // Ends a request, whether it's approved, declined or withdrawn.
-import calls
+import calls { Seen }
 import server/backend { Tx }
+import ./basis { Basis }
 import ./decision_mail
 import ./records { Booking, Closing, Message, Outcome, Request }
 import ./stages
@@ -10,6 +11,7 @@ pub fn still_open(booking: Booking) -> Request {
   booking.request else fail calls.invalid("This request has already been decided or withdrawn.")
 }
 
+// A decision has to come with what the decider's screen showed.
 pub fn close(
   edit db: State,
   edit tx: Tx,
@@ -17,7 +19,10 @@ pub fn close(
   booking: Booking,
   outcome: Outcome,
   reply: Message,
+  seen: Seen<Basis>? = none,
 ) {
+  proved require outcome is :withdrawn or basis.was_seen(db, id, seen)
+
   wanted = still_open(booking).wording.name
   measure = stages.measure_of(db, booking)
   closed = match outcome {
@@ -26,7 +31,7 @@ pub fn close(
   }
 
   closing = Closing { outcome, booked: booking.booked_name(), wanted, measure, reply }
-  db.record(tx, id, closed, :closed(closing))
+  db.record(tx, id, closed, :closed(closing), seen: seen)
   if outcome is not :withdrawn {
     decision_mail.add(edit tx, id, booking, is_approved: outcome is :approved)
   }

@@ -4,20 +4,11 @@ import server/backend { Tx, User }
 import ../share/names { Name }
 import ./access
 import ./account
+import ./basis { Basis }
 import ./closing
 import ./records { Booking, Message }
 import ./shown { ShownBooking }
 import ./state { database, State }
-
-// All that a decision rests on. The page sends back the one that it showed.
-pub data Basis {
-  id: Text,
-  revision: Int,
-  original: Name?,
-  airline_id: Text,
-  limit: Int,
-  is_referred: Bool,
-}
 
 // What an agent found in the reservation system.
 pub data Reservation { name: Name, airline_id: Text }
@@ -37,7 +28,7 @@ export query review(user: User, db: State, id: Text) -> Review {
   attempts = db.bookings.all_with_key(it => it.reference, booking.reference).keys()
   Review {
     booking: shown.show(db, id, booking),
-    basis: basis_of(db, id, booking),
+    basis: basis.of(db, id, booking),
     traveler: account.name_of(db, booking.traveler_id),
     stated: booking.stated,
     other_attempts: attempts.filter(other => other != id),
@@ -94,7 +85,7 @@ export mutation approve(
     fail calls.invalid("Confirm the name first booked before you approve.")
   }
 
-  closing.close(edit db, edit tx, seen.value.id, booking, :approved, reply)
+  closing.close(edit db, edit tx, seen.value.id, booking, :approved, reply, seen: seen)
 }
 
 export mutation decline(
@@ -109,7 +100,7 @@ export mutation decline(
     fail calls.invalid("Tell the traveler why it's declined.", field: "reply")
   }
 
-  closing.close(edit db, edit tx, seen.value.id, booking, :declined, reply)
+  closing.close(edit db, edit tx, seen.value.id, booking, :declined, reply, seen: seen)
 }
 
 fn to_decide(db: State, user: User, seen: Seen<Basis>) -> Booking {
@@ -131,11 +122,6 @@ fn as_seen(db: State, user: User, seen: Seen<Basis>) -> Booking {
     "This request, its airline or the airline's limit has changed since you saw it. Look at it again."
   }
 
-  seen.check_unchanged(basis_of(db, seen.value.id, booking), message: message)
+  seen.check_unchanged(basis.of(db, seen.value.id, booking), message: message)
   booking
-}
-
-fn basis_of(db: State, id: Str, booking: Booking) -> Basis {
-  Booking { revision, original, airline_id, is_referred, .. } = booking
-  Basis { id, revision, original, airline_id, limit: db.airline_of(booking).limit, is_referred }
 }

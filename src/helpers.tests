@@ -5,8 +5,9 @@ import server/scenarios { TestClient }
 import ../share/names { named }
 import ./account { joined, signed_in }
 import ./airlines { Airline }
+import ./basis { Basis }
 import ./bookings { NewBooking }
-import ./desk { Basis, Reservation }
+import ./desk { Reservation }
 import ./people { invited }
 import ./records { Wording }
 import ./shown { ShownBooking }

@@ -1,6 +1,7 @@
 // Starts the server, which embeds the built page. Its settings are HOST, PORT, HOSTS, DATA,
 // STET_BEHIND_PROXY, ADMIN_EMAIL, ADMIN_PASSWORD and those in mail_settings.stet.
 
+import calls
 import cores
 import settings
 import system
@@ -19,6 +20,9 @@ import ./state { database }
 
 // Only access.notes can show a saved note. The store's rules look inside a new one, for its author.
 claim never uses private_rows.read_as except [access.notes, state.State.rules]
+
+// So what a decider has seen can only come from their request.
+claim never uses calls.Seen.of
 
 fn main() {
   system.private_file_modes()  // so that this machine's other users can't read what it saves

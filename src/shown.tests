@@ -2,7 +2,7 @@ import time
 import server/saved_state
 import ../share/names { named }
 import ./records { Closing, Request }
-import ./state { Airline }
+import ./state { Airline, empty_state }
 
 test "a closed request keeps the label that it was saved with, and an open one is judged afresh" {
   (booked, wanted) = (named("Tim James/Smith"), named("Bob James/Smith"))
@@ -19,7 +19,7 @@ test "a closed request keeps the label that it was saved with, and an open one i
   // An earlier release gave this label.
   measure = Measure { label: :spelling, edits: 3, limit: 3 }
   closing = Closing { outcome: :withdrawn, booked, wanted, measure, reply: "" }
-  var db = State {}
+  var db = empty_state()
   db.airlines.insert("tern", Airline { name: "Tern Air", limit: 3 })
   db.record(saved_state.fake_tx("ann", Moment.epoch()), "1", booking, :closed(closing))
 

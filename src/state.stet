@@ -1,9 +1,11 @@
 // What the server saves, and the rules that it follows. Rows are held in memory, and each change is
 // synced to a log on disk before the reply is sent.
+import calls { Seen }
 import server/members
 import server/private_rows { Private }
 import server/saved_state
 import server/store
+import ./basis { Basis }
 import ./booking_rules { Change }
 import ./history_rules
 import ./records { Action, Booking, Event, Note }
@@ -48,10 +50,12 @@ pub type State {
   // By user id. Show these to others, and not email addresses.
   pub names: store.Table<Text, UserName> = store.Table(),
   pub airlines: store.Table<Text, Airline> = store.Table(),  // by id
-  pub bookings: store.Table<Text, Booking, store.InMemory, BookingIndexes> = store.Table(),
 
-  // By booking, and then in the order that they happened.
-  pub events: store.Table<(Text, Int), Event, store.InMemory, EventIndexes> = store.Table(),
+  // Only `record` writes these two. Events are by booking, and then in the order that they
+  // happened.
+  pub readonly bookings: store.Table<Text, Booking, store.InMemory, BookingIndexes> = store.Table(),
+  pub readonly events: store.Table<(Text, Int), Event, store.InMemory, EventIndexes> =
+    store.Table(),
 
   // These are keyed as events are. A note's owner is its booking.
   pub notes: store.Table<(Text, Int), Private<Note>> = store.Table(),
@@ -60,7 +64,19 @@ pub type State {
 pub State is store.Tables
 
 // Saves a booking, and adds what was done to its history.
-pub fn State.record(edit self, tx: saved_state.Tx, id: Str, take booking: Booking, action: Action) {
+pub fn State.record(
+  edit self,
+  tx: saved_state.Tx,
+  id: Str,
+  take booking: Booking,
+  action: Action,
+  seen: Seen<Basis>? = none,
+) {
+  // The rules can't see a request, but they make every decision add an event, so it comes by here.
+  proved require if action is :closed(closing) and closing.outcome is not :withdrawn {
+    basis.was_seen(self, id, seen)
+  }
+
   @bookings.put(id, booking)
   @events.insert((id, @events.count_under(id)), Event { at: tx.now, by_id: tx.user_id, action })
 }

@@ -5,6 +5,8 @@ import ../share/names { named }
 import ../share/changes
 import ./records { Closing, Outcome, Request, Wording }
 
+pub fn empty_state() -> State { State {} }
+
 pub fn asking_for(name: Str) -> Request {
   wording = Wording { name: named(name), departs: time.date(Moment.epoch()) }
   Request { wording, asked_at: Moment.epoch() }

@@ -1,0 +1,35 @@
+// What a decision rests on. The page sends back the one that it showed.
+import calls { Seen }
+import ../share/names { Name }
+import ./records { Booking }
+import ./state { State }
+
+pub data Basis {
+  id: Text,
+  revision: Int,
+  original: Name?,
+  airline_id: Text,
+  limit: Int,
+  is_referred: Bool,
+}
+
+pub fn of(db: State, id: Str, booking: Booking) -> Basis {
+  Booking { revision, original, airline_id, is_referred, .. } = booking
+  Basis { id, revision, original, airline_id, limit: db.airline_of(booking).limit, is_referred }
+}
+
+// Whether it's still true of the booking. With the rule that each wording is a new revision, that
+// covers the wording too.
+pub spec fn Basis.is_current(self, db: State) -> Bool {
+  db.bookings.row(@id) is some(booking)
+    and booking.revision == @revision
+    and booking.original == @original
+    and booking.airline_id == @airline_id
+    and db.airlines.row(@airline_id) is some(airline)
+    and airline.limit == @limit
+    and booking.is_referred == @is_referred
+}
+
+pub spec fn was_seen(db: State, id: Str, seen: Seen<Basis>?) -> Bool {
+  seen is some(sent) and sent.value.id == id and sent.value.is_current(db)
+}
