@@ -3,6 +3,7 @@ import server/scenarios { anonymous, kill, start, wait }
 import ./account { joined }
 import ./helpers { Cast, wording }
 import ./main { play }
+import ./queue
 
 with scenarios
 
@@ -35,6 +36,36 @@ test "a booking can't be added twice, however its reference is typed" {
     _ = bo.send(again)
     expect cast.ann.send(Server.bookings.ask_again(id, wording("Jon/Smith"))) fails e
       and e.message.contains("Another account")
+  })
+}
+
+test "of three accounts that bring one reference at once, one gets it" {
+  play(() => {
+    cast = Cast()
+    id = cast.ask("Jon/Lee", "John/Lee")
+    cast.withdraw(id)
+    others = [joined("bo"), joined("cy")]
+    adding = Server.bookings.add(cast.new_booking("Jon/Lee", "John/Lee"))
+    simulate(only: [], () => {
+      replies = tasks.map_index(3, i => if i < 2 {
+        others[i].post_call(adding)
+      } else {
+        cast.ann.post_call(Server.bookings.ask_again(id, wording("John/Lee")))
+      })
+
+      expect replies.count(reply => reply.status() == 200) == 1
+      expect replies.count(reply => reply.contains("Another account")) == 2
+      expect cast.al.send(Server.queue.open()).size == 1
+    })
+  })
+}
+
+test "a corrected name can't be booked afresh from another account" {
+  play(() => {
+    cast = Cast()
+    cast.approve(cast.al, cast.confirmed("Maria/Larsen", "Mario/Larson"))
+    afresh = Server.bookings.add(cast.new_booking("Mario/Larson", "Marco/Carson"))
+    expect joined("bo").send(afresh) fails e and e.message.contains("Another account")
   })
 }
 

@@ -9,6 +9,7 @@ import ./basis { Basis }
 import ./booking_rules { Change }
 import ./history_rules
 import ./records { Action, Booking, Event, Note }
+import ./references
 import ./roles { Role }
 
 // A form shows the message that follows each `where`.
@@ -223,6 +224,11 @@ pub State is saved_state.Stored {
       is_own_note,
     )
     proved require kept_authors
+
+    // The unique index guards this, and also stops a start on rows that break it.
+    if not tx.skips_proof {
+      proved require if references.are_held_once(before) { references.are_held_once(after) }
+    }
   }
 }
 
@@ -252,3 +258,5 @@ fn change_to(before: State, after: State, tx: saved_state.Tx, id: Str) -> Change
   limit = before.airlines.get(from.airline_id)?.limit
   Change { from, to, user_id: tx.user_id, rank: tx.role, limit }
 }
+
+pub proof fn no_reference_is_held_at_first() { claim references.are_held_once(State {}) }
