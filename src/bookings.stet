@@ -14,12 +14,34 @@ pub data NewBooking { reference: Text, airline_id: Text, booked: Name, wording: 
 
 // Newest first.
 export query mine(user: User, db: State) -> List<ShownBooking> {
+  claim succeeds
+  claim if succeeds {
+    every booking in result { is_own(db, user, booking) }
+  }
+
+  claim if succeeds {
+    every id: Text {
+      if db.bookings.row(id)?.traveler_id == user.id {
+        any booking in result { booking.id == id }
+      }
+    }
+  }
+
   ids = db.bookings.all_with_key(it => it.traveler, user.id).reversed().keys()
   ids.map(id => show(db, id, access.own_booking(db, user, id)))
 }
 
 export query one(user: User, db: State, id: Text) -> ShownBooking {
+  claim succeeds == (db.bookings.row(id)?.traveler_id == user.id)
+  claim if succeeds { result.id == id and is_own(db, user, result) }
+
   show(db, id, access.own_booking(db, user, id))
+}
+
+spec fn is_own(db: State, user: User, sent: ShownBooking) -> Bool {
+  db.bookings.row(sent.id) is some(booking)
+    and booking.traveler_id == user.id
+    and sent.is_about(db, booking)
 }
 
 // Adds a booking with its first request, and returns its id.

@@ -25,6 +25,8 @@ pub data ShownBooking {
 }
 
 pub fn show(db: State, id: Str, booking: Booking) -> ShownBooking {
+  claim result.id == id and result.is_about(db, booking)
+
   airline = db.airline_of(booking)
   ShownBooking {
     id,
@@ -41,6 +43,58 @@ pub fn show(db: State, id: Str, booking: Booking) -> ShownBooking {
   }
 }
 
+// All of it comes from this booking, its airline and its own events. A new field won't compile
+// until it's listed here.
+pub spec fn ShownBooking.is_about(self, db: State, booking: Booking) -> Bool {
+  ShownBooking {
+    id,
+    reference,
+    airline_id,
+    airline,
+    limit,
+    booked,
+    is_confirmed,
+    corrected,
+    request,
+    revision,
+    history: entries,
+  } = self
+
+  reference == booking.reference
+    and airline_id == booking.airline_id
+    and db.airlines.row(airline_id) is some(saved)
+    and airline == saved.name
+    and limit == saved.limit
+    and booked == (booking.original else booking.stated)
+    and is_confirmed == (booking.original is not none)
+    and corrected == booking.corrected
+    and (if request is some(open) {
+      open.is_about(booking, limit)
+    } else {
+      booking.request is none
+    })
+    and revision == booking.revision
+    and (every entry in entries { entry.is_about(db, id) })
+}
+
+spec fn OpenRequest.is_about(self, booking: Booking, limit: Int) -> Bool {
+  OpenRequest { wording, asked_at, stage, measure } = self
+  booking.request is some(request)
+    and wording == request.wording
+    and asked_at == request.asked_at
+    and measure == booking.original.map(original => changes.measure(original, wording.name, limit))
+    and (stage is :for_supervisor) == (booking.is_referred or measure?.label == :larger)
+    and (stage is :to_confirm) == (not booking.is_referred and booking.original is none)
+}
+
+spec fn Entry.is_about(self, db: State, id: Str) -> Bool {
+  Entry { number, at, by, action } = self
+  db.events.row((id, number)) is some(event)
+    and at == event.at
+    and by == (db.names.row(event.by_id) else "")
+    and action == event.action
+}
+
 pub fn open_request(db: State, booking: Booking) -> OpenRequest? {
   request = try booking.request
   OpenRequest {
@@ -52,6 +106,8 @@ pub fn open_request(db: State, booking: Booking) -> OpenRequest? {
 }
 
 fn history(db: State, id: Str) -> List<Entry> {
+  claim every entry in result { entry.is_about(db, id) }
+
   db.events.all().under(id).map(row => {
     event = row.value()
     Entry {
