@@ -7,6 +7,7 @@ import ./account
 import ./basis { Basis }
 import ./closing
 import ./records { Booking, Message }
+import ./roles { Role }
 import ./shown { ShownBooking }
 import ./state { database, State }
 
@@ -39,6 +40,10 @@ export query review(user: User, db: State, id: Text) -> Review {
 
 // An agent compares this with the reservation's, since anyone can type in a reference.
 export query traveler_email(user: User, id: Text) -> Text {
+  claim if succeeds {
+    user.role >= Role.agent.rank() and access.desk_booking(id: id) returned _
+  }
+
   booking = access.desk_booking(database.state(), user, id)
   database.members().get(booking.traveler_id)?.name else fail calls.not_found()
 }

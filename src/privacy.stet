@@ -1,0 +1,128 @@
+// Proves what a traveler can't learn from a reply, by making the same call on two States. Nothing
+// runs this code, and main.stet imports it so that it's proved.
+import calls { Edit, Seen }
+import extra/data_table { Query, ServerPage }
+import server/backend { Tx, User }
+import ./archive { ClosedRequest }
+import ./basis { Basis }
+import ./bookings { NewBooking }
+import ./desk { Reservation, Review }
+import ./notes { ShownNote }
+import ./queue { Waiting }
+import ./records { Message, NoteText, Wording }
+import ./roles { Role }
+import ./shown { ShownBooking }
+import ./state { State }
+
+// The exports that work on bookings or notes, with their arguments. Add a case for each new one.
+pub type Call =
+  | mine
+  | one(id: Text)
+  | add(NewBooking)
+  | ask_again(id: Text, Wording)
+  | reword(id: Text, Edit<Wording>)
+  | withdraw(id: Text, Seen<Int>)
+  | queue
+  | archive(Query)
+  | review(id: Text)
+  | confirm(id: Text, Reservation)
+  | undo_confirmation(Seen<Basis>)
+  | approve(Seen<Basis>, Message)
+  | decline(Seen<Basis>, Message)
+  | list_notes(id: Text)
+  | add_note(id: Text, NoteText)
+  | refer(id: Text, NoteText)
+
+type Reply =
+  | done
+  | bookings(List<ShownBooking>)
+  | booking(ShownBooking)
+  | id(Text)
+  | wording(Wording)
+  | queue(List<Waiting>)
+  | archive(ServerPage<ClosedRequest>)
+  | review(Review)
+  | notes(List<ShownNote>)
+
+fn reply_to(edit db: State, edit tx: Tx, user: User, call: Call) -> Reply {
+  match call {
+    :mine => return :bookings(bookings.mine(user, db))
+    :one(id) => return :booking(bookings.one(user, db, id))
+    :add(details) => return :id(bookings.add(user, edit db, edit tx, details))
+    :ask_again(id, wording) => bookings.ask_again(user, edit db, edit tx, id, wording)
+    :reword(id, change) => return :wording(bookings.reword(user, edit db, edit tx, id, change))
+    :withdraw(id, revision) => bookings.withdraw(user, edit db, edit tx, id, revision)
+    :queue => return :queue(queue.open(user, db))
+    :archive(query) => return :archive(archive.list(user, db, query))
+    :review(id) => return :review(desk.review(user, db, id))
+    :confirm(id, found) => desk.confirm(user, edit db, edit tx, id, found)
+    :undo_confirmation(seen) => desk.undo_confirmation(user, edit db, edit tx, seen)
+    :approve(seen, reply) => desk.approve(user, edit db, edit tx, seen, reply)
+    :decline(seen, reply) => desk.decline(user, edit db, edit tx, seen, reply)
+    :list_notes(id) => return :notes(notes.list(user, db, id))
+    :add_note(id, text) => notes.add(user, edit db, edit tx, id, text)
+    :refer(id, text) => notes.refer(user, edit db, edit tx, id, text)
+  }
+
+  :done
+}
+
+// A refusal can give a secret away too, so it's compared as a reply is.
+type Outcome<E> = replied(Reply) | refused(E)
+
+fn outcome<E>(f: fn() -> Reply fails E) -> Outcome<E> {
+  :replied(f() catch failure { return :refused(failure) })
+}
+
+// Apart from adding a booking, and reading or changing their own, a traveler is refused. The
+// refusal is the same whatever the store holds, so it doesn't even show whether a booking exists.
+pub fn a_traveler_is_told_nothing_else(
+  edit db: State,
+  edit tx: Tx,
+  edit other_db: State,
+  edit other_tx: Tx,
+  user: User,
+  call: Call,
+) -> ProofOnly<Bool> fails nothing {
+  claim result
+
+  if user.role >= Role.agent.rank() or call is :mine | :add(_) { return proof_only(true) }
+  if call is :one(id) | :ask_again(id, _) | :reword(id, _) | :withdraw(id, _)
+      and (is_traveler(db, user, id) or is_traveler(other_db, user, id)) {
+    return proof_only(true)
+  }
+
+  first = outcome(() => reply_to(edit db, edit tx, user, call))
+  second = outcome(() => reply_to(edit other_db, edit other_tx, user, call))
+  proof_only(first is :refused(_) and identical(first, second))
+}
+
+// Whatever their rank, nobody gets anything from the desk about a booking of their own.
+pub fn staff_are_travelers_on_their_own(edit db: State, edit tx: Tx, user: User, call: Call) -> Bool
+    fails nothing {
+  claim result
+
+  if call.desk_id() is some(id) and is_traveler(db, user, id) {
+    return outcome(() => reply_to(edit db, edit tx, user, call)) is :refused(_)
+  }
+
+  match outcome(() => reply_to(edit db, edit tx, user, call)) {
+    :replied(:queue(rows)) => rows.all(row => not is_traveler(db, user, row.id))
+    else => true
+  }
+}
+
+// The booking that a call to the desk is about.
+fn Call.desk_id(self) -> Text? {
+  match self {
+    :review(id) | :confirm(id, _) | :list_notes(id) | :add_note(id, _) | :refer(id, _) => id
+    :undo_confirmation(seen) | :approve(seen, _) | :decline(seen, _) => seen.value.id
+    :mine | :one(_) | :add(_) | :ask_again(_, _) | :reword(_, _) | :withdraw(_, _) => none
+    :queue | :archive(_) => none
+  }
+}
+
+// This doesn't call access.stet, or a slip there would change the rule along with the code.
+fn is_traveler(db: State, user: User, id: Str) -> Bool {
+  db.bookings.get(id)?.traveler_id == user.id
+}
