@@ -43,6 +43,10 @@ pub fn desk_booking(db: State, user: User, id: Str) -> Booking {
 
 // The bookings with an open request, and their ids, apart from the user's own.
 pub fn open_bookings(db: State, user: User) -> List<(Text, Booking)> {
+  claim if succeeds {
+    every row in result { db.bookings.row(row.0)?.traveler_id != user.id }
+  }
+
   check_staff(user)
   open = db.bookings.all_by(it => it.open_since).to_list()
   open.filter(((_, booking)) => booking.traveler_id != user.id)
@@ -67,8 +71,11 @@ pub fn notes(db: State, user: User, id: Str) -> List<Note> {
   }
 
   claim before private_rows.read_as(owner) { owner == id }
+  claim before State.notes_on(_, booking_id) {
+    booking_id == id and desk_booking(id: id) returned _
+  }
 
   _ = desk_booking(db, user, id)
   reader = private_rows.read_as(id)
-  db.notes.all().under(id).values().filter_map(stored => copy stored.read(reader))
+  db.notes_on(id).filter_map(stored => copy stored.read(reader))
 }

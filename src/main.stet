@@ -14,6 +14,7 @@ import server/http
 import server/private_rows
 import server/saved_state
 import ./access
+import ./notes
 import ./people
 import ./privacy
 import ./routes
@@ -21,6 +22,11 @@ import ./state { database }
 
 // Only access.notes can show a saved note. The store's rules look inside a new one, for its author.
 claim never uses private_rows.read_as except [access.notes, state.State.rules]
+
+// Nothing else can even count the notes, so no other reply can depend on them.
+claim never uses state.State.notes_on except [access.notes]
+claim never uses access.notes except [notes.list]
+claim never uses state.State.add_note except [notes.add, notes.refer]
 
 // So what a decider has seen can only come from their request.
 claim never uses calls.Seen.of

@@ -2,11 +2,10 @@
 // else, so a traveler can't even tell that there are any.
 import calls
 import server/backend { Tx, User }
-import server/private_rows { Private }
 import ./access
 import ./account
 import ./closing
-import ./records { Booking, Note, NoteText }
+import ./records { Booking, NoteText }
 import ./state { State }
 
 pub data ShownNote { at: Moment, by: Text, text: Text }
@@ -18,9 +17,11 @@ export query list(user: User, db: State, id: Text) -> List<ShownNote> {
 }
 
 export mutation add(user: User, edit db: State, edit tx: Tx, id: Text, text: NoteText) {
+  claim db.differs_only_in_notes(old db) and identical(tx, old tx)
+
   access.check_supervisor(user)
   _ = access.desk_booking(db, user, id)
-  save(edit db, tx, id, text)
+  db.add_note(tx, id, text)
 }
 
 // Hands a booking to the supervisors, with a note that says why.
@@ -32,10 +33,5 @@ export mutation refer(user: User, edit db: State, edit tx: Tx, id: Text, text: N
   }
 
   db.record(tx, id, Booking { ..booking, is_referred: true }, :referred)
-  save(edit db, tx, id, text)
-}
-
-fn save(edit db: State, tx: Tx, id: Str, text: NoteText) {
-  note = Note { at: tx.now, by_id: tx.user_id, text }
-  db.notes.insert((id, db.notes.count_under(id)), Private(id, note))
+  db.add_note(tx, id, text)
 }

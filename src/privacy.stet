@@ -94,22 +94,82 @@ pub fn a_traveler_is_told_nothing_else(
 
   first = outcome(() => reply_to(edit db, edit tx, user, call))
   second = outcome(() => reply_to(edit other_db, edit other_tx, user, call))
+  prove first is :refused(_) and identical(first, second) by { cases call }
   proof_only(first is :refused(_) and identical(first, second))
 }
 
-// Whatever their rank, nobody gets anything from the desk about a booking of their own.
-pub fn staff_are_travelers_on_their_own(edit db: State, edit tx: Tx, user: User, call: Call) -> Bool
-    fails nothing {
+// Whatever their rank, the desk refuses them on a booking of their own, and always in the same way.
+pub fn staff_are_travelers_on_their_own(
+  edit db: State,
+  edit tx: Tx,
+  edit other_db: State,
+  edit other_tx: Tx,
+  user: User,
+  call: Call,
+) -> ProofOnly<Bool> fails nothing {
   claim result
 
-  if call.desk_id() is some(id) and is_traveler(db, user, id) {
-    return outcome(() => reply_to(edit db, edit tx, user, call)) is :refused(_)
+  id = call.desk_id() else return proof_only(true)
+  if not is_traveler(db, user, id) or not is_traveler(other_db, user, id) {
+    return proof_only(true)
   }
 
-  match outcome(() => reply_to(edit db, edit tx, user, call)) {
-    :replied(:queue(rows)) => rows.all(row => not is_traveler(db, user, row.id))
-    else => true
-  }
+  first = outcome(() => reply_to(edit db, edit tx, user, call))
+  second = outcome(() => reply_to(edit other_db, edit other_tx, user, call))
+  prove first is :refused(_) and identical(first, second) by { cases call }
+  proof_only(first is :refused(_) and identical(first, second))
+}
+
+// A note makes no difference to the calls that a traveler can make, whoever makes them. The two
+// proofs above cover the desk's.
+pub fn a_note_changes_no_reply(
+  edit db: State,
+  edit tx: Tx,
+  user: User,
+  call: Call,
+  writer: Tx,
+  noted_id: Text,
+  text: NoteText,
+) -> ProofOnly<Bool> fails nothing {
+  claim result
+
+  if call is :queue | :archive(_) or call.desk_id() is not none { return proof_only(true) }
+  var noted = copy db, noted_tx = copy tx
+
+  // allow(lost-edit): the second run is only there to be compared.
+  noted.add_note(writer, noted_id, text)
+  without = outcome(() => reply_to(edit db, edit tx, user, call))
+
+  // allow(lost-edit): the same.
+  with_note = outcome(() => reply_to(edit noted, edit noted_tx, user, call))
+
+  // The search is too long unless it takes the calls one at a time.
+  prove if call is :mine { identical(without, with_note) }
+  prove if call is :one(_) { identical(without, with_note) }
+  prove if call is :add(_) { identical(without, with_note) }
+  prove if call is :ask_again(_, _) { identical(without, with_note) }
+  prove if call is :reword(_, _) { identical(without, with_note) }
+  prove if call is :withdraw(_, _) { identical(without, with_note) }
+  proof_only(identical(without, with_note))
+}
+
+// A handover saves its note and no copy of it, so none is left in a history or a mail.
+pub fn a_handover_keeps_its_note(
+  edit db: State,
+  edit tx: Tx,
+  user: User,
+  id: Text,
+  text: NoteText,
+  other_text: NoteText,
+) -> ProofOnly<Bool> fails nothing {
+  claim result
+
+  var other_db = copy db, other_tx = copy tx
+  _ = notes.refer(user, edit db, edit tx, id, text) catch _ {}
+
+  // allow(lost-edit): the second run is only there to be compared.
+  _ = notes.refer(user, edit other_db, edit other_tx, id, other_text) catch _ {}
+  proof_only(db.differs_only_in_notes(other_db) and identical(tx, other_tx))
 }
 
 // The booking that a call to the desk is about.

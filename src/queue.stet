@@ -25,6 +25,10 @@ pub Waiting is fields.Fields
 
 // The soonest flight comes first, and then whoever has waited longest.
 export query open(user: User, db: State) -> List<Waiting> {
+  claim if succeeds {
+    every row in result { db.bookings.row(row.id)?.traveler_id != user.id }
+  }
+
   access.open_bookings(db, user)
     .filter_map(((id, booking)) => {
       request = try shown.open_request(db, booking)

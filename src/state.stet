@@ -8,7 +8,7 @@ import server/store
 import ./basis { Basis }
 import ./booking_rules { Change }
 import ./history_rules
-import ./records { Action, Booking, Event, Note }
+import ./records { Action, Booking, Event, Note, NoteText }
 import ./references
 import ./roles { Role }
 
@@ -58,8 +58,9 @@ pub type State {
   pub readonly events: store.Table<(Text, Int), Event, store.InMemory, EventIndexes> =
     store.Table(),
 
-  // These are keyed as events are. A note's owner is its booking.
-  pub notes: store.Table<(Text, Int), Private<Note>> = store.Table(),
+  // These are keyed as events are. A note's owner is its booking. The table is private, since even
+  // a count would show that there's a note.
+  notes: store.Table<(Text, Int), Private<Note>> = store.Table(),
 }
 
 pub State is store.Tables
@@ -80,6 +81,18 @@ pub fn State.record(
 
   @bookings.put(id, booking)
   @events.insert((id, @events.count_under(id)), Event { at: tx.now, by_id: tx.user_id, action })
+}
+
+// Claims in main.stet say who may call these two.
+pub fn State.notes_on(self, id: Str) -> List<Private<Note>> { @notes.all().under(id).values() }
+
+pub fn State.add_note(edit self, tx: saved_state.Tx, id: Str, text: NoteText) {
+  note = Note { at: tx.now, by_id: tx.user_id, text }
+  @notes.insert((id, @notes.count_under(id)), Private(id, note))
+}
+
+pub spec fn State.differs_only_in_notes(self, other: State) -> Bool {
+  identical(State { ..self, notes: other.notes }, other)
 }
 
 pub fn State.airline_of(self, booking: Booking) -> Airline {
