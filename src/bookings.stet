@@ -46,6 +46,10 @@ spec fn is_own(db: State, user: User, sent: ShownBooking) -> Bool {
 
 // Adds a booking with its first request, and returns its id.
 export mutation add(user: User, edit db: State, edit tx: Tx, details: NewBooking) -> Text {
+  claim if succeeds {
+    is_asking(db, result, details.wording) and db.bookings.row(result)?.stated == details.booked
+  }
+
   reference = Reference.of(unicode.trim(details.reference).upper_ascii())
     else fail calls.invalid("A reference has 5 to 15 letters and digits.", field: "reference")
   if not db.airlines.has(details.airline_id) {
@@ -76,6 +80,8 @@ export mutation add(user: User, edit db: State, edit tx: Tx, details: NewBooking
 }
 
 export mutation ask_again(user: User, edit db: State, edit tx: Tx, id: Text, wording: Wording) {
+  claim if succeeds { is_asking(db, id, wording) }
+
   open_request(edit db, tx, id, access.own_booking(db, user, id), wording)
 }
 
@@ -86,6 +92,8 @@ export mutation reword(
   id: Text,
   change: Edit<Wording>,
 ) -> Wording {
+  claim if succeeds { is_asking(db, id, result) }
+
   booking = access.own_booking(db, user, id)
   request = closing.still_open(booking)
   wording = change.over(request.wording)
@@ -105,6 +113,12 @@ export mutation withdraw(user: User, edit db: State, edit tx: Tx, id: Text, revi
   booking = access.own_booking(db, user, id)
   revision.check_unchanged(booking.revision)
   closing.close(edit db, edit tx, id, booking, :withdrawn, "")
+}
+
+// The store's rules hold an approval to the saved wording. This ties that to what the traveler
+// sent.
+spec fn is_asking(db: State, id: Str, wording: Wording) -> Bool {
+  db.bookings.row(id)?.request?.wording == wording
 }
 
 fn open_request(edit db: State, tx: Tx, id: Str, booking: Booking, wording: Wording) {

@@ -1,6 +1,7 @@
 // What agents and supervisors do with a request: confirm the name first booked, and then decide.
 import calls { Seen }
 import server/backend { Tx, User }
+import ../share/changes
 import ../share/names { Name }
 import ./access
 import ./account
@@ -85,12 +86,32 @@ export mutation approve(
     (old db).bookings.get(seen.value.id)?.revision == seen.value.revision
   }
 
+  // A server that refused every approval would keep the store's rules too.
+  claim succeeds == is_approvable(old db, user, seen.value)
+  claim if succeeds {
+    (old db).bookings.row(seen.value.id)?.request is some(request)
+      and db.bookings.row(seen.value.id)?.corrected == request.wording.name
+  }
+
   booking = to_decide(db, user, seen)
   if booking.original is none {
     fail calls.invalid("Confirm the name first booked before you approve.")
   }
 
   closing.close(edit db, edit tx, seen.value.id, booking, :approved, reply, seen: seen)
+}
+
+spec fn is_approvable(db: State, user: User, shown_basis: Basis) -> Bool {
+  shown_basis.is_current(db)
+    and db.bookings.row(shown_basis.id) is some(booking)
+    and booking.traveler_id != user.id
+    and booking.original is some(original)
+    and booking.request is some(request)
+    and (user.role >= Role.supervisor.rank()
+      or (user.role >= Role.agent.rank()
+        and not booking.is_referred
+        and changes.measure(original, request.wording.name, shown_basis.limit).label
+          is not :larger))
 }
 
 export mutation decline(
