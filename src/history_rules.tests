@@ -63,6 +63,7 @@ test "an event has the wording or the name that was saved" {
 test "an event can't hide a second change, or tell of one that wasn't made" {
   for step in true_steps() {
     expect Step { ..step, to: step.from }.broken_rule() == false_event
+    expect Step { ..step, from: step.to }.broken_rule() == false_event
     if step.user_id == "sue" and step.action is not :referred {
       also_referred = Booking { ..step.to, is_referred: true }
       expect Step { ..step, to: also_referred }.broken_rule() == false_event

@@ -123,6 +123,8 @@ test "a booking stays, and keeps its reference" {
   expect broken == "a booking keeps its traveler and its reference"
 
   expect not may_change("sue", :admin, confirmed(), Booking { ..confirmed(), reference: "XYZ789" })
+  restated = Booking { ..confirmed(), stated: named("Mario/Larson") }
+  expect not may_change("ann", :traveler, confirmed(), restated)
 }
 
 test "the desk confirms the name first booked, and a correction locks it" {
@@ -150,6 +152,8 @@ test "a name only changes as asked, once it's confirmed, and never by its own tr
   expect not may_change("sue", :admin, unconfirmed(), approved(confirmed()))
   unasked = Booking { ..approved(confirmed()), corrected: named("Marie/Larsen") }
   expect not may_change("sue", :admin, confirmed(), unasked)
+  left_open = Booking { ..approved(confirmed()), request: confirmed().request }
+  expect not may_change("sue", :admin, confirmed(), left_open)
 }
 
 test "small corrections that add up are for a supervisor to approve or decline" {
@@ -161,6 +165,8 @@ test "small corrections that add up are for a supervisor to approve or decline" 
 test "a referred booking is out of an agent's hands" {
   referred = Booking { ..confirmed(), is_referred: true }
   expect may_change("al", :agent, confirmed(), referred)
+  expect not may_change("bo", :traveler, confirmed(), referred)
+  expect not may_change("ann", :admin, confirmed(), referred)
   expect not may_change("al", :agent, referred, each(confirmed(), approved(referred)))
   expect not may_change("ann", :traveler, referred, confirmed())
 }
@@ -209,6 +215,14 @@ test "notes are only added, by a supervisor or in a handover" {
   expect is_fine
     == is_allowed(user_id, role, confirmed(), db => db.notes.put(("1", number), note_by(user_id)))
   expect not is_allowed("sue", :admin, confirmed(), db => db.notes.remove(("1", 0)))
+
+  handed_over_earlier = Booking { ..confirmed(), is_referred: true }
+  expect not is_allowed(
+    "al",
+    :agent,
+    handed_over_earlier,
+    db => db.notes.put(("1", 1), note_by("al")),
+  )
 }
 
 fn may_hand_over(numbers: [Int], note: Private<Note>) -> Bool {
