@@ -6,7 +6,7 @@ import ../share/names { named }
 import ./account { joined, signed_in }
 import ./airlines { Airline }
 import ./bookings { NewBooking }
-import ./helpers { wording }
+import ./helpers { try_to_set_limit, wording }
 import ./main { play }
 import ./people { invited }
 
@@ -33,10 +33,13 @@ test "only staff can tell what a member's email address is" with scenarios {
     (admin, (bo, _)) = (signed_in("admin"), invited("bo"))
     _ = worlds.secretly_either(
       owner: admin,
-      outsiders: [bo, anonymous()],
+      outsiders: [copy bo, anonymous()],
       () => admin.post_call(Server.people.invite("Ann", "ann@example.com", :traveler)),
       () => admin.post_call(Server.people.invite("Ann", "amy@example.com", :traveler)),
     )
+
+    tern = admin.send(Server.airlines.add(Airline { name: "Tern Air", limit: 3 }))
+    for outsider in [bo, anonymous()] { try_to_set_limit(outsider, tern) }
   })
 }
 

@@ -77,3 +77,9 @@ pub fn Cast.approve(self, by: TestClient, id: Str) { by.send(Server.desk.approve
 pub fn Cast.decline(self, by: TestClient, id: Str, reply: Str) {
   by.send(Server.desk.decline(@seen(id), reply))
 }
+
+// two_worlds can't make up this call's arguments, so a scene has its outsiders send it.
+pub fn try_to_set_limit(outsider: TestClient, airline_id: Str) {
+  tern = Airline { name: "Tern Air", limit: 3 }
+  _ = outsider.post_call(Server.airlines.update(airline_id, Edit.of(tern, Airline { ..tern, limit: 9 })))
+}

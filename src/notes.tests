@@ -2,7 +2,7 @@ import test_tabs { css }
 import server/scenarios { anonymous }
 import server/two_worlds
 import ./account { signed_in }
-import ./helpers { Cast }
+import ./helpers { Cast, try_to_set_limit }
 import ./main { play }
 import ./bookings
 
@@ -64,6 +64,7 @@ test "a traveler can't tell that there's a note" {
       cast.sue.post_call(Server.notes.add(id, "The birth dates differ."))
     })
 
+    for outsider in [copy cast.ann, anonymous()] { try_to_set_limit(outsider, cast.tern) }
     cast.reword(id, "Marie/Rossi")
     cast.decline(cast.sue, id, "No.")
     cast.ask_again(id, "Marius/Rossi")
@@ -83,6 +84,7 @@ test "a traveler can't tell why their booking was handed over" {
       () => cast.al.post_call(Server.notes.refer(id, "I'm new, and would like a second opinion.")),
     )
 
+    try_to_set_limit(cast.ann, cast.tern)
     expect cast.approve(cast.ann, id) fails e and e.kind is :forbidden
     expect cast.decline(cast.ann, id, "No.") fails e and e.kind is :forbidden
   })
