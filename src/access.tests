@@ -6,6 +6,7 @@ import ../share/names { named }
 import ./account { joined, signed_in }
 import ./airlines { Airline }
 import ./bookings { NewBooking }
+import ./desk { Reservation }
 import ./helpers { try_to_set_limit, wording }
 import ./main { play }
 import ./people { invited }
@@ -62,6 +63,7 @@ fn set_up_users(name: Str) -> Customer {
   expect signed_out.post("/_calls/sign_out", "").status() == 204
   ((clerk, _), (leaver, leaver_id)) =
     (invited("clerk-{name}", :agent), invited("left-{name}", :agent))
+  (boss, _) = invited("boss-{name}", :supervisor)
   airline_id = admin.send(Server.airlines.add(Airline { name: "Air {name.size}", limit: 3 }))
   booking = NewBooking {
     reference: name,
@@ -73,6 +75,18 @@ fn set_up_users(name: Str) -> Customer {
   id = user.send(Server.bookings.add(booking))
   user.send(Server.bookings.withdraw(id, Seen.of(1)))
   user.send(Server.bookings.ask_again(id, booking.wording))
+
+  // The test can't always make up a Basis that's true, so it's shown the calls that take one.
+  other_id = user.send(Server.bookings.add(NewBooking { ..booking, reference: "{name}2" }))
+  for each_id in [id, other_id] {
+    clerk.send(Server.desk.confirm(each_id, Reservation { name: booking.booked, airline_id }))
+  }
+
+  undoing = Server.desk.undo_confirmation(Seen.of(admin.send(Server.desk.review(id)).basis))
+  approving = Server.desk.approve(Seen.of(admin.send(Server.desk.review(other_id)).basis), "")
+  admin.send(undoing)
+  admin.send(approving)
+  user.send(Server.bookings.ask_again(other_id, wording("Joan/{name}")))
   Customer {
     people: [user],
     staff: [copy admin, copy clerk],  // They may see every user's data.
@@ -84,7 +98,7 @@ fn set_up_users(name: Str) -> Customer {
       (signed_out, "/_calls/account/me"),
       (copy clerk, only_for_admins),
       (clerk, only_for_supervisors),
-      (invited("boss-{name}", :supervisor).0, only_for_admins),
+      (boss, only_for_admins),
     ],
     leavers: [(leaver, admin.new_call(Server.people.set_disabled(leaver_id, true)))],
   }
