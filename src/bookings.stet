@@ -110,6 +110,12 @@ export mutation reword(
 }
 
 export mutation withdraw(user: User, edit db: State, edit tx: Tx, id: Text, revision: Seen<Int>) {
+  claim succeeds
+    == ((old db).bookings.row(id) is some(saved)
+      and saved.traveler_id == user.id
+      and saved.request is not none
+      and saved.revision == revision.value)
+
   booking = access.own_booking(db, user, id)
   revision.check_unchanged(booking.revision)
   closing.close(edit db, edit tx, id, booking, :withdrawn, "")

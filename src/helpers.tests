@@ -81,5 +81,8 @@ pub fn Cast.decline(self, by: TestClient, id: Str, reply: Str) {
 // two_worlds can't make up this call's arguments, so a scene has its outsiders send it.
 pub fn try_to_set_limit(outsider: TestClient, airline_id: Str) {
   tern = Airline { name: "Tern Air", limit: 3 }
-  _ = outsider.post_call(Server.airlines.update(airline_id, Edit.of(tern, Airline { ..tern, limit: 9 })))
+  _ = outsider.post_call(Server.airlines.update(airline_id, Edit.of(tern, Airline {
+    ..tern,
+    limit: 9,
+  })))
 }

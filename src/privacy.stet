@@ -68,9 +68,9 @@ fn reply_to(edit db: State, edit tx: Tx, user: User, call: Call) -> Reply {
 }
 
 // A refusal can give a secret away too, so it's compared as a reply is.
-type Outcome<E> = replied(Reply) | refused(E)
+type Outcome<T, E> = replied(T) | refused(E)
 
-fn outcome<E>(f: fn() -> Reply fails E) -> Outcome<E> {
+fn outcome<T, E>(f: fn() -> T fails E) -> Outcome<T, E> {
   :replied(f() catch failure { return :refused(failure) })
 }
 
@@ -123,8 +123,8 @@ pub fn staff_are_travelers_on_their_own(
 // A note makes no difference to the calls that a traveler can make, whoever makes them. The two
 // proofs above cover the desk's.
 pub fn a_note_changes_no_reply(
-  edit db: State,
-  edit tx: Tx,
+  edit noted: State,
+  tx: Tx,
   user: User,
   call: Call,
   writer: Tx,
@@ -133,24 +133,61 @@ pub fn a_note_changes_no_reply(
 ) -> ProofOnly<Bool> fails nothing {
   claim result
 
-  if call is :queue | :archive(_) or call.desk_id() is not none { return proof_only(true) }
-  var noted = copy db, noted_tx = copy tx
-
-  // allow(lost-edit): the second run is only there to be compared.
+  plain = copy noted
   noted.add_note(writer, noted_id, text)
-  without = outcome(() => reply_to(edit db, edit tx, user, call))
 
-  // allow(lost-edit): the same.
-  with_note = outcome(() => reply_to(edit noted, edit noted_tx, user, call))
+  // The search is too long if this goes through `reply_to`.
+  match call {
+    :mine => agree(plain, noted, tx, (db, _) => bookings.mine(user, db))
+    :one(id) => agree(plain, noted, tx, (db, _) => bookings.one(user, db, id))
+    :add(details) =>
+      agree(plain, noted, tx, (db, own_tx) => bookings.add(user, edit db, edit own_tx, details))
+    :ask_again(id, wording) => agree(
+      plain,
+      noted,
+      tx,
+      (db, own_tx) => bookings.ask_again(user, edit db, edit own_tx, id, wording),
+    )
+    :reword(id, change) => agree(
+      plain,
+      noted,
+      tx,
+      (db, own_tx) => bookings.reword(user, edit db, edit own_tx, id, change),
+    )
+    :withdraw(id, revision) => agree(
+      plain,
+      noted,
+      tx,
+      (db, own_tx) => bookings.withdraw(user, edit db, edit own_tx, id, revision),
+    )
+    :queue
+      | :archive(_)
+      | :review(_)
+      | :confirm(_, _)
+      | :undo_confirmation(_)
+      | :approve(_, _)
+      | :decline(_, _)
+      | :list_notes(_)
+      | :add_note(_, _)
+      | :refer(_, _) => proof_only(true)
+  }
+}
 
-  // The search is too long unless it takes the calls one at a time.
-  prove if call is :mine { identical(without, with_note) }
-  prove if call is :one(_) { identical(without, with_note) }
-  prove if call is :add(_) { identical(without, with_note) }
-  prove if call is :ask_again(_, _) { identical(without, with_note) }
-  prove if call is :reword(_, _) { identical(without, with_note) }
-  prove if call is :withdraw(_, _) { identical(without, with_note) }
-  proof_only(identical(without, with_note))
+// Whether `call` ends in the same way on both States.
+fn agree<T, E>(
+  db: State,
+  other_db: State,
+  tx: Tx,
+  call: fn(edit State, edit Tx) -> T fails E,
+) -> ProofOnly<Bool> {
+  var first_db = copy db, first_tx = copy tx, second_db = copy other_db, second_tx = copy tx
+
+  // allow(lost-edit): only the outcomes are compared.
+  (first, second) = (
+    outcome(() => call(edit first_db, edit first_tx)),
+    outcome(() => call(edit second_db, edit second_tx)),
+  )
+  proof_only(identical(first, second))
 }
 
 // A handover saves its note and no copy of it, so none is left in a history or a mail.

@@ -1,7 +1,6 @@
 // Takes bookings through random steps, on the server and in a plain model of NOTES.md. The store's
 // rules would let a server refuse everything, and this wouldn't.
 import calls { Edit }
-import random
 import server/scenarios { TestClient }
 import ../share/names { named }
 import ./airlines { Airline }
