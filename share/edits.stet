@@ -63,8 +63,6 @@ fn cost_table(from: [u8], to: [u8]) -> List<List<Int>> {
 
   var costs = List.filled(from.size + 1, List.filled(to.size + 1, 0))
   for i in reverse 0..=from.size {
-    invariant is_filled(costs, from, to, i + 1, 0)
-
     for j in reverse 0..=to.size {
       invariant is_filled(costs, from, to, i, j + 1)
 

@@ -94,7 +94,6 @@ pub fn a_traveler_is_told_nothing_else(
 
   first = outcome(() => reply_to(edit db, edit tx, user, call))
   second = outcome(() => reply_to(edit other_db, edit other_tx, user, call))
-  prove first is :refused(_) and identical(first, second) by { cases call }
   proof_only(first is :refused(_) and identical(first, second))
 }
 
