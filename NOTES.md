@@ -2,6 +2,7 @@
 
 ## Open questions
 - **Is Tim J. to Tim B. a spelling fix?** By a word's length it would be, since the period makes one edit exactly half. But it replaces the whole initial, which an agent must never approve. So the app takes the safer side: a word may not lose more than half of its letters from A to Z either, and this goes to a supervisor, as Tim J to Tim B does.
+- **May a traveler see that their booking was handed to a supervisor?** They do, in its history. But every handover comes with a note, so someone who knows how the desk works can infer that this one note exists, though nothing of what it says or of any other. The app takes "can't tell that there is one" to allow that. If it shouldn't, either the handover has to be hidden or its note made optional.
 
 ## Decided
 The brief left these open, and the owner has settled them.
@@ -33,6 +34,7 @@ The brief left these open, and the owner has settled them.
 - Only the traveler words a request, and the name that's approved is the one that they asked for.
 - An approval fails if the traveler has changed the wording since the approver saw it, even if they've changed it back.
 - A traveler can't see a note, or tell that there is one.
+- A booking's history has every change to it, as it happened, with who made it and when. A note has its true author.
 - A booking's history and its notes are never edited or removed.
 
 ## Other rules that a user would notice

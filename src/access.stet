@@ -64,7 +64,7 @@ pub fn may_decide(db: State, user: User, booking: Booking) -> Bool {
   is_supervisor(user) or stages.stage_of(db, booking) is not :for_supervisor
 }
 
-// A claim in main.stet makes this the only way to read a note.
+// Claims in main.stet make this the only way to show a note.
 pub fn notes(db: State, user: User, id: Str) -> List<Note> {
   claim if succeeds {
     user.role >= Role.agent.rank() and db.bookings.get(id)?.traveler_id != user.id
