@@ -65,7 +65,9 @@ test "a corrected name can't be booked afresh from another account" {
     cast = Cast()
     cast.approve(cast.al, cast.confirmed("Maria/Larsen", "Mario/Larson"))
     afresh = Server.bookings.add(cast.new_booking("Mario/Larson", "Marco/Carson"))
-    expect joined("bo").send(afresh) fails e and e.message.contains("Another account")
+    expect joined("bo").send(afresh) fails e
+      and e.message
+        == "Another account has brought us this booking. If it's yours, please contact support."
   })
 }
 

@@ -42,7 +42,9 @@ export query review(user: User, db: State, id: Text) -> Review {
 // An agent compares this with the reservation's, since anyone can type in a reference.
 export query traveler_email(user: User, id: Text) -> Text {
   claim if succeeds {
-    user.role >= Role.agent.rank() and access.desk_booking(id: id) returned _
+    any access.desk_booking(_, asker, asked_id) returned _ {
+      asker.id == user.id and asked_id == id and user.role >= Role.agent.rank()
+    }
   }
 
   booking = access.desk_booking(database.state(), user, id)
