@@ -5,6 +5,7 @@ pub fn named(text: Str) -> Name {
 }
 
 expect named("  José  María /Núñez").full() == "José María Núñez"
+expect named("\u{202e}aidaN\u{202c}/Smith").full() == "aidaN Smith"
 expect named("  José  María /Núñez").on_ticket() == "NUNEZ/JOSE MARIA"
 expect named("Þóra/Weiß-O’Neil").on_ticket() == "WEISS-O'NEIL/THORA"
 expect named("Zoe\u{308}/Łęcka").on_ticket() == "LECKA/ZOE"

@@ -36,6 +36,21 @@ test "only a supervisor approves a new first name, even beside an unchanged midd
   })
 }
 
+test "a name that reads as another person's isn't taken for the letters that are in it" {
+  play(() => {
+    cast = Cast()
+    nadia = "\u{202e}aidaN\u{202c}/Smith"  // A screen draws what's between these right to left.
+    id = cast.ask("Aidan/Smith", "Aiden/Smith", "OTHER1")
+    confirming = Server.desk.confirm(id, Reservation { name: named(nadia), airline_id: cast.tern })
+    expect cast.ask("Aidan/Smith", nadia) fails e and e.message.contains("hidden character")
+    expect cast.ask(nadia, "Aiden/Smith") fails e and e.message.contains("hidden character")
+    expect cast.reword(id, nadia) fails e and e.message.contains("hidden character")
+    expect cast.al.send(confirming) fails e and e.message.contains("hidden character")
+    cast.withdraw(id)
+    expect cast.ask_again(id, nadia) fails e and e.message.contains("hidden character")
+  })
+}
+
 test "small corrections add up, even across a restart, until a supervisor has to decide" {
   play(() => {
     cast = Cast()
