@@ -50,4 +50,20 @@ pub fn is_name_part(part: Str) -> Bool {
   plain.any(c => c is 'A'..='Z') and plain.all(c => c is 'A'..='Z' or punctuation.has(c))
 }
 
+// Whether all that's written in the name is counted, apart from accents. A NamePart can't demand
+// this, since earlier builds saved names that lack it.
+pub fn Name.hides_nothing(self) -> Bool {
+  for c in "{@given}{@family}".chars {
+    if is_hidden(c) { return false }
+  }
+
+  true
+}
+
+// Folding drops more than accents, such as the marks that have a screen draw Aidan as Nadia.
+fn is_hidden(c: Char) -> Bool { text_search.fold("{c}").is_empty() and not is_accent(c) }
+
+// Unicode's combining accents, without the Greek ones, the invisible one and the tiny letters.
+fn is_accent(c: Char) -> Bool { c is '\u{300}'..='\u{341}' | '\u{350}'..='\u{362}' }
+
 fn tidy(part: Str) -> Text { part.words().list().join(" ") }

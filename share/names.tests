@@ -1,3 +1,5 @@
+import unicode
+
 // Reads a name such as "John Paul/Smith".
 pub fn named(text: Str) -> Name {
   (given, family) = text.cut('/')
@@ -25,3 +27,39 @@ test "a name has Latin letters, and nothing that could hide among them" {
 }
 
 expect is_name_part("é".repeat(60)) and not is_name_part("e".repeat(61))
+
+// Each character that a name may have, between two letters.
+fn names_with_each_character() -> List<Name> {
+  var found = List<Name>()
+  for code in 0..=0x10ffff {
+    c = Char.of(u32(code)) else continue
+    if is_name_part("A{c}b") { found.push(Name { given: "A{c}b", family: "Lee" }) }
+  }
+
+  found
+}
+
+// This goes by Unicode's own tables, and not by the list of accents in names.stet.
+test "whatever a name has in it, nothing is shown that's invisible, foreign or an uncounted letter" {
+  set_time_limit(2m)
+  alphabetic = unicode.property_ranges("Alphabetic") else never
+  for name in names_with_each_character() {
+    expect name.hides_nothing() == (name.full().char_count() == "{name.given} Lee".char_count())
+    for c in name.full().chars {
+      is_alphabetic = alphabetic.chunks(2).any(range => range[0] <= Int(c) <= range[1])
+      expect not unicode.is_default_ignorable(c)
+      expect unicode.script(c) is :latin | :common | :inherited
+      expect not is_alphabetic or not letters("{c}").is_empty()
+    }
+  }
+}
+
+test "a Latin letter keeps its accents, even if they're typed apart from it" {
+  set_time_limit(2m)
+  for name in names_with_each_character() {
+    if name.given.chars.list().all(c => unicode.script(c) is :latin) {
+      apart = Name { ..name, given: unicode.nfd(name.given) }
+      expect apart.hides_nothing() and apart.full() == unicode.nfd("{name.given} Lee")
+    }
+  }
+}

@@ -5,6 +5,7 @@ import server/members
 import server/private_rows { Private }
 import server/saved_state
 import server/store
+import ../share/names { Name }
 import ./basis { Basis }
 import ./booking_rules { Change }
 import ./history_rules
@@ -141,6 +142,14 @@ pub State is saved_state.Stored {
     kept_airline = tx.keeps_rule("a booking's airline is listed", has_airline)
     proved require kept_airline
 
+    kept_visible = tx.keeps_rule(
+      "nothing is hidden in a name that's stated, confirmed or asked for",
+      new_names_hide_nothing(before, after, it => some(copy it.stated))
+        and new_names_hide_nothing(before, after, it => copy it.original)
+        and new_names_hide_nothing(before, after, it => it.request?.wording.name),
+    )
+    proved require kept_visible
+
     kept_identity = tx.keeps_rule(
       "a booking keeps its traveler and its reference",
       all_bookings(before, after, tx, booking_rules.keeps_identity),
@@ -243,6 +252,10 @@ pub State is saved_state.Stored {
       proved require if references.are_held_once(before) { references.are_held_once(after) }
     }
   }
+}
+
+fn new_names_hide_nothing(before: State, after: State, field: fn(Booking) -> Name?) -> Bool {
+  after.bookings.all_new_values(before.bookings, field, name => name?.hides_nothing() != false)
 }
 
 // Whether each booking that was added or edited passes `rule`. One that was removed never does.

@@ -118,6 +118,17 @@ test "a booking begins as its traveler's own, unconfirmed, and with a listed air
   expect not may_change("ann", :traveler, none, Booking { ..unconfirmed(), airline_id: "gull" })
 }
 
+test "nothing is hidden in a new name, and one that an earlier build saved can still be decided" {
+  hiding = asking_for("Mario\u{ad}/Larson")
+  name = hiding.wording.name
+  expect not may_change("ann", :traveler, none, Booking { ..unconfirmed(), stated: name })
+  expect not may_change("ann", :traveler, none, Booking { ..unconfirmed(), request: hiding })
+  expect not may_change("al", :agent, unconfirmed(), Booking { ..confirmed(), original: name })
+
+  earlier = Booking { ..confirmed(), stated: name, original: name, request: hiding }
+  expect may_change("al", :agent, earlier, approved(earlier))
+}
+
 test "a booking stays, and keeps its reference" {
   broken = broken_rule(each("ann", "sue"), :admin, confirmed(), (db, _) => db.bookings.remove("1"))
   expect broken == "a booking keeps its traveler and its reference"
