@@ -39,6 +39,7 @@ The brief left these open, and the owner has settled them.
 
 ## Other rules that a user would notice
 - A name is written in Latin letters, as on a passport, with up to 60 characters each for the given names and the family name. Both are needed.
+- A name is refused if it has a character that's neither counted nor a Latin accent, such as an invisible mark that turns letters around. If one was saved earlier, the name is shown without it.
 - An edit adds, removes or replaces a letter, or swaps two neighbors. Spaces, hyphens, apostrophes and periods count as letters. Capitals, accents and extra spaces don't count.
 - Swapped name order means the same words in other places.
 - An added middle name is one new word after the first given name. A second one is a larger change.

@@ -66,4 +66,12 @@ fn is_hidden(c: Char) -> Bool { text_search.fold("{c}").is_empty() and not is_ac
 // Unicode's combining accents, without the Greek ones, the invisible one and the tiny letters.
 fn is_accent(c: Char) -> Bool { c is '\u{300}'..='\u{341}' | '\u{350}'..='\u{362}' }
 
-fn tidy(part: Str) -> Text { part.words().list().join(" ") }
+// The text without extra spaces, or anything that's hidden in it.
+fn tidy(part: Str) -> Text {
+  var visible = ""
+  for c in part.chars {
+    if not is_hidden(c) { visible.push_char(c) }
+  }
+
+  visible.words().list().join(" ")
+}

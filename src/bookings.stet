@@ -66,6 +66,7 @@ export mutation add(user: User, edit db: State, edit tx: Tx, details: NewBooking
     )
   }
 
+  records.check_name(details.booked)
   id = tx.new_id()
   if db.bookings.has(id) { panic("a new id isn't in use") }
   booking = Booking {
@@ -150,6 +151,7 @@ fn open_request(edit db: State, tx: Tx, id: Str, booking: Booking, wording: Word
 }
 
 fn with_request(booking: Booking, request: Request, now: Moment) -> Booking {
+  records.check_name(request.wording.name)
   if request.wording.name.is_written_as(booking.current_name()) {
     fail calls.invalid("The booking already has that name.")
   }

@@ -60,6 +60,7 @@ export mutation confirm(user: User, edit db: State, edit tx: Tx, id: Text, found
   }
 
   if not db.airlines.has(found.airline_id) { fail calls.invalid("Choose an airline.") }
+  records.check_name(found.name)
   confirmed = Booking { ..booking, original: found.name, airline_id: found.airline_id }
   db.record(tx, id, confirmed, :confirmed(found.name))
 }

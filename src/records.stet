@@ -1,4 +1,5 @@
 // A booking as it's saved, with its open request, its history and its notes.
+import calls
 import time
 import ../share/changes { Measure }
 import ../share/names { Name }
@@ -7,6 +8,15 @@ import ../share/names { Name }
 pub type Reference = Text where 5 <= it.size <= 15 and it.bytes.all(c => c is 'A'..='Z' | '0'..='9')
 
 pub type Message = Text where it.char_count() <= 1_000, "Keep it to 1,000 characters."
+
+// For each name that comes from a form.
+pub fn check_name(name: Name) {
+  if not name.hides_nothing() {
+    fail calls.invalid(
+      "There's a hidden character in {name.full()}, which can come with pasted text. Clear that name and type it again."
+    )
+  }
+}
 
 // All that a traveler says in a request.
 pub data Wording { name: Name, departs: time.Date, message: Message = "" }
