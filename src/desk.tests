@@ -1,7 +1,7 @@
 import calls { Edit }
 import tasks
-import test_tabs
-import server/scenarios { kill, start }
+import test_tabs { BrowserTab, css }
+import server/scenarios { anonymous, as_user, becomes_true, checkpoint, kill, last_as_reply, start }
 import ../share/changes { Measure }
 import ../share/names { named }
 import ./account { joined, signed_in }
@@ -210,6 +210,31 @@ test "an agent sees whose account is asking, and who else has tried the referenc
     tab.click("See their request")
     expect tab.is_visible("From the account of ann, ann@example.com")
     expect cast.ann.send(Server.desk.traveler_email(id)) fails e and e.kind is :forbidden
+  })
+}
+
+// Has a new account add a booking, and opens that on Al's desk.
+fn review_from(cast: Cast, name: Str, address: Str) -> BrowserTab {
+  (joining, since) = (Server.account.join(name, address, "a-password", none), checkpoint())
+  anonymous().send(joining)
+  expect becomes_true(20s, () => not since.outgoing_calls("MAIL").is_empty())
+  code = copy last_as_reply(since.outgoing_calls("MAIL")).body.lines()[0]
+  reply = anonymous().post_call(Server.account.join(name, address, "a-password", code))
+  adding = Server.bookings.add(cast.new_booking("Jon/Lee", "John/Lee"))
+  cast.al.open_tab("/desk/{as_user("eve").with_login(reply).send(adding)}")
+}
+
+test "a stranger's name can't pass for the traveler's address" with test_tabs {
+  play(() => {
+    tab = review_from(Cast(), "Ann, ann@example.com. Travel agent", "eve@example.com")
+    expect tab.texts(css("h1 + p")) == ["From the account of eve@example.com"]
+  })
+}
+
+test "an agent is warned of an address that only looks like the traveler's" with test_tabs {
+  play(() => {
+    tab = review_from(Cast(), "Ann", "ann@ex\u{430}mple.com")  // That's a Cyrillic letter.
+    expect tab.has_text(css("main"), "may only look like the one on the reservation")
   })
 }
 
