@@ -224,17 +224,21 @@ fn review_from(cast: Cast, name: Str, address: Str) -> BrowserTab {
   cast.al.open_tab("/desk/{as_user("eve").with_login(reply).send(adding)}")
 }
 
-test "a stranger's name can't pass for the traveler's address" with test_tabs {
+test "whatever an account is called, its address is shown alone, and called out unless it's ASCII"
+    with test_tabs {
   play(() => {
-    tab = review_from(Cast(), "Ann, ann@example.com. Travel agent", "eve@example.com")
-    expect tab.texts(css("h1 + p")) == ["From the account of eve@example.com"]
-  })
-}
+    name = each("Ann", "Ann, ann@example.com. Travel agent", "ann@example.com\u{202e}")
+    address = each(
+      "eve+air_1@example.com",
+      "ann@ex\u{430}mple.com",   // a Cyrillic a
+      "ann@example.c\u{3bf}m",   // a Greek o
+      "ann@ma\u{131}l.example",  // a Latin i with no dot
+    )
 
-test "an agent is warned of an address that only looks like the traveler's" with test_tabs {
-  play(() => {
-    tab = review_from(Cast(), "Ann", "ann@ex\u{430}mple.com")  // That's a Cyrillic letter.
+    tab = review_from(Cast(), name, address)
+    expect tab.texts(css("h1 + p")) == ["From the account of {address}"]
     expect tab.has_text(css("main"), "may only look like the one on the reservation")
+      == (address.char_count() != address.size)
   })
 }
 
