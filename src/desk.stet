@@ -4,7 +4,6 @@ import server/backend { Tx, User }
 import ../share/changes
 import ../share/names { Name }
 import ./access
-import ./account
 import ./basis { Basis }
 import ./closing
 import ./records { Booking, Message }
@@ -18,7 +17,6 @@ pub data Reservation { name: Name, airline_id: Text }
 pub data Review {
   booking: ShownBooking,
   basis: Basis,
-  traveler: Text,
   stated: Name,
   other_attempts: List<Text>,  // the ids under which other accounts have entered this reference
   may_decide: Bool,
@@ -31,7 +29,6 @@ export query review(user: User, db: State, id: Text) -> Review {
   Review {
     booking: shown.show(db, id, booking),
     basis: basis.of(db, id, booking),
-    traveler: account.name_of(db, booking.traveler_id),
     stated: booking.stated,
     other_attempts: attempts.filter(other => other != id),
     may_decide: access.may_decide(db, user, booking),

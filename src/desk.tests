@@ -206,9 +206,9 @@ test "an agent sees whose account is asking, and who else has tried the referenc
     cast.withdraw(cast.ask("Jon/Lee", "John/Lee"))
     id = joined("bo").send(Server.bookings.add(cast.new_booking("Jon/Lee", "Bo/Lee")))
     tab = cast.al.open_tab("/desk/{id}")
-    expect tab.is_visible("From the account of bo, bo@example.com")
+    expect tab.is_visible("From the account of bo@example.com")
     tab.click("See their request")
-    expect tab.is_visible("From the account of ann, ann@example.com")
+    expect tab.is_visible("From the account of ann@example.com")
     expect cast.ann.send(Server.desk.traveler_email(id)) fails e and e.kind is :forbidden
   })
 }

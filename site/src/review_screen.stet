@@ -20,7 +20,8 @@ view ReviewScreen(id: Text) at "/desk/{id}" in Shell {
   <header>
     <hgroup>
       <h1>"Booking {@booking.reference}"</h1>
-      <p>"From the account of {@review.traveler}, {@email}"</p>
+      // Anyone can choose a name that reads as an address, so that's kept off this line.
+      <p>"From the account of " <strong>{@email}</strong></p>
     </hgroup>
     if @review.is_supervisor { <UndoConfirmation review={@review}/> }
     if @booking.request is none {
@@ -30,6 +31,11 @@ view ReviewScreen(id: Text) at "/desk/{id}" in Shell {
   <div class="workbench">
     <div class="stack cards">
       <Ticket booking={@booking}/>
+      if @email.bytes.any(byte => byte >= 128) {
+        <p class="alert warning">
+          "This account's email address has a letter other than A to Z, so it may only look like the one on the reservation."
+        </p>
+      }
       for other in @review.other_attempts {
         <p class="alert warning">
           <span>
