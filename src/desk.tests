@@ -85,6 +85,22 @@ test "what the agent finds counts, and not what the traveler said" {
   })
 }
 
+test "the history shows that an agent chose a more lenient airline" with test_tabs {
+  play(() => {
+    cast = Cast()
+    _ = cast.sue.send(Server.airlines.add(Airline { name: "Auk Airways", limit: 9 }))
+    id = cast.ask("Maria/Larsen", "Marco/Carson")
+    tab = cast.al.open_tab("/desk/{id}")
+    tab.type("Airline on the reservation", "Auk Airways")
+    tab.click("Confirm this name")
+    tab.click("Approve")
+    expect cast.booking(id).corrected == named("Marco/Carson")
+    for reader in [cast.sue.open_tab("/desk/{id}"), cast.ann.open_tab("/bookings/{id}")] {
+      expect reader.has_text(css(".timeline"), "Airline changed from Tern Air to Auk Airways")
+    }
+  })
+}
+
 test "only a supervisor undoes a confirmation, and only before a correction" {
   play(() => {
     cast = Cast()

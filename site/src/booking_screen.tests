@@ -32,6 +32,18 @@ test "a traveler rewords a request, withdraws it and asks again" {
   })
 }
 
+test "the history shows a change of the flight's date" {
+  play(() => {
+    cast = Cast()
+    tab = cast.ann.open_tab("/bookings/{cast.ask("Jon/Lee", "John/Lee")}")
+    tab.click("Change my request")
+    tab.type("Date of your next flight", "2027-03-02")
+    tab.click("Save changes")
+    expect tab.texts(css(".timeline .flight"))
+      == ["Flying on Mar 2, 2027", "Flying on Mar 20, 2027"]
+  })
+}
+
 test "a rewording doesn't overwrite one from another device unasked" {
   play(() => {
     cast = Cast()
