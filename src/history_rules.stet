@@ -14,8 +14,7 @@ pub fn tells_the_change(change: Change, action: Action, now: Moment) -> Bool {
     :reworded(wording) => from.request is some(request)
       and wording != request.wording
       and to == Booking { ..from, request: Request { ..request, wording }, revision: to.revision }
-    :confirmed(name) => from.original is none
-      and to == Booking { ..from, original: name, airline_id: to.airline_id }
+    :confirmed(name) => from.original is none and to == Booking { ..from, original: name }
     :unconfirmed => from.original is not none
       and from.corrected is none
       and to == Booking { ..from, original: none }

@@ -70,6 +70,10 @@ test "an event can't hide a second change, or tell of one that wasn't made" {
     }
   }
 
+  moved = Booking { ..confirmed(), airline_id: "auk" }
+  expect by_sue(unconfirmed(), moved, :confirmed(named("Maria/Larsen"))).broken_rule()
+    == false_event
+
   jumped = Request { ..asking_for("Marie/Larsen"), asked_at: Moment.epoch() - 1h }
   ahead_in_the_queue = Booking { ..confirmed(), request: jumped, revision: 2 }
   expect by_ann(confirmed(), ahead_in_the_queue, :reworded(jumped.wording)).broken_rule()
