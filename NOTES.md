@@ -47,6 +47,7 @@ The brief left these open, and the owner has settled them.
 - An airline's limit is 0 to 9 edits. A new limit or a new rule for labels applies at once to open requests, and a closed one keeps the label, the count and the limit that it was closed with.
 - A reference is 5 to 15 letters and digits, in either case. It's held while it has an open request, and for as long as it's confirmed. Anyone else who enters it is told that it's held, and nothing more.
 - A decision also fails if the confirmed name, the airline or its limit isn't what the screen showed, or if the booking has been handed over since.
+- An agent may put the airline right when they confirm, even to one with a higher limit. The history then names both airlines.
 - The desk knows an account by its email address, and is warned if that has a letter other than A to Z, which could pass for one.
 - An agent may decline a request whose booking they can't confirm, which frees its reference. If another account enters it later, the desk is shown both.
 - A request that's declined has a reason, which the traveler sees.

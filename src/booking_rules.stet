@@ -4,8 +4,14 @@ import ../share/changes
 import ./records { Booking }
 import ./roles { Role }
 
-// `limit` is that of the booking's airline, before the change.
-pub data Change { from: Booking, to: Booking, user_id: Text, rank: Int, limit: Int? }
+pub data Change {
+  from: Booking,
+  to: Booking,
+  user_id: Text,
+  rank: Int,
+  limit: Int?,                    // that of the booking's airline, before the change
+  airline_names: (Text?, Text?),  // before the change, and after it
+}
 
 // A new booking is judged as a change to this, so it can't begin confirmed or corrected.
 pub fn blank(user_id: Str, added: Booking) -> Booking {

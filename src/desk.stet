@@ -6,7 +6,7 @@ import ../share/names { Name }
 import ./access
 import ./basis { Basis }
 import ./closing
-import ./records { Booking, Message }
+import ./records { Action, AirlineChange, Booking, Message }
 import ./roles { Role }
 import ./shown { ShownBooking }
 import ./state { database, State }
@@ -56,10 +56,19 @@ export mutation confirm(user: User, edit db: State, edit tx: Tx, id: Text, found
     fail calls.invalid("The name first booked has already been confirmed, as {original.full()}.")
   }
 
-  if not db.airlines.has(found.airline_id) { fail calls.invalid("Choose an airline.") }
+  airline = db.airlines.get(found.airline_id) else fail calls.invalid("Choose an airline.")
   records.check_name(found.name)
   confirmed = Booking { ..booking, original: found.name, airline_id: found.airline_id }
-  db.record(tx, id, confirmed, :confirmed(found.name))
+  action: Action = if found.airline_id == booking.airline_id {
+    :confirmed(found.name)
+  } else {
+    :confirmed_with_airline(found.name, AirlineChange {
+      from: db.airline_of(booking).name,
+      to: airline.name,
+    })
+  }
+
+  db.record(tx, id, confirmed, action)
 }
 
 // This is for an agent's slip. After a correction, it would start the count again.

@@ -15,6 +15,11 @@ pub fn tells_the_change(change: Change, action: Action, now: Moment) -> Bool {
       and wording != request.wording
       and to == Booking { ..from, request: Request { ..request, wording }, revision: to.revision }
     :confirmed(name) => from.original is none and to == Booking { ..from, original: name }
+    :confirmed_with_airline(name, airlines) => from.original is none
+      and to.airline_id != from.airline_id
+      and change.airline_names.0 == airlines.from
+      and change.airline_names.1 == airlines.to
+      and to == Booking { ..from, original: name, airline_id: to.airline_id }
     :unconfirmed => from.original is not none
       and from.corrected is none
       and to == Booking { ..from, original: none }

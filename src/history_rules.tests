@@ -1,7 +1,7 @@
 // These save a change that's allowed, under an event that may be false.
 import ../share/changes { Measure }
 import ../share/names { named }
-import ./records { Closing }
+import ./records { AirlineChange, Closing }
 import ./roles { Role }
 import ./state {
   approved, asking_for, broken_rule, closing_of, confirmed, drifting, false_event, unconfirmed,
@@ -22,11 +22,16 @@ fn true_steps() -> List<Step> {
     by_ann(open, renewed, :reworded(request.wording)),
     by_ann(open, idle, :closed(closing_of(open, :withdrawn))),
     by_sue(unconfirmed(), open, :confirmed(named("Maria/Larsen"))),
+    by_sue(unconfirmed(), Booking { ..open, airline_id: "auk" }, moving("Maria/Larsen")),
     by_sue(open, unconfirmed(), :unconfirmed),
     by_sue(open, Booking { ..open, is_referred: true }, :referred),
     by_sue(open, idle, :closed(closing_of(open, :declined))),
     by_sue(open, approved(open), :closed(closing_of(open, :approved))),
   ]
+}
+
+fn moving(name: Str, from: Str = "Tern Air", to: Str = "Auk Airways") -> Action {
+  :confirmed_with_airline(named(name), AirlineChange { from, to })
 }
 
 fn by_ann(from: Booking, to: Booking, action: Action) -> Step {
@@ -47,12 +52,17 @@ test "each change passes with its own event, and with no other's" {
   }
 }
 
-test "an event has the wording or the name that was saved" {
+test "an event has the wording, the name or the airlines that were saved" {
   for step in true_steps() {
     action: Action = match step.action {
       :asked(_) => :asked(asking_for("Mary/Larsen").wording)
       :reworded(_) => :reworded(asking_for("Mary/Larsen").wording)
       :confirmed(_) => :confirmed(named("Mary/Larsen"))
+      :confirmed_with_airline(_, _) => each(
+        moving("Mary/Larsen"),
+        moving("Maria/Larsen", from: "Auk Airways"),
+        moving("Maria/Larsen", to: "Tern Air"),
+      )
       else => continue
     }
 
@@ -69,10 +79,6 @@ test "an event can't hide a second change, or tell of one that wasn't made" {
       expect Step { ..step, to: also_referred }.broken_rule() == false_event
     }
   }
-
-  moved = Booking { ..confirmed(), airline_id: "auk" }
-  expect by_sue(unconfirmed(), moved, :confirmed(named("Maria/Larsen"))).broken_rule()
-    == false_event
 
   jumped = Request { ..asking_for("Marie/Larsen"), asked_at: Moment.epoch() - 1h }
   ahead_in_the_queue = Booking { ..confirmed(), request: jumped, revision: 2 }

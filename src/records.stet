@@ -53,6 +53,9 @@ pub data Closing {
   reply: Message,
 }
 
+// The airline that a booking had and the one that the desk found, as they were called then.
+pub data AirlineChange { from: Text, to: Text }
+
 // A booking's traveler sees all of this.
 pub type Action =
   | asked(Wording)
@@ -61,6 +64,7 @@ pub type Action =
   | unconfirmed
   | referred
   | closed(Closing)
+  | confirmed_with_airline(Name, AirlineChange)
 
 pub data Event { at: Moment, by_id: Text, action: Action }
 

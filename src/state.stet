@@ -281,8 +281,16 @@ fn all_events(
 fn change_to(before: State, after: State, tx: saved_state.Tx, id: Str) -> Change? {
   to = try after.bookings.get(id)
   from = before.bookings.get(id) else booking_rules.blank(tx.user_id, to)
-  limit = before.airlines.get(from.airline_id)?.limit
-  Change { from, to, user_id: tx.user_id, rank: tx.role, limit }
+  (old_airline, new_airline) =
+    (before.airlines.get(from.airline_id), after.airlines.get(to.airline_id))
+  Change {
+    from,
+    to,
+    user_id: tx.user_id,
+    rank: tx.role,
+    limit: old_airline?.limit,
+    airline_names: (old_airline?.name, new_airline?.name),
+  }
 }
 
 pub proof fn no_reference_is_held_at_first() { claim references.are_held_once(State {}) }

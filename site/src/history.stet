@@ -1,4 +1,5 @@
 // What has happened to a booking, newest first.
+import locale
 import widgets/relative_time { RelativeTime }
 import ../../src/records { Action }
 import ../../src/shown { Entry }
@@ -10,6 +11,12 @@ pub view History(entries: [Entry]) {
       for entry in entries.reversed() {
         <li class={tone(entry.action)}>
           <p class="happening">{headline(entry.action)}</p>
+          if entry.action is :asked(wording) | :reworded(wording) {
+            <small class="flight">"Flying on {locale.date(wording.departs)}"</small>
+          }
+          if entry.action is :confirmed_with_airline(_, airlines) {
+            <p>"Airline changed from {airlines.from} to {airlines.to}"</p>
+          }
           if entry.action is :closed(closing) and closing.measure is some(measure) {
             <small class="measured">
               {measure.label.title}
@@ -30,7 +37,8 @@ fn headline(happened: Action) -> Text {
   match happened {
     :asked(wording) => "Asked for {wording.name.full()}"
     :reworded(wording) => "Reworded, asking for {wording.name.full()}"
-    :confirmed(name) => "Confirmed as first booked: {name.full()}"
+    :confirmed(name) | :confirmed_with_airline(name, _) =>
+      "Confirmed as first booked: {name.full()}"
     :unconfirmed => "Confirmation undone"
     :referred => "Handed to a supervisor"
     :closed(closing) => match closing.outcome {
