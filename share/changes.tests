@@ -24,6 +24,12 @@ test "one new name after the first is a middle name, whatever the limit" {
   expect judge("Ann May/Lee", each("Ann Rose May/Lee", "Ann May Rose/Lee")) == (:middle_name, 0)
 }
 
+test "a hyphen or a period that stands alone is counted, and isn't a middle name" {
+  wanted = each("Mary - Ann/Lee", "Mary Ann ./Lee")
+  expect judge("Mary Ann/Lee", wanted) == (:spelling, 2)
+  expect judge("Mary Ann/Lee", wanted, limit: 0) == (:larger, 2)
+}
+
 test "any other added or dropped name is a larger change" {
   wanted = each("Rose Ann/Lee", "Ann/Lee Smith", "Ann Rose May/Lee", "Ann-Rose/Lee", "Ann Rose/Lea")
   expect judge("Ann/Lee", wanted).0 is :larger
