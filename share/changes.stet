@@ -70,11 +70,14 @@ spec fn is_swap(original: Name, wanted: Name) -> Bool {
       and words(original.family) == words(wanted.family))
 }
 
-// Taking out one given name, other than the first, leaves the name that was booked.
+// Taking out one given name, other than the first, leaves the name that was booked. Punctuation
+// alone isn't a name.
 spec fn adds_middle_name(original: Name, wanted: Name) -> Bool {
   asked = words(wanted.given)
   words(original.family) == words(wanted.family)
-    and (any at in 1..asked.size { asked[..at] + asked[at + 1..] == words(original.given) })
+    and (any at in 1..asked.size {
+      asked[at].bytes.any(is_letter) and asked[..at] + asked[at + 1..] == words(original.given)
+    })
 }
 
 // At most one word is new, and it's neither the first name nor in the family name.

@@ -215,3 +215,13 @@ test "one new word gets past the limit, and only as a middle name" (
   expect relabel(given, family, given, family + [new]) == :larger
   expect (relabel(given, family, [new] + given, family) == :larger) == (new != given[0])
 }
+
+test "punctuation never gets past the limit, wherever it's put" (given: Words, family: Words) {
+  booked = typed(given, family, word => word.plain)
+  mark = each("-", ".", "'", "–", "...")
+  for at in 0..=booked.size {
+    for added in [Text(mark), " {mark}", "{mark} ", " {mark} "] {
+      expect judge(booked, "{booked[..at]}{added}{booked[at..]}", limit: 0).0 is :larger
+    }
+  }
+}
