@@ -42,7 +42,7 @@ The brief left these open, and the owner has settled them.
 - A name is refused if it has a character that's neither counted nor a Latin accent, such as an invisible mark that turns letters around. If one was saved earlier, the name is shown without it.
 - An edit adds, removes or replaces a letter, or swaps two neighbors. Spaces, hyphens, apostrophes and periods count as letters. Capitals, accents and extra spaces don't count.
 - Swapped name order means the same words in other places.
-- An added middle name is one new word after the first given name. A second one is a larger change.
+- An added middle name is one new word after the first given name, with at least one letter from A to Z. A second one is a larger change.
 - If a larger change is within the limit, the screen says why: a name is mostly replaced, or is added or dropped, or is too short for so much new spacing or punctuation, as with AJ to A. J.
 - An airline's limit is 0 to 9 edits. A new limit or a new rule for labels applies at once to open requests, and a closed one keeps the label, the count and the limit that it was closed with.
 - A reference is 5 to 15 letters and digits, in either case. It's held while it has an open request, and for as long as it's confirmed. Anyone else who enters it is told that it's held, and nothing more.

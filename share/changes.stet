@@ -224,6 +224,7 @@ pub fn added_middle_name(original: Name, wanted: Name) -> Size? {
   (booked, asked) = (words(original.given), words(wanted.given))
   if words(original.family) != words(wanted.family) or asked.size != booked.size + 1 { return none }
   for at in 1..asked.size {
+    if not asked[at].bytes.any(is_letter) { continue }
     if asked[..at] == booked[..at] and asked[at + 1..] == booked[at..] { return at }
   }
 
