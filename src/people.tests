@@ -52,6 +52,20 @@ test "staff can't give a role, or change their equals or an admin" with scenario
   })
 }
 
+test "only an admin changes someone's role by inviting them again" with scenarios {
+  play(() => {
+    ((sue, _), admin) = (invited("sue", :supervisor), signed_in("admin"))
+    admin.send(Server.people.invite("Al", "al@example.com", :agent))
+    as_traveler = Server.people.invite("Al", "al@example.com", :traveler)
+    expect sue.send(as_traveler) fails e and e.kind is :forbidden
+    expect admin.send(Server.people.list()).last()?.role == :agent
+
+    admin.send(as_traveler)
+    sue.send(as_traveler)
+    expect admin.send(Server.people.list()).last()?.role == :traveler
+  })
+}
+
 test "an admin can disable another, even the first, but not themselves" with scenarios {
   play(() => {
     ((ann, ann_id), first) = (invited("ann", :admin), signed_in("admin"))
