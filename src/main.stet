@@ -11,12 +11,14 @@ import server/compression
 import server/config
 import server/earlier_pages
 import server/http
+import server/members
 import server/private_rows
 import server/saved_state
 import ./access
 import ./notes
 import ./people
 import ./privacy
+import ./roles
 import ./routes
 import ./state { database }
 
@@ -30,6 +32,9 @@ claim never uses state.State.add_note except [notes.add, notes.refer]
 
 // So what a decider has seen can only come from their request.
 claim never uses calls.Seen.of
+
+// Only an admin changes someone's role.
+claim before members.set_role { roles.check_at_least(_, :admin) returned _ }
 
 fn main() {
   system.private_file_modes()  // so that this machine's other users can't read what it saves
