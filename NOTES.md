@@ -54,3 +54,4 @@ The brief left these open, and the owner has settled them.
 - A booking that's handed to the supervisors stays with them until one of them approves a request on it, so withdrawing and asking again doesn't get it back to an agent.
 - A request can't be made for a day that's over everywhere on Earth. One that's already open is marked as departed, and can still be decided.
 - The traveler gets an email when their request is decided.
+- Only an admin can send a staff member's invitation again.

@@ -64,9 +64,14 @@ data Invitation { name: UserName, email: Text, role: Role }
 
 Invitation is backend.Change {
   fn save(self, staff: Staff, edit db: State, edit tx: Tx) {
-    if @role is not :traveler { roles.check_at_least(staff.role, :admin) }
     member = password_reset.invite(edit tx, @email, members.as_staff(staff), database)
-    members.set_role(edit tx, member.id, @role.rank(), members.as_staff(staff), database)
+
+    // Someone who has been invited before may already have a role.
+    if @role is not :traveler or member.role != Role.traveler.rank() {
+      roles.check_at_least(staff.role, :admin)
+      members.set_role(edit tx, member.id, @role.rank(), members.as_staff(staff), database)
+    }
+
     db.names.put(member.id, @name)
   }
 }
