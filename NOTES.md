@@ -3,6 +3,12 @@
 ## Open questions
 - **Is Tim J. to Tim B. a spelling fix?** By a word's length it would be, since the period makes one edit exactly half. But it replaces the whole initial, which an agent must never approve. So the app takes the safer side: a word may not lose more than half of its letters from A to Z either, and this goes to a supervisor, as Tim J to Tim B does.
 - **May a traveler see that their booking was handed to a supervisor?** They do, in its history. But every handover comes with a note, so someone who knows how the desk works can infer that this one note exists, though nothing of what it says or of any other. The app takes "can't tell that there is one" to allow that. If it shouldn't, either the handover has to be hidden or its note made optional.
+- **Should a handover follow a reference to another account?** It doesn't. If a booking is handed over before it's confirmed, its traveler can withdraw and enter it from a second account, and an agent can then approve it. The agent is shown the first attempt. Likewise, staff who once entered a reference as their own may decide it for another account. Tying both to the reference would stop that, but a stranger's guess would then send the real traveler to a supervisor, and show them that it had.
+- **How much may one account ask for?** There's no limit. A script can add 5,000 bookings in under a minute, each of which holds its reference until it's declined, even if the account is disabled. It can also reword one request until its history is too large for the desk to open, which takes about 30,000 long messages. A cap on an account's open requests and a booking's wordings would stop that, but needs numbers that suit a travel agency too.
+- **Does a period end a word?** It doesn't, since words are split at spaces and hyphens. So A.J. to B.J. is a spelling fix, though it replaces a whole initial, and John to John R.R. adds one middle name. With a space after each period, both go to a supervisor.
+- **Is a title a first name?** The app knows no titles. If an agent confirms Mr John as the given names, Mr Bob John is an added middle name. Either agents have to leave titles out, or the app needs a list of them.
+- **Should a supervisor see each change of airline?** An agent may put the airline right when they confirm, even to one with a higher limit, and then approve under that limit. The history names both airlines, but nobody is asked.
+- **Who may enable a disabled account?** Any staff of a higher rank, so a supervisor can let back in an agent whom an admin has disabled.
 
 ## Decided
 The brief left these open, and the owner has settled them.
@@ -47,11 +53,10 @@ The brief left these open, and the owner has settled them.
 - An airline's limit is 0 to 9 edits. A new limit or a new rule for labels applies at once to open requests, and a closed one keeps the label, the count and the limit that it was closed with.
 - A reference is 5 to 15 letters and digits, in either case. It's held while it has an open request, and for as long as it's confirmed. Anyone else who enters it is told that it's held, and nothing more.
 - A decision also fails if the confirmed name, the airline or its limit isn't what the screen showed, or if the booking has been handed over since.
-- An agent may put the airline right when they confirm, even to one with a higher limit. The history then names both airlines.
 - The desk knows an account by its email address, and is warned if that has a letter other than A to Z, which could pass for one.
 - An agent may decline a request whose booking they can't confirm, which frees its reference. If another account enters it later, the desk is shown both.
 - A request that's declined has a reason, which the traveler sees.
-- A booking that's handed to the supervisors stays with them until one of them approves a request on it, so withdrawing and asking again doesn't get it back to an agent.
+- A booking that's handed to the supervisors stays with them until one of them approves a request on it, so withdrawing and asking again from the same account doesn't get it back to an agent.
 - A request can't be made for a day that's over everywhere on Earth. One that's already open is marked as departed, and can still be decided.
 - The traveler gets an email when their request is decided.
 - Only an admin can send a staff member's invitation again.
