@@ -4,7 +4,7 @@
 - **Is Tim J. to Tim B. a spelling fix?** By a word's length it would be, since the period makes one edit exactly half. But it replaces the whole initial, which an agent must never approve. So the app takes the safer side: a word may not lose more than half of its letters from A to Z either, and this goes to a supervisor, as Tim J to Tim B does.
 - **May a traveler see that their booking was handed to a supervisor?** They do, in its history. But every handover comes with a note, so someone who knows how the desk works can infer that this one note exists, though nothing of what it says or of any other. The app takes "can't tell that there is one" to allow that. If it shouldn't, either the handover has to be hidden or its note made optional.
 - **Should a handover follow a reference to another account?** It doesn't. If a booking is handed over before it's confirmed, its traveler can withdraw and enter it from a second account, and an agent can then approve it. The agent is shown the first attempt. Likewise, staff who once entered a reference as their own may decide it for another account. Tying both to the reference would stop that, but a stranger's guess would then send the real traveler to a supervisor, and show them that it had.
-- **How much may one account ask for?** There's no limit. A script can add 5,000 bookings in under a minute, each of which holds its reference until it's declined, even if the account is disabled. It can also reword one request until its history is too large for the desk to open, which takes about 30,000 long messages. A cap on an account's open requests and a booking's wordings would stop that, but needs numbers that suit a travel agency too.
+- **How much may one account ask for?** There's no limit. A script can add 5,000 bookings in under a minute, each of which holds its reference until it's declined, even if the account is disabled. It can also withdraw and ask again until a history is too large for the desk to open, as it was after 30,000 long messages. A cap on an account's open requests and a booking's wordings would stop that, but needs numbers that suit a travel agency too.
 - **Does a period end a word?** It doesn't, since words are split at spaces and hyphens. So A.J. to B.J. is a spelling fix, though it replaces a whole initial, and John to John R.R. adds one middle name. With a space after each period, both go to a supervisor.
 - **Is a title a first name?** The app knows no titles. If an agent confirms Mr John as the given names, Mr Bob John is an added middle name. Either agents have to leave titles out, or the app needs a list of them.
 - **Should a supervisor see each change of airline?** An agent may put the airline right when they confirm, even to one with a higher limit, and then approve under that limit. The history names both airlines, but nobody is asked.
