@@ -135,3 +135,82 @@ test "a request is saved once, even if it's sent again after a restart" {
     expect same_call.send(adding) == id and cast.booking(id).history.size == 1
   })
 }
+
+// ## How much one account may ask for
+
+const too_many_requests =
+  "An account can have up to 50 open requests. Withdraw a request, or wait for a decision."
+
+const too_many_wordings = "A booking can have up to 100 wordings, counting each request and each change to one. Please contact support."
+
+fn adding(cast: Cast, reference: Str) -> NewBooking {
+  cast.new_booking("Jon/Lee", "John/Lee", reference)
+}
+
+// Gives Ann that many open requests, and returns their bookings' ids.
+fn open_requests(cast: Cast, count: Size) -> List<Text> {
+  List.filled_by(count, i => cast.ask("Jon/Lee", "John/Lee", "OPEN{i}"))
+}
+
+test "an account with 50 open requests can reword them, but can't open another" {
+  play(() => {
+    (cast, bo) = (Cast(), joined("bo"))
+    withdrawn = cast.ask("Jon/Lee", "John/Lee")
+    cast.withdraw(withdrawn)
+    ids = open_requests(cast, 50)
+    saved = cast.ann.send(Server.bookings.mine())
+    expect cast.ask("Jon/Lee", "John/Lee", "EXTRA") fails e and e.message == too_many_requests
+    expect cast.ask_again(withdrawn, "John/Lee") fails e and e.message == too_many_requests
+    expect cast.ann.send(Server.bookings.mine()) == saved
+
+    for id in ids { cast.reword(id, "Joan/Lee") }
+    _ = bo.send(Server.bookings.add(adding(cast, "EXTRA")))
+    cast.decline(cast.al, ids[0], "No.")
+    simulate(only: [], () => {
+      replies =
+        tasks.map_index(2, i => cast.ann.post_call(Server.bookings.add(adding(cast, "LAST{i}"))))
+
+      expect replies.count(reply => reply.status() == 200) == 1
+      expect replies.count(reply => reply.contains(too_many_requests)) == 1
+      expect cast.ann.send(Server.bookings.mine()).count(it => it.request is not none) == 50
+    })
+  })
+}
+
+// Adds a booking and rewords it 49 times, and then withdraws and asks again until it has that many.
+fn with_wordings(cast: Cast, count: Int) -> Text {
+  id = cast.ask("Jon/Lee", "John/Lee")
+  for i in 0..49 {
+    cast.reword(id, if i % 2 == 0 { "Joan/Lee" } else { "John/Lee" })
+  }
+
+  for _ in 50..count {
+    cast.withdraw(id)
+    cast.ask_again(id, "John/Lee")
+  }
+
+  id
+}
+
+fn new_message(message: Str) -> Edit<Wording> {
+  Edit.of(wording("John/Lee"), wording("John/Lee", message: message))
+}
+
+test "a booking with 100 wordings can be decided, but gets no more" {
+  play(() => {
+    cast = Cast()
+    id = with_wordings(cast, 100)
+    saved = cast.booking(id)
+    cast.reword(id, "John/Lee")
+    rewording = Server.bookings.reword(id, new_message("Please hurry."))
+    expect cast.ann.send(rewording) fails e and e.message == too_many_wordings
+    kill()
+    start([])
+    expect cast.ann.send(rewording) fails e and e.message == too_many_wordings
+    expect cast.booking(id) == saved
+
+    cast.confirm(id)
+    cast.approve(cast.al, id)
+    expect cast.ask_again(id, "Joan/Lee") fails e and e.message == too_many_wordings
+  })
+}
