@@ -34,7 +34,12 @@ pub fn protects_original(change: Change) -> Bool {
 pub fn protects_wording(change: Change) -> Bool {
   Change { from, to, .. } = change
   if to.request is none or to.request == from.request { return to.revision == from.revision }
-  change.user_id == from.traveler_id and to.revision > from.revision
+  change.user_id == from.traveler_id and to.revision == from.revision + 1
+}
+
+// By the rule above, a booking's revision is how many wordings it has had.
+pub fn limits_wordings(change: Change) -> Bool {
+  change.to.revision <= max(100, change.from.revision)
 }
 
 pub fn protects_name(change: Change) -> Bool {

@@ -31,7 +31,7 @@ pub data Booking {
   original: Name? = none,  // the name first booked, once the desk has confirmed it
   corrected: Name? = none,  // the name that was last approved
   request: Request? = none,  // There's no room for a second open request.
-  revision: Int = 0,  // This goes up with each wording, and doesn't start again with a new request.
+  revision: Int = 0,  // This counts the wordings, and doesn't start again with a new request.
   is_referred: Bool = false,
 } where corrected is none or original is not none
 

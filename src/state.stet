@@ -29,6 +29,7 @@ pub data BookingIndexes {
   reference: store.Index<Text>,
   held_reference: store.Index<Text>,
   open_since: store.Index<Moment>,
+  open_for: store.Index<Text>,  // the traveler, while a request is open
 }
 
 pub BookingIndexes is store.Indexes<Text, Booking> {
@@ -36,7 +37,10 @@ pub BookingIndexes is store.Indexes<Text, Booking> {
     @traveler.add(booking.traveler_id)
     @reference.add(booking.reference)
     if booking.holds_reference() { @held_reference.add_unique(booking.reference) }
-    if booking.request is some(request) { @open_since.add(request.asked_at) }
+    if booking.request is some(request) {
+      @open_since.add(request.asked_at)
+      @open_for.add(booking.traveler_id)
+    }
   }
 }
 
@@ -98,6 +102,20 @@ pub spec fn State.differs_only_in_notes(self, other: State) -> Bool {
 
 pub fn State.airline_of(self, booking: Booking) -> Airline {
   @airlines.get(booking.airline_id) else panic("a booking's airline is listed")
+}
+
+// The mutations and the rules both go by this, so its claims say what's counted.
+pub fn State.open_requests_of(self, traveler_id: Text) -> Int {
+  spec counted = @bookings.rows_with(it => it.open_for, traveler_id)
+  claim result == min(counted.size(), 1 << 50)
+  claim every id: Text {
+    counted.has(id)
+      == (@bookings.row(id) is some(booking)
+        and booking.traveler_id == traveler_id
+        and booking.request is not none)
+  }
+
+  @bookings.count_by(it => it.open_for, traveler_id)
 }
 
 pub const database = saved_state.Database<State>.new()
@@ -167,6 +185,22 @@ pub State is saved_state.Stored {
       all_bookings(before, after, tx, booking_rules.protects_wording),
     )
     proved require kept_wording
+
+    // An earlier build may have saved more than these two allow, so they only stop a rise.
+    kept_few_wordings = tx.keeps_rule(
+      "no change takes a booking past 100 wordings",
+      all_bookings(before, after, tx, booking_rules.limits_wordings),
+    )
+    proved require kept_few_wordings
+
+    has_few_requests = all_bookings(before, after, tx, change => {
+      traveler_id = change.to.traveler_id
+      after.open_requests_of(traveler_id) <= max(50, before.open_requests_of(traveler_id))
+    })
+
+    kept_few_requests =
+      tx.keeps_rule("no change takes an account past 50 open requests", has_few_requests)
+    proved require kept_few_requests
 
     kept_name = tx.keeps_rule(
       "a name only changes as asked, and a larger change needs a supervisor",

@@ -35,17 +35,23 @@ pub fn approved(booking: Booking) -> Booking {
   Booking { ..booking, corrected: booking.request?.wording.name, request: none }
 }
 
-// The first rule that this edit breaks, in a State where booking "1" is `saved`.
+// The first rule that this edit breaks, in a State where booking "1" is `saved`, and Ann has
+// requests open on that many `others`.
 pub fn broken_rule(
   user_id: Str,
   role: Role,
   saved: Booking?,
+  others: Size = 0,
   make_edit: fn(edit State, saved_state.Tx),
 ) -> Text? {
   var before = State {}, tx = saved_state.fake_tx(user_id, Moment.epoch(), role.rank())
   before.airlines.insert("tern", Airline { name: "Tern Air", limit: 2 })
   before.airlines.insert("auk", Airline { name: "Auk Airways", limit: 9 })
   if saved is some(booking) { save(edit before, booking) }
+  for i in 0..others {
+    before.bookings.insert("other {i}", Booking { ..unconfirmed(), reference: "OTHER{i}" })
+  }
+
   before.notes.insert(("1", 0), Private("1", Note {
     at: Moment.epoch(),
     by_id: "sue",
@@ -68,9 +74,10 @@ fn save(edit db: State, booking: Booking) {
 
 pub const false_event = "an event says just what happened to its booking"
 
-fn may_change(user_id: Str, role: Role, from: Booking?, to: Booking) -> Bool {
+fn may_change(user_id: Str, role: Role, from: Booking?, to: Booking, others: Size = 0) -> Bool {
   action = likely_action(user_id, from, to)
-  broken = broken_rule(user_id, role, from, (db, tx) => db.record(tx, "1", to, action))
+  broken =
+    broken_rule(user_id, role, from, others: others, (db, tx) => db.record(tx, "1", to, action))
 
   // No event fits most bad changes, which mustn't hide that their own rule let them through.
   expect broken != false_event
@@ -152,9 +159,34 @@ test "only the traveler words a request, and each wording is a new revision" {
   reworded = Booking { ..confirmed(), request: asking_for("Marie/Larsen"), revision: 2 }
   expect may_change("ann", :traveler, confirmed(), reworded)
   expect not may_change("sue", :admin, confirmed(), reworded)
-  expect not may_change("ann", :traveler, confirmed(), Booking { ..reworded, revision: 1 })
+  expect not may_change("ann", :traveler, confirmed(), Booking { ..reworded, revision: each(1, 3) })
   reset = Booking { ..confirmed(), request: none, revision: 0 }
   expect not may_change("ann", :traveler, confirmed(), reset)
+}
+
+test "no change takes a booking past 100 wordings, and one that's past them can still be closed" {
+  revision = each(99, 100, 101, 30_000)
+  open = Booking { ..confirmed(), revision }
+  idle = Booking { ..open, request: none }
+  worded = Booking { ..open, request: asking_for("Marie/Larsen"), revision: revision + 1 }
+  for from in [copy open, copy idle] {
+    expect may_change("ann", :traveler, from, worded) == (revision < 100)
+  }
+
+  expect may_change("ann", :traveler, open, idle)
+  expect may_change("al", :agent, open, approved(open))
+}
+
+test "no change takes an account past 50 open requests, and one that's past them keeps its own" {
+  others = each(49, 50, 51, 200)
+  idle = Booking { ..confirmed(), request: none }
+  worded = Booking { ..confirmed(), request: asking_for("Marie/Larsen"), revision: 2 }
+  expect may_change("ann", :traveler, none, unconfirmed(), others: others) == (others < 50)
+  expect may_change("ann", :traveler, idle, worded, others: others) == (others < 50)
+
+  expect may_change("ann", :traveler, confirmed(), worded, others: others)
+  expect may_change("ann", :traveler, confirmed(), idle, others: others)
+  expect may_change("al", :agent, confirmed(), approved(confirmed()), others: others)
 }
 
 test "a name only changes as asked, once it's confirmed, and never by its own traveler" {
