@@ -4,7 +4,6 @@
 - **Is Tim J. to Tim B. a spelling fix?** By a word's length it would be, since the period makes one edit exactly half. But it replaces the whole initial, which an agent must never approve. So the app takes the safer side: a word may not lose more than half of its letters from A to Z either, and this goes to a supervisor, as Tim J to Tim B does.
 - **May a traveler see that their booking was handed to a supervisor?** They do, in its history. But every handover comes with a note, so someone who knows how the desk works can infer that this one note exists, though nothing of what it says or of any other. The app takes "can't tell that there is one" to allow that. If it shouldn't, either the handover has to be hidden or its note made optional.
 - **Should a handover follow a reference to another account?** It doesn't. If a booking is handed over before it's confirmed, its traveler can withdraw and enter it from a second account, and an agent can then approve it. The agent is shown the first attempt. Likewise, staff who once entered a reference as their own may decide it for another account. Tying both to the reference would stop that, but a stranger's guess would then send the real traveler to a supervisor, and show them that it had.
-- **How much may one account ask for?** There's no limit. A script can add 5,000 bookings in under a minute, each of which holds its reference until it's declined, even if the account is disabled. It can also withdraw and ask again until a history is too large for the desk to open, as it was after 30,000 long messages. A cap on an account's open requests and a booking's wordings would stop that, but needs numbers that suit a travel agency too.
 - **Does a period end a word?** It doesn't, since words are split at spaces and hyphens. So A.J. to B.J. is a spelling fix, though it replaces a whole initial, and John to John R.R. adds one middle name. With a space after each period, both go to a supervisor.
 - **Is a title a first name?** The app knows no titles. If an agent confirms Mr John as the given names, Mr Bob John is an added middle name. Either agents have to leave titles out, or the app needs a list of them.
 - **Should a supervisor see each change of airline?** An agent may put the airline right when they confirm, even to one with a higher limit, and then approve under that limit. The history names both airlines, but nobody is asked.
@@ -18,6 +17,7 @@ The brief left these open, and the owner has settled them.
 - **Do a swap and a middle name count against the airline's limit?** No, since no letter of the booked name is respelled. But either one together with any other change is a larger change.
 - **Is every change within the limit small?** No. Two edits turn Li into Bo, so a spelling fix may not rewrite more than half of the given names, or of the family name. Each of those two must also either keep its letters, ignoring spaces, hyphens, apostrophes and periods, or keep its number of words, with none needing more edits than half the length of its longer spelling. Here words are split at spaces and hyphens, and compared in order.
 - **May agents read a supervisor's notes?** Yes. The brief hides them only from travelers.
+- **How much may one account ask for?** An account may have 50 open requests, however they were opened, and a booking 100 wordings in all. Each request and each rewording is one, and saving the form unchanged is none. Anything more is refused, with the limit and what to do, and changes nothing. At or over a limit, what's saved stays, and can still be withdrawn, confirmed, handed over and decided. An account with 50 open can still reword them.
 
 ## Rules that must always hold
 
@@ -37,6 +37,7 @@ The brief left these open, and the owner has settled them.
 - Once a correction has been approved, the name first booked never changes. Before that, only a supervisor can undo a confirmation.
 - Nobody starts the count again by adding the same booking twice, from any account.
 - A booking has only one open request.
+- Nothing that a traveler does takes their account past 50 open requests, or a booking past 100 wordings, even with calls sent at the same moment.
 - Only the traveler words a request, and the name that's approved is the one that they asked for.
 - An approval fails if the traveler has changed the wording since the approver saw it, even if they've changed it back.
 - A traveler can't see a note, or tell that there is one.

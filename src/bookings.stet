@@ -10,6 +10,9 @@ import ./records { Booking, Reference, Request, Wording }
 import ./shown { ShownBooking, show }
 import ./state { State }
 
+const max_open_requests = 50  // for an account
+const max_wordings = 100      // for a booking
+
 pub data NewBooking { reference: Text, airline_id: Text, booked: Name, wording: Wording }
 
 // Newest first.
@@ -142,15 +145,25 @@ fn open_request(edit db: State, tx: Tx, id: Str, booking: Booking, wording: Word
     )
   }
 
-  db.record(
-    tx,
-    id,
-    with_request(booking, Request { wording, asked_at: tx.now }, tx.now),
-    :asked(wording),
-  )
+  // This comes first, since withdrawing another request wouldn't help a booking that's out of
+  // wordings.
+  asking = with_request(booking, Request { wording, asked_at: tx.now }, tx.now)
+  if db.open_requests_of(booking.traveler_id) >= max_open_requests {
+    fail calls.invalid(
+      "An account can have up to {max_open_requests} open requests. Withdraw a request, or wait for a decision."
+    )
+  }
+
+  db.record(tx, id, asking, :asked(wording))
 }
 
 fn with_request(booking: Booking, request: Request, now: Moment) -> Booking {
+  if booking.revision >= max_wordings {
+    fail calls.invalid(
+      "A booking can have up to {max_wordings} wordings, counting each request and each change to one. Please contact support."
+    )
+  }
+
   records.check_name(request.wording.name)
   if request.wording.name.is_written_as(booking.current_name()) {
     fail calls.invalid("The booking already has that name.")

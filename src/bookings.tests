@@ -1,8 +1,10 @@
 import tasks
+import test_tabs
 import server/scenarios { anonymous, kill, start, wait }
 import ./account { joined }
 import ./helpers { Cast, wording }
 import ./main { play }
+import ./notes
 import ./queue
 
 with scenarios
@@ -212,5 +214,51 @@ test "a booking with 100 wordings can be decided, but gets no more" {
     cast.confirm(id)
     cast.approve(cast.al, id)
     expect cast.ask_again(id, "Joan/Lee") fails e and e.message == too_many_wordings
+  })
+}
+
+test "of three rewordings at once, one is the hundredth" {
+  play(() => {
+    cast = Cast()
+    id = with_wordings(cast, 99)
+    simulate(only: [], () => {
+      replies =
+        tasks.map_index(3, i => cast.ann.post_call(Server.bookings.reword(id, new_message("{i}"))))
+      expect replies.count(reply => reply.status() == 200) == 1
+      expect cast.booking(id).history.count(it => it.action is :asked(_) | :reworded(_)) == 100
+    })
+  })
+}
+
+test "at both limits, the page says why, and a request can still be handed over and withdrawn"
+    with test_tabs {
+  play(() => {
+    cast = Cast()
+    id = with_wordings(cast, 100)
+    _ = open_requests(cast, 49)
+    tab = cast.ann.open_tab("/bookings/{id}")
+    tab.click("Change my request")
+    tab.click("Save changes")
+    expect tab.is_visible("You asked for John Lee")
+    tab.click("Change my request")
+    tab.type("Correct given names", "Joan")
+    tab.click("Save changes")
+    expect tab.is_visible(too_many_wordings)
+
+    cast.al.send(Server.notes.refer(id, "Have a look."))
+    cast.withdraw(id)
+    _ = cast.ask("Jon/Lee", "John/Lee", "FIFTIETH")
+    expect cast.ask_again(id, "John/Lee") fails e and e.message == too_many_wordings
+
+    tab.visit("/bookings/new")
+    tab.type("Booking reference", "EXTRA")
+    tab.type("Airline", "Tern Air")
+    tab.type("Booked given names", "Jon")
+    tab.type("Booked family name", "Lee")
+    tab.type("Correct given names", "John")
+    tab.type("Correct family name", "Lee")
+    tab.type("Date of your next flight", "2027-04-02")
+    tab.click("Send request")
+    expect tab.is_visible(too_many_requests)
   })
 }
