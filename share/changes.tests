@@ -66,6 +66,18 @@ test "a period or an apostrophe doesn't count as the half of a word that's kept"
   expect judge("Tim J./Smith Jr.", "Tim Jo/Smith Sr.") == (:spelling, 2)
 }
 
+test "a period ends a word, so it can't hide one that's replaced" {
+  expect judge("A.J./Smith", "B.J./Smith") == (:larger, 1)
+  expect judge("Tim.James/Smith", "Bob.James/Smith") == (:larger, 3)
+  expect judge("A.J./Smith", "A. J./Smith") == (:spelling, 1)
+  expect judge("Ann/St.Jhon", "Ann/St John") == (:spelling, 2)
+}
+
+test "a middle name doesn't have letters on both sides of a period" {
+  expect judge("John/Smith", "John R.R./Smith", limit: each(3, 9)) == (:larger, 5)
+  expect judge("John/Smith", each("John R./Smith", "John Mary-Jo/Smith")) == (:middle_name, 0)
+}
+
 test "a word that's added or dropped is a larger change, even within the limit" {
   expect judge("John/Smith", "John/Smith Jr") == (:larger, 3)
   expect judge("Jonathon/Smith", "Jonathan J/Smith") == (:larger, 3)

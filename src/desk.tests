@@ -36,6 +36,23 @@ test "only a supervisor approves a new first name, even beside an unchanged midd
   })
 }
 
+test "only a supervisor approves a name that's replaced or added beside a period" {
+  play(() => {
+    (booked, wanted, edits) = each(
+      ("A.J./Smith", "B.J./Smith", 1),
+      ("Tim.James/Smith", "Bob.James/Smith", 3),
+      ("John/Smith", "John R.R./Smith", 5),
+    )
+
+    cast = Cast()
+    id = cast.confirmed(booked, wanted)
+    expect cast.approve(cast.al, id) fails e and e.kind is :forbidden
+    expect cast.booking(id).request?.measure == Measure { label: :larger, edits, limit: 3 }
+    cast.approve(cast.sue, id)
+    expect cast.booking(id).corrected == named(wanted)
+  })
+}
+
 test "a name that reads as another person's isn't taken for the letters that are in it" {
   play(() => {
     cast = Cast()
