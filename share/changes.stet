@@ -70,13 +70,20 @@ spec fn is_swap(original: Name, wanted: Name) -> Bool {
       and words(original.family) == words(wanted.family))
 }
 
-// Taking out one given name, other than the first, leaves the name that was booked. Punctuation
-// alone isn't a name.
+// Taking out one given name, other than the first, leaves the name that was booked.
 spec fn adds_middle_name(original: Name, wanted: Name) -> Bool {
   asked = words(wanted.given)
   words(original.family) == words(wanted.family)
     and (any at in 1..asked.size {
-      asked[at].bytes.any(is_letter) and asked[..at] + asked[at + 1..] == words(original.given)
+      is_one_name(asked[at].bytes) and asked[..at] + asked[at + 1..] == words(original.given)
+    })
+}
+
+// Punctuation alone isn't a name, and letters on both sides of a period are two.
+spec fn is_one_name(word: [u8]) -> Bool {
+  word.any(is_letter)
+    and not (any at in 0..word.size {
+      word[at] == '.' and word[..at].any(is_letter) and word[at + 1..].any(is_letter)
     })
 }
 

@@ -121,17 +121,18 @@ test "the longest names are measured too" {
 // ## Against a plain model
 
 // One part of a name. It's built from its words, so that the model needn't split it.
-data Part { words: List<Text>, joint: Text = "" }
+data Part { words: List<Text>, joint: Text = "", ending: Text = "" }
 
-fn Part.text(self) -> Text { @words.join(@joint) }
+fn Part.text(self) -> Text { @words.join(@joint) + @ending }
 
 // Some of these words are half of another, and "LIBO" is two of them joined.
 fn small_parts() -> List<Part> {
   short: List<Text> = ["LI", "LU", "BO", "J", "LEO"]
-  var parts = (short + ["LIBO", "L'I", "LI.", "J.", "L."]).map(word => Part { words: [word] })
+  var parts = (short + ["LIBO", "L'I", "J'", "L'"]).map(word => Part { words: [word] })
+  for word in ["LI", "J", "L"] { parts.push(Part { words: [word], ending: "." }) }
   for first in short {
     for second in short {
-      for joint in [" ", "-"] { parts.push(Part { words: [first, second], joint }) }
+      for joint in [" ", "-", "."] { parts.push(Part { words: [first, second], joint }) }
     }
   }
 
@@ -226,6 +227,22 @@ test "one new word gets past the limit, and only as a middle name" (
 
   expect relabel(given, family, given, family + [new]) == :larger
   expect (relabel(given, family, [new] + given, family) == :larger) == (new != given[0])
+}
+
+test "two new words never pass for one, whatever stands beside the period between them" (
+  given: Words,
+  family: Words,
+  first: Word,
+  second: Word,
+) {
+  joint = each(".", "..", ".-", "-.", "'.'", ". ", " .")
+  (booked, new) = (given.map(word => Text(word.plain)), "{first.plain}{joint}{second.plain}")
+  last_name = family.map(word => word.plain).join(" ")
+  for at in 1..=given.size {
+    longer = booked[..at] + [copy new] + booked[at..]
+    expect judge("{booked.join(" ")}/{last_name}", "{longer.join(" ")}/{last_name}", limit: 9).0
+      is :larger
+  }
 }
 
 test "punctuation never gets past the limit, wherever it's put" (given: Words, family: Words) {

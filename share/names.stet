@@ -39,6 +39,8 @@ pub fn bare_letters(part: Str) -> List<u8> { letters(part).filter(is_letter) }
 
 // The words that a spelling fix is judged by. Unlike `words`, this splits "Wei-Ming" in two.
 pub fn spelled_words(part: Str) -> List<List<u8>> {
+  claim every word in result { not word.has(' ') and not word.has('-') and not word.has('.') }
+
   letters(part).split_in(word_breaks).filter(word => not word.is_empty()).map(word => word.list())
 }
 
