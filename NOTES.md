@@ -1,10 +1,8 @@
 # Notes
 
 ## Open questions
-- **Is Tim J. to Tim B. a spelling fix?** By a word's length it would be, since the period makes one edit exactly half. But it replaces the whole initial, which an agent must never approve. So the app takes the safer side: a word may not lose more than half of its letters from A to Z either, and this goes to a supervisor, as Tim J to Tim B does.
 - **May a traveler see that their booking was handed to a supervisor?** They do, in its history. But every handover comes with a note, so someone who knows how the desk works can infer that this one note exists, though nothing of what it says or of any other. The app takes "can't tell that there is one" to allow that. If it shouldn't, either the handover has to be hidden or its note made optional.
 - **Should a handover follow a reference to another account?** It doesn't. If a booking is handed over before it's confirmed, its traveler can withdraw and enter it from a second account, and an agent can then approve it. The agent is shown the first attempt. Likewise, staff who once entered a reference as their own may decide it for another account. Tying both to the reference would stop that, but a stranger's guess would then send the real traveler to a supervisor, and show them that it had.
-- **Does a period end a word?** It doesn't, since words are split at spaces and hyphens. So A.J. to B.J. is a spelling fix, though it replaces a whole initial, and John to John R.R. adds one middle name. With a space after each period, both go to a supervisor.
 - **Is a title a first name?** The app knows no titles. If an agent confirms Mr John as the given names, Mr Bob John is an added middle name. Either agents have to leave titles out, or the app needs a list of them.
 - **Should a supervisor see each change of airline?** An agent may put the airline right when they confirm, even to one with a higher limit, and then approve under that limit. The history names both airlines, but nobody is asked.
 - **Who may enable a disabled account?** Any staff of a higher rank, so a supervisor can let back in an agent whom an admin has disabled.
@@ -15,7 +13,9 @@ The brief left these open, and the owner has settled them.
 - **Where do bookings come from?** The app has no link to a reservation system. A traveler types the booking's reference, airline and name, and an agent confirms them against the reservation, and checks that it belongs to the traveler's email address. Staff pass an approved name on to the airline themselves.
 - **What about a booking with several passengers?** A reference stands for one passenger. A party needs a reference each, such as their ticket numbers. References are taken never to be reused.
 - **Do a swap and a middle name count against the airline's limit?** No, since no letter of the booked name is respelled. But either one together with any other change is a larger change.
-- **Is every change within the limit small?** No. Two edits turn Li into Bo, so a spelling fix may not rewrite more than half of the given names, or of the family name. Each of those two must also either keep its letters, ignoring spaces, hyphens, apostrophes and periods, or keep its number of words, with none needing more edits than half the length of its longer spelling. Here words are split at spaces and hyphens, and compared in order.
+- **Is every change within the limit small?** No. Two edits turn Li into Bo, so a spelling fix may not rewrite more than half of the given names, or of the family name. Each of those two must also either keep its letters, ignoring spaces, hyphens, apostrophes and periods, or keep its number of words, with none needing more edits than half the length of its longer spelling. Here words are split at spaces, hyphens and periods, and compared in order.
+- **Does a period end a word?** For a spelling fix it does, so A.J. to B.J. is a larger change. An added middle name may not have letters on both sides of a period, so John to John R.R. is one too. For swapped order, only a space ends a word.
+- **Is Tim J. to Tim B. a spelling fix?** No, it's a larger change, as Tim J to Tim B is.
 - **May agents read a supervisor's notes?** Yes. The brief hides them only from travelers.
 - **How much may one account ask for?** An account may have 50 open requests, however they were opened, and a booking 100 wordings in all. Each request and each rewording is one, and saving the form unchanged is none. Anything more is refused, with the limit and what to do, and changes nothing. At or over a limit, what's saved stays, and can still be withdrawn, confirmed, handed over and decided. An account with 50 open can still reword them.
 
@@ -31,7 +31,7 @@ The brief left these open, and the owner has settled them.
 
 ### Corrections
 - Edits are always counted from the name first booked, so small corrections can't add up to another person without a supervisor.
-- An agent can never approve, as a spelling fix, a request that replaces most of any one word of the name first booked, unless only spacing or punctuation changed.
+- An agent can never approve, as a spelling fix, a request that replaces most of any one word of the name first booked, with periods ending words too, unless only spacing or punctuation changed.
 - A spelling fix never adds or drops a word, unless only spacing or punctuation changed. In both of these rules, the given names and the family name are judged separately.
 - Nothing is approved until staff have confirmed the name first booked.
 - Once a correction has been approved, the name first booked never changes. Before that, only a supervisor can undo a confirmation.
@@ -48,8 +48,9 @@ The brief left these open, and the owner has settled them.
 - A name is written in Latin letters, as on a passport, with up to 60 characters each for the given names and the family name. Both are needed.
 - A name is refused if it has a character that's neither counted nor a Latin accent, such as an invisible mark that turns letters around. If one was saved earlier, the name is shown without it.
 - An edit adds, removes or replaces a letter, or swaps two neighbors. Spaces, hyphens, apostrophes and periods count as letters. Capitals, accents and extra spaces don't count.
+- In a spelling fix, no word may lose more than half of its letters from A to Z, so O'Li to O'Bo is a larger change.
 - Swapped name order means the same words in other places.
-- An added middle name is one new word after the first given name, with at least one letter from A to Z. A second one is a larger change.
+- An added middle name is one new word after the first given name, with at least one letter from A to Z. A second one is a larger change, even if other punctuation stands beside the period between them, as in J.-P.
 - If a larger change is within the limit, the screen says why: a name is mostly replaced, or is added or dropped, or is too short for so much new spacing or punctuation, as with AJ to A. J.
 - An airline's limit is 0 to 9 edits. A new limit or a new rule for labels applies at once to open requests, and a closed one keeps the label, the count and the limit that it was closed with.
 - A reference is 5 to 15 letters and digits, in either case. It's held while it has an open request, and for as long as it's confirmed. Anyone else who enters it is told that it's held, and nothing more.

@@ -121,8 +121,8 @@ spec fn is_half_kept(from: [u8], to: [u8]) -> Bool {
 }
 
 // At most half of this part of a name is rewritten, and the same goes for each of its words, unless
-// only spacing or punctuation has changed. A period or an apostrophe isn't counted on to be the
-// half that's kept.
+// only spacing or punctuation has changed. An apostrophe isn't counted on to be the half that's
+// kept.
 spec fn is_typo(from: Str, to: Str) -> Bool {
   (booked, asked) = (spelled_words(from), spelled_words(to))
   is_half_kept(letters(from), letters(to))
@@ -184,7 +184,7 @@ fn is_rewritten(from: [u8], to: [u8]) -> Bool {
   edits.count(edits.between(from, to)) > max(from.size, to.size) / 2
 }
 
-// By its length alone, "J." to "B." would be only half rewritten.
+// By its length alone, "O'Li" to "O'Bo" would be only half rewritten.
 fn loses_most_letters(from: [u8], to: [u8]) -> Bool {
   claim if not result { is_still_there(from, to) }
   claim if is_small_slip(from, to) { not result }
@@ -231,9 +231,18 @@ pub fn added_middle_name(original: Name, wanted: Name) -> Size? {
   (booked, asked) = (words(original.given), words(wanted.given))
   if words(original.family) != words(wanted.family) or asked.size != booked.size + 1 { return none }
   for at in 1..asked.size {
-    if not asked[at].bytes.any(is_letter) { continue }
+    if not can_be_middle_name(asked[at].bytes) { continue }
     if asked[..at] == booked[..at] and asked[at + 1..] == booked[at..] { return at }
   }
 
   none
+}
+
+// "R." and "Mary-Jo" can, but not "-" or "R.R.".
+fn can_be_middle_name(word: [u8]) -> Bool {
+  claim result == is_one_name(word)
+
+  first = word.find_where(is_letter) else return false
+  last = word.find_last_where(is_letter) else return false
+  not word[first..last].has('.')
 }

@@ -30,16 +30,19 @@ pub fn words(part: Str) -> List<Text> {
 pub fn letters(part: Str) -> List<u8> { words(part).join(" ").into_bytes() }
 
 const punctuation = ascii_set(" -'.")
-const word_breaks = ascii_set(" -")
+const word_breaks = ascii_set(" -.")
 
 pub fn is_letter(c: u8) -> Bool { c is 'A'..='Z' }
 
 // The letters without any spaces, hyphens, apostrophes or periods.
 pub fn bare_letters(part: Str) -> List<u8> { letters(part).filter(is_letter) }
 
-// The words that a spelling fix is judged by. Unlike `words`, this splits "Wei-Ming" in two.
+// The words that a spelling fix is judged by. Unlike `words`, this splits "Wei-Ming" and "A.J." in
+// two.
 pub fn spelled_words(part: Str) -> List<List<u8>> {
-  claim every word in result { not word.has(' ') and not word.has('-') and not word.has('.') }
+  tested claim every word in result {
+    not word.has(' ') and not word.has('-') and not word.has('.')
+  }
 
   letters(part).split_in(word_breaks).filter(word => not word.is_empty()).map(word => word.list())
 }

@@ -18,8 +18,8 @@ expect not named("Ann May/Lee").is_written_as(named("Ann/May Lee"))
 
 expect bare_letters("St. John-O’Néil") == "STJOHNONEIL".bytes
 
-expect spelled_words("St. John - O’Néil-").map(word => word.utf8_lossy())
-  == ["ST.", "JOHN", "O'NEIL"]
+expect spelled_words("St. John - O’Néil-A.J.").map(word => word.utf8_lossy())
+  == ["ST", "JOHN", "O'NEIL", "A", "J"]
 
 test "a name has Latin letters, and nothing that could hide among them" {
   expect is_name_part(each("O", "Nguyễn", "St. John", "Søren", "Işık"))

@@ -1,11 +1,18 @@
 import time
 import server/saved_state
+import ../share/changes { Label }
 import ../share/names { named }
 import ./records { Closing, Request }
 import ./state { Airline, empty_state }
 
 test "a closed request keeps the label that it was saved with, and an open one is judged afresh" {
-  (booked, wanted) = (named("Tim James/Smith"), named("Bob James/Smith"))
+  // An earlier release gave each of these labels.
+  (booked, wanted, label, edits, edits_now) = each(
+    (named("Tim James/Smith"), named("Bob James/Smith"), Label.spelling, 3, 3),
+    (named("A.J./Smith"), named("B.J./Smith"), Label.spelling, 1, 1),
+    (named("John/Smith"), named("John R.R./Smith"), Label.middle_name, 0, 5),
+  )
+
   wording = Wording { name: wanted, departs: time.date(Moment.epoch()) }
   booking = Booking {
     traveler_id: "ann",
@@ -16,8 +23,7 @@ test "a closed request keeps the label that it was saved with, and an open one i
     request: Request { wording, asked_at: Moment.epoch() },
   }
 
-  // An earlier release gave this label.
-  measure = Measure { label: :spelling, edits: 3, limit: 3 }
+  measure = Measure { label, edits, limit: 3 }
   closing = Closing { outcome: :withdrawn, booked, wanted, measure, reply: "" }
   var db = empty_state()
   db.airlines.insert("tern", Airline { name: "Tern Air", limit: 3 })
@@ -25,6 +31,6 @@ test "a closed request keeps the label that it was saved with, and an open one i
 
   shown = show(db, "1", booking)
   expect shown.history.map(entry => entry.action) == [:closed(closing)]
-  expect shown.request?.measure == Measure { ..measure, label: :larger }
+  expect shown.request?.measure == Measure { label: :larger, edits: edits_now, limit: 3 }
   expect shown.request?.stage == :for_supervisor
 }
