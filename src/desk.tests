@@ -68,6 +68,41 @@ test "a name that reads as another person's isn't taken for the letters that are
   })
 }
 
+// Each form that takes a name.
+type Place = stated | confirmed | first_request | rewording | later_request
+
+fn enter(cast: Cast, place: Place, name: Str) {
+  id = cast.ask("Jon/Lee", "John/Lee", "OTHER1")
+  match place {
+    :stated => _ = cast.ask(name, "John/Lee")
+    :confirmed => cast.al.send(Server.desk.confirm(id, Reservation {
+      name: named(name),
+      airline_id: cast.tern,
+    }))
+    :first_request => _ = cast.ask("Jon/Lee", name)
+    :rewording => cast.reword(id, name)
+    :later_request => {
+      cast.withdraw(id)
+      cast.ask_again(id, name)
+    }
+  }
+}
+
+test "given names with a title are refused, wherever they're entered" {
+  play(() => {
+    name = each("Mr John/Smith", "dr.John/Smith", "Ann MRS/Lee")
+    expect enter(Cast(), each(Place.all), name) fails e
+      and e.message.contains("Leave the title out")
+  })
+}
+
+test "a name that only resembles a title is accepted, and so is any family name" {
+  play(() => {
+    name = each("Missy/Smith", "Drew/Smith", "M.R. John/Smith", "Ann/Miss")
+    expect enter(Cast(), each(Place.all), name) succeeds
+  })
+}
+
 test "small corrections add up, even across a restart, until a supervisor has to decide" {
   play(() => {
     cast = Cast()
