@@ -65,6 +65,14 @@ pub fn Name.hides_nothing(self) -> Bool {
   true
 }
 
+const titles: List<Text> = ["MR", "MRS", "MS", "MISS", "MSTR", "MX", "DR"]
+
+// Whether one of the given names is a title, which would pass for the first name. Earlier builds
+// saved such names too.
+pub fn Name.has_title(self) -> Bool {
+  spelled_words(@given).any(word => titles.any(title => title.bytes == word))
+}
+
 // Folding drops more than accents, such as the marks that have a screen draw Aidan as Nadia.
 fn is_hidden(c: Char) -> Bool { text_search.fold("{c}").is_empty() and not is_accent(c) }
 

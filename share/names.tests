@@ -28,6 +28,34 @@ test "a name has Latin letters, and nothing that could hide among them" {
 
 expect is_name_part("é".repeat(60)) and not is_name_part("e".repeat(61))
 
+// A word as it might be typed, and whether it's a title.
+table Word | text: Str | is_title: Bool {
+  mr       | "Mr"      | true
+  mrs      | "MRS"     | true
+  ms       | "ms"      | true
+  miss     | "Míss"    | true
+  mstr     | "mStR"    | true
+  mx       | "Mx"      | true
+  dr       | "Dr"      | true
+  m        | "M"       | false
+  r        | "R"       | false
+  missy    | "Missy"   | false
+  amr      | "Amr"     | false
+  dre      | "Dr'e"    | false
+  prof     | "Prof"    | false
+}
+
+type Words = List<Word> where 1 <= it.size <= 4
+
+test "a title is found wherever it stands among the given names, and nowhere else" (
+  given: Words,
+  family: Word,
+) {
+  (joint, ending) = (each(" ", "-", ".", ". ", " – "), each("", "."))
+  name = named("{given.map(word => word.text).join(joint)}{ending}/{family.text}")
+  expect name.has_title() == given.any(word => word.is_title)
+}
+
 // Each character that a name may have, between two letters.
 fn names_with_each_character() -> List<Name> {
   var found = List<Name>()

@@ -162,11 +162,15 @@ pub State is saved_state.Stored {
 
     kept_visible = tx.keeps_rule(
       "nothing is hidden in a name that's stated, confirmed or asked for",
-      new_names_hide_nothing(before, after, it => some(copy it.stated))
-        and new_names_hide_nothing(before, after, it => copy it.original)
-        and new_names_hide_nothing(before, after, it => it.request?.wording.name),
+      all_new_names(before, after, name => name.hides_nothing()),
     )
     proved require kept_visible
+
+    kept_untitled = tx.keeps_rule(
+      "there's no title in a name that's stated, confirmed or asked for",
+      all_new_names(before, after, name => not name.has_title()),
+    )
+    proved require kept_untitled
 
     kept_identity = tx.keeps_rule(
       "a booking keeps its traveler and its reference",
@@ -288,8 +292,16 @@ pub State is saved_state.Stored {
   }
 }
 
-fn new_names_hide_nothing(before: State, after: State, field: fn(Booking) -> Name?) -> Bool {
-  after.bookings.all_new_values(before.bookings, field, name => name?.hides_nothing() != false)
+// Whether each name that this change states, confirms or asks for passes `rule`.
+fn all_new_names(before: State, after: State, rule: fn(Name) -> Bool) -> Bool {
+  (earlier, bookings) = (before.bookings, after.bookings)
+  bookings.all_new_values(earlier, it => copy it.stated, rule)
+    and bookings.all_new_values(earlier, it => copy it.original, name => name.map(rule) != false)
+    and bookings.all_new_values(
+      earlier,
+      it => it.request?.wording.name,
+      name => name.map(rule) != false,
+    )
 }
 
 // Whether each booking that was added or edited passes `rule`. One that was removed never does.

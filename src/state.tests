@@ -125,14 +125,14 @@ test "a booking begins as its traveler's own, unconfirmed, and with a listed air
   expect not may_change("ann", :traveler, none, Booking { ..unconfirmed(), airline_id: "gull" })
 }
 
-test "nothing is hidden in a new name, and one that an earlier build saved can still be decided" {
-  hiding = asking_for("Mario\u{ad}/Larson")
-  name = hiding.wording.name
+test "a new name has no title and hides nothing, but one that's saved can still be decided" {
+  request = asking_for(each("Mario\u{ad}/Larson", "Mr Mario/Larson"))
+  name = request.wording.name
   expect not may_change("ann", :traveler, none, Booking { ..unconfirmed(), stated: name })
-  expect not may_change("ann", :traveler, none, Booking { ..unconfirmed(), request: hiding })
+  expect not may_change("ann", :traveler, none, Booking { ..unconfirmed(), request })
   expect not may_change("al", :agent, unconfirmed(), Booking { ..confirmed(), original: name })
 
-  earlier = Booking { ..confirmed(), stated: name, original: name, request: hiding }
+  earlier = Booking { ..confirmed(), stated: name, original: name, request }
   expect may_change("al", :agent, earlier, approved(earlier))
 }
 
