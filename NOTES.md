@@ -3,7 +3,6 @@
 ## Open questions
 - **May a traveler see that their booking was handed to a supervisor?** They do, in its history. But every handover comes with a note, so someone who knows how the desk works can infer that this one note exists, though nothing of what it says or of any other. The app takes "can't tell that there is one" to allow that. If it shouldn't, either the handover has to be hidden or its note made optional.
 - **Should a handover follow a reference to another account?** It doesn't. If a booking is handed over before it's confirmed, its traveler can withdraw and enter it from a second account, and an agent can then approve it. The agent is shown the first attempt. Likewise, staff who once entered a reference as their own may decide it for another account. Tying both to the reference would stop that, but a stranger's guess would then send the real traveler to a supervisor, and show them that it had.
-- **Is a title a first name?** The app knows no titles. If an agent confirms Mr John as the given names, Mr Bob John is an added middle name. Either agents have to leave titles out, or the app needs a list of them.
 - **Should a supervisor see each change of airline?** An agent may put the airline right when they confirm, even to one with a higher limit, and then approve under that limit. The history names both airlines, but nobody is asked.
 - **Who may enable a disabled account?** Any staff of a higher rank, so a supervisor can let back in an agent whom an admin has disabled.
 
@@ -15,6 +14,7 @@ The brief left these open, and the owner has settled them.
 - **Do a swap and a middle name count against the airline's limit?** No, since no letter of the booked name is respelled. But either one together with any other change is a larger change.
 - **Is every change within the limit small?** No. Two edits turn Li into Bo, so a spelling fix may not rewrite more than half of the given names, or of the family name. Each of those two must also either keep its letters, ignoring spaces, hyphens, apostrophes and periods, or keep its number of words, with none needing more edits than half the length of its longer spelling. Here words are split at spaces, hyphens and periods, and compared in order.
 - **Does a period end a word?** For a spelling fix it does, so A.J. to B.J. is a larger change. An added middle name may not have letters on both sides of a period, so John to John R.R. is one too. For swapped order, only a space ends a word.
+- **Is a title a first name?** Titles aren't part of a name here. Given names are refused if any word, split as for a spelling fix, is a title in README.md's list, in capitals or not. That goes for a name that's stated, confirmed or asked for. The family name isn't checked. Names already saved still open, and their requests can be decided.
 - **Is Tim J. to Tim B. a spelling fix?** No, it's a larger change, as Tim J to Tim B is.
 - **May agents read a supervisor's notes?** Yes. The brief hides them only from travelers.
 - **How much may one account ask for?** An account may have 50 open requests, however they were opened, and a booking 100 wordings in all. Each request and each rewording is one, and saving the form unchanged is none. Anything more is refused, with the limit and what to do, and changes nothing. At or over a limit, what's saved stays, and can still be withdrawn, confirmed, handed over and decided. An account with 50 open can still reword them.
@@ -47,6 +47,7 @@ The brief left these open, and the owner has settled them.
 ## Other rules that a user would notice
 - A name is written in Latin letters, as on a passport, with up to 60 characters each for the given names and the family name. Both are needed.
 - A name is refused if it has a character that's neither counted nor a Latin accent, such as an invisible mark that turns letters around. If one was saved earlier, the name is shown without it.
+- A title is refused with an accent too, as in Míss. If a title was saved earlier, it has to be taken out before that name is confirmed, or its request is reworded.
 - An edit adds, removes or replaces a letter, or swaps two neighbors. Spaces, hyphens, apostrophes and periods count as letters. Capitals, accents and extra spaces don't count.
 - In a spelling fix, no word may lose more than half of its letters from A to Z, so O'Li to O'Bo is a larger change.
 - Swapped name order means the same words in other places.

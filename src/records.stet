@@ -11,10 +11,16 @@ pub type Message = Text where it.char_count() <= 1_000, "Keep it to 1,000 charac
 
 // For each name that comes from a form.
 pub fn check_name(name: Name) {
+  claim succeeds == (name.hides_nothing() and not name.has_title())
+
   if not name.hides_nothing() {
     fail calls.invalid(
       "There's a hidden character in {name.full()}, which can come with pasted text. Clear that name and type it again."
     )
+  }
+
+  if name.has_title() {
+    fail calls.invalid("Leave the title out of {name.full()}. It isn't part of a name here.")
   }
 }
 

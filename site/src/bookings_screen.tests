@@ -39,6 +39,11 @@ test "each mistake in the form is explained, and what was typed stays" {
       ("Booking reference", "K7", "A reference has 5 to 15 letters and digits."),
       ("Correct given names", "Z0e", "Use the passport's Latin letters, and no more than 60."),
       (
+        "Booked given names",
+        "Ms Zoey",
+        "Leave the title out of Ms Zoey Muler. It isn't part of a name here.",
+      ),
+      (
         "Date of your next flight",
         "2027-01-05",
         "That date has passed. Enter the date of your next flight.",
