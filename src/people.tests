@@ -74,3 +74,54 @@ test "an admin can disable another, even the first, but not themselves" with sce
     expect ann.send(Server.people.set_disabled(ann_id, true)) fails e and e.kind is :forbidden
   })
 }
+
+// With the right password, this only fails for someone who is disabled.
+fn can_sign_in(name: Str) -> Bool {
+  anonymous().post_call(Server.account.sign_in("{name}@example.com", "a-password")).status() == 200
+}
+
+test "only an admin enables an agent, whoever disabled them" with scenarios, test_tabs {
+  play(() => {
+    (admin, (sue, _), (_, al_id)) =
+      (signed_in("admin"), invited("sue", :supervisor), invited("al", :agent))
+    disabler = if each("admin", "sue") == "admin" { admin } else { sue }
+    disabler.send(Server.people.set_disabled(al_id, true))
+    expect sue.send(Server.people.set_disabled(al_id, false)) fails e and e.kind is :forbidden
+    expect not can_sign_in("al")
+    tab = sue.open_tab("/people")
+    expect tab.is_visible("Disabled") and not tab.is_visible("Change al@example.com")
+
+    office = admin.open_tab("/people")
+    office.click("Change al@example.com")
+    office.click("Enable")
+    expect can_sign_in("al")
+  })
+}
+
+test "an agent can enable a traveler" with scenarios, test_tabs {
+  play(() => {
+    ((al, _), (_, ann_id)) = (invited("al", :agent), invited("ann"))
+    signed_in("admin").send(Server.people.set_disabled(ann_id, true))
+    expect not can_sign_in("ann")
+    tab = al.open_tab("/people")
+    tab.click("Change ann@example.com")
+    tab.click("Enable")
+    expect can_sign_in("ann")
+  })
+}
+
+test "only an admin frees the address of an agent who was disabled before they accepted"
+    with scenarios {
+  play(() => {
+    (admin, (sue, _)) = (signed_in("admin"), invited("sue", :supervisor))
+    admin.send(Server.people.invite("Al", "al@example.com", :agent))
+    al_id = id_of(admin, "al")
+    admin.send(Server.people.set_disabled(al_id, true))
+    inviting = Server.people.invite("Al", "al@example.com", :traveler)
+    expect sue.send(inviting) fails _
+    expect sue.send(Server.people.withdraw(al_id)) fails e and e.kind is :forbidden
+
+    admin.send(Server.people.withdraw(al_id))
+    sue.send(inviting)
+  })
+}
