@@ -78,6 +78,10 @@ Invitation is backend.Change {
 
 // Removes someone who hasn't accepted, which ends their link and frees their address.
 export mutation withdraw(staff: Staff, edit db: State, edit tx: Tx, id: Text) {
+  claim before members.withdraw_invitation(_, freed_id, _, _) {
+    may_let_in(staff, old tx, freed_id)
+  }
+
   members.withdraw_invitation(edit tx, id, members.as_staff(staff), database)
   db.names.remove(id)
 }
@@ -95,9 +99,18 @@ export mutation set_disabled(
   id: Text,
   is_disabled: Bool,
 ) {
+  claim before members.enable(_, enabled_id, _, _) { may_let_in(staff, old tx, enabled_id) }
+
   if is_disabled {
     members.disable(edit tx, id, members.as_staff(staff), database)
   } else {
     members.enable(edit tx, id, members.as_staff(staff), database)
+  }
+}
+
+// This doesn't call access.stet, or a slip there would change the rule along with the code.
+spec fn may_let_in(staff: Staff, tx: Tx, id: Str) -> Bool {
+  if tx.members.get(id) is some(member) and member.disabled and member.role >= Role.agent.rank() {
+    staff.role >= Role.admin.rank()
   }
 }

@@ -125,3 +125,19 @@ test "only an admin frees the address of an agent who was disabled before they a
     sue.send(inviting)
   })
 }
+
+test "whoever asks to enable whom, it takes an admin, or staff and a traveler" with scenarios {
+  play(() => {
+    (asker_role, role) = (each(Role.all), each(Role.all))
+    ((asker, _), (_, id)) = (invited("asker", asker_role), invited("left", role))
+    signed_in("admin").send(Server.people.set_disabled(id, true))
+    is_allowed = asker_role is :admin or (asker_role is not :traveler and role is :traveler)
+    if asker_role is not :traveler {
+      expect asker.send(Server.people.list()).first_where(it => it.id == id)?.may_change
+        == is_allowed
+    }
+
+    _ = asker.post_call(Server.people.set_disabled(id, false))
+    expect can_sign_in("left") == is_allowed
+  })
+}
