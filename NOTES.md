@@ -4,7 +4,6 @@
 - **May a traveler see that their booking was handed to a supervisor?** They do, in its history. But every handover comes with a note, so someone who knows how the desk works can infer that this one note exists, though nothing of what it says or of any other. The app takes "can't tell that there is one" to allow that. If it shouldn't, either the handover has to be hidden or its note made optional.
 - **Should a handover follow a reference to another account?** It doesn't. If a booking is handed over before it's confirmed, its traveler can withdraw and enter it from a second account, and an agent can then approve it. The agent is shown the first attempt. Likewise, staff who once entered a reference as their own may decide it for another account. Tying both to the reference would stop that, but a stranger's guess would then send the real traveler to a supervisor, and show them that it had.
 - **Should a supervisor see each change of airline?** An agent may put the airline right when they confirm, even to one with a higher limit, and then approve under that limit. The history names both airlines, but nobody is asked.
-- **Who may enable a disabled account?** Any staff of a higher rank, so a supervisor can let back in an agent whom an admin has disabled.
 
 ## Decided
 The brief left these open, and the owner has settled them.
@@ -18,6 +17,7 @@ The brief left these open, and the owner has settled them.
 - **Is Tim J. to Tim B. a spelling fix?** No, it's a larger change, as Tim J to Tim B is.
 - **May agents read a supervisor's notes?** Yes. The brief hides them only from travelers.
 - **How much may one account ask for?** An account may have 50 open requests, however they were opened, and a booking 100 wordings in all. Each request and each rewording is one, and saving the form unchanged is none. Anything more is refused, with the limit and what to do, and changes nothing. At or over a limit, what's saved stays, and can still be withdrawn, confirmed, handed over and decided. An account with 50 open can still reword them.
+- **Who may enable a disabled account?** Only an admin may enable an agent, a supervisor or an admin, whoever disabled them, and the screen offers it to nobody else. Any staff may enable a traveler.
 
 ## Rules that must always hold
 
@@ -26,7 +26,7 @@ The brief left these open, and the owner has settled them.
 - An **agent** sees everyone's requests, confirms the name first booked, approves or declines the simple cases, and can hand one to a supervisor.
 - A **supervisor** also decides the rest, writes notes, and sets each airline's limit.
 - All staff see who has an account, and can invite travelers and disable anyone of a lower rank.
-- An **admin** also gives out the roles.
+- An **admin** also gives out the roles. Only an admin lets a disabled staff member back in.
 - On a booking of their own, staff are only travelers.
 
 ### Corrections
@@ -62,4 +62,4 @@ The brief left these open, and the owner has settled them.
 - A booking that's handed to the supervisors stays with them until one of them approves a request on it, so withdrawing and asking again from the same account doesn't get it back to an agent.
 - A request can't be made for a day that's over everywhere on Earth. One that's already open is marked as departed, and can still be decided.
 - The traveler gets an email when their request is decided.
-- Only an admin can send a staff member's invitation again.
+- Only an admin can send a staff member's invitation again, or withdraw that of one who is disabled, since withdrawing frees the address.

@@ -1,7 +1,8 @@
 // Who may see and do what. Queries and mutations ask these functions, and don't test the user
 // themselves.
 import calls
-import server/backend { User }
+import server/backend { Staff, Tx, User }
+import server/members { Member }
 import server/private_rows
 import ./records { Booking, Note }
 import ./roles { Role }
@@ -78,4 +79,15 @@ pub fn notes(db: State, user: User, id: Str) -> List<Note> {
   _ = desk_booking(db, user, id)
   reader = private_rows.read_as(id)
   db.notes_on(id).filter_map(stored => copy stored.read(reader))
+}
+
+// Once staff are disabled, whoever did it, their account is in the admins' hands.
+pub fn is_left_to_admins(staff: Staff, member: Member) -> Bool {
+  member.disabled and member.role >= Role.agent.rank() and staff.role < Role.admin.rank()
+}
+
+pub fn check_may_let_in(staff: Staff, tx: Tx, id: Str) {
+  if tx.members.get(id) is some(member) and is_left_to_admins(staff, member) {
+    fail calls.forbidden("Only an admin can let a disabled staff member back in.")
+  }
 }

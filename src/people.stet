@@ -1,6 +1,6 @@
 // What staff and admins do to other people's accounts. Each can change those of a lower rank, and
 // admins can also demote or disable each other. Nobody can change their own, so an admin is always
-// left.
+// left. Only an admin lets disabled staff back in.
 //
 // Nothing here sets a password or an address, since whoever can do that can sign in as anyone, and
 // read what's private to them. People choose their own passwords, by a link that's mailed to them.
@@ -8,6 +8,7 @@ import fields
 import server/backend { After, Staff, Tx }
 import server/members
 import server/password_reset
+import ./access
 import ./account
 import ./account { UserName }
 import ./account_mail
@@ -47,7 +48,7 @@ export query list(staff: Staff) -> List<Person> {
     role: roles.with_rank(member.role),
     is_invited: member.invited,
     is_disabled: member.disabled,
-    may_change: member.role < staff.role
+    may_change: (member.role < staff.role and not access.is_left_to_admins(staff, member))
       or (member.role == staff.role and staff.role >= Role.admin.rank() and member.id != staff.id),
   })
 }
@@ -82,6 +83,8 @@ export mutation withdraw(staff: Staff, edit db: State, edit tx: Tx, id: Text) {
     may_let_in(staff, old tx, freed_id)
   }
 
+  // This would also forget that the address was disabled.
+  access.check_may_let_in(staff, tx, id)
   members.withdraw_invitation(edit tx, id, members.as_staff(staff), database)
   db.names.remove(id)
 }
@@ -104,6 +107,7 @@ export mutation set_disabled(
   if is_disabled {
     members.disable(edit tx, id, members.as_staff(staff), database)
   } else {
+    access.check_may_let_in(staff, tx, id)
     members.enable(edit tx, id, members.as_staff(staff), database)
   }
 }
