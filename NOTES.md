@@ -1,9 +1,8 @@
 # Notes
 
 ## Open questions
-- **May a traveler see that their booking was handed to a supervisor?** They do, in its history. But every handover comes with a note, so someone who knows how the desk works can infer that this one note exists, though nothing of what it says or of any other. The app takes "can't tell that there is one" to allow that. If it shouldn't, either the handover has to be hidden or its note made optional.
-- **Should a handover follow a reference to another account?** It doesn't. If a booking is handed over before it's confirmed, its traveler can withdraw and enter it from a second account, and an agent can then approve it. The agent is shown the first attempt. Likewise, staff who once entered a reference as their own may decide it for another account. Tying both to the reference would stop that, but a stranger's guess would then send the real traveler to a supervisor, and show them that it had.
-- **Should a supervisor see each change of airline?** An agent may put the airline right when they confirm, even to one with a higher limit, and then approve under that limit. The history names both airlines, but nobody is asked.
+- **Should an account's closed requests be limited too?** They aren't. A script can add a booking and withdraw it 3,000 times in 12 seconds. That holds no reference and leaves the queue alone, but it fills the list of closed requests and the server's memory, and slows the desk's search.
+- **Should a title that was confirmed earlier send its requests to a supervisor?** It doesn't, since saved names are judged as they stand. So a request from Mr John to Mr Bob John that was already confirmed is still an added middle name, and Mr John to Mo John is a spelling fix. Until a correction is approved, a supervisor can undo the confirmation, and the title then has to be left out.
 
 ## Decided
 The brief left these open, and the owner has settled them.
@@ -18,6 +17,9 @@ The brief left these open, and the owner has settled them.
 - **May agents read a supervisor's notes?** Yes. The brief hides them only from travelers.
 - **How much may one account ask for?** An account may have 50 open requests, however they were opened, and a booking 100 wordings in all. Each request and each rewording is one, and saving the form unchanged is none. Anything more is refused, with the limit and what to do, and changes nothing. At or over a limit, what's saved stays, and can still be withdrawn, confirmed, handed over and decided. An account with 50 open can still reword them.
 - **Who may enable a disabled account?** Only an admin may enable an agent, a supervisor or an admin, whoever disabled them, and the screen offers it to nobody else. Any staff may enable a traveler.
+- **May a traveler see that their booking was handed to a supervisor?** Yes, in its history. Every handover comes with a note, so they may infer that this one exists, though nothing of what it says or of any other.
+- **Does a handover follow a reference to another account?** No. If a booking is withdrawn before it's confirmed and entered from a second account, an agent can approve it, and is shown the first attempt. Likewise, staff who once entered a reference as their own may decide it for another account.
+- **May an agent put the airline right without a supervisor?** Yes, when they confirm, even to one with a higher limit. The history names both airlines.
 
 ## Rules that must always hold
 
@@ -40,7 +42,7 @@ The brief left these open, and the owner has settled them.
 - Nothing that a traveler does takes their account past 50 open requests, or a booking past 100 wordings, even with calls sent at the same moment.
 - Only the traveler words a request, and the name that's approved is the one that they asked for.
 - An approval fails if the traveler has changed the wording since the approver saw it, even if they've changed it back.
-- A traveler can't see a note, or tell that there is one.
+- A traveler can't see a note, or tell that there is one, apart from what a handover implies.
 - A booking's history has every change to it, as it happened, with who made it and when. A note has its true author.
 - A booking's history and its notes are never edited or removed.
 
