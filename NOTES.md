@@ -51,7 +51,7 @@ The brief left these open, and the owner has settled them.
 - A name is refused if it has a character that's neither counted nor a Latin accent, such as an invisible mark that turns letters around. If one was saved earlier, the name is shown without it.
 - A title is refused with an accent too, as in Míss. If a title was saved earlier, it has to be taken out before that name is confirmed, or its request is reworded.
 - An edit adds, removes or replaces a letter, or swaps two neighbors. Spaces, hyphens, apostrophes and periods count as letters. Capitals, accents and extra spaces don't count.
-- In a spelling fix, no word may lose more than half of its letters from A to Z, so O'Li to O'Bo is a larger change.
+- In a spelling fix, no word may lose more than half of its letters from A to Z, unless only spacing or punctuation changed. So O'Li to O'Bo is a larger change.
 - Swapped name order means the same words in other places.
 - An added middle name is one new word after the first given name, with at least one letter from A to Z. A second one is a larger change, even if other punctuation stands beside the period between them, as in J.-P.
 - If a larger change is within the limit, the screen says why: a name is mostly replaced, or is added or dropped, or is too short for so much new spacing or punctuation, as with AJ to A. J.

@@ -36,10 +36,11 @@ claim never uses calls.Seen.of
 // Only an admin changes someone's role.
 claim before members.set_role { roles.check_at_least(_, :admin) returned _ }
 
-// These two claim that only an admin lets disabled staff back in, and there's no other way.
+// set_disabled and withdraw claim that only an admin lets disabled staff back in, and there's no
+// other way.
 claim never uses members.enable except [people.set_disabled]
 claim never uses members.withdraw_invitation except [people.withdraw]
-claim never uses members.remove_account except [people.withdraw]
+claim never uses members.remove_account except [members.withdraw_invitation]
 
 fn main() {
   system.private_file_modes()  // so that this machine's other users can't read what it saves

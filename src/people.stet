@@ -83,7 +83,7 @@ export mutation withdraw(staff: Staff, edit db: State, edit tx: Tx, id: Text) {
     may_let_in(staff, old tx, freed_id)
   }
 
-  // This would also forget that the address was disabled.
+  // Freeing a disabled address would let its owner join again.
   access.check_may_let_in(staff, tx, id)
   members.withdraw_invitation(edit tx, id, members.as_staff(staff), database)
   db.names.remove(id)
