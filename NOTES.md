@@ -1,21 +1,23 @@
 # Notes
 
 ## Open questions
-- **Should an account's closed requests be limited too?** They aren't. A script can add a booking and withdraw it 3,000 times in 12 seconds. That holds no reference and leaves the queue alone, but it fills the list of closed requests and the server's memory, and slows the desk's search.
-- **Should a title that was confirmed earlier send its requests to a supervisor?** It doesn't, since saved names are judged as they stand. So a request from Mr John to Mr Bob John that was already confirmed is still an added middle name, and Mr John to Mo John is a spelling fix. Until a correction is approved, a supervisor can undo the confirmation, and the title then has to be left out.
+- **How does someone who was left off a party get onto it?** Only by an agent's confirmation, which needs an open request. Once a correction is approved there's no way, and the reference can't be added again. So a family whose booking was corrected as a party of one, before there were parties, can't correct a second name under that reference.
+- **May an agent confirm two passengers under one name?** They may, since two can have the same name and any name can be put right. So the rule that an agent never gives a passenger another's name is taken to be about decisions.
 
 ## Decided
 The brief left these open, and the owner has settled them.
 
-- **Where do bookings come from?** The app has no link to a reservation system. A traveler types the booking's reference, airline and name, and an agent confirms them against the reservation, and checks that it belongs to the traveler's email address. Staff pass an approved name on to the airline themselves.
-- **What about a booking with several passengers?** A reference stands for one passenger. A party needs a reference each, such as their ticket numbers. References are taken never to be reused.
+- **Where do bookings come from?** The app has no link to a reservation system. A traveler types the booking's reference, airline and names, and an agent confirms them against the reservation, and checks that it belongs to the traveler's email address. Staff pass an approved name on to the airline themselves.
+- **What about a booking with several passengers?** A reference stands for a party of 1 to 9, in order, and the traveler lists them all as booked. Two may have the same name. A booking that was saved before there were parties is a party of one. References are taken never to be reused.
 - **Do a swap and a middle name count against the airline's limit?** No, since no letter of the booked name is respelled. But either one together with any other change is a larger change.
 - **Is every change within the limit small?** No. Two edits turn Li into Bo, so a spelling fix may not rewrite more than half of the given names, or of the family name. Each of those two must also either keep its letters, ignoring spaces, hyphens, apostrophes and periods, or keep its number of words, with none needing more edits than half the length of its longer spelling. Here words are split at spaces, hyphens and periods, and compared in order.
 - **Does a period end a word?** For a spelling fix it does, so A.J. to B.J. is a larger change. An added middle name may not have letters on both sides of a period, so John to John R.R. is one too. For swapped order, only a space ends a word.
 - **Is a title a first name?** Titles aren't part of a name here. Given names are refused if any word, split as for a spelling fix, is a title in README.md's list, in capitals or not. That goes for a name that's stated, confirmed or asked for. The family name isn't checked. Names already saved still open, and their requests can be decided.
+- **Does a title that was confirmed earlier send its requests to a supervisor?** No, saved names are judged as they stand. So a request from Mr John to Mr Bob John that was already confirmed is still an added middle name, and Mr John to Mo John is a spelling fix. Until a correction is approved, a supervisor can undo the confirmation, and the title then has to be left out.
+- **What if a name resembles another passenger's?** A name that would be simple is a larger change if it's no edits from one that another passenger was first booked with, has now or is asking for. So is a spelling fix that takes fewer edits from another's name first booked than from its own, though a tie stays a spelling fix. These edits, and the count that's then shown, go letter by letter, and the screen says which passenger it resembles.
 - **Is Tim J. to Tim B. a spelling fix?** No, it's a larger change, as Tim J to Tim B is.
 - **May agents read a supervisor's notes?** Yes. The brief hides them only from travelers.
-- **How much may one account ask for?** An account may have 50 open requests, however they were opened, and a booking 100 wordings in all. Each request and each rewording is one, and saving the form unchanged is none. Anything more is refused, with the limit and what to do, and changes nothing. At or over a limit, what's saved stays, and can still be withdrawn, confirmed, handed over and decided. An account with 50 open can still reword them.
+- **How much may one account ask for?** An account may have 200 bookings, open or closed, and 50 open requests, however they were opened. A booking may have 100 wordings in all. Each request and each rewording is one, however many names it has, and saving the form unchanged is none. Anything more is refused, with the limit and what to do, and changes nothing. At or over a limit, what's saved stays, and can still be withdrawn, confirmed, handed over and decided. An account with 50 open can still reword them, and one with 200 bookings can still ask again on them.
 - **Who may enable a disabled account?** Only an admin may enable an agent, a supervisor or an admin, whoever disabled them, and the screen offers it to nobody else. Any staff may enable a traveler.
 - **May a traveler see that their booking was handed to a supervisor?** Yes, in its history. Every handover comes with a note, so they may infer that this one exists, though nothing of what it says or of any other.
 - **Does a handover follow a reference to another account?** No. If a booking is withdrawn before it's confirmed and entered from a second account, an agent can approve it, and is shown the first attempt. Likewise, staff who once entered a reference as their own may decide it for another account.
@@ -25,23 +27,24 @@ The brief left these open, and the owner has settled them.
 
 ### Who may see and do what
 - A **traveler** sees only their own bookings. They ask for a correction, and can reword or withdraw it until it's decided.
-- An **agent** sees everyone's requests, confirms the name first booked, approves or declines the simple cases, and can hand one to a supervisor.
+- An **agent** sees everyone's requests, confirms the party as first booked, decides a request if every name in it is simple, and can hand one to a supervisor.
 - A **supervisor** also decides the rest, writes notes, and sets each airline's limit.
 - All staff see who has an account, and can invite travelers and disable anyone of a lower rank.
 - An **admin** also gives out the roles. Only an admin lets a disabled staff member back in.
 - On a booking of their own, staff are only travelers.
 
 ### Corrections
-- Edits are always counted from the name first booked, so small corrections can't add up to another person without a supervisor.
+- Each passenger's edits are always counted from their own name first booked, so small corrections can't add up to another person without a supervisor.
+- An agent can never give a passenger a name that another on the booking was first booked with, has, or gets in the same decision.
 - An agent can never approve, as a spelling fix, a request that replaces most of any one word of the name first booked, with periods ending words too, unless only spacing or punctuation changed.
 - A spelling fix never adds or drops a word, unless only spacing or punctuation changed. In both of these rules, the given names and the family name are judged separately.
-- Nothing is approved until staff have confirmed the name first booked.
-- Once a correction has been approved, the name first booked never changes. Before that, only a supervisor can undo a confirmation.
+- Nothing is approved until staff have confirmed the party as first booked.
+- Once anyone's correction has been approved, nobody joins or leaves the party, and no name first booked changes. Before that, only a supervisor can undo a confirmation.
 - Nobody starts the count again by adding the same booking twice, from any account.
 - A booking has only one open request.
-- Nothing that a traveler does takes their account past 50 open requests, or a booking past 100 wordings, even with calls sent at the same moment.
-- Only the traveler words a request, and the name that's approved is the one that they asked for.
-- An approval fails if the traveler has changed the wording since the approver saw it, even if they've changed it back.
+- Nothing that a traveler does takes their account past 200 bookings or 50 open requests, or a booking past 100 wordings, even with calls sent at the same moment.
+- Only the traveler words a request, and a name that's approved is the one that they asked for. A requested name always stays with the passenger it was typed for.
+- A decision fails if the party, or any part of the request, has changed since the decider saw it, even if it's been changed back.
 - A traveler can't see a note, or tell that there is one, apart from what a handover implies.
 - A booking's history has every change to it, as it happened, with who made it and when. A note has its true author.
 - A booking's history and its notes are never edited or removed.
@@ -50,18 +53,25 @@ The brief left these open, and the owner has settled them.
 - A name is written in Latin letters, as on a passport, with up to 60 characters each for the given names and the family name. Both are needed.
 - A name is refused if it has a character that's neither counted nor a Latin accent, such as an invisible mark that turns letters around. If one was saved earlier, the name is shown without it.
 - A title is refused with an accent too, as in Míss. If a title was saved earlier, it has to be taken out before that name is confirmed, or its request is reworded.
+- A request names one or more passengers, each once, with one date and one message. It's refused if any of them asks for the name they already have, or is no longer in the party. The order of its names doesn't matter.
+- An agent confirms the whole party at once. They may put any name right, add passengers at the end, and remove anyone who isn't in the open request. The history says who was added or removed. A confirmation is refused if someone has joined or left since its form was opened.
+- Undoing a confirmation keeps its additions and removals, and puts each name back as first entered, whether by the traveler or by the agent who added it.
+- Passengers are numbered as the party stands now, in the history too.
 - An edit adds, removes or replaces a letter, or swaps two neighbors. Spaces, hyphens, apostrophes and periods count as letters. Capitals, accents and extra spaces don't count.
 - In a spelling fix, no word may lose more than half of its letters from A to Z, unless only spacing or punctuation changed. So O'Li to O'Bo is a larger change.
 - Swapped name order means the same words in other places.
 - An added middle name is one new word after the first given name, with at least one letter from A to Z. A second one is a larger change, even if other punctuation stands beside the period between them, as in J.-P.
-- If a larger change is within the limit, the screen says why: a name is mostly replaced, or is added or dropped, or is too short for so much new spacing or punctuation, as with AJ to A. J.
-- An airline's limit is 0 to 9 edits. A new limit or a new rule for labels applies at once to open requests, and a closed one keeps the label, the count and the limit that it was closed with.
+- If a name resembles several passengers', the screen names one whose name it is, or else the closest, and the first of them in a tie. Nobody is named if it would be a larger change anyway.
+- If any other larger change is within the limit, the screen says why: a name is mostly replaced, or is added or dropped, or is too short for so much new spacing or punctuation, as with AJ to A. J.
+- An airline's limit is 0 to 9 edits. A new limit or a new rule for labels applies at once to open requests. It applies to each name separately, and a closed request keeps each name's outcome, label, count and limit.
 - A reference is 5 to 15 letters and digits, in either case. It's held while it has an open request, and for as long as it's confirmed. Anyone else who enters it is told that it's held, and nothing more.
-- A decision also fails if the confirmed name, the airline or its limit isn't what the screen showed, or if the booking has been handed over since.
+- A decision also fails if the confirmation, the airline or its limit isn't what the screen showed, or if the booking has been handed over since.
 - The desk knows an account by its email address, and is warned if that has a letter other than A to Z, which could pass for one.
 - An agent may decline a request whose booking they can't confirm, which frees its reference. If another account enters it later, the desk is shown both.
-- A request that's declined has a reason, which the traveler sees.
-- A booking that's handed to the supervisors stays with them until one of them approves a request on it, so withdrawing and asking again from the same account doesn't get it back to an agent.
+- One decision closes a request, and approves or declines each name. Declining any needs a reason, which the traveler sees, and that passenger keeps the name they have.
+- A booking that's handed to the supervisors stays with them until one of them approves every name in a request on it, so withdrawing and asking again from the same account doesn't get it back to an agent.
 - A request can't be made for a day that's over everywhere on Earth. One that's already open is marked as departed, and can still be decided.
-- The traveler gets an email when their request is decided.
+- The traveler gets one email when their request is decided, which says approved, declined or partly approved.
+- The queue and the closed list have one row for a request, which says how many names it has if there are several, and says larger change if any is one. A search finds it by any of those names, as first booked or as requested. The closed list can be filtered to partly approved.
+- The letter board keeps a word of up to 12 letters on one line, on a phone too. A space, a hyphen or a period ends a word there.
 - Only an admin can send a staff member's invitation again, or withdraw that of one who is disabled, since withdrawing frees the address.
