@@ -10,6 +10,7 @@ import ./records { Booking, Reference, Request, Wording }
 import ./shown { ShownBooking, show }
 import ./state { State }
 
+const max_bookings = 200      // for an account, open or closed
 const max_open_requests = 50  // for an account
 const max_wordings = 100      // for a booking
 
@@ -67,6 +68,10 @@ export mutation add(user: User, edit db: State, edit tx: Tx, details: NewBooking
       "You've already added this booking. Open it from My bookings.",
       field: "reference",
     )
+  }
+
+  if db.bookings_of(user.id) >= max_bookings {
+    fail calls.invalid("An account can have up to {max_bookings} bookings. Please contact support.")
   }
 
   records.check_name(details.booked)

@@ -179,6 +179,31 @@ test "an account with 50 open requests can reword them, but can't open another" 
   })
 }
 
+const too_many_bookings = "An account can have up to 200 bookings. Please contact support."
+
+test "of two bookings at once, one is the two hundredth, and the old ones stay usable" {
+  set_time_limit(5m)
+  play(() => {
+    cast = Cast()
+    ids = List.filled_by(199, i => {
+      id = cast.ask("Jon/Lee", "John/Lee", "CLOSED{i}")
+      cast.ann.send(Server.bookings.withdraw(id, Seen.of(1)))
+      id
+    })
+
+    simulate(only: [], () => {
+      replies =
+        tasks.map_index(2, i => cast.ann.post_call(Server.bookings.add(adding(cast, "LAST{i}"))))
+
+      expect replies.count(reply => reply.status() == 200) == 1
+      expect replies.count(reply => reply.contains(too_many_bookings)) == 1
+      expect cast.ann.send(Server.bookings.mine()).size == 200
+      cast.ask_again(ids[0], "John/Lee")
+      expect joined("bo").send(Server.bookings.add(adding(cast, "EXTRA"))) succeeds
+    })
+  })
+}
+
 // Adds a booking and rewords it 49 times, and then withdraws and asks again until it has that many.
 fn with_wordings(cast: Cast, count: Int) -> Text {
   id = cast.ask("Jon/Lee", "John/Lee")

@@ -104,7 +104,17 @@ pub fn State.airline_of(self, booking: Booking) -> Airline {
   @airlines.get(booking.airline_id) else panic("a booking's airline is listed")
 }
 
-// The mutations and the rules both go by this, so its claims say what's counted.
+// The mutations and the rules both go by these two, so their claims say what's counted.
+pub fn State.bookings_of(self, traveler_id: Text) -> Int {
+  spec counted = @bookings.rows_with(it => it.traveler, traveler_id)
+  claim result == min(counted.size(), 1 << 50)
+  claim every id: Text {
+    counted.has(id) == (@bookings.row(id)?.traveler_id == traveler_id)
+  }
+
+  @bookings.count_by(it => it.traveler, traveler_id)
+}
+
 pub fn State.open_requests_of(self, traveler_id: Text) -> Int {
   spec counted = @bookings.rows_with(it => it.open_for, traveler_id)
   claim result == min(counted.size(), 1 << 50)
@@ -190,7 +200,7 @@ pub State is saved_state.Stored {
     )
     proved require kept_wording
 
-    // An earlier build may have saved more than these two allow, so they only stop a rise.
+    // An earlier build may have saved more than these three allow, so they only stop a rise.
     kept_few_wordings = tx.keeps_rule(
       "no change takes a booking past 100 wordings",
       all_bookings(before, after, tx, booking_rules.limits_wordings),
@@ -205,6 +215,15 @@ pub State is saved_state.Stored {
     kept_few_requests =
       tx.keeps_rule("no change takes an account past 50 open requests", has_few_requests)
     proved require kept_few_requests
+
+    has_few_bookings = all_bookings(before, after, tx, change => {
+      traveler_id = change.to.traveler_id
+      after.bookings_of(traveler_id) <= max(200, before.bookings_of(traveler_id))
+    })
+
+    kept_few_bookings =
+      tx.keeps_rule("no change takes an account past 200 bookings", has_few_bookings)
+    proved require kept_few_bookings
 
     kept_name = tx.keeps_rule(
       "a name only changes as asked, and a larger change needs a supervisor",

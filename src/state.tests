@@ -36,12 +36,13 @@ pub fn approved(booking: Booking) -> Booking {
 }
 
 // The first rule that this edit breaks, in a State where booking "1" is `saved`, and Ann has
-// requests open on that many `others`.
+// that many `others`, with a request open on each, and that many `closed` ones.
 pub fn broken_rule(
   user_id: Str,
   role: Role,
   saved: Booking?,
   others: Size = 0,
+  closed: Size = 0,
   make_edit: fn(edit State, saved_state.Tx),
 ) -> Text? {
   var before = State {}, tx = saved_state.fake_tx(user_id, Moment.epoch(), role.rank())
@@ -50,6 +51,10 @@ pub fn broken_rule(
   if saved is some(booking) { save(edit before, booking) }
   for i in 0..others {
     before.bookings.insert("other {i}", Booking { ..unconfirmed(), reference: "OTHER{i}" })
+  }
+
+  for i in 0..closed {
+    before.bookings.insert("closed {i}", Booking { ..unconfirmed(), request: none })
   }
 
   before.notes.insert(("1", 0), Private("1", Note {
@@ -74,10 +79,23 @@ fn save(edit db: State, booking: Booking) {
 
 pub const false_event = "an event says just what happened to its booking"
 
-fn may_change(user_id: Str, role: Role, from: Booking?, to: Booking, others: Size = 0) -> Bool {
+fn may_change(
+  user_id: Str,
+  role: Role,
+  from: Booking?,
+  to: Booking,
+  others: Size = 0,
+  closed: Size = 0,
+) -> Bool {
   action = likely_action(user_id, from, to)
-  broken =
-    broken_rule(user_id, role, from, others: others, (db, tx) => db.record(tx, "1", to, action))
+  broken = broken_rule(
+    user_id,
+    role,
+    from,
+    others: others,
+    closed: closed,
+    (db, tx) => db.record(tx, "1", to, action),
+  )
 
   // No event fits most bad changes, which mustn't hide that their own rule let them through.
   expect broken != false_event
@@ -187,6 +205,15 @@ test "no change takes an account past 50 open requests, and one that's past them
   expect may_change("ann", :traveler, confirmed(), worded, others: others)
   expect may_change("ann", :traveler, confirmed(), idle, others: others)
   expect may_change("al", :agent, confirmed(), approved(confirmed()), others: others)
+}
+
+test "no change takes an account past 200 bookings, and one that's past them keeps its own" {
+  closed = each(199, 200, 3_000)
+  expect may_change("ann", :traveler, none, unconfirmed(), closed: closed) == (closed < 200)
+
+  idle = Booking { ..confirmed(), request: none }
+  expect may_change("ann", :traveler, idle, Booking { ..confirmed(), revision: 2 }, closed: closed)
+  expect may_change("al", :agent, confirmed(), approved(confirmed()), closed: closed)
 }
 
 test "a name only changes as asked, once it's confirmed, and never by its own traveler" {
