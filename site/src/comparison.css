@@ -16,12 +16,15 @@
 .legend { display: grid; gap: 3px; align-content: start; padding-top: var(--caption-height); white-space: nowrap }
 .legend span { line-height: var(--flap-height) }
 .parts { display: flex; flex-wrap: wrap; gap: .9rem 1.4rem; min-width: 0 }
+.part { min-width: 0 }
 .part small { display: block; line-height: var(--caption-height) }
 .letters { display: flex; flex-wrap: wrap; gap: .75rem 3px }
-.pair { display: grid; gap: 3px }
+
+/* A run never wraps, so its flaps get narrower if it doesn't fit. */
+.run { display: flex; gap: 3px; min-width: 0 }
+.pair { display: grid; grid-template-columns: minmax(0, 1fr); gap: 3px; width: var(--flap-width); min-width: 0 }
 
 .flap {
-  width: var(--flap-width);
   height: var(--flap-height);
   border-radius: 4px;
   background: linear-gradient(#ffffff12 50%, transparent 50%) var(--lit, #203356);

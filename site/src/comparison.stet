@@ -2,6 +2,7 @@
 import ../../share/changes { Label, Measure, Objection }
 import ../../share/names { Name }
 import ./tiles { Column, Tile }
+import ./wrapping
 
 pub view Comparison(booked: Name, wanted: Name) {
   live board = tiles.lay_out(booked, wanted)
@@ -23,8 +24,12 @@ view Part(title: Str, columns: [Column]) {
   <div class="part">
     <small>{title}</small>
     <div class="letters">
-      for i, column in columns key i {
-        <span class="pair"><Flap tile={column.top}/><Flap tile={column.bottom}/></span>
+      for i, run in wrapping.runs(columns) key i {
+        <span class="run">
+          for j, column in run key j {
+            <span class="pair"><Flap tile={column.top}/><Flap tile={column.bottom}/></span>
+          }
+        </span>
       }
     </div>
   </div>

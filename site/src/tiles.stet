@@ -115,7 +115,7 @@ fn row(name: [Word], moves: Map<Text, Mark>, is_family: Bool) -> List<Tile> {
   tiles
 }
 
-fn stack(top: [Tile], bottom: [Tile]) -> List<Column> {
+pub fn stack(top: [Tile], bottom: [Tile]) -> List<Column> {
   List.filled_by(max(top.size, bottom.size), i => Column {
     top: top.get(i) else Tile {},
     bottom: bottom.get(i) else Tile {},
