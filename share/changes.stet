@@ -10,13 +10,19 @@ pub table Label | title: Str {
 }
 
 // `edits` is 0 for a swap or a middle name, since no word of the booked name is respelled.
-pub data Measure { label: Label, edits: Int, limit: Int }
+pub data Measure { label: Label, edits: Int, limit: Int, resembles: Resemblance? = none }
+
+// The other passenger because of whom a name is a larger change, and their name first booked.
+pub data Resemblance { passenger: Int, booked: Name, likeness: Likeness }
+
+// Which of their names it is, or else that it's closer to their name first booked than to its own.
+pub type Likeness = first_booked | current | requested | closer
 
 // The simple cases are the ones that an agent may approve.
 pub fn Measure.is_simple(self) -> Bool { @label is not :larger }
 
 pub fn measure(original: Name, wanted: Name, limit: Int) -> Measure {
-  claim result.limit == limit
+  claim result.limit == limit and result.resembles is none
   claim (result.label is :swapped_order) == is_swap(original, wanted)
   claim (result.label is :middle_name) == adds_middle_name(original, wanted)
   claim result.edits

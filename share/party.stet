@@ -1,0 +1,138 @@
+// The passengers on one booking, and how a requested name is labeled beside the others'.
+import ./changes { Likeness, Measure, Resemblance, count_edits }
+import ./edits { distance }
+import ./names { Name, letters }
+
+pub const max_size = 9
+
+// `id` stays with a passenger when others join or leave, and is never given to another.
+pub data Passenger {
+  key id: Int,
+  stated: Name,             // as it was first entered, by the traveler or by an agent who added it
+  booked: Name,             // the name first booked, which is `stated` until the desk confirms it
+  corrected: Name? = none,  // the name that was last approved
+}
+
+pub fn Passenger.current_name(self) -> Name { @corrected else @booked }
+
+// A name, and the id of the passenger whose it is, or is to be.
+pub data Named { key passenger: Int, name: Name }
+
+pub fn name_for(names: [Named], id: Int) -> Name? {
+  names.first_where(it => it.passenger == id)?.name
+}
+
+// Measures `wanted` from `own`'s name first booked. `asked` is the whole request.
+pub fn measure(
+  party: [Passenger],
+  asked: [Named],
+  own: Passenger,
+  wanted: Name,
+  limit: Int,
+) -> Measure {
+  spec alone = changes.measure(own.booked, wanted, limit)
+  spec is_mistakable = any other in party {
+    other.id != own.id and (is_theirs(wanted, other, asked) or is_closer(wanted, other, alone))
+  }
+
+  claim if alone.is_simple() and is_mistakable {
+    result.label is :larger
+      and result.edits == count_edits(own.booked, wanted)
+      and result.limit == limit
+      and result.resembles is not none
+  } else {
+    result == alone
+  }
+
+  // The passenger who's named is one that it does resemble.
+  claim if result.resembles is some(found) {
+    any other in party {
+      other.id != own.id
+        and is_about(found, other)
+        and (is_theirs(wanted, other, asked) or is_closer(wanted, other, alone))
+    }
+  }
+
+  by_itself = changes.measure(own.booked, wanted, limit)
+  if not by_itself.is_simple() { return by_itself }
+  others = party.filter(other => other.id != own.id)
+  resembles = namesake(others, asked, wanted)
+    else closer_passenger(others, wanted, by_itself)
+    else return by_itself
+  Measure { label: :larger, edits: count_edits(own.booked, wanted), limit, resembles }
+}
+
+// It's no edits from a name that this passenger was first booked with, has now, or is asking for.
+spec fn is_theirs(name: Name, other: Passenger, asked: [Named]) -> Bool {
+  edits_between(other.booked, name) == 0
+    or (other.corrected is some(corrected) and edits_between(corrected, name) == 0)
+    or (name_for(asked, other.id) is some(theirs) and edits_between(theirs, name) == 0)
+}
+
+// By itself it's a spelling fix, but it takes fewer edits from this passenger's name first booked.
+spec fn is_closer(name: Name, other: Passenger, alone: Measure) -> Bool {
+  alone.label is :spelling and edits_between(other.booked, name) < alone.edits
+}
+
+spec fn edits_between(from: Name, to: Name) -> Int {
+  distance(letters(from.given), letters(to.given))
+    + distance(letters(from.family), letters(to.family))
+}
+
+spec fn is_about(found: Resemblance, other: Passenger) -> Bool {
+  found.passenger == other.id and found.booked == other.booked
+}
+
+fn namesake(others: [Passenger], asked: [Named], wanted: Name) -> Resemblance? {
+  claim if result is some(found) {
+    any other in others { is_about(found, other) and is_theirs(wanted, other, asked) }
+  } else {
+    every other in others { not is_theirs(wanted, other, asked) }
+  }
+
+  for other in others {
+    if likeness_to(other, asked, wanted) is some(likeness) {
+      return Resemblance { passenger: other.id, booked: other.booked, likeness }
+    }
+  }
+
+  none
+}
+
+fn likeness_to(other: Passenger, asked: [Named], wanted: Name) -> Likeness? {
+  claim (result is not none) == is_theirs(wanted, other, asked)
+
+  if reads_as(other.booked, wanted) { return :first_booked }
+  if other.corrected is some(corrected) and reads_as(corrected, wanted) { return :current }
+  if name_for(asked, other.id) is some(theirs) and reads_as(theirs, wanted) { return :requested }
+  none
+}
+
+fn closer_passenger(others: [Passenger], wanted: Name, by_itself: Measure) -> Resemblance? {
+  claim if result is some(found) {
+    any other in others {
+      is_about(found, other) and is_closer(wanted, other, by_itself)
+    }
+  } else {
+    every other in others { not is_closer(wanted, other, by_itself) }
+  }
+
+  if by_itself.label is not :spelling { return none }
+  closer = others.filter(other => count_edits(other.booked, wanted) < by_itself.edits)
+  closest = try closer.min_by(other => count_edits(other.booked, wanted))
+  Resemblance { passenger: closest.id, booked: closest.booked, likeness: :closer }
+}
+
+fn reads_as(name: Name, other: Name) -> Bool {
+  claim result == (edits_between(name, other) == 0)
+
+  proof no_edits_means_equal(letters(name.given), letters(other.given))
+  proof no_edits_means_equal(letters(name.family), letters(other.family))
+  letters(name.given) == letters(other.given) and letters(name.family) == letters(other.family)
+}
+
+proof fn no_edits_means_equal(from: [u8], to: [u8]) {
+  claim (distance(from, to) == 0) == (from == to)
+
+  if from.size > 0 and to.size > 0 { no_edits_means_equal(from[1..], to[1..]) }
+}

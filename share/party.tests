@@ -1,0 +1,77 @@
+import ./changes { Label }
+import ./names { named }
+
+// Each passenger is written as their name first booked, and then any correction after a `>`.
+// Their ids count from 0.
+pub fn party_of(names: [Str]) -> List<Passenger> {
+  List.filled_by(names.size, id => {
+    (booked, corrected) = names[id].cut('>')
+    Passenger { id, stated: named(booked), booked: named(booked), corrected: corrected.map(named) }
+  })
+}
+
+// The new names by id, with "" for a passenger who isn't in the request.
+pub fn asked_of(names: [Str]) -> List<Named> {
+  var asked = List<Named>()
+  for passenger, name in names {
+    if not name.is_empty() { asked.push(Named { passenger, name: named(name) }) }
+  }
+
+  asked
+}
+
+// Each requested name's label and count, and whom it resembles.
+fn judge(booked: [Str], wanted: [Str], limit: Int = 3) -> List<Text> {
+  (party, asked) = (party_of(booked), asked_of(wanted))
+  asked.map(it => {
+    found = measure(party, asked, party[it.passenger], it.name, limit)
+    whom = found.resembles.map(other => " {other.likeness.name} {other.passenger}") else ""
+    "{found.label.name} {found.edits}{whom}"
+  })
+}
+
+test "the limit applies to each name separately" {
+  booked = ["Luca/Rosi", "Anna/Rosi", "Pietro/Rosi", "Sofia/Rosi"]
+  wanted = ["Luca/Rossi", "Anna/Rossi", "Pietro/Rossi", "Sofia/Rossi"]
+  expect judge(booked, wanted, limit: each(1, 3)) == List.filled(4, "spelling 1")
+  expect judge(["Maria/Larsen>Maria/Larson", "Tom/Larsen"], ["Marco/Carson", "Tom/Larson"])
+    == ["larger 4", "spelling 1"]
+}
+
+test "a spelling fix that's closer to another passenger is a larger change, but a tie isn't" {
+  expect judge(["Mario/Rossi", "Maria/Rossi"], ["Maria/Rossi"]) == ["larger 1 first_booked 1"]
+  expect judge(["Mario/Rossi", "Maria/Rossi"], ["Marie/Rossi"]) == ["spelling 1"]
+
+  booked = ["Mario/Rosi", "Maria/Rosi"]
+  expect judge(booked, ["Maria/Rossi", "Mario/Rossi"]) == ["larger 2 closer 1", "larger 2 closer 0"]
+  expect judge(booked, ["Mario/Rossi", "Maria/Rossi"]) == ["spelling 1", "spelling 1"]
+}
+
+test "a name that another passenger has, had or asks for is a larger change" {
+  expect judge(["Jon/Lee", "Jan/Lee"], ["Joan/Lee", " JOÁN/lee"])
+    == ["larger 1 requested 1", "larger 1 requested 0"]
+  expect judge(["Jon/Lee", "Jan/Lee"], ["Joan/Lee"]) == ["spelling 1"]
+  expect judge(["Jon/Lee>Joan/Lee", "Jan/Lee"], ["", "Joan/Lee"]) == ["larger 1 current 0"]
+  expect judge(["Jon/Lee>Joan/Lee", "Jan/Lee"], ["", "Jon/Lee"]) == ["larger 1 first_booked 0"]
+}
+
+test "a swap or a middle name is only larger if it's another's very name, and then counts letters" {
+  expect judge(["John/Smith", "John Paul/Smith"], ["John Paul/Smith"])
+    == ["larger 5 first_booked 1"]
+  expect judge(["John/Smith", "John Saul/Smith"], ["John Paul/Smith"]) == ["middle_name 0"]
+  expect judge(["Rossi/Mario", "Luca/Rossi"], ["Mario/Rossi"]) == ["swapped_order 0"]
+  expect judge(["Rossi/Mario", "Mario/Rossi"], ["Mario/Rossi"]) == ["larger 10 first_booked 1"]
+}
+
+test "of two with one name, either can have it respelled, but not just its accents" {
+  expect judge(["Jon/Lee", "Jon/Lee"], ["", "John/Lee"]) == ["spelling 1"]
+  expect judge(["Jon/Lee", "Jon/Lee"], ["", "Jón/Lee"]) == ["larger 0 first_booked 0"]
+}
+
+test "the passenger who's named is one whose name it is, or else the closest" {
+  expect judge(["Maria/Rosi", "Marie/Rossi", "Marie/Rossa"], ["Marie/Rossa"])
+    == ["larger 3 first_booked 2"]
+  expect judge(["Maria/Rosi", "Marie/Rosi", "Marie/Rossi"], ["Marie/Rossa"])
+    == ["larger 3 closer 2"]
+  expect judge(["Luca/Rosi", "Giulia/Rosi"], ["Giulia/Rosi"]) == ["larger 4"]
+}
