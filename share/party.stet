@@ -18,9 +18,33 @@ pub fn Passenger.current_name(self) -> Name { @corrected else @booked }
 // A name, and the id of the passenger whose it is, or is to be.
 pub data Named { key passenger: Int, name: Name }
 
+pub fn Passenger.as_booked(self) -> Named { Named { passenger: @id, name: @booked } }
+
 pub fn name_for(names: [Named], id: Int) -> Name? {
   names.first_where(it => it.passenger == id)?.name
 }
+
+// One of a request's names, beside its passenger's name first booked.
+pub data Requested {
+  key passenger: Int,
+  booked: Name,
+  wanted: Name,
+  measure: Measure?,  // none until the party is confirmed
+}
+
+// A request's names, in the party's order. Each is measured if there's a limit.
+pub fn requested(party: [Passenger], asked: [Named], limit: Int?) -> List<Requested> {
+  party.filter_map(own => {
+    wanted = try name_for(asked, own.id)
+    measured = limit.map(most => measure(party, asked, own, wanted, most))
+    some(Requested { passenger: own.id, booked: own.booked, wanted, measure: measured })
+  })
+}
+
+pub fn has_larger(names: [Requested]) -> Bool { names.any(it => it.measure?.label == :larger) }
+
+pub fn booked_text(names: [Requested]) -> Text { names.map(it => it.booked.full()).join(", ") }
+pub fn wanted_text(names: [Requested]) -> Text { names.map(it => it.wanted.full()).join(", ") }
 
 // Measures `wanted` from `own`'s name first booked. `asked` is the whole request.
 pub fn measure(

@@ -1,4 +1,3 @@
-import ./changes { Label }
 import ./names { named }
 
 // Each passenger is written as their name first booked, and then any correction after a `>`.

@@ -9,10 +9,11 @@
 .ticket-link { color: inherit; text-decoration: none }
 .ticket-link:hover { --ticket-edge: var(--primary) }
 .cards { gap: 1.25rem }
-.cards h2 { overflow-wrap: anywhere }
+.cards h2, .cards h3 { overflow-wrap: anywhere }
 .cards .alert { max-width: none }
 form > * + hgroup { margin-top: .75rem }
 .quoted { padding-inline-start: .7rem; border-inline-start: 3px solid var(--border); white-space: pre-wrap; overflow-wrap: anywhere }
+.whose { margin-top: .5rem; padding-top: 1rem; border-top: 1px solid var(--border) }
 .two-lines { display: grid; justify-items: start; gap: .15rem; padding-block: .3rem }
 .two-lines small { color: var(--muted-foreground) }
 .two-lines .row-link { font-weight: 600 }

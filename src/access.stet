@@ -62,7 +62,8 @@ pub fn closing_keys(db: State, user: User) -> List<(Text, Int)> {
 
 // For a booking that came from `desk_booking`.
 pub fn may_decide(db: State, user: User, booking: Booking) -> Bool {
-  is_supervisor(user) or stages.stage_of(db, booking) is not :for_supervisor
+  is_supervisor(user)
+    or stages.stage_of(booking, stages.names_of(db, booking)) is not :for_supervisor
 }
 
 // Claims in main.stet make this the only way to show a note.

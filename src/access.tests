@@ -6,8 +6,8 @@ import ../share/names { named }
 import ./account { joined, signed_in }
 import ./airlines { Airline }
 import ./bookings { NewBooking }
-import ./desk { Reservation }
-import ./helpers { try_to_set_limit, wording }
+import ./desk
+import ./helpers { reservation, try_to_set_limit, wording }
 import ./main { play }
 import ./people { invited }
 
@@ -68,7 +68,7 @@ fn set_up_users(name: Str) -> Customer {
   booking = NewBooking {
     reference: name,
     airline_id,
-    booked: named("Jon/{name}"),
+    booked: [named("Jon/{name}")],
     wording: wording("John/{name}"),
   }
 
@@ -79,7 +79,7 @@ fn set_up_users(name: Str) -> Customer {
   // The test can't always make up a Basis that's true, so it's shown the calls that take one.
   other_id = user.send(Server.bookings.add(NewBooking { ..booking, reference: "{name}2" }))
   for each_id in [id, other_id] {
-    clerk.send(Server.desk.confirm(each_id, Reservation { name: booking.booked, airline_id }))
+    clerk.send(Server.desk.confirm(each_id, reservation("Jon/{name}", airline_id)))
   }
 
   undoing = Server.desk.undo_confirmation(Seen.of(admin.send(Server.desk.review(id)).basis))

@@ -4,6 +4,7 @@ import text_search
 import extra/data_table { Query, ServerPage }
 import server/backend { User }
 import ../share/changes { Measure }
+import ../share/party { booked_text, wanted_text }
 import ./access
 import ./account
 import ./records { Outcome }
@@ -16,7 +17,7 @@ pub data ClosedRequest {
   airline: Text,
   booked: Text,
   wanted: Text,
-  measure: Measure?,
+  measures: List<Measure?>,  // one for each name
   outcome: Outcome,
   by: Text,
   at: Moment,
@@ -51,9 +52,9 @@ fn describe(db: State, key: (Text, Int)) -> ClosedRequest {
     number: key.1,
     reference: booking.reference,
     airline: db.airline_of(booking).name,
-    booked: closing.booked.full(),
-    wanted: closing.wanted.full(),
-    measure: closing.measure,
+    booked: booked_text(closing.names),
+    wanted: wanted_text(closing.names),
+    measures: closing.names.map(it => it.measure),
     outcome: closing.outcome,
     by: account.name_of(db, event.by_id),
     at: event.at,

@@ -1,21 +1,31 @@
 // What a decision rests on. The page sends back the one that it showed.
 import calls { Seen }
-import ../share/names { Name }
+import ../share/party { Named }
 import ./records { Booking }
 import ./state { State }
 
 pub data Basis {
   id: Text,
   revision: Int,
-  original: Name?,
+  party: List<Named>,  // the names first booked
+  is_confirmed: Bool,
   airline_id: Text,
   limit: Int,
   is_referred: Bool,
 }
 
 pub fn of(db: State, id: Str, booking: Booking) -> Basis {
-  Booking { revision, original, airline_id, is_referred, .. } = booking
-  Basis { id, revision, original, airline_id, limit: db.airline_of(booking).limit, is_referred }
+  Booking { revision, is_confirmed, airline_id, is_referred, .. } = booking
+  party = booking.party.map(it => it.as_booked())
+  Basis {
+    id,
+    revision,
+    party,
+    is_confirmed,
+    airline_id,
+    limit: db.airline_of(booking).limit,
+    is_referred,
+  }
 }
 
 // Whether it's still true of the booking. With the rule that each wording is a new revision, that
@@ -23,7 +33,8 @@ pub fn of(db: State, id: Str, booking: Booking) -> Basis {
 pub spec fn Basis.is_current(self, db: State) -> Bool {
   db.bookings.row(@id) is some(booking)
     and booking.revision == @revision
-    and booking.original == @original
+    and booking.party.map(it => it.as_booked()) == @party
+    and booking.is_confirmed == @is_confirmed
     and booking.airline_id == @airline_id
     and db.airlines.row(@airline_id) is some(airline)
     and airline.limit == @limit

@@ -1,6 +1,7 @@
 // How a booking may change, whichever mutation changes it. `State.rules` applies these. They're
 // written apart from access.stet, so that one slip can't loosen both.
-import ../share/changes
+import ../share/names { Name, letters }
+import ../share/party { Passenger, has_larger, name_for, requested }
 import ./records { Booking }
 import ./roles { Role }
 
@@ -15,20 +16,28 @@ pub data Change {
 
 // A new booking is judged as a change to this, so it can't begin confirmed or corrected.
 pub fn blank(user_id: Str, added: Booking) -> Booking {
-  Booking { reference, airline_id, stated, .. } = added
-  Booking { traveler_id: user_id, reference, airline_id, stated }
+  Booking { reference, airline_id, .. } = added
+  party = added.party.map(it => Passenger { id: it.id, stated: it.stated, booked: it.stated })
+  Booking { traveler_id: user_id, reference, airline_id, party }
 }
 
 pub fn keeps_identity(change: Change) -> Bool {
   Change { from, to, .. } = change
-  to.traveler_id == from.traveler_id and to.reference == from.reference and to.stated == from.stated
+  to.traveler_id == from.traveler_id
+    and to.reference == from.reference
+    and to.party.all(new => from.party.any(it => it.id == new.id and it.stated == new.stated))
 }
 
 pub fn protects_original(change: Change) -> Bool {
   Change { from, to, .. } = change
-  if to.original == from.original and to.airline_id == from.airline_id { return true }
-  if from.corrected is not none or to.corrected is not none { return false }
-  change.is_by(if from.original is none { :agent } else { :supervisor })
+  if change.keeps_party()
+      and to.is_confirmed == from.is_confirmed
+      and to.airline_id == from.airline_id {
+    return true
+  }
+
+  if has_correction(from) or has_correction(to) { return false }
+  change.is_by(if from.is_confirmed { :supervisor } else { :agent })
 }
 
 pub fn protects_wording(change: Change) -> Bool {
@@ -44,7 +53,31 @@ pub fn limits_wordings(change: Change) -> Bool {
 
 pub fn protects_name(change: Change) -> Bool {
   Change { from, to, .. } = change
-  to.corrected == from.corrected or (change.is_approval() and change.is_by_decider())
+  if to.party == from.party or not (has_correction(from) or has_correction(to)) { return true }
+  change.is_decision() and change.is_by_decider() and to.party.all(new => {
+    from.party.any(it => it.id == new.id and it.corrected == new.corrected)
+      or change.has_asked_name(new)
+  })
+}
+
+// This is the harm that the labels are there to prevent, so it doesn't go by them.
+pub fn keeps_names_apart(change: Change) -> Bool {
+  Change { from, to, .. } = change
+  change.is_by(:supervisor) or to.party.all(new => {
+    given = new.corrected else return true
+    from.party.has(new)
+      or (from.party.all(other => other.id == new.id or is_unlike(given, other))
+        and to.party.all(other => other.id == new.id or is_unlike(given, other)))
+  })
+}
+
+fn is_unlike(name: Name, other: Passenger) -> Bool {
+  differ(name, other.booked) and differ(name, other.corrected else other.booked)
+}
+
+// Capitals, accents and extra spaces make no difference.
+fn differ(one: Name, other: Name) -> Bool {
+  letters(one.given) != letters(other.given) or letters(one.family) != letters(other.family)
 }
 
 pub fn protects_request(change: Change) -> Bool {
@@ -58,10 +91,28 @@ pub fn protects_referral(change: Change) -> Bool {
   change.is_by(:supervisor) and change.is_approval()
 }
 
-// The open request is closed, and the booking has the name that it asked for.
+fn has_correction(booking: Booking) -> Bool { booking.party.any(it => it.corrected is not none) }
+
+// It has the same passengers in the same order, with the same names first booked.
+fn Change.keeps_party(self) -> Bool {
+  @to.party.map(it => it.as_booked()) == @from.party.map(it => it.as_booked())
+}
+
+fn Change.is_decision(self) -> Bool {
+  @from.is_confirmed and @from.request is not none and @to.request is none
+}
+
+fn Change.has_asked_name(self, passenger: Passenger) -> Bool {
+  @from.request is some(request)
+    and name_for(request.wording.names, passenger.id) is some(wanted)
+    and passenger.corrected == wanted
+}
+
+// The open request is closed, and everyone in it has the name that it asked for.
 fn Change.is_approval(self) -> Bool {
   request = @from.request else return false
-  @from.original is not none and @to.request is none and @to.corrected == request.wording.name
+  @is_decision()
+    and @to.party.all(it => name_for(request.wording.names, it.id) is none or @has_asked_name(it))
 }
 
 fn Change.is_by(self, least: Role) -> Bool {
@@ -71,8 +122,8 @@ fn Change.is_by(self, least: Role) -> Bool {
 fn Change.is_by_decider(self) -> Bool {
   if @is_by(:supervisor) { return true }
   if not @is_by(:agent) or @from.is_referred { return false }
-  original = @from.original else return true
+  if not @from.is_confirmed { return true }
   @from.request is some(request)
     and @limit is some(limit)
-    and changes.measure(original, request.wording.name, limit).is_simple()
+    and not has_larger(requested(@from.party, request.wording.names, limit))
 }

@@ -4,6 +4,7 @@ import time
 import unicode
 import server/backend { Tx, User }
 import ../share/names { Name }
+import ../share/party { Named, Passenger }
 import ./access
 import ./closing
 import ./records { Booking, Reference, Request, Wording }
@@ -14,7 +15,8 @@ const max_bookings = 200      // for an account, open or closed
 const max_open_requests = 50  // for an account
 const max_wordings = 100      // for a booking
 
-pub data NewBooking { reference: Text, airline_id: Text, booked: Name, wording: Wording }
+// Each passenger's id is their position in `booked`, and `wording` goes by those.
+pub data NewBooking { reference: Text, airline_id: Text, booked: List<Name>, wording: Wording }
 
 // Newest first.
 export query mine(user: User, db: State) -> List<ShownBooking> {
@@ -51,7 +53,12 @@ spec fn is_own(db: State, user: User, sent: ShownBooking) -> Bool {
 // Adds a booking with its first request, and returns its id.
 export mutation add(user: User, edit db: State, edit tx: Tx, details: NewBooking) -> Text {
   claim if succeeds {
-    is_asking(db, result, details.wording) and db.bookings.row(result)?.stated == details.booked
+    is_asking(db, result, details.wording)
+      and db.bookings.row(result) is some(saved)
+      and saved.party.size == details.booked.size
+      and (every i, passenger in saved.party {
+        passenger.id == i and passenger.stated == details.booked[i]
+      })
   }
 
   reference = Reference.of(unicode.trim(details.reference).upper_ascii())
@@ -74,14 +81,19 @@ export mutation add(user: User, edit db: State, edit tx: Tx, details: NewBooking
     fail calls.invalid("An account can have up to {max_bookings} bookings. Please contact support.")
   }
 
-  records.check_name(details.booked)
+  records.check_party_size(details.booked.size)
+  for name in details.booked { records.check_name(name) }
   id = tx.new_id()
   if db.bookings.has(id) { panic("a new id isn't in use") }
   booking = Booking {
     traveler_id: user.id,
     reference,
     airline_id: details.airline_id,
-    stated: details.booked,
+    party: List.filled_by(details.booked.size, i => Passenger {
+      id: i,
+      stated: details.booked[i],
+      booked: details.booked[i],
+    }),
   }
 
   open_request(edit db, tx, id, booking, details.wording)
@@ -108,7 +120,7 @@ export mutation reword(
   wording = change.over(request.wording)
 
   // A new revision stops an approval, so saving the form as it was mustn't make one.
-  if wording == request.wording { return wording }
+  if says_the_same(wording, request.wording) { return request.wording }
   db.record(
     tx,
     id,
@@ -134,6 +146,13 @@ export mutation withdraw(user: User, edit db: State, edit tx: Tx, id: Text, revi
 // sent.
 spec fn is_asking(db: State, id: Str, wording: Wording) -> Bool {
   db.bookings.row(id)?.request?.wording == wording
+}
+
+// The order of the names means nothing.
+fn says_the_same(wording: Wording, saved: Wording) -> Bool {
+  Wording { ..wording, names: saved.names } == saved
+    and wording.names.size == saved.names.size
+    and saved.names.all(it => wording.names.has(it))
 }
 
 fn open_request(edit db: State, tx: Tx, id: Str, booking: Booking, wording: Wording) {
@@ -169,10 +188,7 @@ fn with_request(booking: Booking, request: Request, now: Moment) -> Booking {
     )
   }
 
-  records.check_name(request.wording.name)
-  if request.wording.name.is_written_as(booking.current_name()) {
-    fail calls.invalid("The booking already has that name.")
-  }
+  check_names(booking, request.wording.names)
 
   // The last time zone to finish a day is twelve hours behind UTC.
   if request.wording.departs < time.date(now - 12h) {
@@ -180,4 +196,22 @@ fn with_request(booking: Booking, request: Request, now: Moment) -> Booking {
   }
 
   Booking { ..booking, request, revision: booking.revision + 1 }
+}
+
+fn check_names(booking: Booking, names: [Named]) {
+  if names.is_empty() { fail calls.invalid("Choose at least one name to correct.") }
+  for asked in names {
+    place = booking.party.find_where(it => it.id == asked.passenger) else fail calls.invalid(
+      "The passenger you want to call {asked.name.full()} isn't on this booking. Take them out of the request."
+    )
+    if names.count(it => it.passenger == asked.passenger) > 1 {
+      fail calls.invalid("Ask for just one name for passenger {place + 1}.")
+    }
+
+    records.check_name(asked.name)
+    if asked.name.is_written_as(booking.party[place].current_name()) {
+      who = if booking.party.size == 1 { "The booking" } else { "Passenger {place + 1}" }
+      fail calls.invalid("{who} already has that name.")
+    }
+  }
 }

@@ -1,6 +1,7 @@
 // Ends a request, whether it's approved, declined or withdrawn.
 import calls { Seen }
 import server/backend { Tx }
+import ../share/party { Passenger, name_for }
 import ./basis { Basis }
 import ./decision_mail
 import ./records { Booking, Closing, Message, Outcome, Request }
@@ -23,14 +24,22 @@ pub fn close(
 ) {
   proved require outcome is :withdrawn or basis.was_seen(db, id, seen)
 
-  wanted = still_open(booking).wording.name
-  measure = stages.measure_of(db, booking)
+  asked = still_open(booking).wording.names
   closed = match outcome {
-    :approved => Booking { ..booking, request: none, corrected: wanted, is_referred: false }
+    :approved => Booking {
+      ..booking,
+      request: none,
+      party: booking.party.map(it => Passenger {
+        ..it,
+        corrected: name_for(asked, it.id) else it.corrected,
+      }),
+      is_referred: false,
+    }
     :declined | :withdrawn => Booking { ..booking, request: none }
   }
 
-  closing = Closing { outcome, booked: booking.booked_name(), wanted, measure, reply }
+  approved: List<Int> = if outcome is :approved { asked.map(it => it.passenger) } else { [] }
+  closing = Closing { outcome, names: stages.names_of(db, booking), approved, reply }
   db.record(tx, id, closed, :closed(closing), seen: seen)
   if outcome is not :withdrawn {
     decision_mail.add(edit tx, id, booking, is_approved: outcome is :approved)

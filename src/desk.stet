@@ -1,23 +1,22 @@
-// What agents and supervisors do with a request: confirm the name first booked, and then decide.
+// What agents and supervisors do with a request: confirm the party as first booked, and then
+// decide.
 import calls { Seen }
 import server/backend { Tx, User }
-import ../share/changes
-import ../share/names { Name }
+import ../share/party { Named, Passenger, has_larger, name_for, requested }
 import ./access
 import ./basis { Basis }
 import ./closing
-import ./records { Action, AirlineChange, Booking, Message }
+import ./records { Action, AirlineChange, Booking, Confirmation, Message }
 import ./roles { Role }
 import ./shown { ShownBooking }
 import ./state { database, State }
 
 // What an agent found in the reservation system.
-pub data Reservation { name: Name, airline_id: Text }
+pub data Reservation { party: List<Named>, airline_id: Text }
 
 pub data Review {
   booking: ShownBooking,
   basis: Basis,
-  stated: Name,
   other_attempts: List<Text>,  // the ids under which other accounts have entered this reference
   may_decide: Bool,
   is_supervisor: Bool,
@@ -29,7 +28,6 @@ export query review(user: User, db: State, id: Text) -> Review {
   Review {
     booking: shown.show(db, id, booking),
     basis: basis.of(db, id, booking),
-    stated: booking.stated,
     other_attempts: attempts.filter(other => other != id),
     may_decide: access.may_decide(db, user, booking),
     is_supervisor: access.is_supervisor(user),
@@ -52,17 +50,28 @@ export query traveler_email(user: User, id: Text) -> Text {
 export mutation confirm(user: User, edit db: State, edit tx: Tx, id: Text, found: Reservation) {
   booking = access.desk_booking(db, user, id)
   _ = closing.still_open(booking)
-  if booking.original is some(original) {
-    fail calls.invalid("The name first booked has already been confirmed, as {original.full()}.")
+  if booking.is_confirmed {
+    listed = booking.party.map(it => it.booked.full()).join(", ")
+    fail calls.invalid("This booking has already been confirmed, as {listed}.")
   }
 
   airline = db.airlines.get(found.airline_id) else fail calls.invalid("Choose an airline.")
-  records.check_name(found.name)
-  confirmed = Booking { ..booking, original: found.name, airline_id: found.airline_id }
+  if found.party.map(it => it.passenger) != booking.party.map(it => it.id) {
+    fail calls.invalid("The party has changed since you saw it. Look at it again.")
+  }
+
+  for it in found.party { records.check_name(it.name) }
+  party = List.filled_by(found.party.size, i => Passenger {
+    ..booking.party[i],
+    booked: found.party[i].name,
+  })
+
+  confirmed = Booking { ..booking, party, is_confirmed: true, airline_id: found.airline_id }
+  confirmation = Confirmation { party: party.map(it => it.as_booked()) }
   action: Action = if found.airline_id == booking.airline_id {
-    :confirmed(found.name)
+    :confirmed(confirmation)
   } else {
-    :confirmed_with_airline(found.name, AirlineChange {
+    :confirmed_with_airline(confirmation, AirlineChange {
       from: db.airline_of(booking).name,
       to: airline.name,
     })
@@ -75,12 +84,13 @@ export mutation confirm(user: User, edit db: State, edit tx: Tx, id: Text, found
 export mutation undo_confirmation(user: User, edit db: State, edit tx: Tx, seen: Seen<Basis>) {
   access.check_supervisor(user)
   booking = as_seen(db, user, seen)
-  if booking.original is none { fail calls.invalid("That name hasn't been confirmed.") }
-  if booking.corrected is not none {
-    fail calls.invalid("A correction has been approved, so the name first booked is locked.")
+  if not booking.is_confirmed { fail calls.invalid("That name hasn't been confirmed.") }
+  if booking.is_locked() {
+    fail calls.invalid("A correction has been approved, so the party as first booked is locked.")
   }
 
-  db.record(tx, seen.value.id, Booking { ..booking, original: none }, :unconfirmed)
+  party = booking.party.map(it => Passenger { ..it, booked: it.stated })
+  db.record(tx, seen.value.id, Booking { ..booking, party, is_confirmed: false }, :unconfirmed)
 }
 
 export mutation approve(
@@ -99,11 +109,16 @@ export mutation approve(
   claim succeeds == is_approvable(old db, user, seen.value)
   claim if succeeds {
     (old db).bookings.row(seen.value.id)?.request is some(request)
-      and db.bookings.row(seen.value.id)?.corrected == request.wording.name
+      and db.bookings.row(seen.value.id) is some(saved)
+      and (every passenger in saved.party {
+        if name_for(request.wording.names, passenger.id) is some(wanted) {
+          passenger.corrected == wanted
+        }
+      })
   }
 
   booking = to_decide(db, user, seen)
-  if booking.original is none {
+  if not booking.is_confirmed {
     fail calls.invalid("Confirm the name first booked before you approve.")
   }
 
@@ -114,13 +129,12 @@ spec fn is_approvable(db: State, user: User, shown_basis: Basis) -> Bool {
   shown_basis.is_current(db)
     and db.bookings.row(shown_basis.id) is some(booking)
     and booking.traveler_id != user.id
-    and booking.original is some(original)
+    and booking.is_confirmed
     and booking.request is some(request)
     and (user.role >= Role.supervisor.rank()
       or (user.role >= Role.agent.rank()
         and not booking.is_referred
-        and changes.measure(original, request.wording.name, shown_basis.limit).label
-          is not :larger))
+        and not has_larger(requested(booking.party, request.wording.names, shown_basis.limit))))
 }
 
 export mutation decline(

@@ -6,7 +6,7 @@ import ../share/changes { Measure }
 import ../share/names { named }
 import ./account { joined, signed_in }
 import ./airlines { Airline }
-import ./helpers { Cast, wording }
+import ./helpers { Cast, reservation, wording }
 import ./main { play }
 import ./bookings
 
@@ -21,7 +21,7 @@ test "an agent approves each kind of simple case, but only once the name is conf
       and e.message.contains("Confirm the name first booked")
     cast.confirm(id)
     cast.approve(cast.al, id)
-    expect cast.booking(id).corrected == named(wanted) and cast.booking(id).request is none
+    expect cast.corrected(id) == named(wanted) and cast.booking(id).request is none
   })
 }
 
@@ -30,9 +30,9 @@ test "only a supervisor approves a new first name, even beside an unchanged midd
     cast = Cast()
     id = cast.confirmed("Tim James/Smith", "Bob James/Smith")
     expect cast.approve(cast.al, id) fails e and e.kind is :forbidden
-    expect cast.booking(id).request?.measure == Measure { label: :larger, edits: 3, limit: 3 }
+    expect cast.measure(id) == Measure { label: :larger, edits: 3, limit: 3 }
     cast.approve(cast.sue, id)
-    expect cast.booking(id).corrected == named("Bob James/Smith")
+    expect cast.corrected(id) == named("Bob James/Smith")
   })
 }
 
@@ -47,9 +47,9 @@ test "only a supervisor approves a name that's replaced or added beside a period
     cast = Cast()
     id = cast.confirmed(booked, wanted)
     expect cast.approve(cast.al, id) fails e and e.kind is :forbidden
-    expect cast.booking(id).request?.measure == Measure { label: :larger, edits, limit: 3 }
+    expect cast.measure(id) == Measure { label: :larger, edits, limit: 3 }
     cast.approve(cast.sue, id)
-    expect cast.booking(id).corrected == named(wanted)
+    expect cast.corrected(id) == named(wanted)
   })
 }
 
@@ -58,7 +58,7 @@ test "a name that reads as another person's isn't taken for the letters that are
     cast = Cast()
     nadia = "\u{202e}aidaN\u{202c}/Smith"  // A screen draws what's between these right to left.
     id = cast.ask("Aidan/Smith", "Aiden/Smith", "OTHER1")
-    confirming = Server.desk.confirm(id, Reservation { name: named(nadia), airline_id: cast.tern })
+    confirming = Server.desk.confirm(id, reservation(nadia, cast.tern))
     expect cast.ask("Aidan/Smith", nadia) fails e and e.message.contains("hidden character")
     expect cast.ask(nadia, "Aiden/Smith") fails e and e.message.contains("hidden character")
     expect cast.reword(id, nadia) fails e and e.message.contains("hidden character")
@@ -75,10 +75,7 @@ fn enter(cast: Cast, place: Place, name: Str) {
   id = cast.ask("Jon/Lee", "John/Lee", "OTHER1")
   match place {
     :stated => _ = cast.ask(name, "John/Lee")
-    :confirmed => cast.al.send(Server.desk.confirm(id, Reservation {
-      name: named(name),
-      airline_id: cast.tern,
-    }))
+    :confirmed => cast.al.send(Server.desk.confirm(id, reservation(name, cast.tern)))
     :first_request => _ = cast.ask("Jon/Lee", name)
     :rewording => cast.reword(id, name)
     :later_request => {
@@ -111,14 +108,14 @@ test "small corrections add up, even across a restart, until a supervisor has to
     kill()
     start([])
     cast.ask_again(id, "Marco/Carson")
-    expect cast.booking(id).request?.measure == Measure { label: :larger, edits: 4, limit: 3 }
+    expect cast.measure(id) == Measure { label: :larger, edits: 4, limit: 3 }
     expect cast.approve(cast.al, id) fails e and e.kind is :forbidden
     expect cast.decline(cast.al, id, "No.") fails e and e.kind is :forbidden
 
     // Not even a supervisor's approval starts the count again.
     cast.approve(cast.sue, id)
     cast.ask_again(id, "Marco/Carsons")
-    expect cast.booking(id).request?.measure?.edits == 5
+    expect cast.measure(id)?.edits == 5
   })
 }
 
@@ -127,12 +124,9 @@ test "what the agent finds counts, and not what the traveler said" {
     cast = Cast()
     strict = cast.sue.send(Server.airlines.add(Airline { name: "Auk Airways", limit: 1 }))
     id = cast.ask("Mario/Larsen", "Mario/Larson")
-    cast.al.send(Server.desk.confirm(id, Reservation {
-      name: named("Maria/Larsen"),
-      airline_id: strict,
-    }))
+    cast.al.send(Server.desk.confirm(id, reservation("Maria/Larsen", strict)))
 
-    expect cast.booking(id).request?.measure == Measure { label: :larger, edits: 2, limit: 1 }
+    expect cast.measure(id) == Measure { label: :larger, edits: 2, limit: 1 }
     expect cast.confirm(id) fails e and e.message.contains("confirmed, as Maria Larsen")
   })
 }
@@ -146,7 +140,7 @@ test "the history shows that an agent chose a more lenient airline" with test_ta
     tab.type("Airline on the reservation", "Auk Airways")
     tab.click("Confirm this name")
     tab.click("Approve")
-    expect cast.booking(id).corrected == named("Marco/Carson")
+    expect cast.corrected(id) == named("Marco/Carson")
     for reader in [cast.sue.open_tab("/desk/{id}"), cast.ann.open_tab("/bookings/{id}")] {
       expect reader.has_text(css(".timeline"), "Airline changed from Tern Air to Auk Airways")
     }
@@ -182,7 +176,7 @@ test "an approval fails after a new wording, one that's changed back, or a new r
     }
 
     expect cast.sue.send(approving) fails e and e.message.contains("has changed the wording")
-    expect cast.booking(id).corrected is none
+    expect cast.corrected(id) is none
   })
 }
 
@@ -209,7 +203,7 @@ test "a decision fails if the booking has been confirmed again under another air
     id = cast.confirmed("Jon/Lee", "John/Lee")
     seen = cast.seen(id)
     cast.sue.send(Server.desk.undo_confirmation(seen))
-    cast.al.send(Server.desk.confirm(id, Reservation { name: named("Jon/Lee"), airline_id: auk }))
+    cast.al.send(Server.desk.confirm(id, reservation("Jon/Lee", auk)))
 
     expect cast.al.send(Server.desk.approve(seen, "")) fails e and e.code == "changed_elsewhere"
     expect cast.al.send(Server.desk.decline(seen, "No.")) fails e and e.code == "changed_elsewhere"
@@ -217,7 +211,7 @@ test "a decision fails if the booking has been confirmed again under another air
       and e.code == "changed_elsewhere"
 
     cast.approve(cast.al, id)
-    expect cast.booking(id).corrected == named("John/Lee")
+    expect cast.corrected(id) == named("John/Lee")
   })
 }
 
@@ -235,7 +229,7 @@ test "of an approval, a refusal and a rewording that race, exactly one is saved"
 
       expect replies.count(reply => reply.status() == 200) == 1
       expected = if replies[0].status() == 200 { some(named("John/Lee")) } else { none }
-      expect cast.booking(id).corrected == expected
+      expect cast.corrected(id) == expected
     })
   })
 }
@@ -247,7 +241,7 @@ test "declining takes a reason, and frees a reference only if it wasn't confirme
     if is_confirmed { cast.confirm(id) }
     expect cast.decline(cast.al, id, " ") fails e and e.message.contains("Tell the traveler why")
     cast.decline(cast.al, id, "That isn't your booking.")
-    expect cast.booking(id).corrected is none
+    expect cast.corrected(id) is none
     adding = Server.bookings.add(cast.new_booking("Bo/Ek", "Bob/Ek"))
     expect (joined("bo").send(adding) fails _) == is_confirmed
   })
@@ -258,8 +252,7 @@ test "travelers can't work the desk, and nor can staff on a booking of their own
     cast = Cast()
     owner = signed_in(each("ann", "admin"))
     id = owner.send(Server.bookings.add(cast.new_booking("Jon/Lee", "John/Lee")))
-    confirming =
-      Server.desk.confirm(id, Reservation { name: named("Jon/Lee"), airline_id: cast.tern })
+    confirming = Server.desk.confirm(id, reservation("Jon/Lee", cast.tern))
     expect owner.send(Server.desk.review(id)) fails e and e.kind is :forbidden
     expect owner.send(confirming) fails e and e.kind is :forbidden
     cast.al.send(confirming)
@@ -319,6 +312,6 @@ test "an approval is saved once, even if the server crashes or its disk fails" {
     approving = Server.desk.approve(cast.seen(id), "")
     _ = simulate(() => same_call.post_call(approving))
     same_call.send(approving)
-    expect cast.booking(id).corrected == named("John/Lee") and cast.booking(id).history.size == 3
+    expect cast.corrected(id) == named("John/Lee") and cast.booking(id).history.size == 3
   })
 }

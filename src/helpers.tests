@@ -2,7 +2,9 @@
 import calls { Edit, Seen }
 import time
 import server/scenarios { TestClient }
-import ../share/names { named }
+import ../share/changes { Measure }
+import ../share/names { Name, named }
+import ../share/party { asked_of }
 import ./account { joined, signed_in }
 import ./airlines { Airline }
 import ./basis { Basis }
@@ -25,13 +27,19 @@ pub fn Cast.new() -> Cast {
   }
 }
 
+// These helpers take a party's names as "Luca/Rosi, Anna/Rosi". In a request, a passenger's id is
+// their position there, and one who isn't in it is left blank, as in ", Anna/Rossi".
+fn listed(names: Str) -> List<Str> { names.split_text(", ").list() }
+
+pub fn names_of(names: Str) -> List<Name> { listed(names).map(named) }
+
 // A scene begins on March 1, 2027.
-pub fn wording(name: Str, departs: Str = "2027-03-20", message: Str = "") -> Wording {
-  Wording { name: named(name), departs: time.Date.parse(departs) else never, message }
+pub fn wording(names: Str, departs: Str = "2027-03-20", message: Str = "") -> Wording {
+  Wording { names: asked_of(listed(names)), departs: time.Date.parse(departs) else never, message }
 }
 
 pub fn Cast.new_booking(self, booked: Str, wanted: Str, reference: Str = "ABC123") -> NewBooking {
-  NewBooking { reference, airline_id: @tern, booked: named(booked), wording: wording(wanted) }
+  NewBooking { reference, airline_id: @tern, booked: names_of(booked), wording: wording(wanted) }
 }
 
 // Has Ann add a booking and ask for a correction. Returns the booking's id.
@@ -40,6 +48,10 @@ pub fn Cast.ask(self, booked: Str, wanted: Str, reference: Str = "ABC123") -> Te
 }
 
 pub fn Cast.booking(self, id: Str) -> ShownBooking { @ann.send(Server.bookings.one(id)) }
+
+// The first passenger's last correction, and the measure of the request's first name.
+pub fn Cast.corrected(self, id: Str) -> Name? { @booking(id).party[0].corrected }
+pub fn Cast.measure(self, id: Str) -> Measure? { (try @booking(id).request).names[0].measure }
 
 pub fn Cast.reword(self, id: Str, wanted: Str) {
   saved = @booking(id).request?.wording else panic("no request is open")
@@ -54,11 +66,16 @@ pub fn Cast.ask_again(self, id: Str, wanted: Str) {
   @ann.send(Server.bookings.ask_again(id, wording(wanted)))
 }
 
+// What an agent would send who found these names.
+pub fn reservation(names: Str, airline_id: Str) -> Reservation {
+  Reservation { party: asked_of(listed(names)), airline_id }
+}
+
 // Has Al confirm what the traveler said.
 pub fn Cast.confirm(self, id: Str) {
   booking = @al.send(Server.desk.review(id)).booking
   @al.send(Server.desk.confirm(id, Reservation {
-    name: booking.booked,
+    party: booking.party.map(it => it.as_booked()),
     airline_id: booking.airline_id,
   }))
 }

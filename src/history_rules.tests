@@ -1,10 +1,12 @@
 // These save a change that's allowed, under an event that may be false.
 import ../share/changes { Measure }
 import ../share/names { named }
+import ../share/party { Requested }
 import ./records { AirlineChange, Closing }
 import ./roles { Role }
 import ./state {
-  approved, asking_for, broken_rule, closing_of, confirmed, drifting, false_event, unconfirmed,
+  approved, asking_for, broken_rule, closing_of, confirmation, confirmed, drifting, false_event,
+  unconfirmed,
 }
 
 data Step { user_id: Text, role: Role, from: Booking, to: Booking, action: Action }
@@ -21,7 +23,7 @@ fn true_steps() -> List<Step> {
     by_ann(idle, renewed, :asked(request.wording)),
     by_ann(open, renewed, :reworded(request.wording)),
     by_ann(open, idle, :closed(closing_of(open, :withdrawn))),
-    by_sue(unconfirmed(), open, :confirmed(named("Maria/Larsen"))),
+    by_sue(unconfirmed(), open, :confirmed(confirmation("Maria/Larsen"))),
     by_sue(unconfirmed(), Booking { ..open, airline_id: "auk" }, moving("Maria/Larsen")),
     by_sue(open, unconfirmed(), :unconfirmed),
     by_sue(open, Booking { ..open, is_referred: true }, :referred),
@@ -31,7 +33,7 @@ fn true_steps() -> List<Step> {
 }
 
 fn moving(name: Str, from: Str = "Tern Air", to: Str = "Auk Airways") -> Action {
-  :confirmed_with_airline(named(name), AirlineChange { from, to })
+  :confirmed_with_airline(confirmation(name), AirlineChange { from, to })
 }
 
 fn by_ann(from: Booking, to: Booking, action: Action) -> Step {
@@ -57,7 +59,7 @@ test "an event has the wording, the name or the airlines that were saved" {
     action: Action = match step.action {
       :asked(_) => :asked(asking_for("Mary/Larsen").wording)
       :reworded(_) => :reworded(asking_for("Mary/Larsen").wording)
-      :confirmed(_) => :confirmed(named("Mary/Larsen"))
+      :confirmed(_) => :confirmed(confirmation("Mary/Larsen"))
       :confirmed_with_airline(_, _) => each(
         moving("Mary/Larsen"),
         moving("Maria/Larsen", from: "Auk Airways"),
@@ -90,22 +92,29 @@ fn declining(from: Booking, closing: Closing) -> Text? {
   by_sue(from, Booking { ..from, request: none }, :closed(closing)).broken_rule()
 }
 
+fn naming(name: Requested) -> Closing {
+  Closing { outcome: :declined, names: [name], approved: [], reply: "No." }
+}
+
 const false_grounds = "a closing has the names and the measure that it rested on"
 
 test "a closing has the names, the label, the count and the limit that it rested on" {
   measure = Measure { label: :larger, edits: 4, limit: 2 }
   (booked, wanted) = (named("Maria/Larsen"), named("Marco/Carson"))
-  closing = Closing { outcome: :declined, booked, wanted, measure, reply: "No." }
-  expect declining(drifting(), closing) is none
+  name = Requested { passenger: 0, booked, wanted, measure }
+  expect declining(drifting(), naming(name)) is none
   expect false_grounds == declining(
     drifting(),
-    each(
-      Closing { ..closing, booked: named("Mario/Larson") },  // the last correction
-      Closing { ..closing, wanted: named("Marco/Larsen") },
-      Closing { ..closing, measure: none },
-      Closing { ..closing, measure: Measure { ..measure, label: :spelling } },
-      Closing { ..closing, measure: Measure { ..measure, edits: 2 } },
-      Closing { ..closing, measure: Measure { ..measure, limit: 9 } },
+    naming(
+      each(
+        Requested { ..name, passenger: 1 },
+        Requested { ..name, booked: named("Mario/Larson") },  // the last correction
+        Requested { ..name, wanted: named("Marco/Larsen") },
+        Requested { ..name, measure: none },
+        Requested { ..name, measure: Measure { ..measure, label: :spelling } },
+        Requested { ..name, measure: Measure { ..measure, edits: 2 } },
+        Requested { ..name, measure: Measure { ..measure, limit: 9 } },
+      )
     ),
   )
 }
@@ -114,7 +123,9 @@ test "an unconfirmed booking is closed under the name that was stated, with no m
   closing = closing_of(unconfirmed(), :declined)
   expect declining(unconfirmed(), closing) is none
   expect declining(unconfirmed(), closing_of(confirmed(), :declined)) == false_grounds
-  expect declining(unconfirmed(), Closing { ..closing, booked: closing.wanted }) == false_grounds
+  name = closing.names[0]
+  expect declining(unconfirmed(), naming(Requested { ..name, booked: name.wanted }))
+    == false_grounds
 }
 
 test "a request that's declined has a reason" {

@@ -3,6 +3,7 @@ import fields
 import time
 import server/backend { User }
 import ../share/changes { Measure }
+import ../share/party { booked_text, name_for, wanted_text }
 import ./access
 import ./shown
 import ./stages { Stage }
@@ -14,8 +15,8 @@ pub data Waiting {
   airline: Text,
   booked: Text,
   wanted: Text,
-  measure: Measure?,
-  was_corrected: Bool,
+  measures: List<Measure?>,  // one for each name
+  was_corrected: Bool,       // Someone in the request has been corrected before.
   stage: Stage,
   departs: time.Date,
   asked_at: Moment,
@@ -36,10 +37,12 @@ export query open(user: User, db: State) -> List<Waiting> {
         id,
         reference: booking.reference,
         airline: db.airline_of(booking).name,
-        booked: booking.booked_name().full(),
-        wanted: request.wording.name.full(),
-        measure: request.measure,
-        was_corrected: booking.corrected is not none,
+        booked: booked_text(request.names),
+        wanted: wanted_text(request.names),
+        measures: request.names.map(it => it.measure),
+        was_corrected: booking.party.any(
+          it => it.corrected is not none and name_for(request.wording.names, it.id) is not none
+        ),
         stage: request.stage,
         departs: request.wording.departs,
         asked_at: request.asked_at,

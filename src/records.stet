@@ -1,8 +1,10 @@
 // A booking as it's saved, with its open request, its history and its notes.
 import calls
 import time
-import ../share/changes { Measure }
+import server/store
 import ../share/names { Name }
+import ../share/party { Named, Passenger, Requested, max_size }
+import ./earlier { BookingV1, EventV1 }
 
 // This has one spelling, so that the same booking can't be entered under two.
 pub type Reference = Text where 5 <= it.size <= 15 and it.bytes.all(c => c is 'A'..='Z' | '0'..='9')
@@ -24,8 +26,14 @@ pub fn check_name(name: Name) {
   }
 }
 
+pub fn check_party_size(size: Size) {
+  if size < 1 or size > max_size {
+    fail calls.invalid("A booking has 1 to {max_size} passengers.")
+  }
+}
+
 // All that a traveler says in a request.
-pub data Wording { name: Name, departs: time.Date, message: Message = "" }
+pub data Wording { names: List<Named>, departs: time.Date, message: Message = "" }
 
 pub data Request { wording: Wording, asked_at: Moment }
 
@@ -33,31 +41,49 @@ pub data Booking {
   traveler_id: Text,
   reference: Reference,
   airline_id: Text,
-  stated: Name,  // the name first booked, according to the traveler
-  original: Name? = none,  // the name first booked, once the desk has confirmed it
-  corrected: Name? = none,  // the name that was last approved
+  party: List<Passenger>,
+  is_confirmed: Bool = false,
   request: Request? = none,  // There's no room for a second open request.
   revision: Int = 0,  // This counts the wordings, and doesn't start again with a new request.
   is_referred: Bool = false,
-} where corrected is none or original is not none
+}
+  where 1 <= party.size <= max_size
+    and party.all(one => party.count(other => other.id == one.id) == 1)
+    and (is_confirmed or party.all(it => it.booked == it.stated and it.corrected is none))
+    and (if request is some(open) { are_for(open.wording.names, party) } else { true })
 
-pub fn Booking.booked_name(self) -> Name { @original else @stated }
-pub fn Booking.current_name(self) -> Name { @corrected else @booked_name() }
+pub Booking is store.Row {
+  version = 2
+  fn upgrade(take old: BookingV1) -> Booking { old.upgraded() }
+}
+
+// There's at least one name, each is for someone in the party, and nobody has two.
+fn are_for(names: [Named], party: [Passenger]) -> Bool {
+  not names.is_empty() and names.all(one => {
+    party.any(it => it.id == one.passenger)
+      and names.count(it => it.passenger == one.passenger) == 1
+  })
+}
+
+// Once anyone's correction is approved, the list and every name first booked are locked.
+pub fn Booking.is_locked(self) -> Bool { @party.any(it => it.corrected is not none) }
 
 // A booking that the desk turned away unconfirmed may have been a stranger's guess, so it doesn't
 // keep the real traveler out.
-pub fn Booking.holds_reference(self) -> Bool { @original is not none or @request is not none }
+pub fn Booking.holds_reference(self) -> Bool { @is_confirmed or @request is not none }
 
 pub type Outcome = approved | declined | withdrawn
 
 // How a request ended. It has its own copy of what was compared, since a limit can change later.
 pub data Closing {
   outcome: Outcome,
-  booked: Name,
-  wanted: Name,
-  measure: Measure?,  // none if the name first booked hadn't been confirmed
+  names: List<Requested>,
+  approved: List<Int>,  // the ids of the passengers who got the name that was asked for
   reply: Message,
 }
+
+// The party as the desk confirmed it, and who joined or left then.
+pub data Confirmation { party: List<Named>, added: List<Named> = [], removed: List<Named> = [] }
 
 // The airline that a booking had and the one that the desk found, as they were called then.
 pub data AirlineChange { from: Text, to: Text }
@@ -66,13 +92,18 @@ pub data AirlineChange { from: Text, to: Text }
 pub type Action =
   | asked(Wording)
   | reworded(Wording)
-  | confirmed(Name)
+  | confirmed(Confirmation)
   | unconfirmed
   | referred
   | closed(Closing)
-  | confirmed_with_airline(Name, AirlineChange)
+  | confirmed_with_airline(Confirmation, AirlineChange)
 
 pub data Event { at: Moment, by_id: Text, action: Action }
+
+pub Event is store.Row {
+  version = 2
+  fn upgrade(take old: EventV1) -> Event { old.upgraded() }
+}
 
 pub type NoteText = Text
   where not it.is_blank() and it.char_count() <= 2_000, "Write a note of up to 2,000 characters."

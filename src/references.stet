@@ -21,5 +21,7 @@ spec fn both_hold(db: State, id: Str, other_id: Str) -> Bool {
 
 // This doesn't call `holds_reference`, or a slip there would change the rule along with the index.
 spec fn is_in_use(booking: Booking) -> Bool {
-  booking.original is not none or booking.corrected is not none or booking.request is not none
+  booking.is_confirmed
+    or (any passenger in booking.party { passenger.corrected is not none })
+    or booking.request is not none
 }

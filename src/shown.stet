@@ -1,13 +1,12 @@
 // A booking as the page gets it. Its traveler and the desk are sent the same, so nothing that's
 // only for staff belongs here.
-import ../share/changes { Measure }
-import ../share/names { Name }
+import ../share/party { Passenger, Requested, has_larger, requested }
 import ./account
 import ./records { Action, Booking, Wording }
 import ./stages { Stage }
 import ./state { State }
 
-pub data OpenRequest { wording: Wording, asked_at: Moment, stage: Stage, measure: Measure? }
+pub data OpenRequest { wording: Wording, asked_at: Moment, stage: Stage, names: List<Requested> }
 pub data Entry { key number: Int, at: Moment, by: Text, action: Action }
 
 pub data ShownBooking {
@@ -16,9 +15,8 @@ pub data ShownBooking {
   airline_id: Text,
   airline: Text,
   limit: Int,
-  booked: Name,
+  party: List<Passenger>,
   is_confirmed: Bool,
-  corrected: Name?,
   request: OpenRequest?,
   revision: Int,
   history: List<Entry>,  // oldest first
@@ -34,9 +32,8 @@ pub fn show(db: State, id: Str, booking: Booking) -> ShownBooking {
     airline_id: booking.airline_id,
     airline: airline.name,
     limit: airline.limit,
-    booked: booking.booked_name(),
-    is_confirmed: booking.original is not none,
-    corrected: booking.corrected,
+    party: booking.party,
+    is_confirmed: booking.is_confirmed,
     request: open_request(db, booking),
     revision: booking.revision,
     history: history(db, id),
@@ -52,9 +49,8 @@ pub spec fn ShownBooking.is_about(self, db: State, booking: Booking) -> Bool {
     airline_id,
     airline,
     limit,
-    booked,
+    party,
     is_confirmed,
-    corrected,
     request,
     revision,
     history: entries,
@@ -65,9 +61,8 @@ pub spec fn ShownBooking.is_about(self, db: State, booking: Booking) -> Bool {
     and db.airlines.row(airline_id) is some(saved)
     and airline == saved.name
     and limit == saved.limit
-    and booked == (booking.original else booking.stated)
-    and is_confirmed == (booking.original is not none)
-    and corrected == booking.corrected
+    and party == booking.party
+    and is_confirmed == booking.is_confirmed
     and (if request is some(open) {
       open.is_about(booking, limit)
     } else {
@@ -78,13 +73,18 @@ pub spec fn ShownBooking.is_about(self, db: State, booking: Booking) -> Bool {
 }
 
 spec fn OpenRequest.is_about(self, booking: Booking, limit: Int) -> Bool {
-  OpenRequest { wording, asked_at, stage, measure } = self
+  OpenRequest { wording, asked_at, stage, names } = self
   booking.request is some(request)
     and wording == request.wording
     and asked_at == request.asked_at
-    and measure == booking.original.map(original => changes.measure(original, wording.name, limit))
-    and (stage is :for_supervisor) == (booking.is_referred or measure?.label == :larger)
-    and (stage is :to_confirm) == (not booking.is_referred and booking.original is none)
+    and names == requested(
+      booking.party,
+      wording.names,
+      if booking.is_confirmed { some(limit) } else { none },
+    )
+    and (stage is :for_supervisor)
+      == (booking.is_referred or (booking.is_confirmed and has_larger(names)))
+    and (stage is :to_confirm) == (not booking.is_referred and not booking.is_confirmed)
 }
 
 spec fn Entry.is_about(self, db: State, id: Str) -> Bool {
@@ -97,11 +97,12 @@ spec fn Entry.is_about(self, db: State, id: Str) -> Bool {
 
 pub fn open_request(db: State, booking: Booking) -> OpenRequest? {
   request = try booking.request
+  names = stages.names_of(db, booking)
   OpenRequest {
     wording: request.wording,
     asked_at: request.asked_at,
-    stage: stages.stage_of(db, booking),
-    measure: stages.measure_of(db, booking),
+    stage: stages.stage_of(booking, names),
+    names,
   }
 }
 

@@ -119,8 +119,9 @@ test "the desk accepts and refuses just what a plain model does" (
       }
 
       booking = cast.booking(id)
-      expect booking.request?.wording.name == model.request.map(wanted => named(wanted.text))
-      expect booking.corrected == model.corrected.map(wanted => named(wanted.text))
+      expect booking.request.map(it => it.wording.names[0].name)
+        == model.request.map(wanted => named(wanted.text))
+      expect booking.party[0].corrected == model.corrected.map(wanted => named(wanted.text))
       expect booking.request?.stage == model.stage()
       expect booking.is_confirmed == model.is_confirmed and booking.history.size == model.events
     }

@@ -189,7 +189,7 @@ pub State is saved_state.Stored {
     proved require kept_identity
 
     kept_original = tx.keeps_rule(
-      "the desk confirms the name first booked, and a correction locks it",
+      "the desk confirms the party, and a correction locks it",
       all_bookings(before, after, tx, booking_rules.protects_original),
     )
     proved require kept_original
@@ -230,6 +230,12 @@ pub State is saved_state.Stored {
       all_bookings(before, after, tx, booking_rules.protects_name),
     )
     proved require kept_name
+
+    kept_apart = tx.keeps_rule(
+      "only a supervisor gives a passenger a name that another had, has or gets",
+      all_bookings(before, after, tx, booking_rules.keeps_names_apart),
+    )
+    proved require kept_apart
 
     kept_request = tx.keeps_rule(
       "a request is closed by its traveler, or by someone who may decide it",
@@ -314,13 +320,32 @@ pub State is saved_state.Stored {
 // Whether each name that this change states, confirms or asks for passes `rule`.
 fn all_new_names(before: State, after: State, rule: fn(Name) -> Bool) -> Bool {
   (earlier, bookings) = (before.bookings, after.bookings)
-  bookings.all_new_values(earlier, it => copy it.stated, rule)
-    and bookings.all_new_values(earlier, it => copy it.original, name => name.map(rule) != false)
-    and bookings.all_new_values(
-      earlier,
-      it => it.request?.wording.name,
-      name => name.map(rule) != false,
-    )
+  are_stated_well = bookings.all_changes(earlier, (_, from, changed) => {
+    to = changed else return true
+    to.party.all(new => {
+      rule(new.stated)
+        or (from is some(saved)
+          and saved.party.any(it => it.id == new.id and it.stated == new.stated))
+    })
+  })
+
+  are_confirmed_well = bookings.all_changes(earlier, (_, from, changed) => {
+    to = changed else return true
+    not to.is_confirmed or to.party.all(new => {
+      rule(new.booked)
+        or (from is some(saved)
+          and saved.is_confirmed
+          and saved.party.any(it => it.id == new.id and it.booked == new.booked))
+    })
+  })
+
+  are_asked_well = bookings.all_new_values(
+    earlier,
+    it => it.request?.wording.names,
+    asked => asked.map(names => names.all(it => rule(it.name))) != false,
+  )
+
+  are_stated_well and are_confirmed_well and are_asked_well
 }
 
 // Whether each booking that was added or edited passes `rule`. One that was removed never does.

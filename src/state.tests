@@ -2,13 +2,17 @@
 // would notice if a rule were weakened or removed.
 import time
 import ../share/names { named }
-import ../share/changes
-import ./records { Closing, Outcome, Request, Wording }
+import ../share/party { Passenger, asked_of, name_for, party_of, requested }
+import ./records { Closing, Confirmation, Outcome, Request, Wording }
 
 pub fn empty_state() -> State { State {} }
 
-pub fn asking_for(name: Str) -> Request {
-  wording = Wording { name: named(name), departs: time.date(Moment.epoch()) }
+pub fn asking_for(names: Str) -> Request {
+  wording = Wording {
+    names: asked_of(names.split_text(", ").list()),
+    departs: time.date(Moment.epoch()),
+  }
+
   Request { wording, asked_at: Moment.epoch() }
 }
 
@@ -19,20 +23,30 @@ pub fn unconfirmed() -> Booking {
     traveler_id: "ann",
     reference: "ABC123",
     airline_id: "tern",
-    stated: named("Maria/Larsen"),
+    party: party_of(["Maria/Larsen"]),
     request: asking_for("Mario/Larson"),
     revision: 1,
   }
 }
 
-pub fn confirmed() -> Booking { Booking { ..unconfirmed(), original: named("Maria/Larsen") } }
+pub fn confirmed() -> Booking { Booking { ..unconfirmed(), is_confirmed: true } }
 
 pub fn drifting() -> Booking {
   Booking { ..approved(confirmed()), request: asking_for("Marco/Carson"), revision: 2 }
 }
 
 pub fn approved(booking: Booking) -> Booking {
-  Booking { ..booking, corrected: booking.request?.wording.name, request: none }
+  asked = booking.request?.wording.names else panic("no request is open")
+  party =
+    booking.party.map(it => Passenger { ..it, corrected: name_for(asked, it.id) else it.corrected })
+  Booking { ..booking, party, request: none }
+}
+
+// The booking, with its first passenger's name first booked put right.
+fn rebooked(booking: Booking, name: Name) -> Booking {
+  var changed = booking
+  changed.party[0].booked = name
+  changed
 }
 
 // The first rule that this edit breaks, in a State where booking "1" is `saved`, and Ann has
@@ -109,18 +123,25 @@ fn likely_action(user_id: Str, saved: Booking?, to: Booking) -> Action {
   }
 
   if to.request != from.request {
-    decided: Outcome = if to.corrected == from.corrected { :declined } else { :approved }
+    decided: Outcome = if to.party == from.party { :declined } else { :approved }
     return :closed(closing_of(from, if user_id == from.traveler_id { :withdrawn } else { decided }))
   }
 
-  if to.original == from.original { return :referred }
-  if to.original is some(name) { :confirmed(name) } else { :unconfirmed }
+  if to.is_confirmed == from.is_confirmed { return :referred }
+  if not to.is_confirmed { return :unconfirmed }
+  :confirmed(Confirmation { party: to.party.map(it => it.as_booked()) })
 }
 
+pub fn confirmation(name: Str) -> Confirmation { Confirmation { party: asked_of([name]) } }
+
 pub fn closing_of(booking: Booking, outcome: Outcome) -> Closing {
-  wanted = booking.request?.wording.name else panic("no request is open")
-  measure = booking.original.map(original => changes.measure(original, wanted, 2))
-  Closing { outcome, booked: booking.booked_name(), wanted, measure, reply: "As we said." }
+  asked = booking.request?.wording.names else panic("no request is open")
+  Closing {
+    outcome,
+    names: requested(booking.party, asked, if booking.is_confirmed { some(2) } else { none }),
+    approved: if outcome is :approved { asked.map(it => it.passenger) } else { [] },
+    reply: "As we said.",
+  }
 }
 
 test "only staff can set someone else's name" {
@@ -144,13 +165,14 @@ test "a booking begins as its traveler's own, unconfirmed, and with a listed air
 }
 
 test "a new name has no title and hides nothing, but one that's saved can still be decided" {
-  request = asking_for(each("Mario\u{ad}/Larson", "Mr Mario/Larson"))
-  name = request.wording.name
-  expect not may_change("ann", :traveler, none, Booking { ..unconfirmed(), stated: name })
+  name = each("Mario\u{ad}/Larson", "Mr Mario/Larson")
+  (request, party) = (asking_for(name), party_of([name]))
+  expect not may_change("ann", :traveler, none, Booking { ..unconfirmed(), party })
   expect not may_change("ann", :traveler, none, Booking { ..unconfirmed(), request })
-  expect not may_change("al", :agent, unconfirmed(), Booking { ..confirmed(), original: name })
+  expect not may_change("al", :agent, unconfirmed(), rebooked(confirmed(), named(name)))
 
-  earlier = Booking { ..confirmed(), stated: name, original: name, request }
+  earlier = Booking { ..confirmed(), party, request }
+  expect not may_change("al", :agent, Booking { ..earlier, is_confirmed: false }, earlier)
   expect may_change("al", :agent, earlier, approved(earlier))
 }
 
@@ -159,7 +181,7 @@ test "a booking stays, and keeps its reference" {
   expect broken == "a booking keeps its traveler and its reference"
 
   expect not may_change("sue", :admin, confirmed(), Booking { ..confirmed(), reference: "XYZ789" })
-  restated = Booking { ..confirmed(), stated: named("Mario/Larson") }
+  restated = Booking { ..confirmed(), party: party_of(["Mario/Larson"]) }
   expect not may_change("ann", :traveler, confirmed(), restated)
 }
 
@@ -169,7 +191,7 @@ test "the desk confirms the name first booked, and a correction locks it" {
   expect may_change("sue", :supervisor, confirmed(), unconfirmed())
   expect not may_change("al", :agent, confirmed(), unconfirmed())
   expect not may_change("al", :agent, confirmed(), Booking { ..confirmed(), airline_id: "auk" })
-  rebased = Booking { ..drifting(), original: drifting().corrected }
+  rebased = rebooked(drifting(), named("Mario/Larson"))
   expect not may_change("sue", :admin, drifting(), rebased)
 }
 
@@ -220,7 +242,7 @@ test "a name only changes as asked, once it's confirmed, and never by its own tr
   expect may_change("al", :agent, confirmed(), approved(confirmed()))
   expect not may_change("ann", :admin, confirmed(), approved(confirmed()))
   expect not may_change("sue", :admin, unconfirmed(), approved(confirmed()))
-  unasked = Booking { ..approved(confirmed()), corrected: named("Marie/Larsen") }
+  unasked = Booking { ..approved(confirmed()), party: party_of(["Maria/Larsen>Marie/Larsen"]) }
   expect not may_change("sue", :admin, confirmed(), unasked)
   left_open = Booking { ..approved(confirmed()), request: confirmed().request }
   expect not may_change("sue", :admin, confirmed(), left_open)
@@ -230,6 +252,44 @@ test "small corrections that add up are for a supervisor to approve or decline" 
   decided = each(approved(drifting()), Booking { ..drifting(), request: none })
   expect not may_change("al", :agent, drifting(), decided)
   expect may_change("sue", :supervisor, drifting(), decided)
+}
+
+test "only a supervisor gives a passenger a name that another had, has or gets" {
+  (other, asked) = each(
+    ("Mária/LARSON", "Maria/Larson"),
+    ("Mary/Larsen>Maria/Larson", "Maria/Larson"),
+    ("Maria/Larson>Mary/Larsen", "Maria/Larson"),
+    ("Maria/Larsan", "Maria/Larson, Maria/Larson"),
+  )
+
+  from = Booking {
+    ..confirmed(),
+    party: party_of(["Maria/Larsen", other]),
+    request: asking_for(asked),
+  }
+
+  expect not may_change("al", :agent, from, approved(from))
+  expect may_change("sue", :supervisor, from, approved(from))
+
+  // The rule that goes by labels is tested first, so this tries the other by itself.
+  change = Change {
+    from,
+    to: approved(from),
+    user_id: "al",
+    rank: 1,
+    limit: 2,
+    airline_names: (none, none),
+  }
+
+  expect not booking_rules.keeps_names_apart(change)
+}
+
+test "an agent decides a request only if every name in it is simple" {
+  (asked, is_simple) = each(("Maria/Larson, Tom/Larson", true), ("Maria/Larson, Bo/Ek", false))
+  party = party_of(["Maria/Larsen", "Tom/Larsen"])
+  from = Booking { ..confirmed(), party, request: asking_for(asked) }
+  expect may_change("al", :agent, from, each(approved(from), Booking { ..from, request: none }))
+    == is_simple
 }
 
 test "a referred booking is out of an agent's hands" {
@@ -256,7 +316,7 @@ test "each change adds to a history that's never edited" {
 }
 
 fn may_log_confirmation(numbers: [Int], by_id: Str = "al", at: Moment = Moment.epoch()) -> Bool {
-  event = Event { at, by_id, action: :confirmed(named("Maria/Larsen")) }
+  event = Event { at, by_id, action: :confirmed(confirmation("Maria/Larsen")) }
   is_allowed("al", :agent, unconfirmed(), db => {
     db.bookings.put("1", confirmed())
     for number in numbers { db.events.insert(("1", number), event) }

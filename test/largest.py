@@ -56,11 +56,11 @@ def name(letter):
 
 
 # A control character takes six bytes in JSON, which is the most that any does.
-WORDING = {"name": name("ễ"), "departs": "2999-01-01", "message": "\x01" * 1000}
+WORDING = {"names": [{"passenger": 0, "name": name("ễ")}], "departs": "2999-01-01", "message": "\x01" * 1000}
 
 
 def new_booking(airline, reference):
-    return {"reference": reference, "airline_id": airline, "booked": name("ặ"), "wording": WORDING}
+    return {"reference": reference, "airline_id": airline, "booked": [name("ặ")], "wording": WORDING}
 
 
 def fill(traveler, airline, number):
@@ -83,7 +83,7 @@ def main():
         assert len(sue.call("desk/review", id=ids[0])["booking"]["history"]) == 199
         assert len(ann.call("bookings/mine")) == 50
 
-        sue.call("desk/confirm", id=ids[0], found={"name": name("ặ"), "airline_id": airline})
+        sue.call("desk/confirm", id=ids[0], found={"party": [{"passenger": 0, "name": name("ặ")}], "airline_id": airline})
         sue.call("desk/approve", seen=sue.call("desk/review", id=ids[0])["basis"], reply="")
         assert "100" in ann.refusal("bookings/ask_again", id=ids[0], wording=WORDING)
 

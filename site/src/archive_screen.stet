@@ -57,7 +57,7 @@ view ArchiveScreen(
       match field {
         "wanted" => <NamesCell id={row.booking_id} booked={row.booked} wanted={row.wanted}/>
         "reference" => <BookingCell reference={row.reference} airline={row.airline}/>
-        "change" => <ChangeCell measure={row.measure}/>
+        "change" => <ChangeCell measures={row.measures}/>
         "outcome" => <OutcomeStatus outcome={row.outcome}/>
         else => <div class="two-lines">
           {locale.date_time(row.at)}<small class="closer">"by {row.by}"</small>

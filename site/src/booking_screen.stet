@@ -2,13 +2,15 @@
 import calls
 import editing { Draft }
 import widgets/dialog
+import ../../share/party { Named, wanted_text }
 import ../../src/bookings
 import ../../src/records { Wording }
 import ../../src/shown { OpenRequest, ShownBooking }
 import ../../src/stages { Stage }
-import ./comparison { Comparison, Verdict }
 import ./history { History }
 import ./layout { Shell }
+import ./passengers
+import ./requested_name { RequestedName }
 import ./ticket { Ticket }
 import ./wording_fields { WordingFields }
 
@@ -24,7 +26,7 @@ view BookingScreen(id: Text) at "/bookings/{id}" in Shell {
     } else {
       <Answer booking={@booking}/>
     }
-    <History entries={@booking.history}/>
+    <History entries={@booking.history} party={@booking.party}/>
   </div>
 }
 
@@ -55,18 +57,10 @@ view YourRequest(booking: ShownBooking, request: OpenRequest) {
   }
   <div class="card stack">
     <hgroup>
-      <h2>"You asked for {request.wording.name.full()}"</h2>
+      <h2>"You asked for {passengers.summary(request.names.map(it => it.wanted))}"</h2>
       <p role="status">{next_step(request.stage)}</p>
     </hgroup>
-    <Comparison booked={booking.booked} wanted={request.wording.name}/>
-    if request.measure is some(measure) {
-      <Verdict
-        booked={booking.booked}
-        wanted={request.wording.name}
-        measure={measure}
-        airline={booking.airline}
-      />
-    }
+    for name in request.names { <RequestedName booking={booking} name={name}/> }
     <div class="row">
       <button on.click={@is_editing = true}>"Change my request"</button>
       <button class="ghost" on.click={await withdraw()}>"Withdraw"</button>
@@ -86,7 +80,7 @@ view RewordForm(booking: ShownBooking, wording: Wording, on.close) {
       on.close()
     }
   >
-    <WordingFields booked={booking.booked} wording={edit @draft}/>
+    <WordingFields booked={booking.party[0].booked} wording={edit @draft}/>
     <footer>
       <button class="primary">"Save changes"</button>
       <button type="button" on.click={on.close()}>"Cancel"</button>
@@ -107,8 +101,8 @@ view Answer(booking: ShownBooking) {
   <div class="card stack answer">
     <h2>
       match closing.outcome {
-        :approved => "Your name has been corrected to {closing.wanted.full()}"
-        :declined => "We couldn't change the name to {closing.wanted.full()}"
+        :approved => "Your name has been corrected to {wanted_text(closing.names)}"
+        :declined => "We couldn't change the name to {wanted_text(closing.names)}"
         :withdrawn => "You withdrew your request"
       }
     </h2>
@@ -120,8 +114,8 @@ view Answer(booking: ShownBooking) {
 }
 
 view AskAgainForm(booking: ShownBooking, on.close) {
-  var draft =
-    Draft<Wording>.blank().preset((edit new) => new.name.set(booking.corrected else booking.booked))
+  var draft = Draft<Wording>.blank().preset((edit new) => new.names.add()
+    .set(Named { passenger: booking.party[0].id, name: booking.party[0].current_name() }))
 
   <form
     class="card"
@@ -129,7 +123,7 @@ view AskAgainForm(booking: ShownBooking, on.close) {
     key={booking.id}
     on.submit={await Server.bookings.ask_again(booking.id, form)}
   >
-    <WordingFields booked={booking.booked} wording={edit @draft}/>
+    <WordingFields booked={booking.party[0].booked} wording={edit @draft}/>
     <footer>
       <button class="primary">"Send request"</button>
       <button type="button" on.click={on.close()}>"Cancel"</button>

@@ -54,7 +54,7 @@ test "a rewording doesn't overwrite one from another device unasked" {
     cast.reword(id, "Jonn/Lee")
     tab.click("Save changes")
     expect tab.has_text(css("form"), "while you were editing")
-    expect cast.booking(id).request?.wording.name.given == "Jonn"
+    expect cast.booking(id).request?.wording.names[0].name.given == "Jonn"
   })
 }
 

@@ -33,7 +33,10 @@ view BookingsScreen() at "/bookings" in Shell {
 
 view NewBookingScreen() at "/bookings/new" in Shell {
   live listing = await Server.airlines.list()
-  var draft = Draft<NewBooking>.blank()
+  var draft = Draft<NewBooking>.blank().preset((edit new) => {
+    _ = new.booked.add()
+    new.wording.names.add().passenger.set(0)
+  })
 
   <title>"Correct a name"</title>
   <h1 class="reading">"Correct a name"</h1>
@@ -77,8 +80,8 @@ view NewBookingScreen() at "/bookings/new" in Shell {
       <h2>"The name first booked"</h2>
       <p>"Copy it from your first confirmation, mistakes and all. An agent will check it."</p>
     </hgroup>
-    <NameFields which="Booked" name={edit @draft.booked}/>
-    <WordingFields booked={@draft.booked.value()} wording={edit @draft.wording}/>
+    <NameFields which="Booked" name={edit @draft.booked[0]}/>
+    <WordingFields booked={@draft.booked[0].value()} wording={edit @draft.wording}/>
     <footer><button class="primary">"Send request"</button></footer>
   </form>
 }

@@ -1,11 +1,13 @@
 // Two names on a departure board, with the letters that differ lit up, and the count of edits.
-import ../../share/changes { Label, Measure, Objection }
+import ../../share/changes { Label, Likeness, Measure, Objection }
 import ../../share/names { Name }
+import ../../share/party { Passenger }
+import ./passengers
 import ./tiles { Column, Tile }
 import ./wrapping
 
-pub view Comparison(booked: Name, wanted: Name) {
-  live board = tiles.lay_out(booked, wanted)
+pub view Comparison(booked: Name, wanted: Name, is_by_letter: Bool = false) {
+  live board = tiles.lay_out(booked, wanted, is_by_letter: is_by_letter)
 
   <div
     class="board"
@@ -44,12 +46,12 @@ pub view LabelBadge(label: Label) {
 }
 
 // The label, the count against the limit, and the reason.
-pub view Verdict(booked: Name, wanted: Name, measure: Measure, airline: Str) {
+pub view Verdict(booked: Name, wanted: Name, measure: Measure, airline: Str, party: [Passenger]) {
   live edits = tiles.describe_edits(booked, wanted)
 
   <div class="verdict">
     <div class="row"><LabelBadge label={measure.label}/><Tally measure={measure}/></div>
-    <p>{reason(booked, wanted, measure, airline)}</p>
+    <p>{reason(booked, wanted, measure, airline, party)}</p>
 
     // Past a dozen, a list of edits says less than the board does.
     if 0 < measure.edits <= 12 {
@@ -77,7 +79,12 @@ pub view Tally(measure: Measure) {
   }
 }
 
-fn reason(booked: Name, wanted: Name, measure: Measure, airline: Str) -> Text {
+fn reason(booked: Name, wanted: Name, measure: Measure, airline: Str, party: [Passenger]) -> Text {
+  if measure.resembles is some(other) {
+    whom = "{passengers.title(party, other.passenger).lower_ascii()}, {other.booked.full()}"
+    return "This resembles {whom}, {how_alike(other.likeness)}."
+  }
+
   match measure.label {
     :swapped_order => "These are the names that were booked, in a different order."
     :middle_name => "One middle name is added, and the rest stays as it was booked."
@@ -99,4 +106,11 @@ table explain(objection: Objection) -> Str {
   :mostly_replaced    => "it rewrites more than half of a name"
   :added_or_dropped   => "it adds or drops a name"
   :mostly_punctuation => "it changes too much spacing or punctuation for so short a name"
+}
+
+table how_alike(likeness: Likeness) -> Str {
+  :first_booked => "who was first booked with this name"
+  :current      => "who has been corrected to this name"
+  :requested    => "who asks for this name too"
+  :closer       => "whose name first booked is fewer edits away"
 }

@@ -2,17 +2,20 @@
 import calls
 import editing { Draft }
 import widgets/dialog
-import ../../share/names { Name }
+import ../../share/party { Named, name_for }
 import ../../src/airlines
 import ../../src/desk { Reservation, Review }
 import ../../src/shown { ShownBooking }
 import ./comparison { Comparison }
 import ./wording_fields { NameFields }
 
-pub view ConfirmForm(booking: ShownBooking, wanted: Name) {
+pub view ConfirmForm(booking: ShownBooking, asked: [Named]) {
   live listing = Server.airlines.list()
   var draft = Draft<Reservation>.blank().preset((edit new) => {
-    new.set(Reservation { name: booking.booked, airline_id: booking.airline_id })
+    new.set(Reservation {
+      party: booking.party.map(it => it.as_booked()),
+      airline_id: booking.airline_id,
+    })
   })
 
   <form
@@ -20,14 +23,19 @@ pub view ConfirmForm(booking: ShownBooking, wanted: Name) {
     key={booking.id}
     on.submit={await Server.desk.confirm(booking.id, form)}
   >
-    <Comparison booked={@draft.name.value() else booking.booked} wanted={wanted}/>
+    if name_for(asked, booking.party[0].id) is some(wanted) {
+      <Comparison
+        booked={@draft.party[0].name.value() else booking.party[0].booked}
+        wanted={wanted}
+      />
+    }
     <hgroup>
       <h3>"Confirm the name first booked"</h3>
       <p>
         "This is what the traveler told us. Look up {booking.reference} in the reservation system, check that it belongs to their email address, and put right anything that differs. All edits will be counted from this name."
       </p>
     </hgroup>
-    <NameFields which="Booked" name={edit @draft.name}/>
+    <NameFields which="Booked" name={edit @draft.party[0].name}/>
     if @listing is some(listing) {
       <label>
         "Airline on the reservation"
@@ -52,7 +60,7 @@ pub view UndoConfirmation(review: Review) {
     }
   }
 
-  if review.booking.is_confirmed and review.booking.corrected is none {
+  if review.booking.is_confirmed and review.booking.party.all(it => it.corrected is none) {
     <button class="ghost" on.click={await undo()}>"Undo confirmation"</button>
   }
 }

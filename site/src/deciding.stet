@@ -3,6 +3,7 @@ import calls
 import icons { Icon }
 import widgets/dialog
 import widgets/toasts
+import ../../share/party { has_larger, wanted_text }
 import ../../src/desk { Review }
 import ../../src/shown { OpenRequest }
 import ./notes_card { HandOver }
@@ -14,9 +15,9 @@ pub view Decision(review: Review) {
   var reply = ""
 
   fn approve(request: OpenRequest) {
-    if request.measure?.label == :larger and not await confirm_larger(request) { return }
+    if has_larger(request.names) and not await confirm_larger(request) { return }
     await Server.desk.approve(@decision.seen, @reply)
-    finish("Approved {request.wording.name.full()}.")
+    finish("Approved {wanted_text(request.names)}.")
   }
 
   fn decline() {
@@ -65,7 +66,7 @@ pub view Decision(review: Review) {
 fn confirm_larger(request: OpenRequest) -> Bool {
   await dialog.confirm(
     "Approve a larger change?",
-    detail: "Only do so if you're satisfied that {request.wording.name.full()} is the person who was first booked.",
+    detail: "Only do so if you're satisfied that {wanted_text(request.names)} is the person who was first booked.",
     accept: "It's the same traveler",
   )
 }

@@ -1,10 +1,12 @@
 // What has happened to a booking, newest first.
 import locale
 import widgets/relative_time { RelativeTime }
-import ../../src/records { Action }
+import ../../share/party { Passenger }
+import ../../src/records { Action, Closing, Wording }
 import ../../src/shown { Entry }
+import ./passengers
 
-pub view History(entries: [Entry]) {
+pub view History(entries: [Entry], party: [Passenger]) {
   <div class="card stack">
     <h2>"History"</h2>
     <ol class="timeline">
@@ -12,19 +14,13 @@ pub view History(entries: [Entry]) {
         <li class={tone(entry.action)}>
           <p class="happening">{headline(entry.action)}</p>
           if entry.action is :asked(wording) | :reworded(wording) {
+            <Asked wording={wording} party={party}/>
             <small class="flight">"Flying on {locale.date(wording.departs)}"</small>
           }
           if entry.action is :confirmed_with_airline(_, airlines) {
             <p>"Airline changed from {airlines.from} to {airlines.to}"</p>
           }
-          if entry.action is :closed(closing) and closing.measure is some(measure) {
-            <small class="measured">
-              {measure.label.title}
-              if measure.edits > 0 {
-                ", {measure.edits.with_noun("edit", "edits")} from the name first booked"
-              }
-            </small>
-          }
+          if entry.action is :closed(closing) { <Closed closing={closing} party={party}/> }
           if not remark(entry.action).is_blank() { <p class="quoted">{remark(entry.action)}</p> }
           <small>"{entry.by} · " <RelativeTime at={entry.at} is_past={true}/></small>
         </li>
@@ -33,18 +29,45 @@ pub view History(entries: [Entry]) {
   </div>
 }
 
+view Asked(wording: Wording, party: [Passenger]) {
+  if passengers.is_alone(party, wording.names.map(it => it.passenger)) { return }
+  for asked in wording.names.sorted_by(it => it.passenger) {
+    <p class="detail">"{passengers.title(party, asked.passenger)}: {asked.name.full()}"</p>
+  }
+}
+
+view Closed(closing: Closing, party: [Passenger]) {
+  for name in closing.names {
+    if not passengers.is_alone(party, closing.names.map(it => it.passenger)) {
+      <p class="detail">{passengers.change(party, name)}</p>
+    }
+    if name.measure is some(measure) {
+      <small class="measured">
+        {measure.label.title}
+        if measure.edits > 0 {
+          ", {measure.edits.with_noun("edit", "edits")} from the name first booked"
+        }
+      </small>
+    }
+  }
+}
+
 fn headline(happened: Action) -> Text {
   match happened {
-    :asked(wording) => "Asked for {wording.name.full()}"
-    :reworded(wording) => "Reworded, asking for {wording.name.full()}"
-    :confirmed(name) | :confirmed_with_airline(name, _) =>
-      "Confirmed as first booked: {name.full()}"
+    :asked(wording) => "Asked for {passengers.summary(wording.names.map(it => it.name))}"
+    :reworded(wording) =>
+      "Reworded, asking for {passengers.summary(wording.names.map(it => it.name))}"
+    :confirmed(found) | :confirmed_with_airline(found, _) =>
+      "Confirmed as first booked: {found.party.map(it => it.name.full()).join(", ")}"
     :unconfirmed => "Confirmation undone"
     :referred => "Handed to a supervisor"
-    :closed(closing) => match closing.outcome {
-      :approved => "Approved {closing.wanted.full()}"
-      :declined => "Declined {closing.wanted.full()}"
-      :withdrawn => "Withdrew {closing.wanted.full()}"
+    :closed(closing) => {
+      wanted = passengers.summary(closing.names.map(it => it.wanted))
+      match closing.outcome {
+        :approved => "Approved {wanted}"
+        :declined => "Declined {wanted}"
+        :withdrawn => "Withdrew {wanted}"
+      }
     }
   }
 }

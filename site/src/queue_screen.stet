@@ -81,7 +81,7 @@ view QueueScreen(edit pile: Pile = :everything) at "/desk" in Shell {
             was_corrected={request.was_corrected}
           />
           "reference" => <BookingCell reference={request.reference} airline={request.airline}/>
-          "change" => <ChangeCell measure={request.measure}/>
+          "change" => <ChangeCell measures={request.measures}/>
           "stage" => <StageStatus stage={request.stage}/>
           "departs" => <Departure day={request.departs} today={locale.local_date(@now)}/>
           else => <RelativeTime at={request.asked_at} is_past={true}/>

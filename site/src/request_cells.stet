@@ -16,8 +16,8 @@ pub view BookingCell(reference: Str, airline: Str) {
   <div class="two-lines"><span class="reference">{reference}</span><small>{airline}</small></div>
 }
 
-pub view ChangeCell(measure: Measure?) {
-  if measure is some(measured) {
+pub view ChangeCell(measures: [Measure?]) {
+  if measures is [some(measured), ..] {
     <div class="two-lines">
       <LabelBadge label={measured.label}/><small><Tally measure={measured}/></small>
     </div>

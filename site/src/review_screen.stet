@@ -1,12 +1,13 @@
 // One booking on the desk, with all that's needed to decide its request.
 import ../../src/desk { Review }
 import ../../src/notes
-import ./comparison { Comparison, Verdict }
 import ./confirming { ConfirmForm, UndoConfirmation }
 import ./deciding { Decision }
 import ./history { History }
 import ./layout { Shell }
 import ./notes_card { NotesCard }
+import ./passengers
+import ./requested_name { RequestedName }
 import ./ticket { OutcomeStatus, Ticket }
 import ./trail { DriftWarning, Trail }
 
@@ -51,8 +52,8 @@ view ReviewScreen(id: Text) at "/desk/{id}" in Shell {
       <NotesCard id={id} written={@written} may_write={@review.is_supervisor}/>
     </div>
     <div class="stack cards">
-      if @booking.corrected is not none { <Trail booking={@booking}/> }
-      <History entries={@booking.history}/>
+      <Trail booking={@booking}/>
+      <History entries={@booking.history} party={@booking.party}/>
     </div>
   </div>
 }
@@ -61,43 +62,36 @@ view Findings(review: Review) {
   booking = review.booking
 
   if booking.request is some(request) {
-    wanted = request.wording.name
     <div class="card stack findings">
-      <h2>"The traveler asks for {wanted.full()}"</h2>
+      <h2>"The traveler asks for {passengers.summary(request.names.map(it => it.wanted))}"</h2>
       if not request.wording.message.is_blank() { <p class="quoted">{request.wording.message}</p> }
-      if request.measure is some(measure) {
-        <Comparison booked={booking.booked} wanted={wanted}/>
-        <Verdict
-          booked={booking.booked}
-          wanted={wanted}
-          measure={measure}
-          airline={booking.airline}
-        />
-        <DriftWarning booking={booking} wanted={wanted} measure={measure}/>
-        if review.stated.on_ticket() != booking.booked.on_ticket() {
+      if booking.is_confirmed {
+        for name in request.names {
+          <RequestedName booking={booking} name={name}/>
+          <DriftWarning party={booking.party} name={name}/>
+        }
+        for passenger in booking.party
+            if passenger.stated.on_ticket() != passenger.booked.on_ticket() {
           <p class="alert warning">
-            "The traveler said that it was first booked as {review.stated.full()}, which isn't what the desk found."
+            if booking.party.size == 1 {
+              "The traveler said that it was first booked as {passenger.stated.full()}"
+            } else {
+              "{passengers.title(booking.party, passenger.id)} was first entered as {passenger.stated.full()}"
+            }
+            ", which isn't what the desk found."
           </p>
         }
       } else {
-        <ConfirmForm booking={booking} wanted={wanted}/>
+        <ConfirmForm booking={booking} asked={request.wording.names}/>
       }
     </div>
   } else if ticket.last_closing(booking) is some(closing) {
     <div class="card stack findings">
       <div class="row">
-        <h2>"The last request was for {closing.wanted.full()}"</h2>
+        <h2>"The last request was for {passengers.summary(closing.names.map(it => it.wanted))}"</h2>
         <span class="end"><OutcomeStatus outcome={closing.outcome}/></span>
       </div>
-      <Comparison booked={closing.booked} wanted={closing.wanted}/>
-      if closing.measure is some(measure) {
-        <Verdict
-          booked={closing.booked}
-          wanted={closing.wanted}
-          measure={measure}
-          airline={booking.airline}
-        />
-      }
+      for name in closing.names { <RequestedName booking={booking} name={name}/> }
     </div>
   }
 }

@@ -99,7 +99,7 @@ test "Approve is stopped once if a new wording has just appeared on the screen" 
 
     expect becomes_true(15s, () => tab.is_visible("The traveler asks for Joan Lee"))
     tab.click("Approve")
-    expect cast.booking(id).corrected is none
+    expect cast.corrected(id) is none
     expect tab.has_text(css(".decision"), "The traveler changed the wording")
     tab.click("Approve")
     expect tab.is_visible("LEE/JOAN")
@@ -118,7 +118,7 @@ test "an approval that a new wording overtakes is refused, and the agent is told
       15s,
       () => tab.has_text(css("body"), "has changed the wording since you saw it"),
     )
-    expect cast.booking(id).corrected is none
+    expect cast.corrected(id) is none
   })
 }
 

@@ -9,6 +9,8 @@
 .pass { display: flex; flex: 1; flex-wrap: wrap; gap: .6rem 2.5rem; min-width: 0; padding: 1rem 1.25rem }
 .passenger { flex-basis: 100% }
 .passenger dd, .code { font: 700 1.25rem var(--ticket-font) }
+.place { color: var(--muted-foreground); font-weight: 400 }
+.first-booked { display: inline-block; color: var(--muted-foreground); font: .8rem var(--font-sans) }
 dl, dt, dd { margin: 0 }
 dt { color: var(--muted-foreground); font-size: .68rem; font-weight: 600; letter-spacing: .08em; text-transform: uppercase }
 dd { overflow-wrap: anywhere }

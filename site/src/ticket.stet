@@ -9,20 +9,25 @@ pub view Ticket(booking: ShownBooking) {
     <dl class="pass">
       <div class="passenger">
         <dt>
-          if booking.is_confirmed {
-            "Name on the booking"
-          } else {
-            "Name on the booking, not yet confirmed"
-          }
+          if booking.party.size == 1 { "Name on the booking" } else { "Names on the booking" }
+          if not booking.is_confirmed { ", not yet confirmed" }
         </dt>
-        <dd>{(booking.corrected else booking.booked).on_ticket()}</dd>
+        for place, passenger in booking.party {
+          <dd>
+            if booking.party.size > 1 { <span class="place">"{place + 1} "</span> }
+            {passenger.current_name().on_ticket()}
+            if booking.party.size > 1 and passenger.corrected is not none {
+              " " <small class="first-booked">"First booked as {passenger.booked.full()}"</small>
+            }
+          </dd>
+        }
       </div>
       <div><dt>"Airline"</dt><dd>{booking.airline}</dd></div>
       if booking.request is some(request) {
         <div><dt>"Flies"</dt><dd>{locale.date(request.wording.departs)}</dd></div>
       }
-      if booking.corrected is not none {
-        <div><dt>"First booked as"</dt><dd>{booking.booked.full()}</dd></div>
+      if booking.party is [only] and only.corrected is not none {
+        <div><dt>"First booked as"</dt><dd>{only.booked.full()}</dd></div>
       }
     </dl>
     <div class="stub">

@@ -9,8 +9,9 @@ pub data Tile { letter: Text = "", mark: Mark = :gap }
 pub data Column { top: Tile = Tile {}, bottom: Tile = Tile {} }
 pub data Board { given: List<Column>, family: List<Column> }
 
-pub fn lay_out(from: Name, to: Name) -> Board {
-  if changes.is_reordered(from, to) { return by_words(from, to) }
+// A swap is marked word by word, unless its edits were counted letter by letter.
+pub fn lay_out(from: Name, to: Name, is_by_letter: Bool = false) -> Board {
+  if not is_by_letter and changes.is_reordered(from, to) { return by_words(from, to) }
   Board {
     given: given_steps(from, to).flat_map(columns),
     family: edits.between(letters(from.family), letters(to.family)).flat_map(columns),

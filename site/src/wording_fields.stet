@@ -30,8 +30,8 @@ pub view WordingFields(booked: Name?, edit wording: Draft<Wording>) {
     <h2>"The correct name"</h2>
     <p>"Write it as your passport does, with any middle name among the given names."</p>
   </hgroup>
-  <NameFields which="Correct" name={edit @wording.name}/>
-  if booked is some(from) and @wording.name.value() is some(wanted) {
+  <NameFields which="Correct" name={edit @wording.names[0].name}/>
+  if booked is some(from) and @wording.names[0].name.value() is some(wanted) {
     <Comparison booked={from} wanted={wanted}/>
   }
   <Field label="Date of your next flight" type="date" value={edit @wording.departs} required/>
