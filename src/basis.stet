@@ -8,6 +8,7 @@ pub data Basis {
   id: Text,
   revision: Int,
   party: List<Named>,  // the names first booked
+  party_revision: Int,
   is_confirmed: Bool,
   airline_id: Text,
   limit: Int,
@@ -15,12 +16,13 @@ pub data Basis {
 }
 
 pub fn of(db: State, id: Str, booking: Booking) -> Basis {
-  Booking { revision, is_confirmed, airline_id, is_referred, .. } = booking
+  Booking { revision, party_revision, is_confirmed, airline_id, is_referred, .. } = booking
   party = booking.party.map(it => it.as_booked())
   Basis {
     id,
     revision,
     party,
+    party_revision,
     is_confirmed,
     airline_id,
     limit: db.airline_of(booking).limit,
@@ -28,12 +30,13 @@ pub fn of(db: State, id: Str, booking: Booking) -> Basis {
   }
 }
 
-// Whether it's still true of the booking. With the rule that each wording is a new revision, that
-// covers the wording too.
+// Whether it's still true of the booking. With the rules about its two revisions, that covers
+// the wording too, and a party that was changed and changed back.
 pub spec fn Basis.is_current(self, db: State) -> Bool {
   db.bookings.row(@id) is some(booking)
     and booking.revision == @revision
     and booking.party.map(it => it.as_booked()) == @party
+    and booking.party_revision == @party_revision
     and booking.is_confirmed == @is_confirmed
     and booking.airline_id == @airline_id
     and db.airlines.row(@airline_id) is some(airline)

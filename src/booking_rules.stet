@@ -16,16 +16,27 @@ pub data Change {
 
 // A new booking is judged as a change to this, so it can't begin confirmed or corrected.
 pub fn blank(user_id: Str, added: Booking) -> Booking {
-  Booking { reference, airline_id, .. } = added
+  Booking { reference, airline_id, next_id, .. } = added
   party = added.party.map(it => Passenger { id: it.id, stated: it.stated, booked: it.stated })
-  Booking { traveler_id: user_id, reference, airline_id, party }
+  Booking { traveler_id: user_id, reference, airline_id, party, next_id }
 }
 
+// A passenger who joins gets an id that nobody has had, so no requested name can land on them.
 pub fn keeps_identity(change: Change) -> Bool {
   Change { from, to, .. } = change
   to.traveler_id == from.traveler_id
     and to.reference == from.reference
-    and to.party.all(new => from.party.any(it => it.id == new.id and it.stated == new.stated))
+    and to.next_id >= from.next_id
+    and to.party.all(new => {
+      new.id >= from.next_id or from.party.any(it => it.id == new.id and it.stated == new.stated)
+    })
+}
+
+// So a party that was changed and changed back isn't the one that a decider saw.
+pub fn counts_party_changes(change: Change) -> Bool {
+  Change { from, to, .. } = change
+  if change.keeps_party() { return to.party_revision == from.party_revision }
+  to.party_revision > from.party_revision
 }
 
 pub fn protects_original(change: Change) -> Bool {

@@ -2,6 +2,7 @@
 // decide.
 import calls { Seen }
 import server/backend { Tx, User }
+import ../share/names { Name }
 import ../share/party { Named, Passenger, has_larger, name_for, requested }
 import ./access
 import ./basis { Basis }
@@ -11,8 +12,11 @@ import ./roles { Role }
 import ./shown { ShownBooking }
 import ./state { database, State }
 
-// What an agent found in the reservation system.
-pub data Reservation { party: List<Named>, airline_id: Text }
+// What an agent found in the reservation system. `listed` has everyone who's on the booking now.
+pub data Reservation { listed: List<Found>, added: List<Name> = [], airline_id: Text }
+
+// There's no name if they aren't on the reservation.
+pub data Found { key passenger: Int, name: Name? }
 
 pub data Review {
   booking: ShownBooking,
@@ -49,25 +53,37 @@ export query traveler_email(user: User, id: Text) -> Text {
 // The airline is confirmed too, or a traveler could pick the one with the highest limit.
 export mutation confirm(user: User, edit db: State, edit tx: Tx, id: Text, found: Reservation) {
   booking = access.desk_booking(db, user, id)
-  _ = closing.still_open(booking)
+  request = closing.still_open(booking)
   if booking.is_confirmed {
     listed = booking.party.map(it => it.booked.full()).join(", ")
     fail calls.invalid("This booking has already been confirmed, as {listed}.")
   }
 
   airline = db.airlines.get(found.airline_id) else fail calls.invalid("Choose an airline.")
-  if found.party.map(it => it.passenger) != booking.party.map(it => it.id) {
-    fail calls.invalid("The party has changed since you saw it. Look at it again.")
+  party = party_as_found(booking, found)
+  for asked in request.wording.names {
+    if party.all(it => it.id != asked.passenger) {
+      fail calls.invalid(
+        "The request asks for {asked.name.full()}, so that passenger can't be removed."
+      )
+    }
   }
 
-  for it in found.party { records.check_name(it.name) }
-  party = List.filled_by(found.party.size, i => Passenger {
-    ..booking.party[i],
-    booked: found.party[i].name,
-  })
+  confirmed = Booking {
+    ..booking,
+    party,
+    next_id: booking.next_id + found.added.size,
+    party_revision: revision_with(booking, party),
+    is_confirmed: true,
+    airline_id: found.airline_id,
+  }
 
-  confirmed = Booking { ..booking, party, is_confirmed: true, airline_id: found.airline_id }
-  confirmation = Confirmation { party: party.map(it => it.as_booked()) }
+  confirmation = Confirmation {
+    party: party.map(it => it.as_booked()),
+    added: only_in(party, booking.party),
+    removed: only_in(booking.party, party),
+  }
+
   action: Action = if found.airline_id == booking.airline_id {
     :confirmed(confirmation)
   } else {
@@ -80,6 +96,37 @@ export mutation confirm(user: User, edit db: State, edit tx: Tx, id: Text, found
   db.record(tx, id, confirmed, action)
 }
 
+fn party_as_found(booking: Booking, found: Reservation) -> List<Passenger> {
+  // Otherwise a form could drop someone whom it never showed.
+  if found.listed.map(it => it.passenger) != booking.party.map(it => it.id) {
+    fail calls.invalid("The party has changed since you saw it. Look at it again.")
+  }
+
+  records.check_party_size(found.listed.count(it => it.name is not none) + found.added.size)
+  var party = List<Passenger>()
+  for i, passenger in booking.party {
+    booked = found.listed[i].name else continue
+    records.check_name(booked)
+    party.push(Passenger { ..passenger, booked })
+  }
+
+  for i, name in found.added {
+    records.check_name(name)
+    party.push(Passenger { id: booking.next_id + i, stated: name, booked: name })
+  }
+
+  party
+}
+
+fn only_in(party: [Passenger], other: [Passenger]) -> List<Named> {
+  party.filter(one => other.all(it => it.id != one.id)).map(it => it.as_booked())
+}
+
+fn revision_with(booking: Booking, party: [Passenger]) -> Int {
+  is_same = party.map(it => it.as_booked()) == booking.party.map(it => it.as_booked())
+  if is_same { booking.party_revision } else { booking.party_revision + 1 }
+}
+
 // This is for an agent's slip. After a correction, it would start the count again.
 export mutation undo_confirmation(user: User, edit db: State, edit tx: Tx, seen: Seen<Basis>) {
   access.check_supervisor(user)
@@ -90,7 +137,9 @@ export mutation undo_confirmation(user: User, edit db: State, edit tx: Tx, seen:
   }
 
   party = booking.party.map(it => Passenger { ..it, booked: it.stated })
-  db.record(tx, seen.value.id, Booking { ..booking, party, is_confirmed: false }, :unconfirmed)
+  party_revision = revision_with(booking, party)
+  undone = Booking { ..booking, party, party_revision, is_confirmed: false }
+  db.record(tx, seen.value.id, undone, :unconfirmed)
 }
 
 export mutation approve(
@@ -168,7 +217,7 @@ fn as_seen(db: State, user: User, seen: Seen<Basis>) -> Booking {
   message = if booking.revision != seen.value.revision {
     "The traveler has changed the wording since you saw it. Read it again before you decide."
   } else {
-    "This request, its airline or the airline's limit has changed since you saw it. Look at it again."
+    "This request, its party, its airline or the airline's limit has changed since you saw it. Look at it again."
   }
 
   seen.check_unchanged(basis.of(db, seen.value.id, booking), message: message)

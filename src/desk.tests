@@ -6,7 +6,7 @@ import ../share/changes { Measure }
 import ../share/names { named }
 import ./account { joined, signed_in }
 import ./airlines { Airline }
-import ./helpers { Cast, reservation, wording }
+import ./helpers { Cast, names_of, reservation, wording }
 import ./main { play }
 import ./bookings
 
@@ -313,5 +313,90 @@ test "an approval is saved once, even if the server crashes or its disk fails" {
     _ = simulate(() => same_call.post_call(approving))
     same_call.send(approving)
     expect cast.corrected(id) == named("John/Lee") and cast.booking(id).history.size == 3
+  })
+}
+
+// ## Confirming a party
+
+const kims = "Bo/Kim, Jhon/Kim, Eva/Kim"
+
+test "an agent puts a party right, and undoing that keeps who was added and removed" {
+  play(() => {
+    cast = Cast()
+    id = cast.ask(kims, ", John/Kim")
+    expect cast.al.send(
+      Server.desk.confirm(id, reservation("Bo/Kim, , Eva/Kim", cast.tern))
+    ) fails e and e.message == "The request asks for John Kim, so that passenger can't be removed."
+
+    found = reservation(", Jhon/Kim, Ewa/Kim", cast.tern, added: names_of("Mia/Kim"))
+    cast.al.send(Server.desk.confirm(id, found))
+    expect cast.party(id) == names_of("Jhon/Kim, Ewa/Kim, Mia/Kim")
+    expect cast.booking(id).request?.names is some([name])
+      and (name.booked, name.wanted) == (named("Jhon/Kim"), named("John/Kim"))
+
+    // These go by the list that Ann entered.
+    expect cast.reword(id, "Bob/Kim, John/Kim") fails e
+      and e.message.contains("isn't on this booking")
+    cast.reword(id, ", Jon/Kim")
+    expect cast.booking(id).request?.names is some([name])
+      and (name.booked, name.wanted) == (named("Jhon/Kim"), named("Jon/Kim"))
+
+    cast.undo(id)
+    expect cast.party(id) == names_of("Jhon/Kim, Eva/Kim, Mia/Kim")
+    expect not cast.booking(id).is_confirmed
+    expect cast.al.send(Server.desk.confirm(id, found)) fails e
+      and e.message.contains("The party has changed")
+  })
+}
+
+test "a name for someone who was removed never lands on someone who was added" {
+  play(() => {
+    cast = Cast()
+    id = cast.ask(kims, "Bob/Kim")
+    cast.al.send(
+      Server.desk.confirm(
+        id,
+        reservation("Bo/Kim, Jhon/Kim, ", cast.tern, added: names_of("Mia/Kim")),
+      )
+    )
+    expect cast.reword(id, ", , Eve/Kim") fails e and e.message.contains("isn't on this booking")
+  })
+}
+
+test "an agent confirms a party of 1 to 9, and each name gets the usual checks" {
+  play(() => {
+    (listed, added, refusal) = each(
+      ("Bo/Kim, Jhon/Kim", List.filled(7, named("Mia/Kim")), ""),
+      ("Bo/Kim, Jhon/Kim", List.filled(8, named("Mia/Kim")), "A booking has 1 to 9 passengers."),
+      (", ", List<Name>(), "A booking has 1 to 9 passengers."),
+      ("Bo/Kim, Jhon/Kim", names_of("Mr Tom/Lee"), "Leave the title out"),
+      ("Bo/Kim, Mr Jhon/Kim", List<Name>(), "Leave the title out"),
+    )
+
+    cast = Cast()
+    id = cast.ask("Bo/Kim, Jhon/Kim", "Bob/Kim")
+    confirming = Server.desk.confirm(id, reservation(listed, cast.tern, added: added))
+    if refusal.is_empty() {
+      cast.al.send(confirming)
+      expect cast.party(id).size == 9
+    } else {
+      expect cast.al.send(confirming) fails e and e.message.contains(refusal)
+    }
+  })
+}
+
+test "a decision fails if the party has changed, even if it's been changed back" {
+  play(() => {
+    cast = Cast()
+    id = cast.confirmed(kims, ", John/Kim")
+    seen = cast.seen(id)
+    cast.sue.send(Server.desk.undo_confirmation(seen))
+    cast.al.send(Server.desk.confirm(id, reservation("Bo/Kim, Jhon/Kim, Ewa/Kim", cast.tern)))
+    expect cast.sue.send(Server.desk.approve(seen, "")) fails e and e.code == "changed_elsewhere"
+
+    cast.undo(id)
+    cast.confirm(id)
+    expect cast.party(id) == names_of(kims)
+    expect cast.sue.send(Server.desk.approve(seen, "")) fails e and e.code == "changed_elsewhere"
   })
 }

@@ -9,7 +9,7 @@ import ./account { joined, signed_in }
 import ./airlines { Airline }
 import ./basis { Basis }
 import ./bookings { NewBooking }
-import ./desk { Reservation }
+import ./desk { Found, Reservation }
 import ./people { invited }
 import ./records { Wording }
 import ./shown { ShownBooking }
@@ -53,6 +53,9 @@ pub fn Cast.booking(self, id: Str) -> ShownBooking { @ann.send(Server.bookings.o
 pub fn Cast.corrected(self, id: Str) -> Name? { @booking(id).party[0].corrected }
 pub fn Cast.measure(self, id: Str) -> Measure? { (try @booking(id).request).names[0].measure }
 
+// Each passenger's name now.
+pub fn Cast.party(self, id: Str) -> List<Name> { @booking(id).party.map(it => it.current_name()) }
+
 pub fn Cast.reword(self, id: Str, wanted: Str) {
   saved = @booking(id).request?.wording else panic("no request is open")
   _ = @ann.send(Server.bookings.reword(id, Edit.of(saved, wording(wanted))))
@@ -66,16 +69,22 @@ pub fn Cast.ask_again(self, id: Str, wanted: Str) {
   @ann.send(Server.bookings.ask_again(id, wording(wanted)))
 }
 
-// What an agent would send who found these names.
-pub fn reservation(names: Str, airline_id: Str) -> Reservation {
-  Reservation { party: asked_of(listed(names)), airline_id }
+// What an agent would send who found these names for the traveler's list. A blank one is removed.
+pub fn reservation(names: Str, airline_id: Str, added: List<Name> = []) -> Reservation {
+  found = listed(names)
+  rows = List.filled_by(found.size, i => Found {
+    passenger: i,
+    name: if found[i].is_empty() { none } else { named(found[i]) },
+  })
+
+  Reservation { listed: rows, added, airline_id }
 }
 
 // Has Al confirm what the traveler said.
 pub fn Cast.confirm(self, id: Str) {
   booking = @al.send(Server.desk.review(id)).booking
   @al.send(Server.desk.confirm(id, Reservation {
-    party: booking.party.map(it => it.as_booked()),
+    listed: booking.party.map(it => Found { passenger: it.id, name: it.booked }),
     airline_id: booking.airline_id,
   }))
 }
@@ -88,6 +97,8 @@ pub fn Cast.confirmed(self, booked: Str, wanted: Str, reference: Str = "ABC123")
 
 // What a desk screen that was opened now would send with a decision.
 pub fn Cast.seen(self, id: Str) -> Seen<Basis> { Seen.of(@al.send(Server.desk.review(id)).basis) }
+
+pub fn Cast.undo(self, id: Str) { @sue.send(Server.desk.undo_confirmation(@seen(id))) }
 
 pub fn Cast.approve(self, by: TestClient, id: Str) { by.send(Server.desk.approve(@seen(id), "")) }
 

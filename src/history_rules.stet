@@ -1,6 +1,6 @@
 // What a booking's history may say about a change to it. `State.rules` applies these. They're
 // written apart from the mutations, so that one slip can't change both the record and its check.
-import ../share/party { Passenger, name_for, requested }
+import ../share/party { Named, Passenger, name_for, requested }
 import ./booking_rules { Change }
 import ./records { Action, Booking, Confirmation, Outcome, Request }
 
@@ -24,6 +24,7 @@ pub fn tells_the_change(change: Change, action: Action, now: Moment) -> Bool {
       and to == Booking {
         ..from,
         party: from.party.map(it => Passenger { ..it, booked: it.stated }),
+        party_revision: to.party_revision,
         is_confirmed: false,
       }
     :referred => not from.is_referred and to == Booking { ..from, is_referred: true }
@@ -34,9 +35,22 @@ pub fn tells_the_change(change: Change, action: Action, now: Moment) -> Bool {
 fn tells_the_party(change: Change, told: Confirmation) -> Bool {
   Change { from, to, .. } = change
   not from.is_confirmed
-    and to == Booking { ..from, party: to.party, is_confirmed: true, airline_id: to.airline_id }
+    and to == Booking {
+      ..from,
+      party: to.party,
+      next_id: to.next_id,
+      party_revision: to.party_revision,
+      is_confirmed: true,
+      airline_id: to.airline_id,
+    }
     and to.party.all(it => it.corrected is none)
-    and told == Confirmation { party: to.party.map(it => it.as_booked()) }
+    and told.party == to.party.map(it => it.as_booked())
+    and told.added == missing_from(from, to.party)
+    and told.removed == missing_from(to, from.party)
+}
+
+fn missing_from(booking: Booking, passengers: [Passenger]) -> List<Named> {
+  passengers.filter(one => booking.party.all(it => it.id != one.id)).map(it => it.as_booked())
 }
 
 // Only a booking's traveler withdraws a request, and only someone else decides it.

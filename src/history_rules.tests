@@ -1,12 +1,12 @@
 // These save a change that's allowed, under an event that may be false.
 import ../share/changes { Measure }
 import ../share/names { named }
-import ../share/party { Requested }
+import ../share/party { Named, Requested }
 import ./records { AirlineChange, Closing }
 import ./roles { Role }
 import ./state {
   approved, asking_for, broken_rule, closing_of, confirmation, confirmed, drifting, false_event,
-  unconfirmed,
+  unconfirmed, with_tom,
 }
 
 data Step { user_id: Text, role: Role, from: Booking, to: Booking, action: Action }
@@ -85,6 +85,20 @@ test "an event can't hide a second change, or tell of one that wasn't made" {
   jumped = Request { ..asking_for("Marie/Larsen"), asked_at: Moment.epoch() - 1h }
   ahead_in_the_queue = Booking { ..confirmed(), request: jumped, revision: 2 }
   expect by_ann(confirmed(), ahead_in_the_queue, :reworded(jumped.wording)).broken_rule()
+    == false_event
+}
+
+test "a confirmation says who was added and who was removed" {
+  (maria, tom) =
+    (confirmation("Maria/Larsen"), [Named { passenger: 9, name: named("Tom/Larsen") }].list())
+  without_tom = Booking { ..confirmed(), next_id: 10, party_revision: 2 }
+  (from, to, told) = each(
+    (unconfirmed(), with_tom(confirmed()), Confirmation { party: maria.party + tom, added: tom }),
+    (with_tom(unconfirmed()), without_tom, Confirmation { ..maria, removed: tom }),
+  )
+
+  expect by_sue(from, to, :confirmed(told)).broken_rule() is none
+  expect by_sue(from, to, :confirmed(Confirmation { party: told.party })).broken_rule()
     == false_event
 }
 

@@ -42,13 +42,17 @@ pub data Booking {
   reference: Reference,
   airline_id: Text,
   party: List<Passenger>,
+  // for a passenger whom an agent adds. The traveler's list has those below.
+  next_id: Int = max_size,
+  party_revision: Int = 0,  // This counts the changes to who is listed, or to a name first booked.
   is_confirmed: Bool = false,
   request: Request? = none,  // There's no room for a second open request.
   revision: Int = 0,  // This counts the wordings, and doesn't start again with a new request.
   is_referred: Bool = false,
 }
   where 1 <= party.size <= max_size
-    and party.all(one => party.count(other => other.id == one.id) == 1)
+    and party.all(one => one.id < next_id and party.count(other => other.id == one.id) == 1)
+    and party.is_sorted_by(it => it.id)
     and (is_confirmed or party.all(it => it.booked == it.stated and it.corrected is none))
     and (if request is some(open) { are_for(open.wording.names, party) } else { true })
 

@@ -183,7 +183,7 @@ pub State is saved_state.Stored {
     proved require kept_untitled
 
     kept_identity = tx.keeps_rule(
-      "a booking keeps its traveler and its reference",
+      "a booking keeps its traveler and its reference, and a passenger their id and first entry",
       all_bookings(before, after, tx, booking_rules.keeps_identity),
     )
     proved require kept_identity
@@ -193,6 +193,12 @@ pub State is saved_state.Stored {
       all_bookings(before, after, tx, booking_rules.protects_original),
     )
     proved require kept_original
+
+    kept_party_revision = tx.keeps_rule(
+      "each change to a party is a new revision of it",
+      all_bookings(before, after, tx, booking_rules.counts_party_changes),
+    )
+    proved require kept_party_revision
 
     kept_wording = tx.keeps_rule(
       "only the traveler words a request, and each wording is a new revision",

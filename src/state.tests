@@ -46,6 +46,7 @@ pub fn approved(booking: Booking) -> Booking {
 fn rebooked(booking: Booking, name: Name) -> Booking {
   var changed = booking
   changed.party[0].booked = name
+  changed.party_revision += 1
   changed
 }
 
@@ -129,7 +130,12 @@ fn likely_action(user_id: Str, saved: Booking?, to: Booking) -> Action {
 
   if to.is_confirmed == from.is_confirmed { return :referred }
   if not to.is_confirmed { return :unconfirmed }
-  :confirmed(Confirmation { party: to.party.map(it => it.as_booked()) })
+  (earlier, party) = (from.party.map(it => it.as_booked()), to.party.map(it => it.as_booked()))
+  :confirmed(Confirmation {
+    party,
+    added: party.filter(it => name_for(earlier, it.passenger) is none),
+    removed: earlier.filter(it => name_for(party, it.passenger) is none),
+  })
 }
 
 pub fn confirmation(name: Str) -> Confirmation { Confirmation { party: asked_of([name]) } }
@@ -178,7 +184,8 @@ test "a new name has no title and hides nothing, but one that's saved can still 
 
 test "a booking stays, and keeps its reference" {
   broken = broken_rule(each("ann", "sue"), :admin, confirmed(), (db, _) => db.bookings.remove("1"))
-  expect broken == "a booking keeps its traveler and its reference"
+  expect broken
+    == "a booking keeps its traveler and its reference, and a passenger their id and first entry"
 
   expect not may_change("sue", :admin, confirmed(), Booking { ..confirmed(), reference: "XYZ789" })
   restated = Booking { ..confirmed(), party: party_of(["Mario/Larson"]) }
@@ -193,6 +200,41 @@ test "the desk confirms the name first booked, and a correction locks it" {
   expect not may_change("al", :agent, confirmed(), Booking { ..confirmed(), airline_id: "auk" })
   rebased = rebooked(drifting(), named("Mario/Larson"))
   expect not may_change("sue", :admin, drifting(), rebased)
+}
+
+// The booking, with Tom added under that id.
+pub fn with_tom(booking: Booking, id: Int = 9) -> Booking {
+  tom = Passenger { ..party_of(["Tom/Larsen"])[0], id }
+  Booking {
+    ..booking,
+    party: booking.party + [tom],
+    next_id: max(booking.next_id, id + 1),
+    party_revision: booking.party_revision + 1,
+  }
+}
+
+test "only the desk adds or removes a passenger, and nobody does after a correction" {
+  expect may_change("al", :agent, unconfirmed(), with_tom(confirmed()))
+  expect not may_change("ann", :admin, unconfirmed(), with_tom(unconfirmed()))
+  expect not may_change("al", :agent, confirmed(), with_tom(confirmed()))
+  expect not may_change("sue", :admin, drifting(), with_tom(drifting()))
+
+  without_tom = Booking { ..confirmed(), next_id: 10, party_revision: 2 }
+  expect may_change("al", :agent, with_tom(unconfirmed()), without_tom)
+  locked = Booking { ..drifting(), next_id: 10, party_revision: 2 }
+  expect not may_change("sue", :admin, with_tom(drifting()), locked)
+}
+
+test "no id is used twice, and each change to a party is a new revision of it" {
+  expect not may_change("al", :agent, unconfirmed(), with_tom(confirmed(), id: 1))
+  expect not may_change("al", :agent, with_tom(unconfirmed()), Booking {
+    ..confirmed(),
+    party_revision: 2,
+  })
+
+  changed = each(with_tom(confirmed()), rebooked(confirmed(), named("Marie/Larsen")))
+  expect may_change("al", :agent, unconfirmed(), changed)
+  expect not may_change("al", :agent, unconfirmed(), Booking { ..changed, party_revision: 0 })
 }
 
 test "only the traveler words a request, and each wording is a new revision" {

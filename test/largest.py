@@ -83,7 +83,7 @@ def main():
         assert len(sue.call("desk/review", id=ids[0])["booking"]["history"]) == 199
         assert len(ann.call("bookings/mine")) == 50
 
-        sue.call("desk/confirm", id=ids[0], found={"party": [{"passenger": 0, "name": name("ặ")}], "airline_id": airline})
+        sue.call("desk/confirm", id=ids[0], found={"listed": [{"passenger": 0, "name": name("ặ")}], "airline_id": airline})
         sue.call("desk/approve", seen=sue.call("desk/review", id=ids[0])["basis"], reply="")
         assert "100" in ann.refusal("bookings/ask_again", id=ids[0], wording=WORDING)
 

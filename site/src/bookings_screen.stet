@@ -80,7 +80,11 @@ view NewBookingScreen() at "/bookings/new" in Shell {
       <h2>"The name first booked"</h2>
       <p>"Copy it from your first confirmation, mistakes and all. An agent will check it."</p>
     </hgroup>
-    <NameFields which="Booked" name={edit @draft.booked[0]}/>
+    <NameFields
+      which="Booked"
+      given={edit @draft.booked[0].given}
+      family={edit @draft.booked[0].family}
+    />
     <WordingFields booked={@draft.booked[0].value()} wording={edit @draft.wording}/>
     <footer><button class="primary">"Send request"</button></footer>
   </form>

@@ -1,41 +1,98 @@
-// Confirming the name first booked, which every count on the booking then starts from.
+// Confirming the party as first booked, which every count on the booking then starts from.
 import calls
 import editing { Draft }
+import icons { Icon }
 import widgets/dialog
-import ../../share/party { Named, name_for }
+import ../../share/names { Name }
+import ../../share/party { Named, Passenger, max_size, name_for }
 import ../../src/airlines
-import ../../src/desk { Reservation, Review }
+import ../../src/desk { Found, Reservation, Review }
 import ../../src/shown { ShownBooking }
 import ./comparison { Comparison }
+import ./passengers
 import ./wording_fields { NameFields }
 
+// A Reservation, with a key for each added row, since those can be removed again.
+data Findings { listed: List<Found>, added: List<Added>, airline_id: Text }
+data Added { key row: Int, name: Name }
+
+// Draw this with a key that changes when someone joins or leaves, so that it starts afresh.
 pub view ConfirmForm(booking: ShownBooking, asked: [Named]) {
   live listing = Server.airlines.list()
-  var draft = Draft<Reservation>.blank().preset((edit new) => {
-    new.set(Reservation {
-      party: booking.party.map(it => it.as_booked()),
-      airline_id: booking.airline_id,
-    })
+  var draft = Draft<Findings>.blank().preset((edit new) => {
+    listed = booking.party.map(it => Found { passenger: it.id, name: it.booked })
+    new.set(Findings { listed, added: [], airline_id: booking.airline_id })
   })
+
+  var rows_made = 0
+  live is_alone = booking.party.size + @draft.added.size == 1
+
+  fn confirm(findings: Findings) {
+    Findings { listed, added, airline_id } = findings
+    found = Reservation { listed, added: added.map(it => it.name), airline_id }
+    await Server.desk.confirm(booking.id, found)
+  }
+
+  fn add_row() {
+    @draft.added.add().row.set(@rows_made)
+    @rows_made += 1
+  }
 
   <form
     edits={edit @draft}
     key={booking.id}
-    on.submit={await Server.desk.confirm(booking.id, form)}
-  >
-    if name_for(asked, booking.party[0].id) is some(wanted) {
-      <Comparison
-        booked={@draft.party[0].name.value() else booking.party[0].booked}
-        wanted={wanted}
-      />
+    on.submit={
+      await confirm(form)
+      form.reset()
     }
+  >
     <hgroup>
-      <h3>"Confirm the name first booked"</h3>
+      <h3>
+        if @is_alone {
+          "Confirm the name first booked"
+        } else {
+          "Confirm the party as first booked"
+        }
+      </h3>
       <p>
-        "This is what the traveler told us. Look up {booking.reference} in the reservation system, check that it belongs to their email address, and put right anything that differs. All edits will be counted from this name."
+        "This is what the traveler told us. Look up {booking.reference} in the reservation system, check that it belongs to their email address, and put right anything that differs. Each passenger's edits will be counted from the name that you confirm."
       </p>
     </hgroup>
-    <NameFields which="Booked" name={edit @draft.party[0].name}/>
+    for place, passenger in booking.party {
+      <ListedFields
+        passenger={passenger}
+        whose={if @is_alone { none } else { passengers.title_at(place) }}
+        wanted={name_for(asked, passenger.id)}
+        found={edit @draft.listed[place]}
+      />
+    }
+    for i, added in @draft.added {
+      whose = passengers.title_at(booking.party.size + i)
+      <div class="row whose">
+        <h3>{whose}</h3>
+        <button
+          type="button"
+          class="ghost small end"
+          aria-label="Remove {whose}"
+          on.click={_ = @draft.added.remove(i)}
+        >
+          "Remove"
+        </button>
+      </div>
+      <NameFields
+        which="Booked"
+        whose={whose}
+        given={edit @draft.added[i].name.given}
+        family={edit @draft.added[i].name.family}
+      />
+    }
+    if @draft.listed.count(it => it.name.is_on()) + @draft.added.size < max_size {
+      <div>
+        <button type="button" on.click={add_row()}>
+          <Icon name={icons.plus}/>"Add a passenger"
+        </button>
+      </div>
+    }
     if @listing is some(listing) {
       <label>
         "Airline on the reservation"
@@ -46,15 +103,42 @@ pub view ConfirmForm(booking: ShownBooking, asked: [Named]) {
         </select>
       </label>
     }
-    <footer><button class="primary">"Confirm this name"</button></footer>
+    <footer>
+      <button class="primary">
+        if @is_alone { "Confirm this name" } else { "Confirm this party" }
+      </button>
+    </footer>
   </form>
+}
+
+view ListedFields(passenger: Passenger, whose: Text?, wanted: Name?, edit found: Draft<Found>) {
+  if whose is some(title) { <h3 class="whose">{title}</h3> }
+
+  // The traveler may put someone in the request after the agent has taken them out.
+  if wanted is none or not @found.name.is_on() {
+    <label>
+      <input type="checkbox" checked={edit @found.name}/>
+      "{passenger.stated.full()} is on the reservation"
+    </label>
+  }
+  if @found.name.is_on() {
+    if wanted is some(name) {
+      <Comparison booked={@found.name.value() else passenger.booked} wanted={name}/>
+    }
+    <NameFields
+      which="Booked"
+      whose={whose}
+      given={edit @found.name.given}
+      family={edit @found.name.family}
+    />
+  }
 }
 
 pub view UndoConfirmation(review: Review) {
   live decision = calls.deciding_on(review.basis)
 
   fn undo() {
-    detail = "Do this if the name or the airline was confirmed by mistake. They'll have to be confirmed again."
+    detail = "Do this if a name or the airline was confirmed by mistake. They'll have to be confirmed again. Anyone who was added or removed stays so."
     if await dialog.confirm("Undo the confirmation?", detail: detail, accept: "Undo it") {
       await Server.desk.undo_confirmation(@decision.seen)
     }

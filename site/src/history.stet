@@ -17,6 +17,10 @@ pub view History(entries: [Entry], party: [Passenger]) {
             <Asked wording={wording} party={party}/>
             <small class="flight">"Flying on {locale.date(wording.departs)}"</small>
           }
+          if entry.action is :confirmed(found) | :confirmed_with_airline(found, _) {
+            for added in found.added { <p class="detail">"Added {added.name.full()}"</p> }
+            for removed in found.removed { <p class="detail">"Removed {removed.name.full()}"</p> }
+          }
           if entry.action is :confirmed_with_airline(_, airlines) {
             <p>"Airline changed from {airlines.from} to {airlines.to}"</p>
           }

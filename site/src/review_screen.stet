@@ -82,7 +82,11 @@ view Findings(review: Review) {
           </p>
         }
       } else {
-        <ConfirmForm booking={booking} asked={request.wording.names}/>
+        <ConfirmForm
+          key={review.basis.party_revision}
+          booking={booking}
+          asked={request.wording.names}
+        />
       }
     </div>
   } else if ticket.last_closing(booking) is some(closing) {

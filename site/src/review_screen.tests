@@ -150,3 +150,31 @@ test "there's no warning if corrections stay within the limit, or if the last is
     expect tab.count(css(".verdict")) == 1 and tab.count(css(".drift")) == 0
   })
 }
+
+test "an agent removes one passenger, puts one right and adds one, and the history says so" {
+  play(() => {
+    cast = Cast()
+    id = cast.ask("Bo/Kim, Jhon/Kim, Eva/Kim", ", John/Kim")
+    tab = cast.al.open_tab("/desk/{id}")
+    expect not tab.is_visible("Jhon Kim is on the reservation")
+    tab.click("Bo Kim is on the reservation")
+    tab.type("Passenger 3: Booked given names", "Ewa")
+    for _ in 0..2 { tab.click("Add a passenger") }
+    tab.type("Passenger 5: Booked given names", "Mia")
+    tab.type("Passenger 5: Booked family name", "Kim")
+    tab.click("Remove Passenger 4")
+    tab.click("Confirm this party")
+    expect tab.texts(css(".passenger dd")) == ["1 KIM/JHON", "2 KIM/EWA", "3 KIM/MIA"]
+    expect tab.texts(css(".findings .whose")) == ["Passenger 1: Jhon Kim to John Kim"]
+    expect tab.has_text(css(".findings"), "Passenger 2 was first entered as Eva Kim")
+    expect tab.texts(css(".happening"))[0]
+      == "Confirmed as first booked: Jhon Kim, Ewa Kim, Mia Kim"
+    expect tab.texts(css(".detail")) == ["Added Mia Kim", "Removed Bo Kim", "Passenger 1: John Kim"]
+
+    cast.undo(id)
+    expect becomes_true(15s, () => tab.is_visible("Confirm this party"))
+    expect tab.value("Passenger 2: Booked given names") == "Eva"
+    tab.click("Confirm this party")
+    expect tab.texts(css(".passenger dd")) == ["1 KIM/JHON", "2 KIM/EVA", "3 KIM/MIA"]
+  })
+}

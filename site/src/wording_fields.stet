@@ -1,25 +1,33 @@
 // The fields that the forms about a name share.
 import editing { Draft }
-import ../../share/names { Name }
+import ../../share/names { Name, NamePart }
 import ../../src/records { Wording }
 import ./comparison { Comparison }
 import ./layout { Field }
 
 // A browser that corrected or filled these would change the very spelling that's in question.
-pub view NameFields(which: Str, edit name: Draft<Name>) {
+// In a party, `whose` tells one passenger's fields from another's.
+pub view NameFields(
+  which: Str,
+  whose: Text? = none,
+  edit given: Draft<NamePart>,
+  edit family: Draft<NamePart>,
+) {
   <div class="columns" spellcheck="false">
     <Field
       label="{which} given names"
+      aria-label={whose.map(it => "{it}: {which} given names")}
       autocomplete="off"
       autocorrect="off"
-      value={edit @name.given}
+      value={edit @given}
       required
     />
     <Field
       label="{which} family name"
+      aria-label={whose.map(it => "{it}: {which} family name")}
       autocomplete="off"
       autocorrect="off"
-      value={edit @name.family}
+      value={edit @family}
       required
     />
   </div>
@@ -30,7 +38,11 @@ pub view WordingFields(booked: Name?, edit wording: Draft<Wording>) {
     <h2>"The correct name"</h2>
     <p>"Write it as your passport does, with any middle name among the given names."</p>
   </hgroup>
-  <NameFields which="Correct" name={edit @wording.names[0].name}/>
+  <NameFields
+    which="Correct"
+    given={edit @wording.names[0].name.given}
+    family={edit @wording.names[0].name.family}
+  />
   if booked is some(from) and @wording.names[0].name.value() is some(wanted) {
     <Comparison booked={from} wanted={wanted}/>
   }
