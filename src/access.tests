@@ -53,7 +53,7 @@ const only_for_admins = """
 const only_for_supervisors = """
   /_calls/airlines/* /_calls/notes/* /_calls/desk/* except /_calls/airlines/list /_calls/notes/list
   /_calls/notes/refer /_calls/desk/review /_calls/desk/traveler_email /_calls/desk/confirm
-  /_calls/desk/approve /_calls/desk/decline
+  /_calls/desk/decide
   """
 
 // This is called for each of two users, on one server. If the test can't make an export work, it
@@ -83,7 +83,7 @@ fn set_up_users(name: Str) -> Customer {
   }
 
   undoing = Server.desk.undo_confirmation(Seen.of(admin.send(Server.desk.review(id)).basis))
-  approving = Server.desk.approve(Seen.of(admin.send(Server.desk.review(other_id)).basis), "")
+  approving = Server.desk.decide(Seen.of(admin.send(Server.desk.review(other_id)).basis), [0], "")
   admin.send(undoing)
   admin.send(approving)
   user.send(Server.bookings.ask_again(other_id, wording("Joan/{name}")))

@@ -139,7 +139,7 @@ export mutation withdraw(user: User, edit db: State, edit tx: Tx, id: Text, revi
 
   booking = access.own_booking(db, user, id)
   revision.check_unchanged(booking.revision)
-  closing.close(edit db, edit tx, id, booking, :withdrawn, "")
+  closing.withdraw(edit db, tx, id, booking)
 }
 
 // The store's rules hold an approval to the saved wording. This ties that to what the traveler

@@ -1,7 +1,7 @@
-// Ends a request, whether it's approved, declined or withdrawn.
+// Ends a request, whether it's decided or withdrawn.
 import calls { Seen }
 import server/backend { Tx }
-import ../share/party { Passenger, name_for }
+import ../share/party { Named, Passenger, name_for }
 import ./basis { Basis }
 import ./decision_mail
 import ./records { Booking, Closing, Message, Outcome, Request }
@@ -12,36 +12,63 @@ pub fn still_open(booking: Booking) -> Request {
   booking.request else fail calls.invalid("This request has already been decided or withdrawn.")
 }
 
-// A decision has to come with what the decider's screen showed.
-pub fn close(
+pub fn withdraw(edit db: State, tx: Tx, id: Str, booking: Booking) {
+  _ = still_open(booking)
+  closing = Closing {
+    outcome: :withdrawn,
+    names: stages.names_of(db, booking),
+    approved: [],
+    reply: "",
+  }
+
+  db.record(tx, id, Booking { ..booking, request: none }, :closed(closing))
+}
+
+// Approves the names that are asked for these passengers, and declines the rest. A decision has to
+// come with what the decider's screen showed.
+pub fn decide(
   edit db: State,
   edit tx: Tx,
   id: Str,
   booking: Booking,
-  outcome: Outcome,
+  approved: [Int],
   reply: Message,
-  seen: Seen<Basis>? = none,
+  seen: Seen<Basis>,
 ) {
-  proved require outcome is :withdrawn or basis.was_seen(db, id, seen)
+  proved require basis.was_seen(db, id, seen)
 
   asked = still_open(booking).wording.names
-  closed = match outcome {
-    :approved => Booking {
-      ..booking,
-      request: none,
-      party: booking.party.map(it => Passenger {
-        ..it,
-        corrected: name_for(asked, it.id) else it.corrected,
-      }),
-      is_referred: false,
-    }
-    :declined | :withdrawn => Booking { ..booking, request: none }
+  outcome = outcome_of(asked, approved)
+  if outcome is not :approved and reply.is_blank() {
+    fail calls.invalid("Tell the traveler why it's declined.", field: "reply")
   }
 
-  approved: List<Int> = if outcome is :approved { asked.map(it => it.passenger) } else { [] }
-  closing = Closing { outcome, names: stages.names_of(db, booking), approved, reply }
-  db.record(tx, id, closed, :closed(closing), seen: seen)
-  if outcome is not :withdrawn {
-    decision_mail.add(edit tx, id, booking, is_approved: outcome is :approved)
+  party = booking.party.map(it => if approved.has(it.id) {
+    Passenger { ..it, corrected: name_for(asked, it.id) }
+  } else {
+    copy it
+  })
+
+  is_referred = booking.is_referred and outcome is not :approved
+  closed = Booking { ..booking, party, request: none, is_referred }
+  closing = Closing {
+    outcome,
+    names: stages.names_of(db, booking),
+    approved: approved.list(),
+    reply,
   }
+
+  db.record(tx, id, closed, :closed(closing), seen: seen)
+  decision_mail.add(edit tx, id, booking, outcome)
+}
+
+fn outcome_of(asked: [Named], approved: [Int]) -> Outcome {
+  if not approved.all(
+    id => name_for(asked, id) is not none and approved.count(it => it == id) == 1
+  ) {
+    fail calls.invalid("Approve only names that are in the request, and each just once.")
+  }
+
+  if approved.is_empty() { return :declined }
+  if asked.all(it => approved.has(it.passenger)) { :approved } else { :partly_approved }
 }

@@ -142,73 +142,68 @@ export mutation undo_confirmation(user: User, edit db: State, edit tx: Tx, seen:
   db.record(tx, seen.value.id, undone, :unconfirmed)
 }
 
-export mutation approve(
+// Closes the request. The passengers whose ids are in `approved` get the names that it asks for,
+// and its other names are declined.
+export mutation decide(
   user: User,
   edit db: State,
   edit tx: Tx,
   seen: Seen<Basis>,
+  approved: List<Int>,
   reply: Message,
 ) {
-  // With the rule that each wording is a new revision, nobody approves one that they haven't seen.
-  claim if succeeds {
-    (old db).bookings.get(seen.value.id)?.revision == seen.value.revision
-  }
+  // With the rules about revisions, nobody decides on a wording or a party that they haven't seen.
+  claim if succeeds { seen.value.is_current(old db) }
 
-  // A server that refused every approval would keep the store's rules too.
-  claim succeeds == is_approvable(old db, user, seen.value)
+  // A server that refused every decision would keep the store's rules too.
+  claim succeeds == is_allowed(old db, user, seen.value, approved, reply)
   claim if succeeds {
-    (old db).bookings.row(seen.value.id)?.request is some(request)
+    (old db).bookings.row(seen.value.id) is some(earlier)
+      and earlier.request is some(request)
       and db.bookings.row(seen.value.id) is some(saved)
-      and (every passenger in saved.party {
-        if name_for(request.wording.names, passenger.id) is some(wanted) {
-          passenger.corrected == wanted
-        }
+      and saved.party.size == earlier.party.size
+      and (every i, passenger in earlier.party {
+        saved.party[i]
+          == (if approved.has(passenger.id) {
+            Passenger { ..passenger, corrected: name_for(request.wording.names, passenger.id) }
+          } else {
+            passenger
+          })
       })
   }
 
-  booking = to_decide(db, user, seen)
-  if not booking.is_confirmed {
-    fail calls.invalid("Confirm the name first booked before you approve.")
-  }
-
-  closing.close(edit db, edit tx, seen.value.id, booking, :approved, reply, seen: seen)
-}
-
-spec fn is_approvable(db: State, user: User, shown_basis: Basis) -> Bool {
-  shown_basis.is_current(db)
-    and db.bookings.row(shown_basis.id) is some(booking)
-    and booking.traveler_id != user.id
-    and booking.is_confirmed
-    and booking.request is some(request)
-    and (user.role >= Role.supervisor.rank()
-      or (user.role >= Role.agent.rank()
-        and not booking.is_referred
-        and not has_larger(requested(booking.party, request.wording.names, shown_basis.limit))))
-}
-
-export mutation decline(
-  user: User,
-  edit db: State,
-  edit tx: Tx,
-  seen: Seen<Basis>,
-  reply: Message,
-) {
-  booking = to_decide(db, user, seen)
-  if reply.is_blank() {
-    fail calls.invalid("Tell the traveler why it's declined.", field: "reply")
-  }
-
-  closing.close(edit db, edit tx, seen.value.id, booking, :declined, reply, seen: seen)
-}
-
-fn to_decide(db: State, user: User, seen: Seen<Basis>) -> Booking {
   booking = as_seen(db, user, seen)
   _ = closing.still_open(booking)
   if not access.may_decide(db, user, booking) {
     fail calls.forbidden("A supervisor has to decide this request.")
   }
 
-  booking
+  if not booking.is_confirmed and not approved.is_empty() {
+    fail calls.invalid("Confirm the name first booked before you approve.")
+  }
+
+  closing.decide(edit db, edit tx, seen.value.id, booking, approved, reply, seen)
+}
+
+spec fn is_allowed(db: State, user: User, shown_basis: Basis, approved: [Int], reply: Str) -> Bool {
+  shown_basis.is_current(db)
+    and db.bookings.row(shown_basis.id) is some(booking)
+    and booking.traveler_id != user.id
+    and booking.request is some(request)
+    and (booking.is_confirmed or approved.is_empty())
+    and is_complete(request.wording.names, approved, reply)
+    and (user.role >= Role.supervisor.rank()
+      or (user.role >= Role.agent.rank()
+        and not booking.is_referred
+        and not (booking.is_confirmed
+          and has_larger(requested(booking.party, request.wording.names, shown_basis.limit)))))
+}
+
+// Only names in the request are approved, each once, and declining any has a reason.
+spec fn is_complete(asked: [Named], approved: [Int], reply: Str) -> Bool {
+  (every id in approved {
+    name_for(asked, id) is not none and approved.count(it => it == id) == 1
+  }) and (not reply.is_blank() or (every name in asked { approved.has(name.passenger) }))
 }
 
 // Returns the booking, unless it has changed since the user's screen showed it.

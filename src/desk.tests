@@ -9,6 +9,7 @@ import ./airlines { Airline }
 import ./helpers { Cast, names_of, reservation, wording }
 import ./main { play }
 import ./bookings
+import ./notes
 
 with scenarios
 
@@ -164,7 +165,7 @@ test "an approval fails after a new wording, one that's changed back, or a new r
   play(() => {
     cast = Cast()
     id = cast.confirmed("Jon/Lee", "John/Lee")
-    approving = Server.desk.approve(cast.seen(id), "")
+    approving = Server.desk.decide(cast.seen(id), [0], "")
     match each("reworded", "changed back", "asked again") {
       "reworded" => cast.reword(id, "Joan/Lee")
       "changed back" => for name in ["Joan/Lee", "John/Lee"] { cast.reword(id, name) }
@@ -190,7 +191,7 @@ test "a lower limit applies to an open request at once" {
       limit: 1,
     })))
 
-    expect cast.sue.send(Server.desk.approve(seen, "")) fails e
+    expect cast.sue.send(Server.desk.decide(seen, [0], "")) fails e
       and e.message.contains("limit has changed")
     expect cast.approve(cast.al, id) fails e and e.kind is :forbidden
   })
@@ -205,8 +206,9 @@ test "a decision fails if the booking has been confirmed again under another air
     cast.sue.send(Server.desk.undo_confirmation(seen))
     cast.al.send(Server.desk.confirm(id, reservation("Jon/Lee", auk)))
 
-    expect cast.al.send(Server.desk.approve(seen, "")) fails e and e.code == "changed_elsewhere"
-    expect cast.al.send(Server.desk.decline(seen, "No.")) fails e and e.code == "changed_elsewhere"
+    expect cast.al.send(Server.desk.decide(seen, [0], "")) fails e and e.code == "changed_elsewhere"
+    expect cast.al.send(Server.desk.decide(seen, [], "No.")) fails e
+      and e.code == "changed_elsewhere"
     expect cast.sue.send(Server.desk.undo_confirmation(seen)) fails e
       and e.code == "changed_elsewhere"
 
@@ -222,8 +224,8 @@ test "of an approval, a refusal and a rewording that race, exactly one is saved"
     (seen, change) = (cast.seen(id), Edit.of(wording("John/Lee"), wording("Joan/Lee")))
     simulate(only: [], () => {
       replies = tasks.map_index(3, i => match i {
-        0 => cast.al.post_call(Server.desk.approve(seen, ""))
-        1 => cast.sue.post_call(Server.desk.decline(seen, "No."))
+        0 => cast.al.post_call(Server.desk.decide(seen, [0], ""))
+        1 => cast.sue.post_call(Server.desk.decide(seen, [], "No."))
         else => cast.ann.post_call(Server.bookings.reword(id, change))
       })
 
@@ -309,7 +311,7 @@ test "an approval is saved once, even if the server crashes or its disk fails" {
     cast = Cast()
     id = cast.confirmed("Jon/Lee", "John/Lee")
     same_call = cast.al.with_header("idempotency-key", "approval")
-    approving = Server.desk.approve(cast.seen(id), "")
+    approving = Server.desk.decide(cast.seen(id), [0], "")
     _ = simulate(() => same_call.post_call(approving))
     same_call.send(approving)
     expect cast.corrected(id) == named("John/Lee") and cast.booking(id).history.size == 3
@@ -392,11 +394,108 @@ test "a decision fails if the party has changed, even if it's been changed back"
     seen = cast.seen(id)
     cast.sue.send(Server.desk.undo_confirmation(seen))
     cast.al.send(Server.desk.confirm(id, reservation("Bo/Kim, Jhon/Kim, Ewa/Kim", cast.tern)))
-    expect cast.sue.send(Server.desk.approve(seen, "")) fails e and e.code == "changed_elsewhere"
+    expect cast.sue.send(Server.desk.decide(seen, [1], "")) fails e
+      and e.code == "changed_elsewhere"
 
     cast.undo(id)
     cast.confirm(id)
     expect cast.party(id) == names_of(kims)
-    expect cast.sue.send(Server.desk.approve(seen, "")) fails e and e.code == "changed_elsewhere"
+    expect cast.sue.send(Server.desk.decide(seen, [1], "")) fails e
+      and e.code == "changed_elsewhere"
+  })
+}
+
+// ## Deciding for a party
+
+test "one larger name makes a request the supervisors', who may approve part of it" {
+  play(() => {
+    cast = Cast()
+    id = cast.confirmed("Luca/Rosi, Anna/Rosi", "Luca/Rossi, Giulia/Bianchi")
+    expect cast.labels(id) == [:spelling, :larger]
+    choices: List<List<Int>> = [[], [0], [1], [0, 1]]
+    for approved in choices {
+      expect cast.decide(cast.al, id, approved, "No.") fails e and e.kind is :forbidden
+    }
+
+    cast.al.send(Server.notes.refer(id, "Who is Giulia?"))
+    expect cast.decide(cast.sue, id, [0], " ") fails e
+      and e.message.contains("Tell the traveler why")
+    cast.decide(cast.sue, id, [0], "Giulia is someone else.")
+    expect cast.party(id) == names_of("Luca/Rossi, Anna/Rosi") and cast.booking(id).request is none
+    expect cast.undo(id) fails e and e.message.contains("is locked")
+
+    cast.ask_again(id, ", Anna/Rossi")
+    expect cast.labels(id) == [:spelling]
+    expect cast.approve(cast.al, id) fails e and e.kind is :forbidden
+    cast.approve(cast.sue, id)
+    cast.ask_again(id, ", Ana/Rossi")
+    expect cast.approve(cast.al, id) succeeds
+  })
+}
+
+test "an agent may approve part of a simple request, but only names that are in it" {
+  play(() => {
+    cast = Cast()
+    id = cast.confirmed("Luca/Rosi, Anna/Rosi, Sofia/Rosi", "Luca/Rossi, Anna/Rossi")
+    choices: List<List<Int>> = [[2], [0, 1, 2], [0, 0], [-1]]
+    for approved in choices {
+      expect cast.decide(cast.al, id, approved, "No.") fails e
+        and e.message.contains("Approve only names")
+    }
+
+    cast.decide(cast.al, id, [1], "Luca's passport has Rosi.")
+    expect cast.party(id) == names_of("Luca/Rosi, Anna/Rossi, Sofia/Rosi")
+  })
+}
+
+test "an agent can't give two passengers one name, at once or in turn" {
+  play(() => {
+    cast = Cast()
+    id = cast.confirmed("Jon/Lee, Jan/Lee", "Joan/Lee, Joan/Lee")
+    expect cast.labels(id) == [:larger, :larger]
+    expect cast.approve(cast.al, id) fails e and e.kind is :forbidden
+    cast.reword(id, "Joan/Lee")
+    cast.approve(cast.al, id)
+    cast.ask_again(id, ", Joan/Lee")
+    expect cast.labels(id) == [:larger]
+    expect cast.approve(cast.al, id) fails e and e.kind is :forbidden
+  })
+}
+
+test "a decision fails if someone was taken out of the request and put back" {
+  play(() => {
+    cast = Cast()
+    id = cast.confirmed("Maria/Larsen, Tom/Larsen", "Maria/Larson")
+    cast.approve(cast.al, id)
+    cast.ask_again(id, "Marco/Carson, Tom/Larson")
+    expect cast.booking(id).request?.names is some(names)
+      and names.map(it => it.measure) == [
+        some(Measure { label: :larger, edits: 4, limit: 3 }),
+        Measure { label: :spelling, edits: 1, limit: 3 },
+      ]
+
+    deciding = Server.desk.decide(cast.seen(id), [1], "Marco is someone else.")
+    cast.reword(id, "Marco/Carson")
+    cast.reword(id, "Marco/Carson, Tom/Larson")
+    expect cast.sue.send(deciding) fails e and e.message.contains("has changed the wording")
+  })
+}
+
+test "of two decisions on different names and a rewording that race, exactly one is saved" {
+  play(() => {
+    (cast, both) = (Cast(), "Luca/Rossi, Anna/Rossi")
+    id = cast.confirmed("Luca/Rosi, Anna/Rosi", both)
+    (seen, change) = (cast.seen(id), Edit.of(wording(both), wording(", Anna/Rossi")))
+    simulate(only: [], () => {
+      replies = tasks.map_index(3, i => match i {
+        0 => cast.al.post_call(Server.desk.decide(seen, [0], "Not Anna."))
+        1 => cast.sue.post_call(Server.desk.decide(seen, [1], "Not Luca."))
+        else => cast.ann.post_call(Server.bookings.reword(id, change))
+      })
+
+      expect replies.count(reply => reply.status() == 200) == 1
+      expect cast.booking(id).party.map(it => it.corrected is not none)
+        == replies[..2].map(reply => reply.status() == 200)
+    })
   })
 }

@@ -2,7 +2,7 @@
 import calls { Edit, Seen }
 import time
 import server/scenarios { TestClient }
-import ../share/changes { Measure }
+import ../share/changes { Label, Measure }
 import ../share/names { Name, named }
 import ../share/party { asked_of }
 import ./account { joined, signed_in }
@@ -53,6 +53,10 @@ pub fn Cast.booking(self, id: Str) -> ShownBooking { @ann.send(Server.bookings.o
 pub fn Cast.corrected(self, id: Str) -> Name? { @booking(id).party[0].corrected }
 pub fn Cast.measure(self, id: Str) -> Measure? { (try @booking(id).request).names[0].measure }
 
+pub fn Cast.labels(self, id: Str) -> List<Label> {
+  (@booking(id).request?.names else []).filter_map(it => it.measure?.label)
+}
+
 // Each passenger's name now.
 pub fn Cast.party(self, id: Str) -> List<Name> { @booking(id).party.map(it => it.current_name()) }
 
@@ -100,11 +104,17 @@ pub fn Cast.seen(self, id: Str) -> Seen<Basis> { Seen.of(@al.send(Server.desk.re
 
 pub fn Cast.undo(self, id: Str) { @sue.send(Server.desk.undo_confirmation(@seen(id))) }
 
-pub fn Cast.approve(self, by: TestClient, id: Str) { by.send(Server.desk.approve(@seen(id), "")) }
-
-pub fn Cast.decline(self, by: TestClient, id: Str, reply: Str) {
-  by.send(Server.desk.decline(@seen(id), reply))
+pub fn Cast.decide(self, by: TestClient, id: Str, approved: List<Int>, reply: Str) {
+  by.send(Server.desk.decide(@seen(id), approved, reply))
 }
+
+// Approves every name.
+pub fn Cast.approve(self, by: TestClient, id: Str) {
+  names = @al.send(Server.desk.review(id)).booking.request?.names else []
+  @decide(by, id, names.map(it => it.passenger), "")
+}
+
+pub fn Cast.decline(self, by: TestClient, id: Str, reply: Str) { @decide(by, id, [], reply) }
 
 // two_worlds can't make up this call's arguments, so a scene has its outsiders send it.
 pub fn try_to_set_limit(outsider: TestClient, airline_id: Str) {

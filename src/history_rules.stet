@@ -2,7 +2,7 @@
 // written apart from the mutations, so that one slip can't change both the record and its check.
 import ../share/party { Named, Passenger, name_for, requested }
 import ./booking_rules { Change }
-import ./records { Action, Booking, Confirmation, Outcome, Request }
+import ./records { Action, Booking, Closing, Confirmation, Request }
 
 // Whether `action` is what happened to the booking, and all that happened.
 pub fn tells_the_change(change: Change, action: Action, now: Moment) -> Bool {
@@ -28,7 +28,7 @@ pub fn tells_the_change(change: Change, action: Action, now: Moment) -> Bool {
         is_confirmed: false,
       }
     :referred => not from.is_referred and to == Booking { ..from, is_referred: true }
-    :closed(closing) => tells_the_outcome(change, closing.outcome)
+    :closed(closing) => tells_the_outcome(change, closing)
   }
 }
 
@@ -54,18 +54,28 @@ fn missing_from(booking: Booking, passengers: [Passenger]) -> List<Named> {
 }
 
 // Only a booking's traveler withdraws a request, and only someone else decides it.
-fn tells_the_outcome(change: Change, outcome: Outcome) -> Bool {
+fn tells_the_outcome(change: Change, closing: Closing) -> Bool {
   Change { from, to, .. } = change
-  request = from.request else return false
+  Closing { outcome, approved, .. } = closing
+  asked = from.request?.wording.names else return false
   if (outcome is :withdrawn) != (change.user_id == from.traveler_id) { return false }
-  if outcome is not :approved { return to == Booking { ..from, request: none } }
-  corrected = from.party.map(it => Passenger {
-    ..it,
-    corrected: name_for(request.wording.names, it.id) else it.corrected,
+  if outcome is :declined | :withdrawn {
+    return approved.is_empty() and to == Booking { ..from, request: none }
+  }
+
+  party = from.party.map(it => if approved.has(it.id) {
+    Passenger { ..it, corrected: name_for(asked, it.id) }
+  } else {
+    copy it
   })
 
+  is_whole = asked.all(it => approved.has(it.passenger))
   from.is_confirmed
-    and to == Booking { ..from, request: none, party: corrected, is_referred: false }
+    and not approved.is_empty()
+    and approved.all(id => name_for(asked, id) is not none)
+    and (outcome is :approved) == is_whole
+    and to
+      == Booking { ..from, party, request: none, is_referred: from.is_referred and not is_whole }
 }
 
 // Whether a closing has the names, the labels, the counts and the limit that the decision rested
@@ -84,5 +94,5 @@ pub fn tells_the_grounds(change: Change, action: Action) -> Bool {
 
 pub fn gives_a_reason(_change: Change, action: Action) -> Bool {
   :closed(closing) = action else return true
-  closing.outcome is not :declined or not closing.reply.is_blank()
+  closing.outcome is :approved | :withdrawn or not closing.reply.is_blank()
 }

@@ -1,7 +1,7 @@
 // These save a change that's allowed, under an event that may be false.
 import ../share/changes { Measure }
 import ../share/names { named }
-import ../share/party { Named, Requested }
+import ../share/party { Named, Requested, party_of }
 import ./records { AirlineChange, Closing }
 import ./roles { Role }
 import ./state {
@@ -142,7 +142,39 @@ test "an unconfirmed booking is closed under the name that was stated, with no m
     == false_grounds
 }
 
-test "a request that's declined has a reason" {
+test "a name that's declined has a reason" {
   silent = Closing { ..closing_of(confirmed(), :declined), reply: each("", " ") }
-  expect declining(confirmed(), silent) == "a request that's declined has a reason"
+  expect declining(confirmed(), silent) == "a name that's declined has a reason"
+}
+
+test "a partial approval says whose names it approved, has a reason and leaves a handover" {
+  from = Booking {
+    ..confirmed(),
+    party: party_of(["Luca/Rosi", "Anna/Rosi", "Sofia/Rosi"]),
+    request: asking_for("Luca/Rossi, Anna/Rossi"),
+    is_referred: true,
+  }
+
+  to = Booking {
+    ..from,
+    party: party_of(["Luca/Rosi>Luca/Rossi", "Anna/Rosi", "Sofia/Rosi"]),
+    request: none,
+  }
+
+  closing = Closing { ..closing_of(from, :partly_approved), approved: [0] }
+  expect by_sue(from, to, :closed(closing)).broken_rule() is none
+  expect by_sue(from, Booking { ..to, is_referred: false }, :closed(closing)).broken_rule()
+    == "only a supervisor's approval of every name ends a referral"
+  expect by_sue(from, to, :closed(Closing { ..closing, reply: "" })).broken_rule()
+    == "a name that's declined has a reason"
+
+  untrue = each(
+    Closing { ..closing, outcome: :approved },
+    Closing { ..closing, outcome: :declined },
+    Closing { ..closing, approved: [1] },
+    Closing { ..closing, approved: [0, 1] },
+    Closing { ..closing, approved: [0, 2] },
+  )
+
+  expect by_sue(from, to, :closed(untrue)).broken_rule() == false_event
 }

@@ -28,8 +28,7 @@ pub type Call =
   | review(id: Text)
   | confirm(id: Text, Reservation)
   | undo_confirmation(Seen<Basis>)
-  | approve(Seen<Basis>, Message)
-  | decline(Seen<Basis>, Message)
+  | decide(Seen<Basis>, List<Int>, Message)
   | list_notes(id: Text)
   | add_note(id: Text, NoteText)
   | refer(id: Text, NoteText)
@@ -58,8 +57,7 @@ fn reply_to(edit db: State, edit tx: Tx, user: User, call: Call) -> Reply {
     :review(id) => return :review(desk.review(user, db, id))
     :confirm(id, found) => desk.confirm(user, edit db, edit tx, id, found)
     :undo_confirmation(seen) => desk.undo_confirmation(user, edit db, edit tx, seen)
-    :approve(seen, reply) => desk.approve(user, edit db, edit tx, seen, reply)
-    :decline(seen, reply) => desk.decline(user, edit db, edit tx, seen, reply)
+    :decide(seen, approved, reply) => desk.decide(user, edit db, edit tx, seen, approved, reply)
     :list_notes(id) => return :notes(notes.list(user, db, id))
     :add_note(id, text) => notes.add(user, edit db, edit tx, id, text)
     :refer(id, text) => notes.refer(user, edit db, edit tx, id, text)
@@ -165,8 +163,7 @@ pub fn a_note_changes_no_reply(
       | :review(_)
       | :confirm(_, _)
       | :undo_confirmation(_)
-      | :approve(_, _)
-      | :decline(_, _)
+      | :decide(_, _, _)
       | :list_notes(_)
       | :add_note(_, _)
       | :refer(_, _) => proof_only(true)
@@ -213,7 +210,7 @@ pub fn a_handover_keeps_its_note(
 fn Call.desk_id(self) -> Text? {
   match self {
     :review(id) | :confirm(id, _) | :list_notes(id) | :add_note(id, _) | :refer(id, _) => id
-    :undo_confirmation(seen) | :approve(seen, _) | :decline(seen, _) => seen.value.id
+    :undo_confirmation(seen) | :decide(seen, _, _) => seen.value.id
     :mine | :one(_) | :add(_) | :ask_again(_, _) | :reword(_, _) | :withdraw(_, _) => none
     :queue | :archive(_) => none
   }

@@ -76,7 +76,7 @@ pub fn Booking.is_locked(self) -> Bool { @party.any(it => it.corrected is not no
 // keep the real traveler out.
 pub fn Booking.holds_reference(self) -> Bool { @is_confirmed or @request is not none }
 
-pub type Outcome = approved | declined | withdrawn
+pub type Outcome = approved | declined | withdrawn | partly_approved
 
 // How a request ended. It has its own copy of what was compared, since a limit can change later.
 pub data Closing {

@@ -250,7 +250,7 @@ pub State is saved_state.Stored {
     proved require kept_request
 
     kept_referral = tx.keeps_rule(
-      "only a supervisor's approval ends a referral",
+      "only a supervisor's approval of every name ends a referral",
       all_bookings(before, after, tx, booking_rules.protects_referral),
     )
     proved require kept_referral
@@ -288,7 +288,7 @@ pub State is saved_state.Stored {
     proved require kept_grounds
 
     kept_reason = tx.keeps_rule(
-      "a request that's declined has a reason",
+      "a name that's declined has a reason",
       all_events(before, after, tx, history_rules.gives_a_reason),
     )
     proved require kept_reason

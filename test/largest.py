@@ -84,7 +84,7 @@ def main():
         assert len(ann.call("bookings/mine")) == 50
 
         sue.call("desk/confirm", id=ids[0], found={"listed": [{"passenger": 0, "name": name("ặ")}], "airline_id": airline})
-        sue.call("desk/approve", seen=sue.call("desk/review", id=ids[0])["basis"], reply="")
+        sue.call("desk/decide", seen=sue.call("desk/review", id=ids[0])["basis"], approved=[0], reply="")
         assert "100" in ann.refusal("bookings/ask_again", id=ids[0], wording=WORDING)
 
 

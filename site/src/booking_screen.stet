@@ -11,7 +11,7 @@ import ./history { History }
 import ./layout { Shell }
 import ./passengers
 import ./requested_name { RequestedName }
-import ./ticket { Ticket }
+import ./ticket { OutcomeStatus, Ticket }
 import ./wording_fields { WordingFields }
 
 view BookingScreen(id: Text) at "/bookings/{id}" in Shell {
@@ -99,13 +99,27 @@ view Answer(booking: ShownBooking) {
     return
   }
   <div class="card stack answer">
-    <h2>
-      match closing.outcome {
-        :approved => "Your name has been corrected to {wanted_text(closing.names)}"
-        :declined => "We couldn't change the name to {wanted_text(closing.names)}"
-        :withdrawn => "You withdrew your request"
-      }
-    </h2>
+    if closing.outcome is :withdrawn {
+      <h2>"You withdrew your request"</h2>
+    } else if booking.party.size == 1 {
+      <h2>
+        if closing.outcome is :approved {
+          "Your name has been corrected to {wanted_text(closing.names)}"
+        } else {
+          "We couldn't change the name to {wanted_text(closing.names)}"
+        }
+      </h2>
+    } else {
+      <h2>"Your request has been {ticket.outcome_title(closing.outcome).lower_ascii()}"</h2>
+      <ul class="list">
+        for name in closing.names {
+          <li>
+            <div>{passengers.change(booking.party, name)}</div>
+            <OutcomeStatus outcome={ticket.outcome_for(closing, name.passenger)}/>
+          </li>
+        }
+      </ul>
+    }
     if not closing.reply.is_blank() { <p class="quoted">{closing.reply}</p> }
     <div class="row">
       <button on.click={@is_asking = true}>"Ask for another correction"</button>

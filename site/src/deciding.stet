@@ -3,10 +3,11 @@ import calls
 import icons { Icon }
 import widgets/dialog
 import widgets/toasts
-import ../../share/party { has_larger, wanted_text }
+import ../../share/party { Requested, has_larger, wanted_text }
 import ../../src/desk { Review }
 import ../../src/shown { OpenRequest }
 import ./notes_card { HandOver }
+import ./passengers
 
 // This stays on the screen between requests, so it also notices one that replaces another.
 pub view Decision(review: Review) {
@@ -14,23 +15,24 @@ pub view Decision(review: Review) {
   var first_revision = review.basis.revision
   var reply = ""
 
-  fn approve(request: OpenRequest) {
-    if has_larger(request.names) and not await confirm_larger(request) { return }
-    await Server.desk.approve(@decision.seen, @reply)
-    finish("Approved {wanted_text(request.names)}.")
-  }
+  var unticked = List<Int>()  // the passengers whose names are to be declined
 
-  fn decline() {
-    await Server.desk.decline(@decision.seen, @reply)
-    finish("The request has been declined.")
-  }
-
-  fn finish(news: Str) {
+  fn decide(request: OpenRequest, approved: [Requested]) {
+    if has_larger(approved) and not await confirm_larger(approved) { return }
+    await Server.desk.decide(@decision.seen, approved.map(it => it.passenger), @reply)
     @reply = ""
-    toasts.show(news, kind: :success)
+    @unticked = []
+    toasts.show(news(approved, request.names.size), kind: :success)
+  }
+
+  fn tick(passenger: Int, is_ticked: Bool) {
+    @unticked.retain(it => it != passenger)
+    if not is_ticked { @unticked.push(passenger) }
   }
 
   request = review.booking.request else return
+  is_single = request.names.size == 1
+  ticked = request.names.filter(it => is_single or not @unticked.has(it.passenger))
 
   <div class="card stack decision">
     <h2>"Decision"</h2>
@@ -40,6 +42,21 @@ pub view Decision(review: Review) {
       </p>
     }
     if review.may_decide {
+      if review.booking.is_confirmed and not is_single {
+        <fieldset>
+          <legend>"Untick any name that you decline"</legend>
+          for name in request.names {
+            <label>
+              <input
+                type="checkbox"
+                checked={not @unticked.has(name.passenger)}
+                on.change={tick(name.passenger, checked)}
+              />
+              "{passengers.title(review.booking.party, name.passenger)}: {name.wanted.full()}"
+            </label>
+          }
+        </fieldset>
+      }
       <label>
         "Message to the traveler"
         <textarea
@@ -50,11 +67,18 @@ pub view Decision(review: Review) {
       </label>
       <div class="row">
         if review.booking.is_confirmed {
-          <button class="primary" on.click={await approve(request)}>
-            <Icon name={icons.check}/>"Approve"
+          <button
+            class="primary"
+            disabled={ticked.is_empty()}
+            on.click={await decide(request, ticked)}
+          >
+            <Icon name={icons.check}/>{approval_label(ticked.size, request.names.size)}
           </button>
         }
-        <button on.click={await decline()}><Icon name={icons.x}/>"Decline"</button>
+        <button on.click={await decide(request, [])}>
+          <Icon name={icons.x}/>
+          if is_single { "Decline" } else { "Decline all" }
+        </button>
         if not review.is_supervisor { <HandOver id={review.booking.id}/> }
       </div>
     } else {
@@ -63,10 +87,23 @@ pub view Decision(review: Review) {
   </div>
 }
 
-fn confirm_larger(request: OpenRequest) -> Bool {
+fn approval_label(approved: Size, asked: Size) -> Text {
+  if asked == 1 { return "Approve" }
+  if approved == asked { "Approve all" } else { "Approve {approved}, decline {asked - approved}" }
+}
+
+fn news(approved: [Requested], asked: Size) -> Text {
+  if approved.is_empty() { return "The request has been declined." }
+  rest = if approved.size < asked { ", and declined the rest" } else { "" }
+  "Approved {wanted_text(approved)}{rest}."
+}
+
+fn confirm_larger(approved: [Requested]) -> Bool {
+  larger = approved.filter(it => it.measure?.label == :larger)
+  who = if larger.size == 1 { wanted_text(larger) } else { "each of {wanted_text(larger)}" }
   await dialog.confirm(
     "Approve a larger change?",
-    detail: "Only do so if you're satisfied that {wanted_text(request.names)} is the person who was first booked.",
+    detail: "Only do so if you're satisfied that {who} is the person who was first booked.",
     accept: "It's the same traveler",
   )
 }

@@ -9,4 +9,5 @@
 .timeline li::before { content: ""; position: absolute; top: .4rem; inset-inline-start: -.3rem; width: .65rem; height: .65rem; border-radius: 50%; background: var(--dot, var(--muted-foreground)) }
 .timeline li:not(:last-child)::after { content: ""; position: absolute; inset-block: 1.3rem -.15rem; inset-inline-start: 0; border-inline-start: 1px solid var(--border) }
 .approved { --dot: var(--success) }
+.partly-approved { --dot: var(--warning) }
 .declined { --dot: var(--destructive) }

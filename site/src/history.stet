@@ -5,6 +5,7 @@ import ../../share/party { Passenger }
 import ../../src/records { Action, Closing, Wording }
 import ../../src/shown { Entry }
 import ./passengers
+import ./ticket
 
 pub view History(entries: [Entry], party: [Passenger]) {
   <div class="card stack">
@@ -43,7 +44,9 @@ view Asked(wording: Wording, party: [Passenger]) {
 view Closed(closing: Closing, party: [Passenger]) {
   for name in closing.names {
     if not passengers.is_alone(party, closing.names.map(it => it.passenger)) {
-      <p class="detail">{passengers.change(party, name)}</p>
+      <p class="detail">
+        "{passengers.change(party, name)}, {ticket.outcome_for(closing, name.passenger).name}"
+      </p>
     }
     if name.measure is some(measure) {
       <small class="measured">
@@ -69,6 +72,7 @@ fn headline(happened: Action) -> Text {
       wanted = passengers.summary(closing.names.map(it => it.wanted))
       match closing.outcome {
         :approved => "Approved {wanted}"
+        :partly_approved => "Partly approved {wanted}"
         :declined => "Declined {wanted}"
         :withdrawn => "Withdrew {wanted}"
       }
@@ -87,6 +91,7 @@ fn remark(happened: Action) -> Text {
 fn tone(happened: Action) -> Literal {
   match happened {
     :closed(closing) if closing.outcome is :approved => "approved"
+    :closed(closing) if closing.outcome is :partly_approved => "partly-approved"
     :closed(closing) if closing.outcome is :declined => "declined"
     else => ""
   }

@@ -1,12 +1,17 @@
 // One of a request's names, with its letters, its label and its count.
 import ../../share/party { Requested }
+import ../../src/records { Outcome }
 import ../../src/shown { ShownBooking }
 import ./comparison { Comparison, Verdict }
 import ./passengers
+import ./ticket { OutcomeStatus }
 
-pub view RequestedName(booking: ShownBooking, name: Requested) {
+pub view RequestedName(booking: ShownBooking, name: Requested, outcome: Outcome? = none) {
   if not passengers.is_alone(booking.party, [name.passenger]) {
-    <h3 class="whose">{passengers.change(booking.party, name)}</h3>
+    <div class="row whose">
+      <h3>{passengers.change(booking.party, name)}</h3>
+      if outcome is some(ended) { <span class="end"><OutcomeStatus outcome={ended}/></span> }
+    </div>
   }
   <Comparison
     booked={name.booked}

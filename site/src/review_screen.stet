@@ -95,7 +95,13 @@ view Findings(review: Review) {
         <h2>"The last request was for {passengers.summary(closing.names.map(it => it.wanted))}"</h2>
         <span class="end"><OutcomeStatus outcome={closing.outcome}/></span>
       </div>
-      for name in closing.names { <RequestedName booking={booking} name={name}/> }
+      for name in closing.names {
+        <RequestedName
+          booking={booking}
+          name={name}
+          outcome={ticket.outcome_for(closing, name.passenger)}
+        />
+      }
     </div>
   }
 }

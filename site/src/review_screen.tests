@@ -178,3 +178,88 @@ test "an agent removes one passenger, puts one right and adds one, and the histo
     expect tab.texts(css(".passenger dd")) == ["1 KIM/JHON", "2 KIM/EVA", "3 KIM/MIA"]
   })
 }
+
+test "a supervisor approves one name and declines another, and everyone sees which" {
+  play(() => {
+    cast = Cast()
+    id = cast.confirmed("Luca/Rosi, Anna/Rosi", "Luca/Rossi, Giulia/Bianchi")
+    expect cast.al.open_tab("/desk/{id}").count(css(".decision button")) == 0
+    tab = cast.sue.open_tab("/desk/{id}")
+    expect tab.texts(css(".verdict .badge")) == ["Small spelling fix", "Larger change"]
+    tab.click("Passenger 2: Giulia Bianchi")
+    tab.click("Approve 1, decline 1")
+    expect tab.has_text(css("body"), "Tell the traveler why it's declined.")
+    tab.type("Message to the traveler", "Giulia is someone else.")
+    tab.click("Approve 1, decline 1")
+    expect tab.texts(css(".findings .status")) == ["Partly approved", "Approved", "Declined"]
+    expect tab.texts(css(".trail strong")) == ["Luca Rosi", "Luca Rossi"]
+    expect not tab.is_visible("Undo confirmation")
+
+    traveler = cast.ann.open_tab("/bookings/{id}")
+    expect traveler.is_visible("Your request has been partly approved")
+    expect traveler.texts(css(".answer .status")) == ["Approved", "Declined"]
+    expect traveler.texts(css(".passenger dd"))
+      == ["1 ROSSI/LUCA First booked as Luca Rosi", "2 ROSI/ANNA"]
+    expect traveler.texts(css(".detail"))[..2] == [
+      "Passenger 1: Luca Rosi to Luca Rossi, approved",
+      "Passenger 2: Anna Rosi to Giulia Bianchi, declined",
+    ]
+    expect traveler.texts(css(".measured")) == [
+      "Small spelling fix, 1 edit from the name first booked",
+      "Larger change, 11 edits from the name first booked",
+    ]
+  })
+}
+
+test "the desk and the traveler are told which passenger a name resembles" {
+  play(() => {
+    (booked, wanted, tally, whom) = each(
+      (
+        "Mario/Rossi, Maria/Rossi",
+        "Maria/Rossi",
+        "1 edit",
+        "2, Maria Rossi, who was first booked with this name",
+      ),
+      (
+        "Mario/Rosi, Maria/Rosi",
+        ", Mario/Rossi",
+        "2 edits",
+        "1, Mario Rosi, whose name first booked is fewer edits away",
+      ),
+      (
+        "Jon/Lee, Jan/Lee",
+        "Joan/Lee, Joan/Lee",
+        "1 edit",
+        "2, Jan Lee, who asks for this name too",
+      ),
+    )
+
+    cast = Cast()
+    id = cast.confirmed(booked, wanted)
+    for tab in [cast.al.open_tab("/desk/{id}"), cast.ann.open_tab("/bookings/{id}")] {
+      expect tab.texts(css(".verdict .badge"))[0] == "Larger change"
+      expect tab.texts(css(".tally"))[0] == "{tally}, limit 3"
+      expect tab.texts(css(".verdict p"))[0] == "This resembles passenger {whom}."
+    }
+  })
+}
+
+test "a swap that gives another passenger's name is lit letter by letter, as it's counted" {
+  play(() => {
+    cast = Cast()
+    tab = cast.al.open_tab("/desk/{cast.confirmed("Li/Lu, Lu/Li", "Lu/Li")}")
+    expect tab.texts(css(".mark-replaced")) == ["I", "U", "U", "I"]
+    expect tab.texts(css(".tally")) == ["2 edits, limit 3"]
+  })
+}
+
+test "a name that resembles another's isn't called corrections adding up" {
+  play(() => {
+    cast = Cast()
+    id = cast.confirmed("Mario/Rossi, Maria/Rossi", "Marie/Rossi")
+    cast.approve(cast.al, id)
+    cast.ask_again(id, "Maria/Rossi")
+    tab = cast.al.open_tab("/desk/{id}")
+    expect tab.is_visible("Larger change") and tab.count(css(".drift")) == 0
+  })
+}

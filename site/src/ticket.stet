@@ -60,10 +60,25 @@ pub view StageStatus(stage: Stage) {
   }
 }
 
+pub table outcome_title(outcome: Outcome) -> Str {
+  :approved        => "Approved"
+  :partly_approved => "Partly approved"
+  :declined        => "Declined"
+  :withdrawn       => "Withdrawn"
+}
+
 pub view OutcomeStatus(outcome: Outcome) {
-  match outcome {
-    :approved => <span class="status success">"Approved"</span>
-    :declined => <span class="status danger">"Declined"</span>
-    :withdrawn => <span class="status">"Withdrawn"</span>
-  }
+  <span
+    class="status"
+    class.success={outcome is :approved}
+    class.warning={outcome is :partly_approved}
+    class.danger={outcome is :declined}
+  >
+    {outcome_title(outcome)}
+  </span>
+}
+
+pub fn outcome_for(closing: Closing, passenger: Int) -> Outcome {
+  if closing.outcome is :withdrawn { return :withdrawn }
+  if closing.approved.has(passenger) { :approved } else { :declined }
 }
