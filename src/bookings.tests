@@ -1,6 +1,7 @@
 import tasks
 import test_tabs
 import server/scenarios { anonymous, kill, start, wait }
+import ../share/names { named }
 import ./account { joined }
 import ./helpers { Cast, wording }
 import ./main { play }
@@ -135,6 +136,73 @@ test "a request is saved once, even if it's sent again after a restart" {
     kill()
     start([])
     expect same_call.send(adding) == id and cast.booking(id).history.size == 1
+  })
+}
+
+// ## Parties
+
+fn times(name: Str, count: Size) -> Text { List.filled(count, Text(name)).join(", ") }
+
+test "a party has 1 to 9, who may share a name, and each name gets the usual checks" {
+  play(() => {
+    cast = Cast()
+    nobody = NewBooking { ..cast.new_booking("Jon/Lee", "John/Lee"), booked: [] }
+    size = "A booking has 1 to 9 passengers."
+    expect cast.ann.send(Server.bookings.add(nobody)) fails e and e.message == size
+    expect cast.ask(times("Jon/Lee", 10), "John/Lee") fails e and e.message == size
+    expect cast.ask("Jon/Lee, Eva/Lee, Mr Tom/Lee", "John/Lee") fails e
+      and e.message.contains("Leave the title out of Mr Tom Lee")
+    expect cast.ask("Jon/Lee, E\u{ad}va/Lee", "John/Lee") fails e
+      and e.message.contains("hidden character")
+    expect cast.party(cast.ask(times("Jon/Lee", 9), times("John/Lee", 9))).size == 9
+  })
+}
+
+test "a request names someone, names nobody twice, and has a new name for each" {
+  play(() => {
+    john = Named { passenger: 0, name: named("John/Lee") }
+    (names, refusal) = each(
+      (List<Named>(), "Choose at least one name"),
+      ([john, Named { ..john, name: named("Joan/Lee") }].list(), "just one name for passenger 1"),
+      (List.filled(2, john), "just one name for passenger 1"),
+      (wording("John/Lee, Eva/Lee").names, "Passenger 2 already has that name."),
+      (wording("John/Lee, Ms Eva/Lee").names, "Leave the title out"),
+      (wording("John/Lee, , Tom/Lee").names, "isn't on this booking"),
+    )
+
+    (cast, bad) = (Cast(), Wording { ..wording("John/Lee"), names })
+    adding = NewBooking { ..cast.new_booking("Jon/Lee, Eva/Lee", "John/Lee"), wording: bad }
+    expect cast.ann.send(Server.bookings.add(adding)) fails e and e.message.contains(refusal)
+
+    id = cast.ask("Jon/Lee, Eva/Lee", "John/Lee")
+    rewording = Server.bookings.reword(id, Edit.of(wording("John/Lee"), bad))
+    expect cast.ann.send(rewording) fails e and e.message.contains(refusal)
+    cast.withdraw(id)
+    expect cast.ann.send(Server.bookings.ask_again(id, bad)) fails e and e.message.contains(refusal)
+  })
+}
+
+test "a change to several names is one wording, and a change to their order is none" {
+  play(() => {
+    cast = Cast()
+    id = cast.ask("Luca/Rosi, Anna/Rosi, Sofia/Rosi", "Luca/Rossi, Anna/Rossi")
+    saved = wording("Luca/Rossi, Anna/Rossi")
+    reordered = Wording { ..saved, names: saved.names.reversed() }
+    expect cast.ann.send(Server.bookings.reword(id, Edit.of(saved, reordered))) == saved
+    expect cast.booking(id).revision == 1
+    cast.reword(id, ", Ana/Rossi, Sofia/Rossi")
+    expect cast.booking(id).revision == 2 and cast.booking(id).history.size == 2
+  })
+}
+
+test "another account that enters a held reference learns nothing of its party" {
+  play(() => {
+    cast = Cast()
+    _ = cast.confirmed("Luca/Rosi, Anna/Rosi", "Luca/Rossi")
+    guess = cast.new_booking(each("Luca/Rosi, Anna/Rosi", "Anna/Rosi", "Bo/Ek"), "Bob/Ek")
+    expect joined("bo").send(Server.bookings.add(guess)) fails e
+      and e.message
+        == "Another account has brought us this booking. If it's yours, please contact support."
   })
 }
 

@@ -93,6 +93,10 @@ pub fn Cast.confirm(self, id: Str) {
   }))
 }
 
+pub fn Cast.confirm_as(self, id: Str, names: Str, added: Str? = none) {
+  @al.send(Server.desk.confirm(id, reservation(names, @tern, added: added.map(names_of) else [])))
+}
+
 pub fn Cast.confirmed(self, booked: Str, wanted: Str, reference: Str = "ABC123") -> Text {
   id = @ask(booked, wanted, reference)
   @confirm(id)

@@ -12,7 +12,7 @@ import ./layout { Shell }
 import ./passengers
 import ./requested_name { RequestedName }
 import ./ticket { OutcomeStatus, Ticket }
-import ./wording_fields { WordingFields }
+import ./wording_fields { WordingFields, candidates }
 
 view BookingScreen(id: Text) at "/bookings/{id}" in Shell {
   live booking = await Server.bookings.one(id)
@@ -80,7 +80,7 @@ view RewordForm(booking: ShownBooking, wording: Wording, on.close) {
       on.close()
     }
   >
-    <WordingFields booked={booking.party[0].booked} wording={edit @draft}/>
+    <WordingFields party={candidates(booking.party)} wording={edit @draft}/>
     <footer>
       <button class="primary">"Save changes"</button>
       <button type="button" on.click={on.close()}>"Cancel"</button>
@@ -128,8 +128,9 @@ view Answer(booking: ShownBooking) {
 }
 
 view AskAgainForm(booking: ShownBooking, on.close) {
-  var draft = Draft<Wording>.blank().preset((edit new) => new.names.add()
-    .set(Named { passenger: booking.party[0].id, name: booking.party[0].current_name() }))
+  var draft = Draft<Wording>.blank().preset((edit new) => if booking.party is [only] {
+    new.names.add().set(Named { passenger: only.id, name: only.current_name() })
+  })
 
   <form
     class="card"
@@ -137,7 +138,7 @@ view AskAgainForm(booking: ShownBooking, on.close) {
     key={booking.id}
     on.submit={await Server.bookings.ask_again(booking.id, form)}
   >
-    <WordingFields booked={booking.party[0].booked} wording={edit @draft}/>
+    <WordingFields party={candidates(booking.party)} wording={edit @draft}/>
     <footer>
       <button class="primary">"Send request"</button>
       <button type="button" on.click={on.close()}>"Cancel"</button>

@@ -1,5 +1,5 @@
 import test_tabs { css }
-import server/scenarios
+import server/scenarios { becomes_true }
 import ../../src/account { joined }
 import ../../src/helpers { Cast }
 import ../../src/main { play }
@@ -78,5 +78,56 @@ test "a second request is shown against the name first booked, as it's typed and
     tab.click("Send request")
     expect tab.texts(css(".mark-added")) == ["H", "S"]
     expect tab.texts(css(".tally")) == ["2 edits, limit 3"]
+  })
+}
+
+test "a traveler changes who is in a request, and asks again for another passenger" {
+  play(() => {
+    cast = Cast()
+    id = cast.confirmed("Luca/Rosi, Anna/Rosi, Sofia/Rosi", "Luca/Rossi, Anna/Rossi")
+    tab = cast.ann.open_tab("/bookings/{id}")
+    tab.click("Change my request")
+    tab.click("Passenger 1: Luca Rosi")
+    tab.click("Passenger 3: Sofia Rosi")
+    tab.type("Passenger 3: Correct given names", "Sophia")
+    tab.click("Save changes")
+    expect tab.texts(css(".whose"))
+      == ["Passenger 2: Anna Rosi to Anna Rossi", "Passenger 3: Sofia Rosi to Sophia Rosi"]
+    expect tab.texts(css(".tally")) == ["1 edit, limit 3", "2 edits, limit 3"]
+    expect cast.booking(id).revision == 2
+
+    cast.approve(cast.al, id)
+    tab.reload()
+    tab.click("Ask for another correction")
+    tab.type("Date of your next flight", "2027-03-09")
+    tab.click("Send request")
+    expect tab.is_visible("Choose at least one name to correct.")
+    tab.click("Passenger 1: Luca Rosi")
+    tab.click("Send request")
+    expect tab.is_visible("Passenger 1 already has that name.")
+    tab.type("Passenger 1: Correct family name", "Rossi")
+    tab.click("Send request")
+    expect tab.texts(css(".whose")) == ["Passenger 1: Luca Rosi to Luca Rossi"]
+  })
+}
+
+test "a form that was opened before the party changed keeps each name with its passenger" {
+  play(() => {
+    cast = Cast()
+    id = cast.ask("Bo/Kim, Jhon/Kim, Eva/Kim", ", John/Kim")
+    tab = cast.ann.open_tab("/bookings/{id}")
+    tab.click("Change my request")
+    tab.click("Passenger 1: Bo Kim")
+    tab.type("Passenger 1: Correct given names", "Bob")
+    tab.type("Passenger 2: Correct given names", "Jon")
+
+    cast.confirm_as(id, ", Jhon/Kim, Ewa/Kim", added: "Mia/Kim")
+    expect becomes_true(15s, () => tab.is_visible("Passenger 2: Ewa Kim"))
+    expect tab.value("Passenger 1: Correct given names") == "Jon"
+    tab.click("Save changes")
+    expect tab.has_text(css(".form-error"), "call Bob Kim isn't on this booking")
+    tab.click("Leave that name out")
+    tab.click("Save changes")
+    expect tab.texts(css(".whose")) == ["Passenger 1: Jhon Kim to Jon Kim"]
   })
 }

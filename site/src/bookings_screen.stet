@@ -2,11 +2,14 @@
 import editing { Draft }
 import icons { Icon }
 import router
+import ../../share/party { Named }
 import ../../src/airlines
 import ../../src/bookings { NewBooking }
+import ../../src/records { Wording }
 import ./layout { Field, Shell }
+import ./passengers
 import ./ticket { Ticket }
-import ./wording_fields { NameFields, WordingFields }
+import ./wording_fields { AddedHeading, AddPassenger, Candidate, Row, RowFields, WordingFields }
 
 view BookingsScreen() at "/bookings" in Shell {
   live mine = await Server.bookings.mine()
@@ -31,12 +34,49 @@ view BookingsScreen() at "/bookings" in Shell {
   </div>
 }
 
+// The form's requested names go by their rows' keys, which don't move when a row is removed.
+data Typed { reference: Text, airline_id: Text, party: List<Row>, wording: Wording }
+
+fn Typed.booking(self) -> NewBooking {
+  names = @wording.names.map(asked => Named {
+    passenger: @party.find_where(row => row.id == asked.passenger)
+      else panic("a row's requested name is removed with it"),
+    name: asked.name,
+  })
+
+  NewBooking {
+    reference: @reference,
+    airline_id: @airline_id,
+    booked: @party.map(row => row.name),
+    wording: Wording { ..@wording, names },
+  }
+}
+
 view NewBookingScreen() at "/bookings/new" in Shell {
   live listing = await Server.airlines.list()
-  var draft = Draft<NewBooking>.blank().preset((edit new) => {
-    _ = new.booked.add()
+  var draft = Draft<Typed>.blank().preset((edit new) => {
+    new.party.add().id.set(0)
     new.wording.names.add().passenger.set(0)
   })
+
+  var rows_made = 1
+  live party = @draft.party.map(row => Candidate {
+    id: row.id.value() else panic("a row is made with its key"),
+    booked: row.name.value(),
+    current: row.name.value(),
+  })
+
+  fn add_row() {
+    @draft.party.add().id.set(@rows_made)
+    @rows_made += 1
+  }
+
+  fn remove_row(id: Int?) {
+    @draft.party.retain(row => row.id.value() != id)
+    @draft.wording.names.retain(asked => asked.passenger.value() != id)
+  }
+
+  fn send(typed: Typed) -> Text { await Server.bookings.add(typed.booking()) }
 
   <title>"Correct a name"</title>
   <h1 class="reading">"Correct a name"</h1>
@@ -51,7 +91,8 @@ view NewBookingScreen() at "/bookings/new" in Shell {
     edits={edit @draft}
     key={1}
     on.submit={
-      id = await Server.bookings.add(form)
+      id = await send(form)
+      form.reset()
       router.push("/bookings/{id}")
     }
   >
@@ -77,15 +118,22 @@ view NewBookingScreen() at "/bookings/new" in Shell {
       </div>
     </div>
     <hgroup>
-      <h2>"The name first booked"</h2>
-      <p>"Copy it from your first confirmation, mistakes and all. An agent will check it."</p>
+      <h2>
+        if @party.size == 1 { "The name first booked" } else { "The names first booked" }
+      </h2>
+      <p>
+        "Copy everyone on the booking from your first confirmation, mistakes and all. An agent will check it."
+      </p>
     </hgroup>
-    <NameFields
-      which="Booked"
-      given={edit @draft.booked[0].given}
-      family={edit @draft.booked[0].family}
-    />
-    <WordingFields booked={@draft.booked[0].value()} wording={edit @draft.wording}/>
+    for place, row in @draft.party {
+      whose = if @party.size > 1 { some(passengers.title_at(place)) } else { none }
+      if whose is some(title) {
+        <AddedHeading whose={title} on.remove={remove_row(row.id.value())}/>
+      }
+      <RowFields whose={whose} row={edit @draft.party[place]}/>
+    }
+    <AddPassenger party_size={@party.size} on.add={add_row()}/>
+    <WordingFields party={@party} wording={edit @draft.wording}/>
     <footer><button class="primary">"Send request"</button></footer>
   </form>
 }

@@ -55,6 +55,44 @@ test "each mistake in the form is explained, and what was typed stays" {
   })
 }
 
+test "a party of one has nothing to tick" {
+  play(() => {
+    expect filled_form(Cast()).count(css("input[type=checkbox]")) == 0
+  })
+}
+
+test "a traveler lists a party, and each new name stays with its passenger when a row is removed" {
+  play(() => {
+    tab = filled_form(Cast())
+    for number, given in ["Luca", "Anna", "Sofia"] {
+      tab.click("Add a passenger")
+      tab.type("Passenger {number + 2}: Booked given names", given)
+      tab.type("Passenger {number + 2}: Booked family name", "Rosi")
+    }
+
+    tab.click("Passenger 4: Sofia Rosi")
+    tab.type("Passenger 4: Correct family name", "Rossi")
+    tab.click("Passenger 2: Luca Rosi")
+    tab.type("Passenger 2: Correct given names", "Lucas")
+    tab.click("Remove Passenger 1")
+    expect tab.texts(css(".mark-added")) == ["S", "S"]
+    tab.click("Send request")
+    expect tab.texts(css(".passenger dd")) == ["1 ROSI/LUCA", "2 ROSI/ANNA", "3 ROSI/SOFIA"]
+    expect tab.is_visible("You asked for 2 new names")
+    expect tab.texts(css(".whose"))
+      == ["Passenger 1: Luca Rosi to Lucas Rosi", "Passenger 3: Sofia Rosi to Sofia Rossi"]
+  })
+}
+
+test "the form stops offering rows at nine" {
+  play(() => {
+    tab = filled_form(Cast())
+    for _ in 1..9 { tab.click("Add a passenger") }
+    expect tab.is_visible("Passenger 9: Booked given names")
+      and not tab.is_visible("Add a passenger")
+  })
+}
+
 test "a new desk tells a traveler that it has no airlines" {
   play(() => {
     tab = joined("ann").open_tab("/")

@@ -1,20 +1,18 @@
 // Confirming the party as first booked, which every count on the booking then starts from.
 import calls
 import editing { Draft }
-import icons { Icon }
 import widgets/dialog
 import ../../share/names { Name }
-import ../../share/party { Named, Passenger, max_size, name_for }
+import ../../share/party { Named, Passenger, name_for }
 import ../../src/airlines
 import ../../src/desk { Found, Reservation, Review }
 import ../../src/shown { ShownBooking }
 import ./comparison { Comparison }
 import ./passengers
-import ./wording_fields { NameFields }
+import ./wording_fields { AddedHeading, AddPassenger, NameFields, Row, RowFields }
 
 // A Reservation, with a key for each added row, since those can be removed again.
-data Findings { listed: List<Found>, added: List<Added>, airline_id: Text }
-data Added { key row: Int, name: Name }
+data Findings { listed: List<Found>, added: List<Row>, airline_id: Text }
 
 // Draw this with a key that changes when someone joins or leaves, so that it starts afresh.
 pub view ConfirmForm(booking: ShownBooking, asked: [Named]) {
@@ -34,7 +32,7 @@ pub view ConfirmForm(booking: ShownBooking, asked: [Named]) {
   }
 
   fn add_row() {
-    @draft.added.add().row.set(@rows_made)
+    @draft.added.add().id.set(@rows_made)
     @rows_made += 1
   }
 
@@ -68,31 +66,13 @@ pub view ConfirmForm(booking: ShownBooking, asked: [Named]) {
     }
     for i, added in @draft.added {
       whose = passengers.title_at(booking.party.size + i)
-      <div class="row whose">
-        <h3>{whose}</h3>
-        <button
-          type="button"
-          class="ghost small end"
-          aria-label="Remove {whose}"
-          on.click={_ = @draft.added.remove(i)}
-        >
-          "Remove"
-        </button>
-      </div>
-      <NameFields
-        which="Booked"
-        whose={whose}
-        given={edit @draft.added[i].name.given}
-        family={edit @draft.added[i].name.family}
-      />
+      <AddedHeading whose={whose} on.remove={_ = @draft.added.remove(i)}/>
+      <RowFields whose={whose} row={edit @draft.added[i]}/>
     }
-    if @draft.listed.count(it => it.name.is_on()) + @draft.added.size < max_size {
-      <div>
-        <button type="button" on.click={add_row()}>
-          <Icon name={icons.plus}/>"Add a passenger"
-        </button>
-      </div>
-    }
+    <AddPassenger
+      party_size={@draft.listed.count(it => it.name.is_on()) + @draft.added.size}
+      on.add={add_row()}
+    />
     if @listing is some(listing) {
       <label>
         "Airline on the reservation"
