@@ -1,6 +1,6 @@
 import calls { Edit }
 import test_tabs { css }
-import server/scenarios
+import server/scenarios { becomes_true }
 import ./airlines { Airline }
 import ./bookings
 import ./helpers { Cast }
@@ -48,5 +48,25 @@ test "they can be searched, filtered and paged, and leave out the reader's own" 
     expect references(cast, Query { search: "MULLER tern" }) == ["FIRST"]
     expect references(cast, Query { filter: "outcome:declined" }) == ["SECOND"]
     expect references(cast, Query { page: 2, page_size: 2 }) == ["FIRST"]
+  })
+}
+
+test "a party's request is one row, found by any of its names or as partly approved"
+    with test_tabs {
+  play(() => {
+    cast = Cast()
+    close_three(cast)
+    id = cast.confirmed("Luca/Rosi, Anna/Rosi, Sofia/Rosi", "Luca/Rossi, Giulia/Bianchi", "PARTY")
+    cast.decide(cast.sue, id, [0], "Giulia is someone else.")
+    expect references(cast, Query { search: each("Luca", "Anna", "Giulia") }) == ["PARTY"]
+    expect references(cast, Query { filter: "outcome:approved" }) == ["FIRST"]
+
+    tab = cast.al.open_tab("/closed")
+    tab.click(css("button", text: "Outcome"))
+    tab.click(css("label", text: "Partly approved"))
+    expect becomes_true(5s, () => tab.texts(css(".row-link")) == ["Luca Rossi, Giulia Bianchi"])
+    expect tab.texts(css(".row-link + small")) == ["2 names · First booked as Luca Rosi, Anna Rosi"]
+    expect tab.texts(css("td .status")) == ["Partly approved"]
+    expect tab.texts(css("td .badge")) == ["Larger change"]
   })
 }

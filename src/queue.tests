@@ -1,5 +1,5 @@
 import test_tabs { css }
-import server/scenarios { wait }
+import server/scenarios { becomes_true, wait }
 import ./account { signed_in }
 import ./bookings { NewBooking }
 import ./helpers { Cast, wording }
@@ -64,5 +64,33 @@ test "a second request is listed beside the name first booked, and flagged" {
     cast.ask_again(id, "John/Lea")
     tab = cast.al.open_tab("/desk")
     expect tab.texts(css(".row-link + small")) == ["First booked as Jon Lee · corrected before"]
+  })
+}
+
+test "a family's request is one row, which any of its names finds, and an agent approves it all" {
+  play(() => {
+    cast = Cast()
+    id = cast.confirmed(
+      "Luca/Rosi, Anna/Rosi, Pietro/Rosi, Sofia/Rosi",
+      "Luca/Rossi, Anna/Rossi, Pietro/Rossi, Sofia/Rossi",
+    )
+    _ = cast.confirmed("Jon/Lee, Eva/Lee, Li/Lee", "John/Lee, Eve/Lee, Bo/Lee", "OTHER1")
+    expect cast.booking(id).revision == 1
+
+    tab = cast.al.open_tab("/desk")
+    expect tab.texts(css(".row-link + small strong")) == ["4 names", "3 names"]
+    expect tab.texts(css(".two-lines .badge")) == ["Small spelling fix", "Larger change"]
+    expect tab.is_visible("1 of 3 names")
+    expect tab.texts(css("[role=tab] .badge")) == ["2", "0", "1", "1"]
+    tab.type(css("input[type=search]"), "Eva")
+    expect becomes_true(5s, () => tab.texts(css(".row-link")) == ["John Lee, Eve Lee, Bo Lee"])
+    tab.type(css("input[type=search]"), "Sofia")
+    wanted = "Luca Rossi, Anna Rossi, Pietro Rossi, Sofia Rossi"
+    expect becomes_true(5s, () => tab.texts(css(".row-link")) == [wanted])
+
+    tab.click(wanted)
+    expect tab.texts(css(".tally")) == List.filled(4, "1 edit, limit 3")
+    tab.click("Approve all")
+    expect cast.party(id).map(it => it.full()).join(", ") == wanted
   })
 }

@@ -1,10 +1,11 @@
 // The requests that have been decided or withdrawn, to search through.
 import locale
-import extra/data_table { DataTable, Query }
+import extra/data_table { DataTable, FilterOption, Query }
 import ../../src/archive
+import ../../src/records { Outcome }
 import ./layout { Shell }
 import ./request_cells { BookingCell, ChangeCell, NamesCell }
-import ./ticket { OutcomeStatus }
+import ./ticket { OutcomeStatus, outcome_title }
 
 view ArchiveScreen(
   edit search: Text = "",
@@ -29,11 +30,12 @@ view ArchiveScreen(
     page_size: @page_size,
   })
 
+  live outcomes = Outcome.all.map(it => FilterOption { value: it.name, label: outcome_title(it) })
   live columns = [
     data_table.column("wanted", "Requested name", sortable: false, cell_class: "wrap"),
     data_table.column("reference", "Booking", sortable: false),
     data_table.column("change", "Change", has_data: false),
-    data_table.column("outcome", "Outcome", sortable: false, filter: true),
+    data_table.column("outcome", "Outcome", sortable: false, filter: true, options: @outcomes),
     data_table.column("at", "Closed"),
   ]
   live table = data_table.table(
@@ -55,7 +57,7 @@ view ArchiveScreen(
   <DataTable table={@table} label="Requests" empty="No request has been closed yet.">
     view cell(row, field) {
       match field {
-        "wanted" => <NamesCell id={row.booking_id} booked={row.booked} wanted={row.wanted}/>
+        "wanted" => <NamesCell id={row.booking_id} booked={row.booked} wanted={row.wanted} count={row.measures.size}/>
         "reference" => <BookingCell reference={row.reference} airline={row.airline}/>
         "change" => <ChangeCell measures={row.measures}/>
         "outcome" => <OutcomeStatus outcome={row.outcome}/>

@@ -78,6 +78,7 @@ view QueueScreen(edit pile: Pile = :everything) at "/desk" in Shell {
             id={request.id}
             booked={request.booked}
             wanted={request.wanted}
+            count={request.measures.size}
             was_corrected={request.was_corrected}
           />
           "reference" => <BookingCell reference={request.reference} airline={request.airline}/>
