@@ -7,7 +7,7 @@ import ../share/changes { Measure }
 import ../share/party { booked_text, wanted_text }
 import ./access
 import ./account
-import ./records { Outcome }
+import ./records { Booking, Closing, Event, Outcome }
 import ./state { State }
 
 pub data ClosedRequest {
@@ -28,25 +28,42 @@ pub ClosedRequest is fields.Fields
 export query list(user: User, db: State, query: Query) -> ServerPage<ClosedRequest> {
   (words, outcomes) = (query.search_words(), query.filter_values("outcome"))
   var keys = access.closing_keys(db, user)
-  if query.is_filtered() {
-    keys.retain(key => describe(db, key).matches(words, outcomes))
-  }
+  if query.is_filtered() { keys.retain(key => matches(db, key, words, outcomes)) }
 
   if query.order("-at").is_descending { keys.reverse() }
   page = query.page_of(keys)
   ServerPage { rows: page.rows.map(key => describe(db, key)), total: page.total, query: page.query }
 }
 
-fn ClosedRequest.matches(self, words: [Text], outcomes: [Text]) -> Bool {
-  if not outcomes.is_empty() and not outcomes.has(@outcome.name) { return false }
-  text = text_search.fold("{@reference} {@airline} {@booked} {@wanted} {@by}")
-  words.all(word => text.contains(word))
+// This runs for every closing, so it leaves the names untidied. Folding drops what's hidden in
+// them.
+fn matches(db: State, key: (Text, Int), words: [Text], outcomes: [Text]) -> Bool {
+  (event, closing) = closing_at(db, key)
+  if not outcomes.is_empty() and not outcomes.has(closing.outcome.name) { return false }
+  if words.is_empty() { return true }
+  booking = booking_at(db, key)
+  var text = "{booking.reference} {db.airline_of(booking).name} {account.name_of(db, event.by_id)}"
+  for name in closing.names {
+    text.add(" {name.booked.given} {name.booked.family} {name.wanted.given} {name.wanted.family}")
+  }
+
+  folded = text_search.fold(text)
+  words.all(word => folded.contains(word))
+}
+
+fn booking_at(db: State, key: (Text, Int)) -> Booking {
+  db.bookings.get(key.0) else panic("a booking is never removed")
+}
+
+fn closing_at(db: State, key: (Text, Int)) -> (Event, Closing) {
+  event = db.events.get(key) else panic("an event is never removed")
+  :closed(closing) = event.action else panic("only closings are indexed")
+  (event, closing)
 }
 
 fn describe(db: State, key: (Text, Int)) -> ClosedRequest {
-  booking = db.bookings.get(key.0) else panic("a booking is never removed")
-  event = db.events.get(key) else panic("an event is never removed")
-  :closed(closing) = event.action else panic("only closings are indexed")
+  booking = booking_at(db, key)
+  (event, closing) = closing_at(db, key)
   ClosedRequest {
     booking_id: key.0,
     number: key.1,

@@ -34,7 +34,7 @@ export query mine(user: User, db: State) -> List<ShownBooking> {
   }
 
   ids = db.bookings.all_with_key(it => it.traveler, user.id).reversed().keys()
-  ids.map(id => show(db, id, access.own_booking(db, user, id)))
+  ids.map(id => show(db, id, access.own_booking(db, user, id), is_brief: true))
 }
 
 export query one(user: User, db: State, id: Text) -> ShownBooking {

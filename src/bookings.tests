@@ -228,10 +228,10 @@ test "an account with 50 open requests can reword them, but can't open another" 
     withdrawn = cast.ask("Jon/Lee", "John/Lee")
     cast.withdraw(withdrawn)
     ids = open_requests(cast, 50)
-    saved = cast.ann.send(Server.bookings.mine())
+    saved = cast.ann.send(Server.bookings.mine()).map(it => cast.booking(it.id))
     expect cast.ask("Jon/Lee", "John/Lee", "EXTRA") fails e and e.message == too_many_requests
     expect cast.ask_again(withdrawn, "John/Lee") fails e and e.message == too_many_requests
-    expect cast.ann.send(Server.bookings.mine()) == saved
+    expect cast.ann.send(Server.bookings.mine()).map(it => cast.booking(it.id)) == saved
 
     for id in ids { cast.reword(id, "Joan/Lee") }
     _ = bo.send(Server.bookings.add(adding(cast, "EXTRA")))

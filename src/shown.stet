@@ -2,7 +2,7 @@
 // only for staff belongs here.
 import ../share/party { Passenger, Requested, has_larger, requested }
 import ./account
-import ./records { Action, Booking, Wording }
+import ./records { Action, Booking, Event, Wording }
 import ./stages { Stage }
 import ./state { State }
 
@@ -22,7 +22,9 @@ pub data ShownBooking {
   history: List<Entry>,  // oldest first
 }
 
-pub fn show(db: State, id: Str, booking: Booking) -> ShownBooking {
+// A list of bookings asks for each in brief, with only the last closing from its history. Whole
+// histories could come to hundreds of megabytes.
+pub fn show(db: State, id: Str, booking: Booking, is_brief: Bool = false) -> ShownBooking {
   claim result.id == id and result.is_about(db, booking)
 
   airline = db.airline_of(booking)
@@ -36,7 +38,7 @@ pub fn show(db: State, id: Str, booking: Booking) -> ShownBooking {
     is_confirmed: booking.is_confirmed,
     request: open_request(db, booking),
     revision: booking.revision,
-    history: history(db, id),
+    history: if is_brief { last_closing(db, id) } else { history(db, id) },
   }
 }
 
@@ -109,13 +111,20 @@ pub fn open_request(db: State, booking: Booking) -> OpenRequest? {
 fn history(db: State, id: Str) -> List<Entry> {
   claim every entry in result { entry.is_about(db, id) }
 
-  db.events.all().under(id).map(row => {
+  db.events.all().under(id).map(row => entry_for(db, row.key().1, row.value()))
+}
+
+fn last_closing(db: State, id: Str) -> List<Entry> {
+  claim every entry in result { entry.is_about(db, id) }
+
+  for row in db.events.all().under(id).reversed() {
     event = row.value()
-    Entry {
-      number: row.key().1,
-      at: event.at,
-      by: account.name_of(db, event.by_id),
-      action: event.action,
-    }
-  })
+    if event.action is :closed(_) { return [entry_for(db, row.key().1, event)] }
+  }
+
+  []
+}
+
+fn entry_for(db: State, number: Int, event: Event) -> Entry {
+  Entry { number, at: event.at, by: account.name_of(db, event.by_id), action: event.action }
 }

@@ -1,6 +1,6 @@
 #!/usr/bin/env python3
-# Takes one account to both limits on the built server, with the longest names and messages, and
-# checks that the desk and the traveler can still open everything.
+# Takes one account to all three limits on the built server, with parties of nine and the longest
+# names and messages, and checks that the desk and the traveler can still open everything.
 import contextlib, http.client, json, os, subprocess, time, uuid
 from concurrent.futures import ThreadPoolExecutor
 
@@ -51,41 +51,56 @@ def server(admin):
         process.wait()
 
 
-def name(letter):
-    return {"given": letter * 60, "family": letter * 60}
+def name(letter, changed=""):
+    return {"given": letter * 60, "family": changed + "ặ" * (60 - len(changed))}
 
+
+# Each new name is a spelling fix, so it has to be compared with all of the others.
+PARTY = [name(letter) for letter in "ḅḍễḥịḳḷṃṇ"]
+NAMES = [{"passenger": i, "name": name(it["given"][0], "ỗỗ")} for i, it in enumerate(PARTY)]
 
 # A control character takes six bytes in JSON, which is the most that any does.
-WORDING = {"names": [{"passenger": 0, "name": name("ễ")}], "departs": "2999-01-01", "message": "\x01" * 1000}
+WORDING = {"names": NAMES, "departs": "2999-01-01", "message": "\x01" * 1000}
 
 
 def new_booking(airline, reference):
-    return {"reference": reference, "airline_id": airline, "booked": [name("ặ")], "wording": WORDING}
+    return {"reference": reference, "airline_id": airline, "booked": PARTY, "wording": WORDING}
 
 
-def fill(traveler, airline, number):
-    id = traveler.call("bookings/add", details=new_booking(airline, f"LARGE{number}"))
-    for revision in range(1, 100):
+def fill(traveler, airline, reference, wordings, stays_open):
+    id = traveler.call("bookings/add", details=new_booking(airline, reference))
+    for revision in range(1, wordings):
         traveler.call("bookings/withdraw", id=id, revision=revision)
         traveler.call("bookings/ask_again", id=id, wording=WORDING)
+    if not stays_open:
+        traveler.call("bookings/withdraw", id=id, revision=wordings)
     return id
 
 
-def main():
-    with server("ann@example.com") as ann:
+def main(closed_wordings=1):
+    with server("ann@example.com") as ann, ThreadPoolExecutor(8) as pool:
         airline = ann.call("airlines/add", airline={"name": "Tern Air", "limit": 3})
-        with ThreadPoolExecutor(8) as pool:
-            ids = list(pool.map(lambda number: fill(ann, airline, number), range(50)))
+        closed = list(pool.map(lambda i: fill(ann, airline, f"CLOSED{i}", closed_wordings, False), range(149)))
+        ids = list(pool.map(lambda i: fill(ann, airline, f"LARGE{i}", 100, True), range(50)))
 
     with server("sue@example.com") as sue:
         assert "50" in ann.refusal("bookings/add", details=new_booking(airline, "EXTRA"))
-        assert len(sue.call("queue/open")) == 50
         assert len(sue.call("desk/review", id=ids[0])["booking"]["history"]) == 199
-        assert len(ann.call("bookings/mine")) == 50
+        listed = [{"passenger": i, "name": it} for i, it in enumerate(PARTY)]
+        for id in ids:
+            sue.call("desk/confirm", id=id, found={"listed": listed, "added": [], "airline_id": airline})
+        assert [row["stage"] for row in sue.call("queue/open")] == ["for_agent"] * 50
 
-        sue.call("desk/confirm", id=ids[0], found={"listed": [{"passenger": 0, "name": name("ặ")}], "airline_id": airline})
-        sue.call("desk/decide", seen=sue.call("desk/review", id=ids[0])["basis"], approved=[0], reply="")
+        seen = sue.call("desk/review", id=ids[0])["basis"]
+        sue.call("desk/decide", seen=seen, approved=list(range(8)), reply=WORDING["message"])
         assert "100" in ann.refusal("bookings/ask_again", id=ids[0], wording=WORDING)
+        fill(ann, airline, "LAST1", 1, False)
+        assert "200" in ann.refusal("bookings/add", details=new_booking(airline, "EXTRA"))
+        assert len(ann.call("bookings/mine")) == 200
+        assert len(ann.call("bookings/one", id=closed[0])["history"]) == 2 * closed_wordings
+
+        assert sue.call("archive/list", query={"filter": "outcome:partly_approved"})["total"] == 1
+        assert sue.call("archive/list", query={"search": "last1 nnn"})["total"] == 1
 
 
 if __name__ == "__main__":

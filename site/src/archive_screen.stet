@@ -57,7 +57,12 @@ view ArchiveScreen(
   <DataTable table={@table} label="Requests" empty="No request has been closed yet.">
     view cell(row, field) {
       match field {
-        "wanted" => <NamesCell id={row.booking_id} booked={row.booked} wanted={row.wanted} count={row.measures.size}/>
+        "wanted" => <NamesCell
+          id={row.booking_id}
+          booked={row.booked}
+          wanted={row.wanted}
+          count={row.measures.size}
+        />
         "reference" => <BookingCell reference={row.reference} airline={row.airline}/>
         "change" => <ChangeCell measures={row.measures}/>
         "outcome" => <OutcomeStatus outcome={row.outcome}/>

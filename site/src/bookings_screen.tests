@@ -55,6 +55,20 @@ test "each mistake in the form is explained, and what was typed stays" {
   })
 }
 
+test "my bookings shows each whole party, and how its last request ended" {
+  play(() => {
+    cast = Cast()
+    id = cast.confirmed("Luca/Rosi, Anna/Rosi", "Luca/Rossi")
+    cast.withdraw(id)
+    cast.ask_again(id, ", Anna/Rossi")
+    cast.decline(cast.al, id, "No.")
+    cast.undo(id)
+    tab = cast.ann.open_tab("/bookings")
+    expect tab.texts(css(".passenger dd")) == ["1 ROSI/LUCA", "2 ROSI/ANNA"]
+    expect tab.texts(css(".ticket .status")) == ["Declined"]
+  })
+}
+
 test "a party of one has nothing to tick" {
   play(() => {
     expect filled_form(Cast()).count(css("input[type=checkbox]")) == 0
