@@ -21,6 +21,12 @@ pub data Named { key passenger: Int, name: Name }
 pub fn Passenger.as_booked(self) -> Named { Named { passenger: @id, name: @booked } }
 
 pub fn name_for(names: [Named], id: Int) -> Name? {
+  claim if result is some(name) {
+    any it in names { it.passenger == id and it.name == name }
+  } else {
+    every it in names { it.passenger != id }
+  }
+
   names.first_where(it => it.passenger == id)?.name
 }
 
@@ -34,6 +40,39 @@ pub data Requested {
 
 // A request's names, in the party's order. Each is measured if there's a limit.
 pub fn requested(party: [Passenger], asked: [Named], limit: Int?) -> List<Requested> {
+  // Each name is beside the name first booked of the passenger that it was asked for.
+  claim every name in result {
+    name_for(asked, name.passenger) == name.wanted
+      and (any own in party { own.id == name.passenger and own.booked == name.booked })
+  }
+
+  claim every name in result {
+    if name.measure is some(measured) {
+      measured.limit == limit
+        and (measured.label is :swapped_order | :middle_name
+          or measured.edits == edits_between(name.booked, name.wanted))
+    } else {
+      limit is none
+    }
+  }
+
+  // Each has the label that `measure` gives it beside the rest of the party.
+  claim every name in result {
+    any own in party {
+      own.id == name.passenger
+        and (if limit is some(most) {
+          name.measure == measure(party, asked, own, name.wanted, most)
+        })
+    }
+  }
+
+  // None is left out.
+  claim every own in party {
+    name_for(asked, own.id) is none or (any name in result { name.passenger == own.id })
+  }
+
+  claim if limit is not none and not has_larger(result) { are_distinct(party, asked) }
+
   party.filter_map(own => {
     wanted = try name_for(asked, own.id)
     measured = limit.map(most => measure(party, asked, own, wanted, most))
@@ -41,7 +80,11 @@ pub fn requested(party: [Passenger], asked: [Named], limit: Int?) -> List<Reques
   })
 }
 
-pub fn has_larger(names: [Requested]) -> Bool { names.any(it => it.measure?.label == :larger) }
+pub fn has_larger(names: [Requested]) -> Bool {
+  claim result == any name in names { name.measure is some(measured) and not measured.is_simple() }
+
+  names.any(it => it.measure?.label == :larger)
+}
 
 pub fn booked_text(names: [Requested]) -> Text { names.map(it => it.booked.full()).join(", ") }
 pub fn wanted_text(names: [Requested]) -> Text { names.map(it => it.wanted.full()).join(", ") }
@@ -86,6 +129,17 @@ pub fn measure(
   Measure { label: :larger, edits: count_edits(own.booked, wanted), limit, resembles }
 }
 
+// No requested name is another passenger's.
+pub spec fn are_distinct(party: [Passenger], asked: [Named]) -> Bool {
+  every own in party {
+    every other in party {
+      if other.id != own.id and name_for(asked, own.id) is some(wanted) {
+        not is_theirs(wanted, other, asked)
+      }
+    }
+  }
+}
+
 // It's no edits from a name that this passenger was first booked with, has now, or is asking for.
 spec fn is_theirs(name: Name, other: Passenger, asked: [Named]) -> Bool {
   edits_between(other.booked, name) == 0
@@ -99,6 +153,12 @@ spec fn is_closer(name: Name, other: Passenger, alone: Measure) -> Bool {
 }
 
 spec fn edits_between(from: Name, to: Name) -> Int {
+  claim (result == 0)
+    == (letters(from.given) == letters(to.given) and letters(from.family) == letters(to.family))
+
+  proof no_edits_means_equal(letters(from.given), letters(to.given))
+  proof no_edits_means_equal(letters(from.family), letters(to.family))
+
   distance(letters(from.given), letters(to.given))
     + distance(letters(from.family), letters(to.family))
 }
@@ -150,8 +210,6 @@ fn closer_passenger(others: [Passenger], wanted: Name, by_itself: Measure) -> Re
 fn reads_as(name: Name, other: Name) -> Bool {
   claim result == (edits_between(name, other) == 0)
 
-  proof no_edits_means_equal(letters(name.given), letters(other.given))
-  proof no_edits_means_equal(letters(name.family), letters(other.family))
   letters(name.given) == letters(other.given) and letters(name.family) == letters(other.family)
 }
 

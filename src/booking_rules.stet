@@ -73,12 +73,16 @@ pub fn protects_name(change: Change) -> Bool {
 
 // This is the harm that the labels are there to prevent, so it doesn't go by them.
 pub fn keeps_names_apart(change: Change) -> Bool {
-  Change { from, to, .. } = change
-  change.is_by(:supervisor) or to.party.all(new => {
+  change.is_by(:supervisor) or are_kept_apart(change.from.party, change.to.party)
+}
+
+// No new correction is a name that another passenger was first booked with, had, or has now.
+pub fn are_kept_apart(from: [Passenger], to: [Passenger]) -> Bool {
+  to.all(new => {
     given = new.corrected else return true
-    from.party.has(new)
-      or (from.party.all(other => other.id == new.id or is_unlike(given, other))
-        and to.party.all(other => other.id == new.id or is_unlike(given, other)))
+    from.has(new)
+      or (from.all(other => other.id == new.id or is_unlike(given, other))
+        and to.all(other => other.id == new.id or is_unlike(given, other)))
   })
 }
 

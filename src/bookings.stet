@@ -81,23 +81,18 @@ export mutation add(user: User, edit db: State, edit tx: Tx, details: NewBooking
     fail calls.invalid("An account can have up to {max_bookings} bookings. Please contact support.")
   }
 
-  records.check_party_size(details.booked.size)
-  for name in details.booked { records.check_name(name) }
+  party = new_party(details.booked)
   id = tx.new_id()
   if db.bookings.has(id) { panic("a new id isn't in use") }
-  booking = Booking {
-    traveler_id: user.id,
-    reference,
-    airline_id: details.airline_id,
-    party: List.filled_by(details.booked.size, i => Passenger {
-      id: i,
-      stated: details.booked[i],
-      booked: details.booked[i],
-    }),
-  }
-
+  booking = Booking { traveler_id: user.id, reference, airline_id: details.airline_id, party }
   open_request(edit db, tx, id, booking, details.wording)
   id
+}
+
+fn new_party(booked: [Name]) -> List<Passenger> {
+  records.check_party_size(booked.size)
+  for name in booked { records.check_name(name) }
+  List.filled_by(booked.size, id => Passenger { id, stated: booked[id], booked: booked[id] })
 }
 
 export mutation ask_again(user: User, edit db: State, edit tx: Tx, id: Text, wording: Wording) {
@@ -199,6 +194,10 @@ fn with_request(booking: Booking, request: Request, now: Moment) -> Booking {
 }
 
 fn check_names(booking: Booking, names: [Named]) {
+  claim if succeeds {
+    every asked in names { records.is_acceptable(asked.name) }
+  }
+
   if names.is_empty() { fail calls.invalid("Choose at least one name to correct.") }
   for asked in names {
     place = booking.party.find_where(it => it.id == asked.passenger) else fail calls.invalid(

@@ -1,8 +1,9 @@
 // Ends a request, whether it's decided or withdrawn.
 import calls { Seen }
 import server/backend { Tx }
-import ../share/party { Named, Passenger, name_for }
+import ../share/party { Named, Passenger, are_distinct, name_for }
 import ./basis { Basis }
+import ./booking_rules
 import ./decision_mail
 import ./records { Booking, Closing, Message, Outcome, Request }
 import ./stages
@@ -43,12 +44,7 @@ pub fn decide(
     fail calls.invalid("Tell the traveler why it's declined.", field: "reply")
   }
 
-  party = booking.party.map(it => if approved.has(it.id) {
-    Passenger { ..it, corrected: name_for(asked, it.id) }
-  } else {
-    copy it
-  })
-
+  party = corrected(booking.party, asked, approved)
   is_referred = booking.is_referred and outcome is not :approved
   closed = Booking { ..booking, party, request: none, is_referred }
   closing = Closing {
@@ -60,6 +56,16 @@ pub fn decide(
 
   db.record(tx, id, closed, :closed(closing), seen: seen)
   decision_mail.add(edit tx, id, booking, outcome)
+}
+
+fn corrected(party: [Passenger], asked: [Named], approved: [Int]) -> List<Passenger> {
+  claim if are_distinct(party, asked) { booking_rules.are_kept_apart(party, result) }
+
+  party.map(it => if approved.has(it.id) {
+    Passenger { ..it, corrected: name_for(asked, it.id) }
+  } else {
+    copy it
+  })
 }
 
 fn outcome_of(asked: [Named], approved: [Int]) -> Outcome {

@@ -7,6 +7,7 @@ import ../share/party { Named, Passenger, has_larger, name_for, requested }
 import ./access
 import ./basis { Basis }
 import ./closing
+import ./history_rules
 import ./records { Action, AirlineChange, Booking, Confirmation, Message }
 import ./roles { Role }
 import ./shown { ShownBooking }
@@ -97,6 +98,10 @@ export mutation confirm(user: User, edit db: State, edit tx: Tx, id: Text, found
 }
 
 fn party_as_found(booking: Booking, found: Reservation) -> List<Passenger> {
+  claim if succeeds {
+    every passenger in result { may_be_confirmed(passenger, booking) }
+  }
+
   // Otherwise a form could drop someone whom it never showed.
   if found.listed.map(it => it.passenger) != booking.party.map(it => it.id) {
     fail calls.invalid("The party has changed since you saw it. Look at it again.")
@@ -105,12 +110,16 @@ fn party_as_found(booking: Booking, found: Reservation) -> List<Passenger> {
   records.check_party_size(found.listed.count(it => it.name is not none) + found.added.size)
   var party = List<Passenger>()
   for i, passenger in booking.party {
+    invariant every earlier in party { may_be_confirmed(earlier, booking) }
+
     booked = found.listed[i].name else continue
     records.check_name(booked)
     party.push(Passenger { ..passenger, booked })
   }
 
   for i, name in found.added {
+    invariant every earlier in party { may_be_confirmed(earlier, booking) }
+
     records.check_name(name)
     party.push(Passenger { id: booking.next_id + i, stated: name, booked: name })
   }
@@ -118,7 +127,19 @@ fn party_as_found(booking: Booking, found: Reservation) -> List<Passenger> {
   party
 }
 
+// Their name has passed the checks. They're either new, or were listed and are otherwise unchanged.
+spec fn may_be_confirmed(passenger: Passenger, booking: Booking) -> Bool {
+  Passenger { id, stated, booked, corrected } = passenger
+  records.is_acceptable(booked)
+    and ((id >= booking.next_id and stated == booked and corrected is none)
+      or (any listed in booking.party {
+        listed.id == id and listed.stated == stated and listed.corrected == corrected
+      }))
+}
+
 fn only_in(party: [Passenger], other: [Passenger]) -> List<Named> {
+  claim result == history_rules.missing_from(party, other)
+
   party.filter(one => other.all(it => it.id != one.id)).map(it => it.as_booked())
 }
 

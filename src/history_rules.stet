@@ -45,12 +45,12 @@ fn tells_the_party(change: Change, told: Confirmation) -> Bool {
     }
     and to.party.all(it => it.corrected is none)
     and told.party == to.party.map(it => it.as_booked())
-    and told.added == missing_from(from, to.party)
-    and told.removed == missing_from(to, from.party)
+    and told.added == missing_from(to.party, from.party)
+    and told.removed == missing_from(from.party, to.party)
 }
 
-fn missing_from(booking: Booking, passengers: [Passenger]) -> List<Named> {
-  passengers.filter(one => booking.party.all(it => it.id != one.id)).map(it => it.as_booked())
+pub fn missing_from(passengers: [Passenger], party: [Passenger]) -> List<Named> {
+  passengers.filter(one => party.all(it => it.id != one.id)).map(it => it.as_booked())
 }
 
 // Only a booking's traveler withdraws a request, and only someone else decides it.

@@ -13,7 +13,7 @@ pub type Message = Text where it.char_count() <= 1_000, "Keep it to 1,000 charac
 
 // For each name that comes from a form.
 pub fn check_name(name: Name) {
-  claim succeeds == (name.hides_nothing() and not name.has_title())
+  claim succeeds == is_acceptable(name)
 
   if not name.hides_nothing() {
     fail calls.invalid(
@@ -25,6 +25,8 @@ pub fn check_name(name: Name) {
     fail calls.invalid("Leave the title out of {name.full()}. It isn't part of a name here.")
   }
 }
+
+pub spec fn is_acceptable(name: Name) -> Bool { name.hides_nothing() and not name.has_title() }
 
 pub fn check_party_size(size: Size) {
   if size < 1 or size > max_size {
