@@ -69,6 +69,7 @@ The brief left these open, and the owner has settled them.
 - The desk knows an account by its email address, and is warned if that has a letter other than A to Z, which could pass for one.
 - An agent may decline a request whose booking they can't confirm, which frees its reference. If another account enters it later, the desk is shown both.
 - One decision closes a request, and approves or declines each name. Declining any needs a reason, which the traveler sees, and that passenger keeps the name they have.
+- An agent can hand over any open request, even one that a supervisor has to decide anyway.
 - A booking that's handed to the supervisors stays with them until one of them approves every name in a request on it, so withdrawing and asking again from the same account doesn't get it back to an agent.
 - A request can't be made for a day that's over everywhere on Earth. One that's already open is marked as departed, and can still be decided.
 - The traveler gets one email when their request is decided, which says approved, declined or partly approved.

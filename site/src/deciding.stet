@@ -83,6 +83,9 @@ pub view Decision(review: Review) {
       </div>
     } else {
       <p class="muted">"A supervisor has to decide this request. It's in their queue."</p>
+
+      // Unlike a label, a handover outlasts this request if any name is declined.
+      if not review.basis.is_referred { <div class="row"><HandOver id={review.booking.id}/></div> }
     }
   </div>
 }

@@ -183,7 +183,13 @@ test "a supervisor approves one name and declines another, and everyone sees whi
   play(() => {
     cast = Cast()
     id = cast.confirmed("Luca/Rosi, Anna/Rosi", "Luca/Rossi, Giulia/Bianchi")
-    expect cast.al.open_tab("/desk/{id}").count(css(".decision button")) == 0
+    agent = cast.al.open_tab("/desk/{id}")
+    expect agent.texts(css(".decision button")) == ["Hand to a supervisor"]
+    agent.click("Hand to a supervisor")
+    agent.type("What should the supervisor look at?", "Who is Giulia?")
+    agent.click("Hand over")
+    expect agent.count(css(".decision button")) == 0
+
     tab = cast.sue.open_tab("/desk/{id}")
     expect tab.texts(css(".verdict .badge")) == ["Small spelling fix", "Larger change"]
     tab.click("Passenger 2: Giulia Bianchi")
