@@ -50,6 +50,8 @@ pub data EventV1 { at: Moment, by_id: Text, action: ActionV1 }
 pub EventV1 is store.Row
 
 pub fn BookingV1.upgraded(self) -> Booking {
+  claim never panics
+
   booked = @original else @stated
   Booking {
     traveler_id: @traveler_id,
