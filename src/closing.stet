@@ -60,6 +60,11 @@ pub fn decide(
 
 fn corrected(party: [Passenger], asked: [Named], approved: [Int]) -> List<Passenger> {
   claim if are_distinct(party, asked) { booking_rules.are_kept_apart(party, result) }
+  claim if asked.all(it => approved.has(it.passenger)) {
+    every passenger in result {
+      if name_for(asked, passenger.id) is some(wanted) { passenger.corrected == wanted }
+    }
+  }
 
   party.map(it => if approved.has(it.id) {
     Passenger { ..it, corrected: name_for(asked, it.id) }
