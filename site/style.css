@@ -9,7 +9,7 @@
 .ticket-link { color: inherit; text-decoration: none }
 .ticket-link:hover { --ticket-edge: var(--primary) }
 .cards { gap: 1.25rem }
-.cards h2, .cards h3 { overflow-wrap: anywhere }
+.cards h2, .cards h3, .card label, .answer li { overflow-wrap: anywhere }
 .cards .alert { max-width: none }
 form > * + hgroup { margin-top: .75rem }
 .quoted { padding-inline-start: .7rem; border-inline-start: 3px solid var(--border); white-space: pre-wrap; overflow-wrap: anywhere }

@@ -91,6 +91,7 @@ test "a family's request is one row, which any of its names finds, and an agent 
     tab.click(wanted)
     expect tab.texts(css(".tally")) == List.filled(4, "1 edit, limit 3")
     tab.click("Approve all")
+    expect tab.is_visible("Approved 4 new names.")
     expect cast.party(id).map(it => it.full()).join(", ") == wanted
   })
 }

@@ -98,7 +98,7 @@ fn approval_label(approved: Size, asked: Size) -> Text {
 fn news(approved: [Requested], asked: Size) -> Text {
   if approved.is_empty() { return "The request has been declined." }
   rest = if approved.size < asked { ", and declined the rest" } else { "" }
-  "Approved {wanted_text(approved)}{rest}."
+  "Approved {passengers.summary(approved.map(it => it.wanted))}{rest}."
 }
 
 fn confirm_larger(approved: [Requested]) -> Bool {
