@@ -1,14 +1,15 @@
 # Notes
 
 ## Open questions
-- **How does someone who was left off a party get onto it?** Only by an agent's confirmation, which needs an open request. Once a correction is approved there's no way, and the reference can't be added again. So a family whose booking was corrected as a party of one, before there were parties, can't correct a second name under that reference.
-- **May an agent confirm two passengers under one name?** They may, since two can have the same name and any name can be put right. So the rule that an agent never gives a passenger another's name is taken to be about decisions.
+- **Should a note move the traveler's "Last worked on" line?** The ticket counts a note as work, and puts the line on the traveler's screens too. But a traveler must never be able to tell that there's a note, and a new name or time with nothing in the history would tell them. That rule is kept, so a note counts only on the desk's card and in the queue. The traveler's line can therefore be older than the desk's, or say "Not worked on yet" when there's only a note.
 
 ## Decided
 The brief left these open, and the owner has settled them.
 
 - **Where do bookings come from?** The app has no link to a reservation system. A traveler types the booking's reference, airline and names, and an agent confirms them against the reservation, and checks that it belongs to the traveler's email address. Staff pass an approved name on to the airline themselves.
 - **What about a booking with several passengers?** A reference stands for a party of 1 to 9, in order, and the traveler lists them all as booked. Two may have the same name. A booking that was saved before there were parties is a party of one. References are taken never to be reused.
+- **How does someone who was left off a party get onto it?** Only by an agent's confirmation. Once a correction is approved they can't join, and the team handles them outside the app.
+- **May an agent confirm two passengers under one name?** Yes, since they're copying the reservation. The rule that an agent never gives a passenger another's name is about decisions.
 - **Do a swap and a middle name count against the airline's limit?** No, since no letter of the booked name is respelled. But either one together with any other change is a larger change.
 - **Is every change within the limit small?** No. Two edits turn Li into Bo, so a spelling fix may not rewrite more than half of the given names, or of the family name. Each of those two must also either keep its letters, ignoring spaces, hyphens, apostrophes and periods, or keep its number of words, with none needing more edits than half the length of its longer spelling. Here words are split at spaces, hyphens and periods, and compared in order.
 - **Does a period end a word?** For a spelling fix it does, so A.J. to B.J. is a larger change. An added middle name may not have letters on both sides of a period, so John to John R.R. is one too. For swapped order, only a space ends a word.
@@ -49,6 +50,10 @@ The brief left these open, and the owner has settled them.
 - A booking's history has every change to it, as it happened, with who made it and when. A note has its true author.
 - A booking's history and its notes are never edited or removed.
 
+### When the desk last worked on a booking
+- The line only reports work that was really done on that booking, with its true author and time.
+- Nothing that a booking's own traveler does changes its line, even if they're staff.
+
 ## Other rules that a user would notice
 - A name is written in Latin letters, as on a passport, with up to 60 characters each for the given names and the family name. Both are needed.
 - A name is refused if it has a character that's neither counted nor a Latin accent, such as an invisible mark that turns letters around. If one was saved earlier, the name is shown without it.
@@ -74,5 +79,9 @@ The brief left these open, and the owner has settled them.
 - A request can't be made for a day that's over everywhere on Earth. One that's already open is marked as departed, and can still be decided.
 - The traveler gets one email when their request is decided, which says approved, declined or partly approved.
 - The queue and the closed list have one row for a request, which says how many names it has if there are several, and says larger change if any is one. A search finds it by any of those names, as first booked or as requested. The closed list can be filtered to partly approved.
+- Work is a confirmation, undoing one, a handover, a decision or a note, on any of that booking's requests. A booking's card and its row in the queue give the author and time of the latest, or say "Not worked on yet". The traveler's card leaves notes out.
+- The latest work is the one with the latest time, even if the server's clock was set back in between.
+- The queue opens with the soonest flight first. Sorted by "Last worked on", a booking with no work is the oldest. A search doesn't look in that column.
+- On a booking's card, a name may break after its slash, a word of up to 12 letters stays whole, and a passenger's number stays beside the start of their name.
 - The letter board keeps a word of up to 12 letters on one line, on a phone too. A space, a hyphen or a period ends a word there.
 - Only an admin can send a staff member's invitation again, or withdraw that of one who is disabled, since withdrawing frees the address.
