@@ -104,6 +104,15 @@ pub type Action =
   | closed(Closing)
   | confirmed_with_airline(Confirmation, AirlineChange)
 
+// Whether it's the desk's doing, and not the traveler's.
+pub fn Action.is_work(self) -> Bool {
+  match self {
+    :asked(_) | :reworded(_) => false
+    :confirmed(_) | :confirmed_with_airline(_, _) | :unconfirmed | :referred => true
+    :closed(closing) => closing.outcome is not :withdrawn
+  }
+}
+
 pub data Event { at: Moment, by_id: Text, action: Action }
 
 pub Event is store.Row {

@@ -5,6 +5,7 @@ import ./account
 import ./records { Action, Booking, Event, Wording }
 import ./stages { Stage }
 import ./state { State }
+import ./work { Work }
 
 pub data OpenRequest { wording: Wording, asked_at: Moment, stage: Stage, names: List<Requested> }
 pub data Entry { key number: Int, at: Moment, by: Text, action: Action }
@@ -20,6 +21,7 @@ pub data ShownBooking {
   request: OpenRequest?,
   revision: Int,
   history: List<Entry>,  // oldest first
+  last_work: Work?,      // This leaves out notes, or it would show that there is one.
 }
 
 // A list of bookings asks for each in brief, with only the last closing from its history. Whole
@@ -39,6 +41,7 @@ pub fn show(db: State, id: Str, booking: Booking, is_brief: Bool = false) -> Sho
     request: open_request(db, booking),
     revision: booking.revision,
     history: if is_brief { last_closing(db, id) } else { history(db, id) },
+    last_work: work.last_in_history(db, id),
   }
 }
 
@@ -56,6 +59,7 @@ pub spec fn ShownBooking.is_about(self, db: State, booking: Booking) -> Bool {
     request,
     revision,
     history: entries,
+    last_work,
   } = self
 
   reference == booking.reference
@@ -72,6 +76,7 @@ pub spec fn ShownBooking.is_about(self, db: State, booking: Booking) -> Bool {
     })
     and revision == booking.revision
     and (every entry in entries { entry.is_about(db, id) })
+    and work.is_last_in_history(db, id, last_work)
 }
 
 spec fn OpenRequest.is_about(self, booking: Booking, limit: Int) -> Bool {

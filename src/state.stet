@@ -44,11 +44,15 @@ pub BookingIndexes is store.Indexes<Text, Booking> {
   }
 }
 
-pub data EventIndexes { closed_at: store.Index<Moment> }
+pub data EventIndexes {
+  closed_at: store.Index<Moment>,
+  worked_at: store.Index<(Text, Moment)>,  // the booking and the time, for what the desk did
+}
 
 pub EventIndexes is store.Indexes<(Text, Int), Event> {
-  fn add_keys(edit self, _key: (Text, Int), event: Event) {
+  fn add_keys(edit self, key: (Text, Int), event: Event) {
     if event.action is :closed(_) { @closed_at.add(event.at) }
+    if event.action.is_work() { @worked_at.add((key.0, event.at)) }
   }
 }
 

@@ -6,7 +6,9 @@
   background: var(--card);
 }
 
-.pass { display: flex; flex: 1; flex-wrap: wrap; gap: .6rem 2.5rem; min-width: 0; padding: 1rem 1.25rem }
+.pass { flex: 1; min-width: 0; padding: 1rem 1.25rem }
+.details { display: flex; flex-wrap: wrap; gap: .6rem 2.5rem }
+.last-work { margin: .6rem 0 0; color: var(--muted-foreground); font-size: .85rem; overflow-wrap: anywhere }
 .passenger { flex-basis: 100% }
 .passenger dd, .code { font: 700 1.25rem var(--ticket-font) }
 .place { color: var(--muted-foreground); font-weight: 400 }
@@ -16,7 +18,7 @@ dt { color: var(--muted-foreground); font-size: .68rem; font-weight: 600; letter
 dd { overflow-wrap: anywhere }
 
 .stub { display: grid; align-content: space-between; gap: .6rem; min-width: 11.5rem; padding: 1rem 1.25rem; border-inline-start: 2px dashed var(--border) }
-.stub dl, .pass div { display: block }
+.stub dl, .details div { display: block }
 
 @media (max-width: 40rem) {
   .ticket { flex-direction: column }

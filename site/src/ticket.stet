@@ -1,35 +1,45 @@
 // A booking, drawn as a boarding pass.
 import locale
+import widgets/relative_time { RelativeTime }
 import ../../src/records { Closing, Outcome }
 import ../../src/shown { ShownBooking }
 import ../../src/stages { Stage }
 
 pub view Ticket(booking: ShownBooking) {
   <div class="ticket">
-    <dl class="pass">
-      <div class="passenger">
-        <dt>
-          if booking.party.size == 1 { "Name on the booking" } else { "Names on the booking" }
-          if not booking.is_confirmed { ", not yet confirmed" }
-        </dt>
-        for place, passenger in booking.party {
-          <dd>
-            if booking.party.size > 1 { <span class="place">"{place + 1} "</span> }
-            {passenger.current_name().on_ticket()}
-            if booking.party.size > 1 and passenger.corrected is not none {
-              " " <small class="first-booked">"First booked as {passenger.booked.full()}"</small>
-            }
-          </dd>
+    <div class="pass">
+      <dl class="details">
+        <div class="passenger">
+          <dt>
+            if booking.party.size == 1 { "Name on the booking" } else { "Names on the booking" }
+            if not booking.is_confirmed { ", not yet confirmed" }
+          </dt>
+          for place, passenger in booking.party {
+            <dd>
+              if booking.party.size > 1 { <span class="place">"{place + 1} "</span> }
+              {passenger.current_name().on_ticket()}
+              if booking.party.size > 1 and passenger.corrected is not none {
+                " " <small class="first-booked">"First booked as {passenger.booked.full()}"</small>
+              }
+            </dd>
+          }
+        </div>
+        <div><dt>"Airline"</dt><dd>{booking.airline}</dd></div>
+        if booking.request is some(request) {
+          <div><dt>"Flies"</dt><dd>{locale.date(request.wording.departs)}</dd></div>
         }
-      </div>
-      <div><dt>"Airline"</dt><dd>{booking.airline}</dd></div>
-      if booking.request is some(request) {
-        <div><dt>"Flies"</dt><dd>{locale.date(request.wording.departs)}</dd></div>
-      }
-      if booking.party is [only] and only.corrected is not none {
-        <div><dt>"First booked as"</dt><dd>{only.booked.full()}</dd></div>
-      }
-    </dl>
+        if booking.party is [only] and only.corrected is not none {
+          <div><dt>"First booked as"</dt><dd>{only.booked.full()}</dd></div>
+        }
+      </dl>
+      <p class="last-work">
+        if booking.last_work is some(work) {
+          "Last worked on by {work.by}, " <RelativeTime at={work.at} is_past={true}/>
+        } else {
+          "Not worked on yet"
+        }
+      </p>
+    </div>
     <div class="stub">
       <dl><dt>"Booking"</dt><dd class="code">{booking.reference}</dd></dl>
       if booking.request is some(request) {
