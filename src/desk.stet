@@ -12,6 +12,7 @@ import ./records { Action, AirlineChange, Booking, Confirmation, Message }
 import ./roles { Role }
 import ./shown { ShownBooking }
 import ./state { database, State }
+import ./work { Work }
 
 // What an agent found in the reservation system. `listed` has everyone who's on the booking now.
 pub data Reservation { listed: List<Found>, added: List<Name> = [], airline_id: Text }
@@ -21,6 +22,7 @@ pub data Found { key passenger: Int, name: Name? }
 
 pub data Review {
   booking: ShownBooking,
+  last_work: Work?,  // Unlike the booking's own, this counts notes.
   basis: Basis,
   other_attempts: List<Text>,  // the ids under which other accounts have entered this reference
   may_decide: Bool,
@@ -32,6 +34,7 @@ export query review(user: User, db: State, id: Text) -> Review {
   attempts = db.bookings.all_with_key(it => it.reference, booking.reference).keys()
   Review {
     booking: shown.show(db, id, booking),
+    last_work: work.last_for_desk(db, user, id),
     basis: basis.of(db, id, booking),
     other_attempts: attempts.filter(other => other != id),
     may_decide: access.may_decide(db, user, booking),

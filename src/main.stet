@@ -15,19 +15,23 @@ import server/members
 import server/private_rows
 import server/saved_state
 import ./access
+import ./desk
 import ./notes
 import ./people
 import ./privacy
 import ./roles
 import ./routes
 import ./state { database }
+import ./work
 
 // Only access.notes can show a saved note. The store's rules look inside a new one, for its author.
 claim never uses private_rows.read_as except [access.notes, state.State.rules]
 
-// Nothing else can even count the notes, so no other reply can depend on them.
+// Nothing else can even count the notes, so no other reply can depend on them. privacy.stet proves
+// that these exports never tell a traveler about their own booking.
 claim never uses state.State.notes_on except [access.notes]
-claim never uses access.notes except [notes.list]
+claim never uses access.notes except [notes.list, work.last_for_desk]
+claim never uses work.last_for_desk except [desk.review]
 claim never uses state.State.add_note except [notes.add, notes.refer]
 
 // So what a decider has seen can only come from their request.

@@ -1,10 +1,21 @@
 // When the desk last worked on a booking, and who did.
+import server/backend { User }
+import ./access
 import ./account
 import ./state { State }
 
 pub data Work { at: Moment, by: Text }
 
-// This goes by an index, since lists ask it of every booking, and a history can be long.
+// A note is work too, but only the desk may know of one. Claims in main.stet say who may call this.
+pub fn last_for_desk(db: State, user: User, id: Str) -> Work? {
+  recorded = last_in_history(db, id)
+  note = access.notes(db, user, id).max_by(it => it.at) else return recorded
+  if recorded is some(work) and work.at > note.at { return recorded }
+  Work { at: note.at, by: account.name_of(db, note.by_id) }
+}
+
+// What the traveler is told. It goes by an index, since lists ask this of every booking, and a
+// history can be long.
 pub fn last_in_history(db: State, id: Str) -> Work? {
   claim is_last_in_history(db, id, result)
 

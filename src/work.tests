@@ -95,6 +95,26 @@ test "a handover is work, and so are a change of airline and a partial approval"
   })
 }
 
+test "a note is work on the desk's card, but its traveler's doesn't show it, even to an admin" {
+  set_time_limit(5m)
+  play(() => {
+    (cast, owner) = (Cast(), signed_in(each("ann", "admin")))
+    id = owner.send(Server.bookings.add(cast.new_booking("Jon/Lee", "John/Lee")))
+    cast.sue.send(Server.notes.add(id, "Keep an eye on this one."))
+    wait(2m)
+    expect line_at(cast.al, "/desk/{id}") == "Last worked on by sue, 2 minutes ago"
+    expect travelers_line(owner, id) == no_work
+
+    cast.confirm(id)
+    wait(3m)
+    expect line_at(cast.al, "/desk/{id}") == "Last worked on by al, 3 minutes ago"
+    cast.sue.send(Server.notes.add(id, "The birth dates differ."))
+    wait(4m)
+    expect line_at(cast.al, "/desk/{id}") == "Last worked on by sue, 4 minutes ago"
+    expect travelers_line(owner, id) == "Last worked on by al, 7 minutes ago"
+  })
+}
+
 test "what staff do with a booking of their own isn't work" {
   play(() => {
     cast = Cast()
@@ -137,6 +157,7 @@ test "work on one account's entry of a reference doesn't show on another's" {
     expect line(cast, id) == "Last worked on by al, 2 minutes ago"
 
     cast.decline(cast.sue, other_id, "Nor can I.")
+    cast.sue.send(Server.notes.add(other_id, "It's the second try."))
     expect line(cast, id) == "Last worked on by al, 2 minutes ago"
   })
 }
@@ -149,10 +170,12 @@ test "the latest work goes by its time, even after the clock is set back and a r
     cast.confirm(id)
     move_clock(-30m)
     cast.undo(id)
+    cast.sue.send(Server.notes.add(id, "It was the wrong reservation."))
     kill()
     start([])
     booking = cast.booking(id)
     expect booking.history[2].at < booking.history[1].at
     expect booking.last_work == Work { at: booking.history[1].at, by: "al" }
+    expect cast.al.send(Server.desk.review(id)).last_work == booking.last_work
   })
 }

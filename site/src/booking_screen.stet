@@ -20,7 +20,7 @@ view BookingScreen(id: Text) at "/bookings/{id}" in Shell {
   <title>"Booking {@booking.reference}"</title>
   <div class="stack reading cards">
     <h1>"Your booking"</h1>
-    <Ticket booking={@booking}/>
+    <Ticket booking={@booking} last_work={@booking.last_work}/>
     if @booking.request is some(request) {
       <YourRequest booking={@booking} request={request}/>
     } else {

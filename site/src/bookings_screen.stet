@@ -29,7 +29,9 @@ view BookingsScreen() at "/bookings" in Shell {
       </div>
     }
     for booking in @mine {
-      <a class="ticket-link" href="/bookings/{booking.id}"><Ticket booking={booking}/></a>
+      <a class="ticket-link" href="/bookings/{booking.id}">
+        <Ticket booking={booking} last_work={booking.last_work}/>
+      </a>
     }
   </div>
 }

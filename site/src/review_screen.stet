@@ -31,7 +31,7 @@ view ReviewScreen(id: Text) at "/desk/{id}" in Shell {
   </header>
   <div class="workbench">
     <div class="stack cards">
-      <Ticket booking={@booking}/>
+      <Ticket booking={@booking} last_work={@review.last_work}/>
       if @email.bytes.any(byte => byte >= 128) {
         <p class="alert warning">
           "This account's email address has a letter other than A to Z, so it may only look like the one on the reservation."

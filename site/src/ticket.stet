@@ -4,8 +4,9 @@ import widgets/relative_time { RelativeTime }
 import ../../src/records { Closing, Outcome }
 import ../../src/shown { ShownBooking }
 import ../../src/stages { Stage }
+import ../../src/work { Work }
 
-pub view Ticket(booking: ShownBooking) {
+pub view Ticket(booking: ShownBooking, last_work: Work?) {
   <div class="ticket">
     <div class="pass">
       <dl class="details">
@@ -33,7 +34,7 @@ pub view Ticket(booking: ShownBooking) {
         }
       </dl>
       <p class="last-work">
-        if booking.last_work is some(work) {
+        if last_work is some(work) {
           "Last worked on by {work.by}, " <RelativeTime at={work.at} is_past={true}/>
         } else {
           "Not worked on yet"
