@@ -19,6 +19,7 @@ import ./desk
 import ./notes
 import ./people
 import ./privacy
+import ./queue
 import ./roles
 import ./routes
 import ./state { database }
@@ -31,7 +32,7 @@ claim never uses private_rows.read_as except [access.notes, state.State.rules]
 // that these exports never tell a traveler about their own booking.
 claim never uses state.State.notes_on except [access.notes]
 claim never uses access.notes except [notes.list, work.last_for_desk]
-claim never uses work.last_for_desk except [desk.review]
+claim never uses work.last_for_desk except [desk.review, queue.open]
 claim never uses state.State.add_note except [notes.add, notes.refer]
 
 // So what a decider has seen can only come from their request.

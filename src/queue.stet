@@ -8,6 +8,7 @@ import ./access
 import ./shown
 import ./stages { Stage }
 import ./state { State }
+import ./work { Work }
 
 pub data Waiting {
   id: Text,
@@ -20,6 +21,8 @@ pub data Waiting {
   stage: Stage,
   departs: time.Date,
   asked_at: Moment,
+  last_work: Work?,
+  worked_at: Moment,  // to sort by. It's 1970 if there's no work, since a blank would go last.
 }
 
 pub Waiting is fields.Fields
@@ -33,6 +36,7 @@ export query open(user: User, db: State) -> List<Waiting> {
   access.open_bookings(db, user)
     .filter_map(((id, booking)) => {
       request = try shown.open_request(db, booking)
+      last_work = work.last_for_desk(db, user, id)
       some(Waiting {
         id,
         reference: booking.reference,
@@ -46,6 +50,8 @@ export query open(user: User, db: State) -> List<Waiting> {
         stage: request.stage,
         departs: request.wording.departs,
         asked_at: request.asked_at,
+        last_work,
+        worked_at: last_work?.at else Moment.epoch(),
       })
     })
     .sorted_by(row => (row.departs, row.asked_at))

@@ -4,6 +4,8 @@ import ./account { signed_in }
 import ./bookings { NewBooking }
 import ./helpers { Cast, wording }
 import ./main { play }
+import ./notes
+import ./people { invited }
 
 with scenarios, test_tabs
 
@@ -35,6 +37,48 @@ test "the queue has the open requests by flight, each with its label and in its 
     expect tab.texts(css(".row-link")) == ["Bo Zhang"]
     tab.click("Bo Zhang")
     expect tab.has_text(css(".verdict"), "it rewrites more than half of a name")
+  })
+}
+
+test "the queue opens by flight, and can be sorted by the last work, with none as the oldest" {
+  play(() => {
+    cast = Cast()
+    c = flying(cast, "Cy/Lee", "Cyd/Lee", 12)
+    _ = flying(cast, "Bo/Lee", "Bob/Lee", 11)
+    a = flying(cast, "Ad/Lee", "Ada/Lee", 10)
+    cast.confirm(c)
+    wait(1m)
+    cast.confirm(a)
+    wait(1m)
+    cast.sue.send(Server.notes.add(c, "Call the airline."))
+    wait(1m)
+
+    tab = cast.al.open_tab("/desk")
+    expect tab.texts(css(".row-link")) == ["Ada Lee", "Bob Lee", "Cyd Lee"]
+    tab.click("Last worked on")
+    expect tab.texts(css(".row-link")) == ["Bob Lee", "Ada Lee", "Cyd Lee"]
+    expect tab.texts(css(".last-work > *"))
+      == ["Not worked on yet", "al", "2 minutes ago", "sue", "1 minute ago"]
+    tab.click("Last worked on")
+    expect tab.texts(css(".row-link")) == ["Cyd Lee", "Ada Lee", "Bob Lee"]
+  })
+}
+
+test "on a phone, the last work pushes nothing off the screen, even with a long name" {
+  play(() => {
+    cast = Cast()
+    id = cast.confirmed("Christopher/Featherstone", "Christopher/Featherston")
+    author = "w".repeat(60)
+    invited(author, :supervisor).0.send(Server.notes.add(id, "Call the airline."))
+
+    tab = cast.al.open_tab("/desk")
+    tab.resize(360, 800)
+    for shown in [author, "ABC123", "Small spelling fix", "With an agent", "Mar 20, 2027"] {
+      box = tab.bounding_box(css("td", showing: shown))
+      expect box.x >= 0.0 and box.x + box.width <= 360.0
+    }
+
+    expect not tab.overflows_horizontally(css("html, td"))
   })
 }
 

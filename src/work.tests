@@ -28,10 +28,19 @@ fn travelers_line(traveler: TestClient, id: Str) -> Text {
   line
 }
 
-// What Ann and the desk both read.
+// The cell in the queue's only row, put in the card's words.
+fn queues_line(reader: TestClient) -> Text {
+  tab = reader.open_tab("/desk")
+  cell = tab.texts(css(".last-work > *"))
+  tab.close()
+  if cell is [by, when] { "Last worked on by {by}, {when}" } else { cell.join("") }
+}
+
+// What Ann and the desk both read. So does the queue, if the booking is in it.
 fn line(cast: Cast, id: Str) -> Text {
   on_desk = line_at(cast.al, "/desk/{id}")
   expect travelers_line(cast.ann, id) == on_desk
+  if cast.booking(id).request is not none { expect queues_line(cast.al) == on_desk }
   on_desk
 }
 
@@ -103,6 +112,7 @@ test "a note is work on the desk's card, but its traveler's doesn't show it, eve
     cast.sue.send(Server.notes.add(id, "Keep an eye on this one."))
     wait(2m)
     expect line_at(cast.al, "/desk/{id}") == "Last worked on by sue, 2 minutes ago"
+    expect queues_line(cast.al) == "Last worked on by sue, 2 minutes ago"
     expect travelers_line(owner, id) == no_work
 
     cast.confirm(id)
@@ -153,7 +163,7 @@ test "work on one account's entry of a reference doesn't show on another's" {
     wait(2m)
     other_id = bo.send(Server.bookings.add(cast.new_booking("Jon/Lee", "John/Lee")))
     expect travelers_line(bo, other_id) == no_work
-    expect line_at(cast.al, "/desk/{other_id}") == no_work
+    expect line_at(cast.al, "/desk/{other_id}") == no_work and queues_line(cast.al) == no_work
     expect line(cast, id) == "Last worked on by al, 2 minutes ago"
 
     cast.decline(cast.sue, other_id, "Nor can I.")

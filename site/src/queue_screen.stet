@@ -7,6 +7,7 @@ import widgets/tabs
 import ../../src/airlines
 import ../../src/queue { Waiting }
 import ../../src/stages { Stage }
+import ../../src/work { Work }
 import ./layout { Shell }
 import ./request_cells { BookingCell, ChangeCell, NamesCell }
 import ./ticket { StageStatus }
@@ -31,6 +32,7 @@ view QueueScreen(edit pile: Pile = :everything) at "/desk" in Shell {
     data_table.column("stage", "Status", searchable: false),
     data_table.column("departs", "Flies"),
     data_table.column("asked_at", "Asked", cell_class: "wide-only"),
+    data_table.column("worked_at", "Last worked on", cell_class: "wrap", searchable: false),
   ]
   live table = data_table.table(@in_pile, request => request.id, @columns)
   var now = Clock.now()
@@ -85,12 +87,23 @@ view QueueScreen(edit pile: Pile = :everything) at "/desk" in Shell {
           "change" => <ChangeCell measures={request.measures}/>
           "stage" => <StageStatus stage={request.stage}/>
           "departs" => <Departure day={request.departs} today={locale.local_date(@now)}/>
+          "worked_at" => <LastWork last_work={request.last_work}/>
           else => <RelativeTime at={request.asked_at} is_past={true}/>
         }
       }
     </data_table.Table>
     <data_table.Footer table={@table}/>
   </tabs.Panel>
+}
+
+view LastWork(last_work: Work?) {
+  <div class="two-lines last-work">
+    if last_work is some(work) {
+      <span>{work.by}</span><small><RelativeTime at={work.at} is_past={true}/></small>
+    } else {
+      <span class="muted">"Not worked on yet"</span>
+    }
+  </div>
 }
 
 view Departure(day: time.Date, today: time.Date?) {
