@@ -11,7 +11,8 @@
 .last-work { margin: .6rem 0 0; color: var(--muted-foreground); font-size: .85rem; overflow-wrap: anywhere }
 .passenger { flex-basis: 100% }
 .passenger dd, .code { font: 700 1.25rem var(--ticket-font) }
-.place { color: var(--muted-foreground); font-weight: 400 }
+.passenger dd { display: flex }
+.place { flex: none; white-space: pre; color: var(--muted-foreground); font-weight: 400 }
 .first-booked { display: inline-block; color: var(--muted-foreground); font: .8rem var(--font-sans) }
 dl, dt, dd { margin: 0 }
 dt { color: var(--muted-foreground); font-size: .68rem; font-weight: 600; letter-spacing: .08em; text-transform: uppercase }

@@ -18,10 +18,15 @@ pub view Ticket(booking: ShownBooking, last_work: Work?) {
           for place, passenger in booking.party {
             <dd>
               if booking.party.size > 1 { <span class="place">"{place + 1} "</span> }
-              {passenger.current_name().on_ticket()}
-              if booking.party.size > 1 and passenger.corrected is not none {
-                " " <small class="first-booked">"First booked as {passenger.booked.full()}"</small>
-              }
+              <span>
+                for i, word in words(passenger.current_name().on_ticket()) key i {
+                  <span class="word">{word}</span><wbr/>
+                }
+                if booking.party.size > 1 and passenger.corrected is not none {
+                  " "
+                  <small class="first-booked">"First booked as {passenger.booked.full()}"</small>
+                }
+              </span>
             </dd>
           }
         </div>
@@ -50,6 +55,19 @@ pub view Ticket(booking: ShownBooking, last_work: Work?) {
       }
     </div>
   </div>
+}
+
+const word_ends = ascii_set("/ -.")
+
+// A line may break after each of these. A browser wouldn't break at a slash or a period by itself.
+fn words(name: Str) -> List<Text> {
+  var found = List<Text>()
+  for i, c in name.bytes {
+    if i == 0 or (word_ends.has(name[i - 1]) and not word_ends.has(c)) { found.push("") }
+    found[found.size - 1].push(c)
+  }
+
+  found
 }
 
 // How each of a booking's earlier requests ended, oldest first.
