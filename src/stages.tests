@@ -1,7 +1,7 @@
 // Takes bookings through random steps, on the server and in a plain model of NOTES.md. The store's
 // rules would let a server refuse everything, and this wouldn't.
 import calls { Edit }
-import server/scenarios { TestClient }
+import server/scenarios { TestClient, wait }
 import ../share/names { named }
 import ../share/party { Named }
 import ./airlines { Airline }
@@ -11,6 +11,8 @@ import ./records { Wording }
 import ./bookings
 import ./desk { Found, Reservation }
 import ./notes
+import ./work { Work }
+import ./queue
 
 // Maria is always in the party, and Mario may join or leave.
 type Who = maria | mario
@@ -56,6 +58,7 @@ type Step =
   | confirm(with_mario: Bool)
   | undo(Clerk)
   | refer
+  | note(Clerk)
   | approve(Clerk)
   | approve_only(Clerk, Who)
   | decline(Clerk)
@@ -68,6 +71,8 @@ data Model {
   is_confirmed: Bool = false,
   is_referred: Bool = false,
   events: Int = 1,
+  last_work: (Text, Int)? = none,  // who did it, and its place in the history
+  is_noted_since: Bool = false,
 }
 
 fn Model.has(self, who: Who) -> Bool { who is :maria or @has_mario }
@@ -109,14 +114,34 @@ fn Model.allows(self, step: Step) -> Bool {
       is_open and not @is_confirmed and (with_mario or @request?.mario is none)
     :undo(clerk) => clerk is :supervisor and @is_confirmed and @corrected == Names {}
     :refer => is_open and not @is_referred
+    :note(clerk) => clerk is :supervisor
     :approve(clerk) => @is_confirmed and @allows(:decline(clerk))
     :approve_only(clerk, who) => @allows(:approve(clerk)) and @request?.of(who) is not none
     :decline(clerk) => is_open and (clerk is :supervisor or @stage() != :for_supervisor)
   }
 }
 
+fn worker(step: Step) -> Clerk? {
+  match step {
+    :ask(_) | :reword(_) | :withdraw => none
+    :confirm(_) | :refer => :agent
+    :undo(clerk) | :note(clerk) | :approve(clerk) | :approve_only(clerk, _) | :decline(clerk) =>
+      clerk
+  }
+}
+
 fn Model.apply(edit self, step: Step) {
   if step is :reword(names) and @request == names { return }
+  if step is :note(_) {
+    @is_noted_since = true
+    return
+  }
+
+  if worker(step) is some(clerk) {
+    (@last_work, @is_noted_since) =
+      (some((if clerk is :agent { "al" } else { "sue" }, @events)), false)
+  }
+
   @events += 1
   match step {
     :ask(names) | :reword(names) => @request = names
@@ -124,6 +149,7 @@ fn Model.apply(edit self, step: Step) {
     :confirm(with_mario) => (@is_confirmed, @has_mario) = (true, with_mario)
     :undo(_) => @is_confirmed = false
     :refer => @is_referred = true
+    :note(_) => never
     :approve(_) => @approve(Who.all)
     :approve_only(_, who) => @approve([who])
   }
@@ -173,11 +199,28 @@ fn send(cast: Cast, id: Str, step: Step) {
     :confirm(with_mario) => confirm(cast, id, with_mario)
     :undo(clerk) => client(cast, clerk).send(Server.desk.undo_confirmation(cast.seen(id)))
     :refer => cast.al.send(Server.notes.refer(id, "Have a look."))
+    :note(clerk) => client(cast, clerk).send(Server.notes.add(id, "I've had a look."))
     :approve(clerk) => cast.approve(client(cast, clerk), id)
     :approve_only(clerk, who) =>
       cast.decide(client(cast, clerk), id, [id_of(cast, id, who)], "Just one.")
     :decline(clerk) => cast.decline(client(cast, clerk), id, "No.")
   }
+}
+
+fn check_last_work(cast: Cast, id: Str, model: Model) {
+  booking = cast.booking(id)
+  told = model.last_work.map(((by, place)) => Work { at: booking.history[place].at, by })
+  expect booking.last_work == told
+
+  written = cast.al.send(Server.notes.list(id))
+  on_desk = if model.is_noted_since {
+    written.last().map(it => Work { at: it.at, by: "sue" })
+  } else {
+    told
+  }
+
+  expect cast.al.send(Server.desk.review(id)).last_work == on_desk
+  expect cast.al.send(Server.queue.open()).all(row => row.last_work == on_desk)
 }
 
 type Steps = List<Step> where it.size <= 30
@@ -198,6 +241,7 @@ test "the desk accepts and refuses just what a plain model does" (
     id = cast.ask(if has_mario { "Maria/Larsen, Mario/Larsen" } else { "Maria/Larsen" }, first.text)
     var model = Model { limit, has_mario, request: Names { maria: first } }
     for step in steps {
+      wait(1s)
       if model.allows(step) {
         send(cast, id, step)
         model.apply(step)
@@ -212,6 +256,7 @@ test "the desk accepts and refuses just what a plain model does" (
       expect booking.request?.wording == model.request.map(names => wording_for(cast, id, names))
       expect booking.request?.stage == model.stage()
       expect booking.is_confirmed == model.is_confirmed and booking.history.size == model.events
+      check_last_work(cast, id, model)
       if model.is_confirmed and model.request is some(request) {
         expect cast.labels(id).map(label => label is :larger)
           == request.passengers().map(who => model.is_larger(request, who))
