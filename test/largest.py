@@ -86,17 +86,25 @@ def main(closed_wordings=1):
     with server("sue@example.com") as sue:
         assert "50" in ann.refusal("bookings/add", details=new_booking(airline, "EXTRA"))
         assert len(sue.call("desk/review", id=ids[0])["booking"]["history"]) == 199
+        assert [row.get("last_work") for row in sue.call("queue/open")] == [None] * 50
         listed = [{"passenger": i, "name": it} for i, it in enumerate(PARTY)]
         for id in ids:
             sue.call("desk/confirm", id=id, found={"listed": listed, "added": [], "airline_id": airline})
         assert [row["stage"] for row in sue.call("queue/open")] == ["for_agent"] * 50
+
+        # Notes have no limit, so this is just far more than a desk would write.
+        for id in ids * 20:
+            sue.call("notes/add", id=id, text="ặ" * 2000)
+        for row in sue.call("queue/open"):
+            assert row["last_work"]["at"] == sue.call("notes/list", id=row["id"])[-1]["at"]
 
         seen = sue.call("desk/review", id=ids[0])["basis"]
         sue.call("desk/decide", seen=seen, approved=list(range(8)), reply=WORDING["message"])
         assert "100" in ann.refusal("bookings/ask_again", id=ids[0], wording=WORDING)
         fill(ann, airline, "LAST1", 1, False)
         assert "200" in ann.refusal("bookings/add", details=new_booking(airline, "EXTRA"))
-        assert len(ann.call("bookings/mine")) == 200
+        mine = ann.call("bookings/mine")
+        assert len(mine) == 200 and {it["id"] for it in mine if it.get("last_work")} == set(ids)
         assert len(ann.call("bookings/one", id=closed[0])["history"]) == 2 * closed_wordings
 
         assert sue.call("archive/list", query={"filter": "outcome:partly_approved"})["total"] == 1
