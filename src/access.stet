@@ -72,6 +72,20 @@ pub fn notes(db: State, user: User, id: Str) -> List<Note> {
     user.role >= Role.agent.rank() and db.bookings.get(id)?.traveler_id != user.id
   }
 
+  claim if succeeds {
+    every note in result {
+      any number: Int { db.note(id, number) == note }
+    }
+  }
+
+  claim if succeeds {
+    every number: Int {
+      if db.note(id, number) is some(saved) {
+        any note in result { note == saved }
+      }
+    }
+  }
+
   claim before private_rows.read_as(owner) { owner == id }
   claim before State.notes_on(_, booking_id) {
     booking_id == id and desk_booking(id: id) returned _

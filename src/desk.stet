@@ -30,6 +30,8 @@ pub data Review {
 }
 
 export query review(user: User, db: State, id: Text) -> Review {
+  claim if succeeds { work.is_last_for_desk(db, id, result.last_work) }
+
   booking = access.desk_booking(db, user, id)
   attempts = db.bookings.all_with_key(it => it.reference, booking.reference).keys()
   Review {

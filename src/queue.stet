@@ -33,6 +33,10 @@ export query open(user: User, db: State) -> List<Waiting> {
     every row in result { db.bookings.row(row.id)?.traveler_id != user.id }
   }
 
+  claim if succeeds {
+    every row in result { work.is_last_for_desk(db, row.id, row.last_work) }
+  }
+
   access.open_bookings(db, user)
     .filter_map(((id, booking)) => {
       request = try shown.open_request(db, booking)

@@ -93,11 +93,35 @@ pub fn State.record(
 }
 
 // Claims in main.stet say who may call these two.
-pub fn State.notes_on(self, id: Str) -> List<Private<Note>> { @notes.all().under(id).values() }
+pub fn State.notes_on(self, id: Str) -> List<Private<Note>> {
+  claim every stored in result {
+    any number: Int {
+      @notes.row((id, number)) is some(saved) and identical(saved, stored)
+    }
+  }
+
+  claim every number: Int {
+    if @notes.row((id, number)) is some(saved) {
+      any stored in result { identical(saved, stored) }
+    }
+  }
+
+  rows = @notes.all().under(id).to_list()
+  prove every row in rows {
+    @notes.row((id, row.0.1)) is some(saved) and identical(saved, row.1)
+  }
+
+  rows.map(row => copy row.1)
+}
 
 pub fn State.add_note(edit self, tx: saved_state.Tx, id: Str, text: NoteText) {
   note = Note { at: tx.now, by_id: tx.user_id, text }
   @notes.insert((id, @notes.count_under(id)), Private(id, note))
+}
+
+pub spec fn State.note(self, id: Str, number: Int) -> Note? {
+  stored = try @notes.row((id, number))
+  copy stored.read(private_rows.read_as(id))
 }
 
 pub spec fn State.differs_only_in_notes(self, other: State) -> Bool {
