@@ -28,8 +28,8 @@ import ./work
 // Only access.notes can show a saved note. The store's rules look inside a new one, for its author.
 claim never uses private_rows.read_as except [access.notes, state.State.rules]
 
-// Nothing else can even count the notes, so no other reply can depend on them. privacy.stet proves
-// that these exports never tell a traveler about their own booking.
+// Nothing else can even count the notes, so no other reply can depend on them. privacy.stet and
+// queue.open prove that these exports tell nobody about a booking of their own.
 claim never uses state.State.notes_on except [access.notes]
 claim never uses access.notes except [notes.list, work.last_for_desk]
 claim never uses work.last_for_desk except [desk.review, queue.open]
