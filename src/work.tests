@@ -52,7 +52,7 @@ test "the line follows what the desk saves on a booking, through all of its requ
     wait(1m)
     cast.reword(id, "Joan/Lee")
     wait(1m)
-    expect cast.al.open_tab("/desk/{id}").is_visible("Booking ABC123")
+    expect line_at(cast.al, "/desk/{id}") == no_work
     wait(1m)
     tern = Airline { name: "Tern Air", limit: 3 }
     lower = Edit.of(tern, Airline { ..tern, limit: 2 })
