@@ -25,3 +25,33 @@ I tried each of these. They follow the rules as written, or are gaps that README
 - **The page, in scenes:** a rewording under an open Approve button or dialog, with a double click, a slow or lost save, an outage and a restart. Reloading or going back in half-filled forms, a party that changes under a form, and joining with an invited address. Pictures at 360, 800 and 1,280 pixels.
 - **The built server:** strangers, repeated calls, 40 races of two accounts for one reference, and 40 of an approval, a refusal, a withdrawal and an undo. Then a kill and a restart, and a count of the mails. Odd dates, ids, pages and email addresses. With 3,000 open and 9,000 closed requests, the queue took 0.15 s.
 - **Too small to call bugs:** the queue's search also looks in the flight's date, so "Jan Lee" finds an Eve Lee who flies in January. "Thor" doesn't find Þór, whose card says THOR. At 800 pixels, "Last worked on" is past the table's right edge.
+
+## 2027-01-08, at efe8e07
+A second look at the same code, where the first didn't look. Two bugs, of which the second is small. I found no leak or panic, and the program lost no data.
+
+### Bugs
+**1. The queue says "Departed" of a flight that hasn't left, if it's already the next day at the desk.**
+- Input: it's 01:00 on March 2, 2027 at a desk on UTC, and 17:00 on March 1 in Los Angeles. A traveler there, who flies that night, asks for a correction and gives March 1 as the date.
+- Right answer: not "Departed". NOTES.md gives that mark to a request whose day is over everywhere on Earth, and the server has just accepted this one because it isn't. It's the most urgent request that the desk can have.
+- What it did: the new row read a gray "Departed", beside "Asked: now", so it looks like one that's too late to help. A desk in Manila sees the same from 16:00 UTC on March 1, which is 08:00 on the day of the flight in Los Angeles. Half an hour into March 2 by UTC, one row read "Departed" in a browser on UTC and "Today" in one in Los Angeles.
+
+**2. An airline can be listed twice, with two limits, if its name has an extra space.**
+- Input: Tern Air is listed with a limit of 3. A supervisor adds `Tern  Air`, with two spaces, and a limit of 9.
+- Right answer: "That airline is already listed", as for `tern air ` with a space at its end. An airline has one limit, and nobody can tell these two names apart on the screen.
+- What it did: it saved both. Airlines shows "Tern Air, 9 edits" above "Tern Air, 3 edits", and a traveler is offered Tern Air twice. The server also accepts a second one that ends in a zero-width space, as pasted text can.
+
+### For the owner to decide
+I tried each of these.
+1. **An agent can approve what a supervisor has just declined.** Sue declined Mario to Maria with "That is your sister", on a booking that hadn't been handed over. The traveler asked for Maria again, and an agent approved it. The refusal is in the history, but neither the queue nor the desk's screen warns of it.
+2. **A middle name can bring a passenger within one letter of another, with no warning.** In a party of Mary Smith and Mary Ann Smith, the first asked for Mary Anne Smith, and an agent approved it as an added middle name. Beside a John Paul Smith, John to John Paul is a larger change, but John to "John Paul." with a period is simple. Only a spelling fix is checked for being closer to another passenger.
+3. **A disabled traveler's request stays on the desk, and its decision is never mailed.** The desk's screen doesn't say that the account is disabled, and an agent approved the request. No mail came, even after the account was enabled again, though NOTES.md says that the traveler gets one.
+4. **After a mail outage, the traveler's last mail can give the wrong outcome.** With the relay down for 20 seconds, a request was declined, asked again and approved. "Your name correction has been approved" came first, and "has been declined" 11 seconds later. Neither says which request it's about, though both link to the booking, which is right.
+
+### What I tried
+- **Time:** desks in three time zones, around the end of a flight's day, and a flight in the year 9999.
+- **Mail, on the built server with a relay of my own:** an outage, and 30 mails that were refused, put off or left hanging. Those didn't delay another traveler's.
+- **Accounts:** 30 races of two admins demoting each other, which always left one. Inviting an existing member, links and sessions after an account is disabled, other sessions after a new password, and an ADMIN_EMAIL that already has an account.
+- **The data folder:** its journal cut in half, emptied, changed by one bit or removed, and the folder missing. Each stopped the start with a clear message. Cutting the last 100 bytes after a kill dropped just the last save, with no warning. Also the folder reached through a link, replaced while in use, and opened by a second server.
+- **Privacy:** the HTML that the server draws for a stranger and for the traveler, a reply's headers before and after a note, a call from another site, and a half-filled form after someone else signs in.
+- **The page:** following "See their request" with text typed, two tabs rewording one request, a handover or a withdrawal that's overtaken, odd addresses, paging and then changing piles, random clicks in each role, and dark mode. Also 21 names with rarer Latin letters and punctuation.
+- **Too small to call bugs:** a closed row shows the booking's airline as it is now, beside the limit of the one that it had then. Searching for a name as the card writes it, such as GROSS/LUKASZ, finds nothing. At 360 pixels, an email address of 59 characters runs off the desk's screen.
