@@ -136,7 +136,7 @@ fn Change.is_by(self, least: Role) -> Bool {
 
 fn Change.is_by_decider(self) -> Bool {
   if @is_by(:supervisor) { return true }
-  if not @is_by(:agent) or @from.is_referred { return false }
+  if not @is_by(:agent) or @from.is_referred or @from.has_supervisor_refusal { return false }
   if not @from.is_confirmed { return true }
   @from.request is some(request)
     and @limit is some(limit)

@@ -3,6 +3,7 @@
 import ../share/party { Named, Passenger, name_for, requested }
 import ./booking_rules { Change }
 import ./records { Action, Booking, Closing, Confirmation, Request }
+import ./roles { Role }
 
 // Whether `action` is what happened to the booking, and all that happened.
 pub fn tells_the_change(change: Change, action: Action, now: Moment) -> Bool {
@@ -59,9 +60,10 @@ fn tells_the_outcome(change: Change, closing: Closing) -> Bool {
   Closing { outcome, approved, .. } = closing
   asked = from.request?.wording.names else return false
   if (outcome is :withdrawn) != (change.user_id == from.traveler_id) { return false }
-  if outcome is :declined | :withdrawn {
-    return approved.is_empty() and to == Booking { ..from, request: none }
-  }
+
+  // `remembers_refusals` has the rule for that field.
+  closed = Booking { ..from, request: none, has_supervisor_refusal: to.has_supervisor_refusal }
+  if outcome is :declined | :withdrawn { return approved.is_empty() and to == closed }
 
   party = from.party.map(it => if approved.has(it.id) {
     Passenger { ..it, corrected: name_for(asked, it.id) }
@@ -74,8 +76,7 @@ fn tells_the_outcome(change: Change, closing: Closing) -> Bool {
     and not approved.is_empty()
     and approved.all(id => name_for(asked, id) is not none)
     and (outcome is :approved) == is_whole
-    and to
-      == Booking { ..from, party, request: none, is_referred: from.is_referred and not is_whole }
+    and to == Booking { ..closed, party, is_referred: from.is_referred and not is_whole }
 }
 
 // Whether a closing has the names, the labels, the counts and the limit that the decision rested
@@ -95,4 +96,12 @@ pub fn tells_the_grounds(change: Change, action: Action) -> Bool {
 pub fn gives_a_reason(_change: Change, action: Action) -> Bool {
   :closed(closing) = action else return true
   closing.outcome is :approved | :withdrawn or not closing.reply.is_blank()
+}
+
+// It goes by the decider's rank at the time, since they may have another later.
+pub fn remembers_refusals(change: Change, action: Action) -> Bool {
+  is_refusal = action is :closed(closing) and closing.outcome is :declined | :partly_approved
+  change.to.has_supervisor_refusal
+    == (change.from.has_supervisor_refusal
+      or (is_refusal and change.rank >= Role.supervisor.rank()))
 }

@@ -51,6 +51,7 @@ pub data Booking {
   request: Request? = none,  // There's no room for a second open request.
   revision: Int = 0,  // This counts the wordings, and doesn't start again with a new request.
   is_referred: Bool = false,
+  has_supervisor_refusal: Bool = false,  // A supervisor has declined a name. That's for good.
 }
   where 1 <= party.size <= max_size
     and party.all(one => one.id < next_id and party.count(other => other.id == one.id) == 1)

@@ -70,6 +70,7 @@ data Model {
   corrected: Names = Names {},
   is_confirmed: Bool = false,
   is_referred: Bool = false,
+  is_declined_by_sue: Bool = false,
   events: Int = 1,
   last_work: (Text, Int)? = none,  // who did it, and its place in the history
   is_noted_since: Bool = false,
@@ -92,7 +93,9 @@ fn Model.is_larger(self, request: Names, who: Who) -> Bool {
 
 fn Model.stage(self) -> Stage? {
   request = try @request
-  if @is_referred or (@is_confirmed and Who.all.any(who => @is_larger(request, who))) {
+  if @is_referred
+      or @is_declined_by_sue
+      or (@is_confirmed and Who.all.any(who => @is_larger(request, who))) {
     return :for_supervisor
   }
 
@@ -145,21 +148,26 @@ fn Model.apply(edit self, step: Step) {
   @events += 1
   match step {
     :ask(names) | :reword(names) => @request = names
-    :withdraw | :decline(_) => @request = none
+    :withdraw => @request = none
     :confirm(with_mario) => (@is_confirmed, @has_mario) = (true, with_mario)
     :undo(_) => @is_confirmed = false
     :refer => @is_referred = true
     :note(_) => never
-    :approve(_) => @approve(Who.all)
-    :approve_only(_, who) => @approve([who])
+    :approve(clerk) => @decide(clerk, Who.all)
+    :approve_only(clerk, who) => @decide(clerk, [who])
+    :decline(clerk) => @decide(clerk, [])
   }
 }
 
-fn Model.approve(edit self, approved: [Who]) {
+fn Model.decide(edit self, clerk: Clerk, approved: [Who]) {
   request = @request.take() else panic("no request is open")
   if approved.has(:maria) { @corrected.maria = request.maria else @corrected.maria }
   if approved.has(:mario) { @corrected.mario = request.mario else @corrected.mario }
-  if request.passengers().all(who => approved.has(who)) { @is_referred = false }
+  if request.passengers().all(who => approved.has(who)) {
+    @is_referred = false
+  } else if clerk is :supervisor {
+    @is_declined_by_sue = true
+  }
 }
 
 fn client(cast: Cast, clerk: Clerk) -> TestClient {

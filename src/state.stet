@@ -321,6 +321,12 @@ pub State is saved_state.Stored {
     )
     proved require kept_reason
 
+    kept_refusals = tx.keeps_rule(
+      "a booking is marked for good when a supervisor declines a name, and at no other time",
+      all_events(before, after, tx, history_rules.remembers_refusals),
+    )
+    proved require kept_refusals
+
     may_note = notes.all_changes(before.notes, (key, old_note, _) => {
       booking = bookings.get(key.0) else return false
       is_handover = booking.is_referred and before.bookings.get(key.0)?.is_referred == false
