@@ -2,6 +2,7 @@
 
 ## Open questions
 - **Should a note move the traveler's "Last worked on" line?** The ticket counts a note as work, and puts the line on the traveler's screens too. But a traveler must never be able to tell that there's a note, and a new name or time with nothing in the history would tell them. That rule is kept, so a note counts only on the desk's card and in the queue. The traveler's line can therefore be older than the desk's, or say "Not worked on yet" when there's only a note.
+- **Should a supervisor's refusal follow a reference to another account?** It doesn't, just as a handover doesn't. Declining a booking that isn't confirmed frees its reference, and if a second account then enters it, an agent may decide that entry, and is shown the first. A confirmed booking keeps its reference, so this can't happen to one.
 
 ## Decided
 The brief left these open, and the owner has settled them.
@@ -39,6 +40,7 @@ The brief left these open, and the owner has settled them.
 - An agent can never give a passenger a name that another on the booking was first booked with, has, or gets in the same decision.
 - An agent can never approve, as a spelling fix, a request that replaces most of any one word of the name first booked, with periods ending words too, unless only spacing or punctuation changed.
 - A spelling fix never adds or drops a word, unless only spacing or punctuation changed. In both of these rules, the given names and the family name are judged separately.
+- Once a supervisor or an admin declines any name on a booking, no agent decides a request on it, for good.
 - Nothing is approved until staff have confirmed the party as first booked.
 - Once anyone's correction has been approved, nobody joins or leaves the party, and no name first booked changes. Before that, only a supervisor can undo a confirmation.
 - Nobody starts the count again by adding the same booking twice, from any account.
@@ -76,6 +78,7 @@ The brief left these open, and the owner has settled them.
 - One decision closes a request, and approves or declines each name. Declining any needs a reason, which the traveler sees, and that passenger keeps the name they have.
 - An agent can hand over any open request, even one that a supervisor has to decide anyway.
 - A booking that's handed to the supervisors stays with them until one of them approves every name in a request on it, so withdrawing and asking again from the same account doesn't get it back to an agent.
+- After a supervisor's refusal, even of a booking that isn't confirmed, its requests are piled with those that were handed over, and the desk's screen says why. Labels don't change, and no handover or note is added. An agent can still confirm it or hand it over. What counts is the decider's role when they declined.
 - A request can't be made for a day that's over everywhere on Earth. One that's already open is marked as departed, and can still be decided.
 - The traveler gets one email when their request is decided, which says approved, declined or partly approved.
 - The queue and the closed list have one row for a request, which says how many names it has if there are several, and says larger change if any is one. A search finds it by any of those names, as first booked or as requested. The closed list can be filtered to partly approved.

@@ -35,6 +35,7 @@ pub fn decide(
   approved: [Int],
   reply: Message,
   seen: Seen<Basis>,
+  is_by_supervisor: Bool,
 ) {
   proved require basis.was_seen(db, id, seen)
 
@@ -46,7 +47,9 @@ pub fn decide(
 
   party = corrected(booking.party, asked, approved)
   is_referred = booking.is_referred and outcome is not :approved
-  closed = Booking { ..booking, party, request: none, is_referred }
+  has_supervisor_refusal =
+    booking.has_supervisor_refusal or (is_by_supervisor and outcome is not :approved)
+  closed = Booking { ..booking, party, request: none, is_referred, has_supervisor_refusal }
   closing = Closing {
     outcome,
     names: stages.names_of(db, booking),

@@ -25,6 +25,7 @@ pub data Review {
   last_work: Work?,  // Unlike the booking's own, this counts notes.
   basis: Basis,
   other_attempts: List<Text>,  // the ids under which other accounts have entered this reference
+  has_supervisor_refusal: Bool,
   may_decide: Bool,
   is_supervisor: Bool,
 }
@@ -39,6 +40,7 @@ export query review(user: User, db: State, id: Text) -> Review {
     last_work: work.last_for_desk(db, user, id),
     basis: basis.of(db, id, booking),
     other_attempts: attempts.filter(other => other != id),
+    has_supervisor_refusal: booking.has_supervisor_refusal,
     may_decide: access.may_decide(db, user, booking),
     is_supervisor: access.is_supervisor(user),
   }
@@ -208,7 +210,8 @@ export mutation decide(
     fail calls.invalid("Confirm the name first booked before you approve.")
   }
 
-  closing.decide(edit db, edit tx, seen.value.id, booking, approved, reply, seen)
+  is_by_supervisor = access.is_supervisor(user)
+  closing.decide(edit db, edit tx, seen.value.id, booking, approved, reply, seen, is_by_supervisor)
 }
 
 spec fn is_allowed(db: State, user: User, shown_basis: Basis, approved: [Int], reply: Str) -> Bool {
@@ -221,6 +224,7 @@ spec fn is_allowed(db: State, user: User, shown_basis: Basis, approved: [Int], r
     and (user.role >= Role.supervisor.rank()
       or (user.role >= Role.agent.rank()
         and not booking.is_referred
+        and not booking.has_supervisor_refusal
         and not (booking.is_confirmed
           and has_larger(requested(booking.party, request.wording.names, shown_basis.limit)))))
 }

@@ -426,11 +426,14 @@ test "one larger name makes a request the supervisors', who may approve part of 
     expect cast.undo(id) fails e and e.message.contains("is locked")
 
     cast.ask_again(id, ", Anna/Rossi")
-    expect cast.labels(id) == [:spelling]
+    expect cast.labels(id) == [:spelling] and cast.seen(id).value.is_referred
     expect cast.approve(cast.al, id) fails e and e.kind is :forbidden
     cast.approve(cast.sue, id)
+
+    // That ends the handover, but Giulia's refusal still counts.
     cast.ask_again(id, ", Ana/Rossi")
-    expect cast.approve(cast.al, id) succeeds
+    expect not cast.seen(id).value.is_referred
+    expect cast.approve(cast.al, id) fails e and e.kind is :forbidden
   })
 }
 

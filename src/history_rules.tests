@@ -6,7 +6,7 @@ import ./records { AirlineChange, Closing }
 import ./roles { Role }
 import ./state {
   approved, asking_for, broken_rule, closing_of, confirmation, confirmed, drifting, false_event,
-  unconfirmed, with_tom,
+  refused, unconfirmed, with_tom,
 }
 
 data Step { user_id: Text, role: Role, from: Booking, to: Booking, action: Action }
@@ -27,7 +27,7 @@ fn true_steps() -> List<Step> {
     by_sue(unconfirmed(), Booking { ..open, airline_id: "auk" }, moving("Maria/Larsen")),
     by_sue(open, unconfirmed(), :unconfirmed),
     by_sue(open, Booking { ..open, is_referred: true }, :referred),
-    by_sue(open, idle, :closed(closing_of(open, :declined))),
+    by_sue(open, refused(open), :closed(closing_of(open, :declined))),
     by_sue(open, approved(open), :closed(closing_of(open, :approved))),
   ]
 }
@@ -103,7 +103,7 @@ test "a confirmation says who was added and who was removed" {
 }
 
 fn declining(from: Booking, closing: Closing) -> Text? {
-  by_sue(from, Booking { ..from, request: none }, :closed(closing)).broken_rule()
+  by_sue(from, refused(from), :closed(closing)).broken_rule()
 }
 
 fn naming(name: Requested) -> Closing {
@@ -156,9 +156,8 @@ test "a partial approval says whose names it approved, has a reason and leaves a
   }
 
   to = Booking {
-    ..from,
+    ..refused(from),
     party: party_of(["Luca/Rosi>Luca/Rossi", "Anna/Rosi", "Sofia/Rosi"]),
-    request: none,
   }
 
   closing = Closing { ..closing_of(from, :partly_approved), approved: [0] }

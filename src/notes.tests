@@ -5,6 +5,7 @@ import ./account { signed_in }
 import ./helpers { Cast, try_to_set_limit }
 import ./main { play }
 import ./bookings
+import ./desk
 
 with scenarios
 
@@ -29,17 +30,22 @@ test "an agent hands a case over, and reads the note that the supervisor adds" w
   })
 }
 
-test "a booking stays with the supervisors until one of them approves" {
+test "a booking stays with the supervisors until one of them approves, unless one has declined" {
   play(() => {
-    cast = Cast()
+    (cast, is_withdrawn) = (Cast(), each(true, false))
     id = cast.confirmed("Mario/Rossi", "Maria/Rossi")
     cast.al.send(Server.notes.refer(id, "His sister?"))
-    if each(true, false) { cast.withdraw(id) } else { cast.decline(cast.sue, id, "No.") }
+    if is_withdrawn { cast.withdraw(id) } else { cast.decline(cast.sue, id, "No.") }
     cast.ask_again(id, "Maria/Rossi")
     expect cast.approve(cast.al, id) fails e and e.kind is :forbidden
     cast.approve(cast.sue, id)
     cast.ask_again(id, "Maria/Rosi")
-    cast.approve(cast.al, id)
+    expect not cast.al.send(Server.desk.review(id)).basis.is_referred
+    if is_withdrawn {
+      cast.approve(cast.al, id)
+    } else {
+      expect cast.approve(cast.al, id) fails e and e.kind is :forbidden
+    }
   })
 }
 

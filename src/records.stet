@@ -75,6 +75,9 @@ fn are_for(names: [Named], party: [Passenger]) -> Bool {
 // Once anyone's correction is approved, the list and every name first booked are locked.
 pub fn Booking.is_locked(self) -> Bool { @party.any(it => it.corrected is not none) }
 
+// Whether only a supervisor may decide its requests, however they're labeled.
+pub fn Booking.is_with_supervisors(self) -> Bool { @is_referred or @has_supervisor_refusal }
+
 // A booking that the desk turned away unconfirmed may have been a stranger's guess, so it doesn't
 // keep the real traveler out.
 pub fn Booking.holds_reference(self) -> Bool { @is_confirmed or @request is not none }

@@ -81,6 +81,7 @@ pub spec fn ShownBooking.is_about(self, db: State, booking: Booking) -> Bool {
 
 spec fn OpenRequest.is_about(self, booking: Booking, limit: Int) -> Bool {
   OpenRequest { wording, asked_at, stage, names } = self
+  is_kept_from_agents = booking.is_referred or booking.has_supervisor_refusal
   booking.request is some(request)
     and wording == request.wording
     and asked_at == request.asked_at
@@ -90,8 +91,8 @@ spec fn OpenRequest.is_about(self, booking: Booking, limit: Int) -> Bool {
       if booking.is_confirmed { some(limit) } else { none },
     )
     and (stage is :for_supervisor)
-      == (booking.is_referred or (booking.is_confirmed and has_larger(names)))
-    and (stage is :to_confirm) == (not booking.is_referred and not booking.is_confirmed)
+      == (is_kept_from_agents or (booking.is_confirmed and has_larger(names)))
+    and (stage is :to_confirm) == (not is_kept_from_agents and not booking.is_confirmed)
 }
 
 spec fn Entry.is_about(self, db: State, id: Str) -> Bool {

@@ -15,7 +15,7 @@ pub fn names_of(db: State, booking: Booking) -> List<Requested> {
 
 // `names` are from `names_of`.
 pub fn stage_of(booking: Booking, names: [Requested]) -> Stage {
-  if booking.is_referred { return :for_supervisor }
+  if booking.is_with_supervisors() { return :for_supervisor }
   if not booking.is_confirmed { return :to_confirm }
   if has_larger(names) { :for_supervisor } else { :for_agent }
 }

@@ -42,6 +42,11 @@ pub fn approved(booking: Booking) -> Booking {
   Booking { ..booking, party, request: none }
 }
 
+// The booking, once a supervisor has declined its request.
+pub fn refused(booking: Booking) -> Booking {
+  Booking { ..booking, request: none, has_supervisor_refusal: true }
+}
+
 // The booking, with its first passenger's name first booked put right.
 fn rebooked(booking: Booking, name: Name) -> Booking {
   var changed = booking
@@ -291,7 +296,7 @@ test "a name only changes as asked, once it's confirmed, and never by its own tr
 }
 
 test "small corrections that add up are for a supervisor to approve or decline" {
-  decided = each(approved(drifting()), Booking { ..drifting(), request: none })
+  decided = each(approved(drifting()), refused(drifting()))
   expect not may_change("al", :agent, drifting(), decided)
   expect may_change("sue", :supervisor, drifting(), decided)
 }
@@ -349,6 +354,23 @@ test "only a supervisor's approval ends a referral" {
   declined = Booking { ..confirmed(), request: none }
   expect not may_change("sue", :admin, referred, each(confirmed(), unconfirmed(), declined))
   expect not may_change("sue", :admin, Booking { ..declined, is_referred: true }, declined)
+}
+
+test "a supervisor's refusal marks a booking, and nothing else does" {
+  (marked, unmarked) = (refused(confirmed()), Booking { ..confirmed(), request: none })
+  expect may_change("sue", each(Role.supervisor, :admin), confirmed(), marked)
+  expect not may_change("sue", :supervisor, confirmed(), unmarked)
+  expect not may_change("al", :agent, confirmed(), marked)
+  expect not may_change("ann", :admin, confirmed(), marked)
+  expect not may_change("sue", :supervisor, confirmed(), refused(approved(confirmed())))
+}
+
+test "a marked booking is out of an agent's hands, and stays marked" {
+  marked = Booking { ..confirmed(), has_supervisor_refusal: true }
+  expect not may_change("al", :agent, marked, each(approved(marked), refused(marked)))
+  expect may_change("sue", :supervisor, marked, approved(marked))
+  expect not may_change("sue", :admin, marked, approved(confirmed()))
+  expect not may_change("ann", :traveler, marked, Booking { ..confirmed(), request: none })
 }
 
 test "each change adds to a history that's never edited" {

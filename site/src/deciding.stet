@@ -41,6 +41,11 @@ pub view Decision(review: Review) {
         "The traveler changed the wording while you had this open. Read it again before you decide."
       </p>
     }
+    if review.has_supervisor_refusal {
+      <p class="alert warning">
+        "A supervisor has declined a name on this booking, so only supervisors decide its requests."
+      </p>
+    }
     if review.may_decide {
       if review.booking.is_confirmed and not is_single {
         <fieldset>
