@@ -2,7 +2,7 @@ import calls { Edit }
 import tasks
 import test_tabs { BrowserTab, css }
 import server/scenarios { anonymous, as_user, becomes_true, checkpoint, kill, last_as_reply, start }
-import ../share/changes { Measure }
+import ../share/changes { Label, Measure }
 import ../share/names { named }
 import ./account { joined, signed_in }
 import ./airlines { Airline }
@@ -463,6 +463,45 @@ test "an agent can't give two passengers one name, at once or in turn" {
     cast.ask_again(id, ", Joan/Lee")
     expect cast.labels(id) == [:larger]
     expect cast.approve(cast.al, id) fails e and e.kind is :forbidden
+  })
+}
+
+test "a middle name that makes another passenger's name, or nearly, is for a supervisor" {
+  play(() => {
+    (booked, wanted, edits, limit) = each(
+      ("Maria/Lopez, Maria/Garcia Lopez", "Maria Garcia/Lopez", 7, 3),
+      ("John/Smith, John/Smith Jr", "John Jr/Smith", 3, 3),
+      ("John/Smith, John Paul/Smith", "John Paul./Smith", 6, 3),
+      ("Mary/Smith, Mary Ann/Smith", "Mary Anne/Smith", 5, 3),
+      ("Mary/Smith, Mary Ann/Smith", "Mary Anne/Smith", 5, 0),
+      ("Mary/Smith, Mary Ann/Smith", "Mary Annie/Smith", 6, 3),
+    )
+
+    (cast, tern) = (Cast(), Airline { name: "Tern Air", limit: 3 })
+    _ = cast.sue.send(Server.airlines.update(cast.tern, Edit.of(tern, Airline { ..tern, limit })))
+    id = cast.confirmed(booked, wanted)
+    expect cast.approve(cast.al, id) fails e and e.kind is :forbidden
+    expect cast.measure(id) is some(found)
+      and (found.label, found.edits, found.limit) == (Label.larger, edits, limit)
+      and found.resembles?.passenger == 1
+    expect cast.approve(cast.sue, id) succeeds
+  })
+}
+
+test "a name that's no more like another passenger's than that is still an agent's to approve" {
+  play(() => {
+    (booked, wanted, label) = each(
+      ("Mary/Smith, Mary Ann/Smith", "Mary Annika/Smith", Label.middle_name),
+      ("John/Smith, John/Smith", "John P/Smith", Label.middle_name),
+      ("Mary/Smith", "Mary Anne/Smith", Label.middle_name),
+      ("Smith/Emma, Mia/Smith", "Emma/Smith", Label.swapped_order),
+    )
+
+    cast = Cast()
+    id = cast.confirmed(booked, wanted)
+    expect cast.labels(id) == [label]
+    cast.approve(cast.al, id)
+    expect cast.corrected(id) == named(wanted)
   })
 }
 
