@@ -1,7 +1,7 @@
 // The passengers on one booking, and how a requested name is labeled beside the others'.
-import ./changes { Likeness, Measure, Resemblance, count_edits }
+import ./changes { Label, Likeness, Measure, Resemblance, count_edits }
 import ./edits { distance }
-import ./names { Name, letters }
+import ./names { Name, letters, spelled_words }
 
 pub const max_size = 9
 
@@ -99,7 +99,8 @@ pub fn measure(
 ) -> Measure {
   spec alone = changes.measure(own.booked, wanted, limit)
   spec is_mistakable = any other in party {
-    other.id != own.id and (is_theirs(wanted, other, asked) or is_closer(wanted, other, alone))
+    other.id != own.id
+      and (is_theirs(wanted, other, asked) or is_closer(wanted, other, own, alone.label))
   }
 
   claim if alone.is_simple() and is_mistakable {
@@ -116,7 +117,7 @@ pub fn measure(
     any other in party {
       other.id != own.id
         and is_about(found, other)
-        and (is_theirs(wanted, other, asked) or is_closer(wanted, other, alone))
+        and (is_theirs(wanted, other, asked) or is_closer(wanted, other, own, alone.label))
     }
   }
 
@@ -124,7 +125,7 @@ pub fn measure(
   if not by_itself.is_simple() { return by_itself }
   others = party.filter(other => other.id != own.id)
   resembles = namesake(others, asked, wanted)
-    else closer_passenger(others, wanted, by_itself)
+    else closer_passenger(others, own, wanted, by_itself)
     else return by_itself
   Measure { label: :larger, edits: count_edits(own.booked, wanted), limit, resembles }
 }
@@ -140,16 +141,26 @@ pub spec fn are_distinct(party: [Passenger], asked: [Named]) -> Bool {
   }
 }
 
-// It's no edits from a name that this passenger was first booked with, has now, or is asking for.
+// It has the words of a name that this passenger was first booked with, has now, or is asking for.
 spec fn is_theirs(name: Name, other: Passenger, asked: [Named]) -> Bool {
-  edits_between(other.booked, name) == 0
-    or (other.corrected is some(corrected) and edits_between(corrected, name) == 0)
-    or (name_for(asked, other.id) is some(theirs) and edits_between(theirs, name) == 0)
+  is_rearranged(other.booked, name)
+    or (other.corrected is some(corrected) and is_rearranged(corrected, name))
+    or (name_for(asked, other.id) is some(theirs) and is_rearranged(theirs, name))
 }
 
-// By itself it's a spelling fix, but it takes fewer edits from this passenger's name first booked.
-spec fn is_closer(name: Name, other: Passenger, alone: Measure) -> Bool {
-  alone.label is :spelling and edits_between(other.booked, name) < alone.edits
+spec fn is_rearranged(from: Name, to: Name) -> Bool {
+  is_permutation(
+    spelled_words(from.given) + spelled_words(from.family),
+    spelled_words(to.given) + spelled_words(to.family),
+  )
+}
+
+// It takes fewer edits from the other's name first booked than from its own. `label` is the one
+// that it would have by itself.
+spec fn is_closer(name: Name, other: Passenger, own: Passenger, label: Label) -> Bool {
+  edits = edits_between(other.booked, name)
+  edits < edits_between(own.booked, name)
+    and (label is :spelling or (label is :middle_name and edits <= 2))
 }
 
 spec fn edits_between(from: Name, to: Name) -> Int {
@@ -192,13 +203,18 @@ fn likeness_to(other: Passenger, asked: [Named], wanted: Name) -> Likeness? {
   none
 }
 
-fn closer_passenger(others: [Passenger], wanted: Name, by_itself: Measure) -> Resemblance? {
+fn closer_passenger(
+  others: [Passenger],
+  own: Passenger,
+  wanted: Name,
+  by_itself: Measure,
+) -> Resemblance? {
   claim if result is some(found) {
     any other in others {
-      is_about(found, other) and is_closer(wanted, other, by_itself)
+      is_about(found, other) and is_closer(wanted, other, own, by_itself.label)
     }
   } else {
-    every other in others { not is_closer(wanted, other, by_itself) }
+    every other in others { not is_closer(wanted, other, own, by_itself.label) }
   }
 
   if by_itself.label is not :spelling { return none }

@@ -74,3 +74,42 @@ test "the passenger who's named is one whose name it is, or else the closest" {
     == ["larger 3 closer 2"]
   expect judge(["Luca/Rosi", "Giulia/Rosi"], ["Giulia/Rosi"]) == ["larger 4"]
 }
+
+// The claims take a name's words as they're found, so this writes them out in every way.
+table Break | text: Str {
+  space     | " "
+  hyphen    | "-"
+  period    | "."
+  both      | ". "
+}
+
+type Word = maria | garcia | lopez
+type Place = Int where 0 <= it <= 2
+
+fn written(first: Place, is_reversed: Bool, has_two_given: Bool, between: Break) -> Text {
+  words = List.filled_by(3, i => Word.all[(first + if is_reversed { 3 - i } else { i }) % 3].name)
+  (left, right) = if has_two_given { (between.text, "/") } else { ("/", between.text) }
+  "{words[0]}{left}{words[1]}{right}{words[2]}"
+}
+
+test "another passenger's words are theirs, however they're ordered or split" (
+  first: Place,
+  is_reversed: Bool,
+  has_two_given: Bool,
+  between: Break,
+) {
+  theirs = written(first, is_reversed, has_two_given, between)
+
+  // By themselves, these are a middle name, a swap and a spelling fix.
+  for own in ["Maria/Lopez", "Garcia Maria/Lopez", "Maria Garcia/Lopes"] {
+    expect not judge([own], ["Maria Garcia/Lopez"])[0].starts_with("larger")
+    for (other, asked, likeness) in [
+      ("{theirs}>Bo/Ek", "", "first_booked"),
+      ("Bo/Ek>{theirs}", "", "current"),
+      ("Bo/Ek", theirs, "requested"),
+    ] {
+      found = judge([own, other], ["Maria Garcia/Lopez", asked])[0]
+      expect found.starts_with("larger") and found.ends_with(" {likeness} 1")
+    }
+  }
+}

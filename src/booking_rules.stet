@@ -1,6 +1,6 @@
 // How a booking may change, whichever mutation changes it. `State.rules` applies these. They're
 // written apart from access.stet, so that one slip can't loosen both.
-import ../share/names { Name, letters }
+import ../share/names { Name, spelled_words }
 import ../share/party { Passenger, has_larger, name_for, requested }
 import ./records { Booking }
 import ./roles { Role }
@@ -90,9 +90,10 @@ fn is_unlike(name: Name, other: Passenger) -> Bool {
   differ(name, other.booked) and differ(name, other.corrected else other.booked)
 }
 
-// Capitals, accents and extra spaces make no difference.
+// The order of the words makes no difference, and nor does which of them are given names.
 fn differ(one: Name, other: Name) -> Bool {
-  letters(one.given) != letters(other.given) or letters(one.family) != letters(other.family)
+  (spelled_words(one.given) + spelled_words(one.family)).sorted()
+    != (spelled_words(other.given) + spelled_words(other.family)).sorted()
 }
 
 pub fn protects_request(change: Change) -> Bool {

@@ -307,6 +307,8 @@ test "only a supervisor gives a passenger a name that another had, has or gets" 
     ("Mary/Larsen>Maria/Larson", "Maria/Larson"),
     ("Maria/Larson>Mary/Larsen", "Maria/Larson"),
     ("Maria/Larsan", "Maria/Larson, Maria/Larson"),
+    ("Maria/Ek Larsen", "Maria Ek/Larsen"),
+    ("Larsen-Ek/Maria", "Maria Ek./Larsen"),
   )
 
   from = Booking {
