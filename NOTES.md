@@ -3,6 +3,7 @@
 ## Open questions
 - **Should a note move the traveler's "Last worked on" line?** The ticket counts a note as work, and puts the line on the traveler's screens too. But a traveler must never be able to tell that there's a note, and a new name or time with nothing in the history would tell them. That rule is kept, so a note counts only on the desk's card and in the queue. The traveler's line can therefore be older than the desk's, or say "Not worked on yet" when there's only a note.
 - **Should a supervisor's refusal follow a reference to another account?** It doesn't, just as a handover doesn't. Declining a booking that isn't confirmed frees its reference, and if a second account then enters it, an agent may decide that entry, and is shown the first. A confirmed booking keeps its reference, so this can't happen to one.
+- **Is Mary Ann the same name as Maryann?** The ticket says both that words are split as for a spelling fix, and that an agent never gives a passenger another's name however its words are split. The second is taken to mean a split between given and family names, or by a hyphen or a period in place of a space. So words that are run together are another word, one edit away. Beside a Maryann Smith, Mary to Mary Ann is a larger change, but Mari Ann to Mary Ann is a tie, and stays a spelling fix.
 
 ## Decided
 The brief left these open, and the owner has settled them.
@@ -16,7 +17,7 @@ The brief left these open, and the owner has settled them.
 - **Does a period end a word?** For a spelling fix it does, so A.J. to B.J. is a larger change. An added middle name may not have letters on both sides of a period, so John to John R.R. is one too. For swapped order, only a space ends a word.
 - **Is a title a first name?** Titles aren't part of a name here. Given names are refused if any word, split as for a spelling fix, is a title in README.md's list, in capitals or not. That goes for a name that's stated, confirmed or asked for. The family name isn't checked. Names already saved still open, and their requests can be decided.
 - **Does a title that was confirmed earlier send its requests to a supervisor?** No, saved names are judged as they stand. So a request from Mr John to Mr Bob John that was already confirmed is still an added middle name, and Mr John to Mo John is a spelling fix. Until a correction is approved, a supervisor can undo the confirmation, and the title then has to be left out.
-- **What if a name resembles another passenger's?** A name that would be simple is a larger change if it's no edits from one that another passenger was first booked with, has now or is asking for. So is a spelling fix that takes fewer edits from another's name first booked than from its own, though a tie stays a spelling fix. These edits, and the count that's then shown, go letter by letter, and the screen says which passenger it resembles.
+- **What if a name resembles another passenger's?** A name that would be simple is a larger change if it has the same words as one that another passenger was first booked with, has now or is asking for. Order doesn't matter, nor which words are given names, and words are split as for a spelling fix. So is a spelling fix that takes fewer edits from another's name first booked than from its own, and an added middle name that does, if it's at most two edits from theirs, whatever the airline's limit. A tie stays simple. These edits, and the count that's then shown, go letter by letter, and the screen says which passenger it resembles.
 - **Is Tim J. to Tim B. a spelling fix?** No, it's a larger change, as Tim J to Tim B is.
 - **May agents read a supervisor's notes?** Yes. The brief hides them only from travelers.
 - **How much may one account ask for?** An account may have 200 bookings, open or closed, and 50 open requests, however they were opened. A booking may have 100 wordings in all. Each request and each rewording is one, however many names it has, and saving the form unchanged is none. Anything more is refused, with the limit and what to do, and changes nothing. At or over a limit, what's saved stays, and can still be withdrawn, confirmed, handed over and decided. An account with 50 open can still reword them, and one with 200 bookings can still ask again on them.
@@ -37,7 +38,7 @@ The brief left these open, and the owner has settled them.
 
 ### Corrections
 - Each passenger's edits are always counted from their own name first booked, so small corrections can't add up to another person without a supervisor.
-- An agent can never give a passenger a name that another on the booking was first booked with, has, or gets in the same decision.
+- An agent can never give a passenger a name that another on the booking was first booked with, has, or gets in the same decision, however its words are ordered or split.
 - An agent can never approve, as a spelling fix, a request that replaces most of any one word of the name first booked, with periods ending words too, unless only spacing or punctuation changed.
 - A spelling fix never adds or drops a word, unless only spacing or punctuation changed. In both of these rules, the given names and the family name are judged separately.
 - Once a supervisor or an admin declines any name on a booking, no agent decides a request on it, for good.
@@ -67,8 +68,9 @@ The brief left these open, and the owner has settled them.
 - An edit adds, removes or replaces a letter, or swaps two neighbors. Spaces, hyphens, apostrophes and periods count as letters. Capitals, accents and extra spaces don't count.
 - In a spelling fix, no word may lose more than half of its letters from A to Z, unless only spacing or punctuation changed. So O'Li to O'Bo is a larger change.
 - Swapped name order means the same words in other places.
+- Two names only have the same words if each word comes as often in both. So beside a Wei Chen, Wei Wei Chen can be simple.
 - An added middle name is one new word after the first given name, with at least one letter from A to Z. A second one is a larger change, even if other punctuation stands beside the period between them, as in J.-P.
-- If a name resembles several passengers', the screen names one whose name it is, or else the closest, and the first of them in a tie. Nobody is named if it would be a larger change anyway.
+- If a name resembles several passengers', the screen names one whose very name it is, or else one with the same words, or else the closest, and the first of them in a tie. Nobody is named if it would be a larger change anyway.
 - If any other larger change is within the limit, the screen says why: a name is mostly replaced, or is added or dropped, or is too short for so much new spacing or punctuation, as with AJ to A. J.
 - An airline's limit is 0 to 9 edits. A new limit or a new rule for labels applies at once to open requests. It applies to each name separately, and a closed request keeps each name's outcome, label, count and limit.
 - A reference is 5 to 15 letters and digits, in either case. It's held while it has an open request, and for as long as it's confirmed. Anyone else who enters it is told that it's held, and nothing more.

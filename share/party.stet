@@ -5,6 +5,9 @@ import ./names { Name, letters, spelled_words }
 
 pub const max_size = 9
 
+// With an added middle name, a name can pass for another passenger's at up to this many edits.
+const near_miss = 2
+
 // `id` stays with a passenger when others join or leave, and is never given to another.
 pub data Passenger {
   key id: Int,
@@ -125,7 +128,7 @@ pub fn measure(
   if not by_itself.is_simple() { return by_itself }
   others = party.filter(other => other.id != own.id)
   resembles = namesake(others, asked, wanted)
-    else closer_passenger(others, own, wanted, by_itself)
+    else closer_passenger(others, own, wanted, by_itself.label)
     else return by_itself
   Measure { label: :larger, edits: count_edits(own.booked, wanted), limit, resembles }
 }
@@ -148,7 +151,7 @@ spec fn is_theirs(name: Name, other: Passenger, asked: [Named]) -> Bool {
     or (name_for(asked, other.id) is some(theirs) and is_rearranged(theirs, name))
 }
 
-spec fn is_rearranged(from: Name, to: Name) -> Bool {
+pub spec fn is_rearranged(from: Name, to: Name) -> Bool {
   is_permutation(
     spelled_words(from.given) + spelled_words(from.family),
     spelled_words(to.given) + spelled_words(to.family),
@@ -185,8 +188,15 @@ fn namesake(others: [Passenger], asked: [Named], wanted: Name) -> Resemblance? {
     every other in others { not is_theirs(wanted, other, asked) }
   }
 
+  // Someone with that very name comes before someone who only has its words.
+  first_with(others, asked, name => reads_as(name, wanted))
+    else first_with(others, asked, name => has_same_words(name, wanted))
+}
+
+// The first passenger who had, has or asks for a name that matches.
+fn first_with(others: [Passenger], asked: [Named], matches: fn(Name) -> Bool) -> Resemblance? {
   for other in others {
-    if likeness_to(other, asked, wanted) is some(likeness) {
+    if likeness_to(other, asked, matches) is some(likeness) {
       return Resemblance { passenger: other.id, booked: other.booked, likeness }
     }
   }
@@ -194,12 +204,10 @@ fn namesake(others: [Passenger], asked: [Named], wanted: Name) -> Resemblance? {
   none
 }
 
-fn likeness_to(other: Passenger, asked: [Named], wanted: Name) -> Likeness? {
-  claim (result is not none) == is_theirs(wanted, other, asked)
-
-  if reads_as(other.booked, wanted) { return :first_booked }
-  if other.corrected is some(corrected) and reads_as(corrected, wanted) { return :current }
-  if name_for(asked, other.id) is some(theirs) and reads_as(theirs, wanted) { return :requested }
+fn likeness_to(other: Passenger, asked: [Named], matches: fn(Name) -> Bool) -> Likeness? {
+  if matches(other.booked) { return :first_booked }
+  if other.corrected is some(corrected) and matches(corrected) { return :current }
+  if name_for(asked, other.id) is some(theirs) and matches(theirs) { return :requested }
   none
 }
 
@@ -207,23 +215,36 @@ fn closer_passenger(
   others: [Passenger],
   own: Passenger,
   wanted: Name,
-  by_itself: Measure,
+  label: Label,
 ) -> Resemblance? {
   claim if result is some(found) {
     any other in others {
-      is_about(found, other) and is_closer(wanted, other, own, by_itself.label)
+      is_about(found, other) and is_closer(wanted, other, own, label)
     }
   } else {
-    every other in others { not is_closer(wanted, other, own, by_itself.label) }
+    every other in others { not is_closer(wanted, other, own, label) }
   }
 
-  if by_itself.label is not :spelling { return none }
-  closer = others.filter(other => count_edits(other.booked, wanted) < by_itself.edits)
-  closest = try closer.min_by(other => count_edits(other.booked, wanted))
+  if label is not :spelling | :middle_name { return none }
+  closest = try others.min_by(other => count_edits(other.booked, wanted))
+  edits = count_edits(closest.booked, wanted)
+  if edits >= count_edits(own.booked, wanted) { return none }
+  if label is :middle_name and edits > near_miss { return none }
   Resemblance { passenger: closest.id, booked: closest.booked, likeness: :closer }
 }
 
+fn has_same_words(name: Name, other: Name) -> Bool {
+  claim result == is_rearranged(name, other)
+
+  sorted_words(name) == sorted_words(other)
+}
+
+fn sorted_words(name: Name) -> List<List<u8>> {
+  (spelled_words(name.given) + spelled_words(name.family)).sorted()
+}
+
 fn reads_as(name: Name, other: Name) -> Bool {
+  claim if result { is_rearranged(name, other) }
   claim result == (edits_between(name, other) == 0)
 
   letters(name.given) == letters(other.given) and letters(name.family) == letters(other.family)

@@ -54,12 +54,31 @@ test "a name that another passenger has, had or asks for is a larger change" {
   expect judge(["Jon/Lee>Joan/Lee", "Jan/Lee"], ["", "Jon/Lee"]) == ["larger 1 first_booked 0"]
 }
 
-test "a swap or a middle name is only larger if it's another's very name, and then counts letters" {
+test "a swap or a middle name that has another's words is larger, and then counts letters" {
   expect judge(["John/Smith", "John Paul/Smith"], ["John Paul/Smith"])
     == ["larger 5 first_booked 1"]
-  expect judge(["John/Smith", "John Saul/Smith"], ["John Paul/Smith"]) == ["middle_name 0"]
   expect judge(["Rossi/Mario", "Luca/Rossi"], ["Mario/Rossi"]) == ["swapped_order 0"]
   expect judge(["Rossi/Mario", "Mario/Rossi"], ["Mario/Rossi"]) == ["larger 10 first_booked 1"]
+  expect judge(["Rossi/Mario", "Rossi/Mario"], ["Mario/Rossi"]) == ["larger 10 first_booked 1"]
+
+  // A word that comes twice isn't the same as one that comes once.
+  expect judge(["Wei/Chen", "Wei/Chen"], ["Wei Wei/Chen"]) == ["middle_name 0"]
+}
+
+test "a middle name is larger within two edits of a name first booked, if its own is further" {
+  limit = each(0, 3, 9)
+  for (other, wanted, judged) in [
+    ("John Saul/Smith", "John Paul/Smith", "larger 5 closer 1"),
+    ("John Saul/Smyth", "John Paul/Smith", "larger 5 closer 1"),
+    ("Joan Saul/Smyth", "John Paul/Smith", "middle_name 0"),
+    ("John B/Smith", "John P/Smith", "larger 2 closer 1"),
+    ("Joan B/Smith", "John P/Smith", "middle_name 0"),
+    ("John/Smith>John Saul/Smith", "John Paul/Smith", "middle_name 0"),
+  ] {
+    expect judge(["John/Smith", other], [wanted], limit: limit) == [judged]
+  }
+
+  expect judge(["Rossi/Mario", "Maria/Rossi"], ["Mario/Rossi"], limit: limit) == ["swapped_order 0"]
 }
 
 test "of two with one name, either can have it respelled, but not just its accents" {
@@ -72,6 +91,10 @@ test "the passenger who's named is one whose name it is, or else the closest" {
     == ["larger 3 first_booked 2"]
   expect judge(["Maria/Rosi", "Marie/Rosi", "Marie/Rossi"], ["Marie/Rossa"])
     == ["larger 3 closer 2"]
+  expect judge(["Mario/Rosi", "Rossi/Mario", "Mario/Rossi"], ["Mario/Rossi"])
+    == ["larger 1 first_booked 2"]
+  expect judge(["Mary/Smith", "Mary Anna/Smith", "Mary/Anne Smith"], ["Mary Anne/Smith"])
+    == ["larger 5 first_booked 2"]
   expect judge(["Luca/Rosi", "Giulia/Rosi"], ["Giulia/Rosi"]) == ["larger 4"]
 }
 

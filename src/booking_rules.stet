@@ -1,7 +1,7 @@
 // How a booking may change, whichever mutation changes it. `State.rules` applies these. They're
 // written apart from access.stet, so that one slip can't loosen both.
 import ../share/names { Name, spelled_words }
-import ../share/party { Passenger, has_larger, name_for, requested }
+import ../share/party { Passenger, has_larger, is_rearranged, name_for, requested }
 import ./records { Booking }
 import ./roles { Role }
 
@@ -92,6 +92,8 @@ fn is_unlike(name: Name, other: Passenger) -> Bool {
 
 // The order of the words makes no difference, and nor does which of them are given names.
 fn differ(one: Name, other: Name) -> Bool {
+  claim result == (not is_rearranged(other, one))
+
   (spelled_words(one.given) + spelled_words(one.family)).sorted()
     != (spelled_words(other.given) + spelled_words(other.family)).sorted()
 }

@@ -238,6 +238,18 @@ test "the desk and the traveler are told which passenger a name resembles" {
         "1 edit",
         "2, Jan Lee, who asks for this name too",
       ),
+      (
+        "Maria/Lopez, Maria/Garcia Lopez",
+        "Maria Garcia/Lopez",
+        "7 edits",
+        "2, Maria Garcia Lopez, who was first booked with this name",
+      ),
+      (
+        "Mary/Smith, Mary Ann/Smith",
+        "Mary Anne/Smith",
+        "5 edits",
+        "2, Mary Ann Smith, whose name first booked is fewer edits away",
+      ),
     )
 
     cast = Cast()
