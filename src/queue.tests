@@ -1,4 +1,4 @@
-import test_tabs { css }
+import test_tabs { BrowserTab, css, open_blank_tab }
 import server/scenarios { becomes_true, wait }
 import ./account { signed_in }
 import ./bookings { NewBooking }
@@ -13,6 +13,14 @@ fn flying(cast: Cast, booked: Str, wanted: Str, day: Int) -> Text {
   booking = cast.new_booking(booked, wanted, "MARCH{day}")
   departs = "2027-03-{day.zero_pad(2)}"
   cast.ann.send(Server.bookings.add(NewBooking { ..booking, wording: wording(wanted, departs) }))
+}
+
+fn queue_in(cast: Cast, zone: Str) -> BrowserTab {
+  cast.al.open_tab("/account", browser: zone).close()  // That signs the browser in.
+  tab = open_blank_tab(browser: zone)
+  tab.set_time_zone(zone)
+  tab.visit("/desk")
+  tab
 }
 
 test "the queue has the open requests by flight, each with its label and in its pile" {
@@ -37,6 +45,24 @@ test "the queue has the open requests by flight, each with its label and in its 
     expect tab.texts(css(".row-link")) == ["Bo Zhang"]
     tab.click("Bo Zhang")
     expect tab.has_text(css(".verdict"), "it rewrites more than half of a name")
+  })
+}
+
+test "a flight has only departed once its day is over everywhere, and is urgent until then" {
+  play(() => {
+    cast = Cast()
+    wait(16h)  // It's 01:00 UTC on March 2.
+    _ = flying(cast, "Jon/Berg", "John/Berg", 1)
+    (zone, at_first) = each(("UTC", "Mar 1, 2027"), ("America/Los_Angeles", "Today"))
+    early = queue_in(cast, zone)
+    expect early.texts(css(".departure .badge.danger")) == [at_first]
+    early.close()
+
+    wait(10h + 59m)
+    tab = queue_in(cast, zone)
+    expect tab.texts(css(".departure .badge.danger")) == ["Mar 1, 2027"]
+    wait(2m)
+    expect tab.texts(css(".departure")) == ["Departed"] and tab.count(css(".departure .badge")) == 0
   })
 }
 
