@@ -1,6 +1,7 @@
 import test_tabs { BrowserTab, css, open_blank_tab }
+import tzdata
 import server/scenarios { becomes_true, wait }
-import ./account { signed_in }
+import ./account { joined, signed_in }
 import ./bookings { NewBooking }
 import ./helpers { Cast, wording }
 import ./main { play }
@@ -63,6 +64,49 @@ test "a flight has only departed once its day is over everywhere, and is urgent 
     expect tab.texts(css(".departure .badge.danger")) == ["Mar 1, 2027"]
     wait(2m)
     expect tab.texts(css(".departure")) == ["Departed"] and tab.count(css(".departure .badge")) == 0
+  })
+}
+
+table Desk     | zone: Str {
+  baker_island | "Etc/GMT+12"
+  los_angeles  | "America/Los_Angeles"
+  london       | "Europe/London"
+  kathmandu    | "Asia/Kathmandu"
+  kiritimati   | "Pacific/Kiritimati"
+}
+
+type Hours = Int where 0 <= it <= 60
+
+// The day of March that it is there, or 0 while it's still February.
+fn Desk.day(self) -> Int {
+  today = (tzdata.load(@zone) else panic("no such zone")).to_local(Clock.now()).date
+  if today.month == 3 { today.day } else { 0 }
+}
+
+test "at any desk and any hour, a flight has departed just when it's too late to ask about it" (
+  desk: Desk,
+  hours: Hours,
+) {
+  set_time_limit(5m)
+  play(() => {
+    cast = Cast()
+    for day in 1..=3 { _ = flying(cast, "Jon/Berg", "John/Berg", day) }
+    wait(1h * hours)
+    tab = queue_in(cast, desk.zone)
+    (earliest, here) = (Desk.baker_island.day(), desk.day())
+    expect tab.texts(css(".departure")).map(it => it == "Departed")
+      == [1, 2, 3].map(day => day < earliest)
+    expect tab.count(css(".departure .danger")) == [1, 2, 3].count(day => earliest <= day <= here)
+
+    bo = joined("bo")
+    for day in 1..=3 {
+      booking = NewBooking {
+        ..cast.new_booking("Bo/Ek", "Bob/Ek", "OTHER{day}"),
+        wording: wording("Bob/Ek", "2027-03-0{day}"),
+      }
+
+      expect (bo.send(Server.bookings.add(booking)) fails _) == (day < earliest)
+    }
   })
 }
 
