@@ -81,7 +81,7 @@ The brief left these open, and the owner has settled them.
 - An agent can hand over any open request, even one that a supervisor has to decide anyway.
 - A booking that's handed to the supervisors stays with them until one of them approves every name in a request on it, so withdrawing and asking again from the same account doesn't get it back to an agent.
 - After a supervisor's refusal, even of a booking that isn't confirmed, its requests are piled with those that were handed over, and the desk's screen says why. Labels don't change, and no handover or note is added. An agent can still confirm it or hand it over. What counts is the decider's role when they declined.
-- A request can't be made for a day that's over everywhere on Earth. One that's already open is marked as departed, and can still be decided.
+- A request can't be made for a day that's over everywhere on Earth. One that's already open is then marked "Departed" in the queue, and can still be decided. Until then, a day that's past at the desk shows its date, marked as urgently as "Today".
 - The traveler gets one email when their request is decided, which says approved, declined or partly approved.
 - The queue and the closed list have one row for a request, which says how many names it has if there are several, and says larger change if any is one. A search finds it by any of those names, as first booked or as requested. The closed list can be filtered to partly approved.
 - Work is a confirmation, undoing one, a handover, a decision or a note, on any of that booking's requests. A booking's card and its row in the queue give the author and time of the latest, or say "Not worked on yet". The traveler's card leaves notes out.

@@ -1,8 +1,8 @@
 // What a traveler does with their own bookings.
 import calls { Edit, Seen }
-import time
 import unicode
 import server/backend { Tx, User }
+import ../share/flights
 import ../share/names { Name }
 import ../share/party { Named, Passenger }
 import ./access
@@ -185,8 +185,7 @@ fn with_request(booking: Booking, request: Request, now: Moment) -> Booking {
 
   check_names(booking, request.wording.names)
 
-  // The last time zone to finish a day is twelve hours behind UTC.
-  if request.wording.departs < time.date(now - 12h) {
+  if flights.has_departed(request.wording.departs, now) {
     fail calls.invalid("That date has passed. Enter the date of your next flight.")
   }
 

@@ -32,7 +32,7 @@ test "the queue has the open requests by flight, each with its label and in its 
     _ = flying(cast, "Chen/Wei", "Wei/Chen", 1)
     cast.confirm(flying(cast, "Jon/Berg", "John/Berg", 2))
     cast.withdraw(flying(cast, "Eva/Ek", "Eve/Ek", 4))
-    wait(24h)
+    wait(28h)
 
     tab = cast.al.open_tab("/")
     expect tab.texts(css(".row-link")) == ["Wei Chen", "John Berg", "Bo Zhang", "Ann May Lee"]

@@ -4,6 +4,7 @@ import time
 import extra/data_table
 import widgets/relative_time { RelativeTime }
 import widgets/tabs
+import ../../share/flights
 import ../../src/airlines
 import ../../src/queue { Waiting }
 import ../../src/stages { Stage }
@@ -37,10 +38,11 @@ view QueueScreen(edit pile: Pile = :everything) at "/desk" in Shell {
   live table = data_table.table(@in_pile, request => request.id, @columns)
   var now = Clock.now()
 
-  // A desk's screen stays open past midnight.
+  // A desk's screen stays open past midnight. This wakes at each fifth minute of the clock, since
+  // that's when a day can end, here or anywhere.
   task keep_time {
     loop {
-      await sleep(5m)
+      await sleep(5m - Duration.from_ms(Clock.now().ms().floor_mod(5m.ms())))
       @now = Clock.now()
     }
   }
@@ -86,7 +88,7 @@ view QueueScreen(edit pile: Pile = :everything) at "/desk" in Shell {
           "reference" => <BookingCell reference={request.reference} airline={request.airline}/>
           "change" => <ChangeCell measures={request.measures}/>
           "stage" => <StageStatus stage={request.stage}/>
-          "departs" => <Departure day={request.departs} today={locale.local_date(@now)}/>
+          "departs" => <Departure day={request.departs} now={@now}/>
           "worked_at" => <LastWork last_work={request.last_work}/>
           else => <RelativeTime at={request.asked_at} is_past={true}/>
         }
@@ -106,12 +108,13 @@ view LastWork(last_work: Work?) {
   </div>
 }
 
-view Departure(day: time.Date, today: time.Date?) {
+view Departure(day: time.Date, now: Moment) {
   <span class="departure">
-    match today.map(it => day.day_number() - it.day_number()) {
+    match locale.local_date(now).map(today => day.day_number() - today.day_number()) {
+      _ if flights.has_departed(day, now) => <span class="muted">"Departed"</span>
       some(0) => <span class="badge danger">"Today"</span>
       some(1) => <span class="badge warning">"Tomorrow"</span>
-      some(days) if days < 0 => <span class="muted">"Departed"</span>
+      some(days) if days < 0 => <span class="badge danger">"{locale.date(day)}"</span>
       else => "{locale.date(day)}"
     }
   </span>
