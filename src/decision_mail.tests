@@ -1,6 +1,8 @@
 import server/scenarios {
-  becomes_true, checkpoint, consistently, kill, last_as_reply, set_peer, start, wait, Checkpoint,
+  Checkpoint, OutgoingCall, PeerResponse, becomes_true, checkpoint, consistently, kill,
+  last_as_reply, move_clock, set_peer, start, wait,
 }
+import ../share/names { named }
 import ./helpers { Cast }
 import ./main { play }
 
@@ -26,8 +28,11 @@ test "the traveler gets one mail for a decision, and none for a withdrawal" with
 
 // The outcome in each mail that the relay has been offered for that traveler, oldest first.
 fn outcomes(since: Checkpoint, traveler: Str = "ann") -> List<Text> {
-  since.outgoing_calls("MAIL {traveler}@example.com")
-    .map(it => it.header("subject").replace("Your name correction has been ", ""))
+  since.outgoing_calls("MAIL {traveler}@example.com").map(outcome_in)
+}
+
+fn outcome_in(sent: OutgoingCall) -> Text {
+  sent.header("subject").replace("Your name correction has been ", "")
 }
 
 test "after an outage, a booking's mails come in the order of its decisions" with scenarios {
@@ -47,6 +52,82 @@ test "after an outage, a booking's mails come in the order of its decisions" wit
     set_peer("smtp", :ok)
     wait(5m)
     expect outcomes(since) == ["declined", "approved"]
+  })
+}
+
+// What Ann's mailbox shows about a booking. A crash can repeat a mail, which has the same id then.
+fn mailbox(since: Checkpoint, id: Str) -> List<Text> {
+  var shown = List<Text>(), last_id = ""
+  for sent in since.outgoing_calls("MAIL ann@example.com").filter(it => it.contains(id)) {
+    if sent.header("message-id") != last_id { shown.push(outcome_in(sent)) }
+    last_id = sent.header("message-id")
+  }
+
+  shown
+}
+
+// Has Ann ask for both names on an idle booking, and Al decide.
+fn ask_and_decide(cast: Cast, id: Str, outcome: Outcome) {
+  party = cast.party(id)
+  jon = if party[0] == named("John/Lee") { "Joan" } else { "John" }
+  eva = if party[1] == named("Eve/Lee") { "Ewa" } else { "Eve" }
+  cast.ask_again(id, "{jon}/Lee, {eva}/Lee")
+  match outcome {
+    :approved => cast.approve(cast.al, id)
+    :declined => cast.decline(cast.al, id, "No.")
+    :partly_approved => cast.decide(cast.al, id, [0], "Not Eva.")
+    :withdrawn => cast.withdraw(id)
+  }
+}
+
+fn idle_booking(cast: Cast, reference: Str) -> Text {
+  id = cast.confirmed("Jon/Lee, Eva/Lee", "John/Lee", reference)
+  cast.withdraw(id)
+  id
+}
+
+type Relay = down | deferring | up
+type Mishap = nothing | crash | clock_set_back
+
+// Each closes a request, and then lets some time pass.
+data Step { relay: Relay, is_other_booking: Bool, outcome: Outcome, seconds: u8, mishap: Mishap }
+
+type Steps = List<Step> where it.size <= 12
+
+test "whatever the relay and the server do, each booking's mails are its decisions, in order" (
+  steps: Steps,
+) with scenarios {
+  set_time_limit(5m)
+  play(() => {
+    cast = Cast()
+    (ids, since) = ([idle_booking(cast, "FIRST1"), idle_booking(cast, "OTHER1")], checkpoint())
+    var decided = [List<Text>(), List<Text>()]
+    for step in steps {
+      Step { relay, is_other_booking, outcome, seconds, mishap } = step
+      response: PeerResponse = match relay {
+        :down => :down
+        :deferring => :status(451)
+        :up => :ok
+      }
+
+      set_peer("smtp", response, optional: true)
+      which = if is_other_booking { 1 } else { 0 }
+      ask_and_decide(cast, ids[which], outcome)
+      if outcome is not :withdrawn { decided[which].push(outcome.name.replace("_", " ")) }
+      wait(1s * seconds)
+      match mishap {
+        :nothing => {}
+        :crash => {
+          kill()
+          start([])
+        }
+        :clock_set_back => move_clock(-30s)
+      }
+    }
+
+    set_peer("smtp", :ok, optional: true)
+    wait(30m)
+    for which, id in ids { expect mailbox(since, id) == decided[which] }
   })
 }
 
