@@ -52,6 +52,7 @@ The brief left these open, and the owner has settled them.
 - A traveler can't see a note, or tell that there is one, apart from what a handover implies.
 - A booking's history has every change to it, as it happened, with who made it and when. A note has its true author.
 - A booking's history and its notes are never edited or removed.
+- A traveler's last email about a booking never gives an older outcome than one they've already been sent.
 
 ### When the desk last worked on a booking
 - The line only reports work that was really done on that booking, with its true author and time.
@@ -83,6 +84,8 @@ The brief left these open, and the owner has settled them.
 - After a supervisor's refusal, even of a booking that isn't confirmed, its requests are piled with those that were handed over, and the desk's screen says why. Labels don't change, and no handover or note is added. An agent can still confirm it or hand it over. What counts is the decider's role when they declined.
 - A request can't be made for a day that's over everywhere on Earth. One that's already open is then marked "Departed" in the queue, and can still be decided. Until then, a day that's past at the desk shows its date, marked as urgently as "Today".
 - The traveler gets one email when their request is decided, which says approved, declined or partly approved.
+- A booking's emails go out in the order of its decisions, also across a restart. One is given up if the relay refuses it, or after it has failed for three days. That's logged, it's never sent later, and the next one then goes. No traveler's mail waits for another's, though the relay is only given eight at a time, and one for each traveler.
+- An email that was left waiting by a build that kept no order is only sent if it gives the outcome of its booking's latest decision.
 - The queue and the closed list have one row for a request, which says how many names it has if there are several, and says larger change if any is one. A search finds it by any of those names, as first booked or as requested. The closed list can be filtered to partly approved.
 - Work is a confirmation, undoing one, a handover, a decision or a note, on any of that booking's requests. A booking's card and its row in the queue give the author and time of the latest, or say "Not worked on yet". The traveler's card leaves notes out.
 - The latest work is the one with the latest time, even if the server's clock was set back in between.

@@ -58,7 +58,7 @@ pub fn decide(
   }
 
   db.record(tx, id, closed, :closed(closing), seen: seen)
-  decision_mail.add(edit tx, id, booking, outcome)
+  decision_mail.add(edit db, edit tx, id, booking, outcome)
 }
 
 fn corrected(party: [Passenger], asked: [Named], approved: [Int]) -> List<Passenger> {

@@ -1,14 +1,23 @@
 // Tells a traveler by email that their request has been decided.
+//
+// A queue runs its jobs in any order. So a booking's mails wait in `State.unsent_mail`, and only
+// the first of them has a job, which starts the next as it ends.
+import error
 import json { Json }
+import logging
 import smtp
 import server/backend { Tx }
 import server/jobs
 import server/mail
 import ./mail_settings { Mailer }
 import ./records { Booking, Outcome }
-import ./state { database }
+import ./state { database, State }
 
-data Notice { booking_id: Text, outcome: Outcome }
+data Notice {
+  booking_id: Text,
+  outcome: Outcome,
+  is_in_line: Bool = false,  // An earlier build's isn't in `unsent_mail`.
+}
 
 Notice is Json {
   is_saved = true
@@ -34,22 +43,82 @@ Notices is jobs.Queue {
 }
 
 // The mail is saved along with the decision, so a crash can't lose it.
-pub fn add(edit tx: Tx, booking_id: Str, booking: Booking, outcome: Outcome) {
-  Notices {}.add(edit tx, booking.traveler_id, Notice { booking_id, outcome })
+pub fn add(edit db: State, edit tx: Tx, booking_id: Str, booking: Booking, outcome: Outcome) {
+  earlier = db.unsent_mail.get(booking_id) else []
+  db.unsent_mail.put(booking_id, earlier + [outcome])
+  if earlier.is_empty() { add_job(edit tx, booking_id, booking, outcome) }
+}
+
+fn add_job(edit tx: Tx, booking_id: Str, booking: Booking, outcome: Outcome) {
+  Notices {}.add(edit tx, booking.traveler_id, Notice { booking_id, outcome, is_in_line: true })
+}
+
+// This is saved in the change that removes the job, whether its mail was sent or given up.
+fn start_next(edit db: State, edit tx: Tx, ended: Notice) {
+  if not ended.is_in_line { return }
+  id = ended.booking_id
+  unsent = db.unsent_mail.get(id) else panic("a mail stays in its line until it ends")
+  if unsent.get(1) is some(next) {
+    db.unsent_mail.put(id, unsent[1..].list())
+    add_job(edit tx, id, booking_with(db, id), next)
+  } else {
+    db.unsent_mail.remove(id)
+  }
+}
+
+fn booking_with(db: State, id: Str) -> Booking {
+  db.bookings.get(id) else panic("a booking is never removed")
 }
 
 // Sends until the server stops. account_mail.stet logs what's wrong with the settings.
 pub fn send_all() {
   (mailer, site_url) = (mail_settings.mailer(), mail_settings.site_url()) catch _ { return }
-  Notices {}.run_calls(database, :one_peer, job => send(mailer, site_url, job))
+  Notices {}.run(
+    database,
+    :one_peer,
+    job => try_to_send(mailer, site_url, job),
+    (db, tx, ended, _) => start_next(edit db, edit tx, ended),
+
+    // Then one traveler can't take every connection, and no mail overtakes an earlier build's.
+    options: jobs.Options { max_concurrent_per_owner: 1 },
+  )
 }
 
-fn send(mailer: Mailer, site_url: Href, job: jobs.Job<Notice>) {
+// If this fails, it's called again later. A mail that's given up ends as if it had been sent, since
+// the next one would never start if the queue gave the job up.
+fn try_to_send(mailer: Mailer, site_url: Href, job: jobs.Job<Notice>) {
+  if is_outdated(database.state(), job.value) { return }
+  verdict = send(mailer, site_url, job) else return
+  match verdict {
+    :give_up(reason, _) => log_given_up(job.value, reason)
+    :retry(reason) | :busy(reason) | :outcome_unknown(reason) if job.is_last_try =>
+      log_given_up(job.value, reason)
+    else => jobs.require_sent(verdict)
+  }
+}
+
+// Nothing says which mails have overtaken an earlier build's, so it has to give the latest outcome.
+fn is_outdated(db: State, notice: Notice) -> Bool {
+  if notice.is_in_line { return false }
+  for row in db.events.all().under(notice.booking_id).reversed() {
+    if row.value().action is :closed(closing) and closing.outcome is not :withdrawn {
+      return closing.outcome != notice.outcome
+    }
+  }
+
+  panic("a mail is about a decision")
+}
+
+fn log_given_up(notice: Notice, reason: error.Error) {
+  logging.error("gave up on the mail about a decision on booking {notice.booking_id}: {reason}")
+}
+
+fn send(mailer: Mailer, site_url: Href, job: jobs.Job<Notice>) -> error.Verdict<Text>? {
   booking_id = job.value.booking_id
-  booking = database.state().bookings.get(booking_id) else panic("a booking is never removed")
-  traveler = database.members().get(booking.traveler_id) else return
-  if traveler.disabled { return }
-  address = smtp.Address.parse_international(traveler.name) else return
+  booking = booking_with(database.state(), booking_id)
+  traveler = try database.members().get(booking.traveler_id)
+  if traveler.disabled { return none }
+  address = try smtp.Address.parse_international(traveler.name)
   link: Href = "{site_url}/bookings/{booking_id}"
   outcome = job.value.outcome.name.replace("_", " ")
   message = smtp.Mail {
@@ -59,5 +128,5 @@ fn send(mailer: Mailer, site_url: Href, job: jobs.Job<Notice>) {
     text: "We've {outcome} your request for booking {booking.reference}. The details are at:\n\n{link}\n",
   }
 
-  jobs.require_sent(mail.try_send_smtp(mailer.relay, job.idempotency_key, message))
+  mail.try_send_smtp(mailer.relay, job.idempotency_key, message)
 }

@@ -3,8 +3,10 @@ import server/scenarios {
   last_as_reply, move_clock, set_peer, start, wait,
 }
 import ../share/names { named }
+import ./account { joined }
 import ./helpers { Cast }
 import ./main { play }
+import ./bookings
 
 test "the traveler gets one mail for a decision, and none for a withdrawal" with scenarios {
   play(() => {
@@ -128,6 +130,88 @@ test "whatever the relay and the server do, each booking's mails are its decisio
     set_peer("smtp", :ok, optional: true)
     wait(30m)
     for which, id in ids { expect mailbox(since, id) == decided[which] }
+  })
+}
+
+test "whatever fails while they're sent, a booking's mails all come, and in order" with scenarios {
+  set_time_limit(5m)
+  play(() => {
+    cast = Cast()
+    (id, since) = (idle_booking(cast, "ABC123"), checkpoint())
+    set_peer("smtp", :down)
+    for outcome in [Outcome.declined, :approved] { ask_and_decide(cast, id, outcome) }
+    set_peer("smtp", :ok)
+    simulate(() => wait(3s))
+    wait(30m)
+    expect mailbox(since, id) == ["declined", "approved"]
+  })
+}
+
+test "a mail that's refused is given up, and doesn't hold up the next" with scenarios {
+  play(() => {
+    cast = Cast()
+    (id, since) = (idle_booking(cast, "ABC123"), checkpoint())
+    set_peer("smtp", :status(550))
+    ask_and_decide(cast, id, :declined)
+    expect becomes_true(20s, () => since.was_logged("gave up on the mail"))
+    set_peer("smtp", :ok)
+    ask_and_decide(cast, id, :approved)
+    wait(1h)
+    expect outcomes(since) == ["approved"]
+  })
+}
+
+test "a mail that fails for three days is given up, and the next then has its turn" with scenarios {
+  set_time_limit(5m)
+  play(() => {
+    cast = Cast()
+    id = idle_booking(cast, "ABC123")
+    set_peer("smtp", each(PeerResponse.down, :status(451), :stall))
+    for outcome in [Outcome.declined, :approved] { ask_and_decide(cast, id, outcome) }
+    wait(30m)  // The three days count from the first failure, and a hanging try is slow to fail.
+    since = checkpoint()
+    move_clock(72h)
+    wait(1h)
+    expect since.was_logged("gave up on the mail")
+
+    mended = checkpoint()
+    set_peer("smtp", :ok)
+    wait(1h)
+    expect outcomes(mended) == ["approved"]
+  })
+}
+
+test "a mail that's put off or left hanging doesn't delay another traveler's" with scenarios {
+  play(() => {
+    (cast, bo) = (Cast(), joined("bo"))
+    ids = List.filled_by(10, i => idle_booking(cast, "ABC12{i}"))
+    other = bo.send(Server.bookings.add(cast.new_booking("Bo/Ek", "Bob/Ek", "OTHER1")))
+    set_peer("smtp", each(PeerResponse.status(451), :stall))
+    for id in ids { ask_and_decide(cast, id, :declined) }
+    wait(each(5s, 150s))
+
+    since = checkpoint()
+    set_peer("smtp", :ok)
+    cast.decline(cast.al, other, "No.")
+    expect becomes_true(2s, () => outcomes(since, traveler: "bo") == ["declined"])
+  })
+}
+
+test "a mail that's put off doesn't delay one about another booking" with scenarios {
+  play(() => {
+    cast = Cast()
+    (id, other) = (idle_booking(cast, "ABC123"), idle_booking(cast, "OTHER1"))
+    since = checkpoint()
+    set_peer("smtp", :status(451))
+    ask_and_decide(cast, id, :declined)
+    wait(5s)
+    set_peer("smtp", :ok)
+    ask_and_decide(cast, id, :approved)
+    ask_and_decide(cast, other, :partly_approved)
+    wait(2s)
+    expect outcomes(since) == ["partly approved"]
+    wait(10m)
+    expect outcomes(since) == ["partly approved", "declined", "approved"]
   })
 }
 

@@ -9,7 +9,7 @@ import ../share/names { Name }
 import ./basis { Basis }
 import ./booking_rules { Change }
 import ./history_rules
-import ./records { Action, Booking, Event, Note, NoteText }
+import ./records { Action, Booking, Event, Note, NoteText, Outcome }
 import ./references
 import ./roles { Role }
 
@@ -70,6 +70,9 @@ pub type State {
   // These are keyed as events are. A note's owner is its booking. The table is private, since even
   // a count would show that there's a note.
   notes: store.Table<(Text, Int), Private<Note>> = store.Table(),
+
+  // By booking, the outcomes that its traveler has yet to be mailed, oldest first.
+  pub unsent_mail: store.Table<Text, List<Outcome>> = store.Table(),
 }
 
 pub State is store.Tables
@@ -178,7 +181,7 @@ pub State is saved_state.Stored {
   // nothing is saved. To add a rule, copy one of these, and test it in state.tests.
   fn rules(before: State, after: State, edit tx: saved_state.Tx) {
     // A new table won't compile until it's listed here. Give it a rule, or write `name: _`.
-    State { names, airlines, bookings, events, notes } = after
+    State { names, airlines, bookings, events, notes, unsent_mail: _ } = after
 
     only_own_name = names.all_changes(before.names, (member_id, _, _) => member_id == tx.user_id)
     tx.guard_rule(

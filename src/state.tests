@@ -3,7 +3,7 @@
 import time
 import ../share/names { named }
 import ../share/party { Passenger, asked_of, name_for, party_of, requested }
-import ./records { Closing, Confirmation, Outcome, Request, Wording }
+import ./records { Closing, Confirmation, Request, Wording }
 
 pub fn empty_state() -> State { State {} }
 
