@@ -1,3 +1,4 @@
+import test_tabs { css }
 import server/scenarios {
   Checkpoint, OutgoingCall, PeerResponse, becomes_true, checkpoint, consistently, kill,
   last_as_reply, move_clock, set_peer, start, wait,
@@ -6,6 +7,7 @@ import ../share/names { named }
 import ./account { joined }
 import ./helpers { Cast }
 import ./main { play }
+import ./people { id_of }
 import ./bookings
 
 test "the traveler gets one mail for a decision, and none for a withdrawal" with scenarios {
@@ -212,6 +214,26 @@ test "a mail that's put off doesn't delay one about another booking" with scenar
     expect outcomes(since) == ["partly approved"]
     wait(10m)
     expect outcomes(since) == ["partly approved", "declined", "approved"]
+  })
+}
+
+test "the desk is told that an account is disabled, and its traveler is still mailed, once"
+    with scenarios, test_tabs {
+  play(() => {
+    cast = Cast()
+    (id, ann_id) = (cast.confirmed("Jon/Lee", "John/Lee"), id_of(cast.al, "ann"))
+    (tab, since) = (cast.al.open_tab("/desk/{id}"), checkpoint())
+    cast.al.send(Server.people.set_disabled(ann_id, true))
+    account = "From the account of ann@example.com"
+    expect becomes_true(15s, () => tab.texts(css("h1 + p")) == ["{account} Account disabled"])
+    tab.click("Approve")
+    expect becomes_true(20s, () => outcomes(since) == ["approved"])
+
+    cast.al.send(Server.people.set_disabled(ann_id, false))
+    expect becomes_true(15s, () => tab.texts(css("h1 + p")) == [account])
+    tab.close()
+    wait(1h)
+    expect outcomes(since) == ["approved"]
   })
 }
 
