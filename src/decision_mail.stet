@@ -87,6 +87,13 @@ pub fn send_all() {
 // If this fails, it's called again later. A mail that's given up ends as if it had been sent, since
 // the next one would never start if the queue gave the job up.
 fn try_to_send(mailer: Mailer, site_url: Href, job: jobs.Job<Notice>) {
+  // No mail is dropped without a word, unless an earlier build left it and it's out of date.
+  claim if succeeds {
+    (any mail.try_send_smtp(_, _, _, _, _) returned answer { answer is :done(_) })
+      or log_given_up called
+      or (not job.value.is_in_line and is_outdated returned true)
+  }
+
   if is_outdated(database.state(), job.value) { return }
   verdict = send(mailer, site_url, job) else return
   match verdict {
