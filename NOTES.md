@@ -77,6 +77,7 @@ The brief left these open, and the owner has settled them.
 - A reference is 5 to 15 letters and digits, in either case. It's held while it has an open request, and for as long as it's confirmed. Anyone else who enters it is told that it's held, and nothing more.
 - A decision also fails if the confirmation, the airline or its limit isn't what the screen showed, or if the booking has been handed over since.
 - The desk knows an account by its email address, and is warned if that has a letter other than A to Z, which could pass for one.
+- The desk's screen says, beside that address, if the account is disabled. Its request can still be decided, and its email is sent as usual.
 - An agent may decline a request whose booking they can't confirm, which frees its reference. If another account enters it later, the desk is shown both.
 - One decision closes a request, and approves or declines each name. Declining any needs a reason, which the traveler sees, and that passenger keeps the name they have.
 - An agent can hand over any open request, even one that a supervisor has to decide anyway.

@@ -52,7 +52,7 @@ const only_for_admins = """
 
 const only_for_supervisors = """
   /_calls/airlines/* /_calls/notes/* /_calls/desk/* except /_calls/airlines/list /_calls/notes/list
-  /_calls/notes/refer /_calls/desk/review /_calls/desk/traveler_email /_calls/desk/confirm
+  /_calls/notes/refer /_calls/desk/review /_calls/desk/traveler_account /_calls/desk/confirm
   /_calls/desk/decide
   """
 

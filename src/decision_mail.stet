@@ -95,7 +95,7 @@ fn try_to_send(mailer: Mailer, site_url: Href, job: jobs.Job<Notice>) {
   }
 
   if is_outdated(database.state(), job.value) { return }
-  verdict = send(mailer, site_url, job) else return
+  verdict = send(mailer, site_url, job)
   match verdict {
     :give_up(reason, _) => log_given_up(job.value, reason)
     :retry(reason) | :busy(reason) | :outcome_unknown(reason) if job.is_last_try =>
@@ -120,12 +120,11 @@ fn log_given_up(notice: Notice, reason: error.Error) {
   logging.error("gave up on the mail about a decision on booking {notice.booking_id}: {reason}")
 }
 
-fn send(mailer: Mailer, site_url: Href, job: jobs.Job<Notice>) -> error.Verdict<Text>? {
+fn send(mailer: Mailer, site_url: Href, job: jobs.Job<Notice>) -> error.Verdict<Text> {
   booking_id = job.value.booking_id
   booking = booking_with(database.state(), booking_id)
-  traveler = try database.members().get(booking.traveler_id)
-  if traveler.disabled { return none }
-  address = try smtp.Address.parse_international(traveler.name)
+  address = address_of(booking.traveler_id)
+    else return :give_up(error.other("its traveler has no address that takes mail"), none)
   link: Href = "{site_url}/bookings/{booking_id}"
   outcome = job.value.outcome.name.replace("_", " ")
   message = smtp.Mail {
@@ -136,4 +135,9 @@ fn send(mailer: Mailer, site_url: Href, job: jobs.Job<Notice>) -> error.Verdict<
   }
 
   mail.try_send_smtp(mailer.relay, job.idempotency_key, message)
+}
+
+fn address_of(traveler_id: Str) -> smtp.Address? {
+  traveler = try database.members().get(traveler_id)
+  smtp.Address.parse_international(traveler.name)
 }

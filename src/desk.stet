@@ -46,8 +46,10 @@ export query review(user: User, db: State, id: Text) -> Review {
   }
 }
 
-// An agent compares this with the reservation's, since anyone can type in a reference.
-export query traveler_email(user: User, id: Text) -> Text {
+pub data TravelerAccount { email: Text, is_disabled: Bool }
+
+// An agent compares its address with the reservation's, since anyone can type in a reference.
+export query traveler_account(user: User, id: Text) -> TravelerAccount {
   claim if succeeds {
     any access.desk_booking(_, asker, asked_id) returned _ {
       asker.id == user.id and asked_id == id and user.role >= Role.agent.rank()
@@ -55,7 +57,8 @@ export query traveler_email(user: User, id: Text) -> Text {
   }
 
   booking = access.desk_booking(database.state(), user, id)
-  database.members().get(booking.traveler_id)?.name else fail calls.not_found()
+  member = database.members().get(booking.traveler_id) else fail calls.not_found()
+  TravelerAccount { email: member.name, is_disabled: member.disabled }
 }
 
 // The airline is confirmed too, or a traveler could pick the one with the highest limit.

@@ -273,7 +273,7 @@ test "an agent sees whose account is asking, and who else has tried the referenc
     expect tab.is_visible("From the account of bo@example.com")
     tab.click("See their request")
     expect tab.is_visible("From the account of ann@example.com")
-    expect cast.ann.send(Server.desk.traveler_email(id)) fails e and e.kind is :forbidden
+    expect cast.ann.send(Server.desk.traveler_account(id)) fails e and e.kind is :forbidden
   })
 }
 

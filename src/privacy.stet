@@ -15,7 +15,7 @@ import ./shown { ShownBooking }
 import ./state { State }
 
 // The exports that work on bookings or notes, with their arguments. Add a case for each new one.
-// `desk.traveler_email` isn't handed a State, so it has a claim of its own.
+// `desk.traveler_account` isn't handed a State, so it has a claim of its own.
 pub type Call =
   | mine
   | one(id: Text)

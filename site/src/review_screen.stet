@@ -14,7 +14,7 @@ import ./trail { DriftWarning, Trail }
 view ReviewScreen(id: Text) at "/desk/{id}" in Shell {
   live review = await Server.desk.review(id)
   live written = await Server.notes.list(id)
-  live email = await Server.desk.traveler_email(id)
+  live account = await Server.desk.traveler_account(id)
   live booking = @review.booking
 
   <title>"Desk: {@booking.reference}"</title>
@@ -22,7 +22,10 @@ view ReviewScreen(id: Text) at "/desk/{id}" in Shell {
     <hgroup>
       <h1>"Booking {@booking.reference}"</h1>
       // Anyone can choose a name that reads as an address, so that's kept off this line.
-      <p>"From the account of " <strong>{@email}</strong></p>
+      <p>
+        "From the account of " <strong>{@account.email}</strong>
+        if @account.is_disabled { " " <span class="badge danger">"Account disabled"</span> }
+      </p>
     </hgroup>
     if @review.is_supervisor { <UndoConfirmation review={@review}/> }
     if @booking.request is none {
@@ -32,7 +35,7 @@ view ReviewScreen(id: Text) at "/desk/{id}" in Shell {
   <div class="workbench">
     <div class="stack cards">
       <Ticket booking={@booking} last_work={@review.last_work}/>
-      if @email.bytes.any(byte => byte >= 128) {
+      if @account.email.bytes.any(byte => byte >= 128) {
         <p class="alert warning">
           "This account's email address has a letter other than A to Z, so it may only look like the one on the reservation."
         </p>
