@@ -1,7 +1,6 @@
 # Notes
 
 ## Open questions
-- **Should a note move the traveler's "Last worked on" line?** The ticket counts a note as work, and puts the line on the traveler's screens too. But a traveler must never be able to tell that there's a note, and a new name or time with nothing in the history would tell them. That rule is kept, so a note counts only on the desk's card and in the queue. The traveler's line can therefore be older than the desk's, or say "Not worked on yet" when there's only a note.
 - **Should a supervisor's refusal follow a reference to another account?** It doesn't, just as a handover doesn't. Declining a booking that isn't confirmed frees its reference, and if a second account then enters it, an agent may decide that entry, and is shown the first. A confirmed booking keeps its reference, so this can't happen to one.
 - **Is Mary Ann the same name as Maryann?** The ticket says both that words are split as for a spelling fix, and that an agent never gives a passenger another's name however its words are split. The second is taken to mean a split between given and family names, or by a hyphen or a period in place of a space. So words that are run together are another word, one edit away. Beside a Maryann Smith, Mary to Mary Ann is a larger change, but Mari Ann to Mary Ann is a tie, and stays a spelling fix.
 
@@ -20,6 +19,7 @@ The brief left these open, and the owner has settled them.
 - **What if a name resembles another passenger's?** A name that would be simple is a larger change if it has the same words as one that another passenger was first booked with, has now or is asking for. Order doesn't matter, nor which words are given names, and words are split as for a spelling fix. So is a spelling fix that takes fewer edits from another's name first booked than from its own, and an added middle name that does, if it's at most two edits from theirs, whatever the airline's limit. A tie stays simple. These edits, and the count that's then shown, go letter by letter, and the screen says which passenger it resembles.
 - **Is Tim J. to Tim B. a spelling fix?** No, it's a larger change, as Tim J to Tim B is.
 - **May agents read a supervisor's notes?** Yes. The brief hides them only from travelers.
+- **Does a note move the traveler's "Last worked on" line?** No, never, since a new name or time with nothing in the history would tell them that there's a note. It counts only on the desk's card and in the queue. So the traveler's line can be older than the desk's, or say "Not worked on yet" when there's only a note.
 - **How much may one account ask for?** An account may have 200 bookings, open or closed, and 50 open requests, however they were opened. A booking may have 100 wordings in all. Each request and each rewording is one, however many names it has, and saving the form unchanged is none. Anything more is refused, with the limit and what to do, and changes nothing. At or over a limit, what's saved stays, and can still be withdrawn, confirmed, handed over and decided. An account with 50 open can still reword them, and one with 200 bookings can still ask again on them.
 - **Who may enable a disabled account?** Only an admin may enable an agent, a supervisor or an admin, whoever disabled them, and the screen offers it to nobody else. Any staff may enable a traveler.
 - **May a traveler see that their booking was handed to a supervisor?** Yes, in its history. Every handover comes with a note, so they may infer that this one exists, though nothing of what it says or of any other.
@@ -66,7 +66,7 @@ The brief left these open, and the owner has settled them.
 - An agent confirms the whole party at once. They may put any name right, add passengers at the end, and remove anyone who isn't in the open request. The history says who was added or removed. A confirmation is refused if someone has joined or left since its form was opened.
 - Undoing a confirmation keeps its additions and removals, and puts each name back as first entered, whether by the traveler or by the agent who added it.
 - Passengers are numbered as the party stands now, in the history too.
-- An edit adds, removes or replaces a letter, or swaps two neighbors. Spaces, hyphens, apostrophes and periods count as letters. Capitals, accents and extra spaces don't count.
+- An edit adds, removes or replaces a letter, or swaps two neighbors. Swapped letters aren't edited again or moved apart, so Jonh to Johan counts 3. Spaces, hyphens, apostrophes and periods count as letters. Capitals, accents and extra spaces don't count.
 - In a spelling fix, no word may lose more than half of its letters from A to Z, unless only spacing or punctuation changed. So O'Li to O'Bo is a larger change.
 - Swapped name order means the same words in other places.
 - Two names only have the same words if each word comes as often in both. So beside a Wei Chen, Wei Wei Chen can be simple.
