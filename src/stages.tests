@@ -40,6 +40,11 @@ fn Wanted.edits(self, who: Who) -> Int {
   if who is :maria { @from_maria } else { @from_mario }
 }
 
+// Only these two have the same words.
+fn Wanted.words(self) -> Wanted {
+  if self is :swap { :hers } else { self }
+}
+
 // A name, or none, for each of the two.
 data Names { maria: Wanted? = none, mario: Wanted? = none }
 
@@ -84,10 +89,8 @@ fn Model.is_larger(self, request: Names, who: Who) -> Bool {
   is_swap = who is :maria and wanted is :swap
   if not is_swap and wanted.edits(who) > @limit { return true }
   if not @has(other) { return false }
-  if wanted == other.booked() or wanted == @current(other) or request.of(other) == wanted {
-    return true
-  }
-
+  theirs = [other.booked(), @current(other), request.of(other) else other.booked()]
+  if theirs.any(it => it.words() == wanted.words()) { return true }
   not is_swap and wanted.edits(other) < wanted.edits(who)
 }
 
@@ -242,6 +245,23 @@ test "the desk accepts and refuses just what a plain model does" (
   steps: Steps,
 ) with scenarios {
   set_time_limit(5m)
+  compare(limit, has_mario, first, steps)
+}
+
+// Random steps seldom come to these.
+test "the desk and the model agree on a swap that has the words of the other's name"
+    with scenarios {
+  steps: List<Step> = [
+    :confirm(true),
+    :reword(Names { maria: :swap, mario: :hers }),
+    :approve_only(:supervisor, :mario),
+    :ask(Names { maria: :swap }),
+  ]
+
+  compare(3, true, :swap, steps)
+}
+
+fn compare(limit: Limit, has_mario: Bool, first: First, steps: [Step]) {
   play(() => {
     cast = Cast()
     tern = Airline { name: "Tern Air", limit: 3 }
