@@ -3,7 +3,8 @@ import test_tabs { css }
 import server/scenarios { becomes_true }
 import ./airlines { Airline }
 import ./bookings
-import ./helpers { Cast }
+import ./desk
+import ./helpers { Cast, reservation }
 import ./main { play }
 
 with scenarios
@@ -68,5 +69,26 @@ test "a party's request is one row, found by any of its names or as partly appro
     expect tab.texts(css(".row-link + small")) == ["2 names · First booked as Luca Rosi, Anna Rosi"]
     expect tab.texts(css("td .status")) == ["Partly approved"]
     expect tab.texts(css("td .badge")) == ["Larger change"]
+  })
+}
+
+test "a renamed airline is found by its new name, and the history and the limit stay as they were"
+    with test_tabs {
+  play(() => {
+    (cast, auk) = (Cast(), Airline { name: "Auk Airways", limit: 9 })
+    auk_id = cast.sue.send(Server.airlines.add(auk))
+    id = cast.ask("Jon/Lee", "John/Lee")
+    cast.al.send(Server.desk.confirm(id, reservation("Jon/Lee", auk_id)))
+    cast.approve(cast.sue, id)
+    puffin = Airline { name: "Puffin", limit: 1 }
+    _ = cast.sue.send(Server.airlines.update(auk_id, Edit.of(auk, puffin)))
+
+    traveler = cast.ann.open_tab("/bookings/{id}")
+    expect traveler.texts(css(".ticket dd")) == ["LEE/JOHN", "Puffin", "Jon Lee", "ABC123"]
+    expect traveler.has_text(css(".timeline"), "Airline changed from Tern Air to Auk Airways")
+    expect cast.al.open_tab("/closed").texts(css(".tally")) == ["1 edit, limit 9"]
+    expect references(cast, Query { search: "puffin" }) == ["ABC123"]
+    expect references(cast, Query { search: "sue john" }) == ["ABC123"]
+    expect references(cast, Query { search: "auk" }).is_empty()
   })
 }

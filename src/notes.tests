@@ -49,6 +49,22 @@ test "a booking stays with the supervisors until one of them approves, unless on
   })
 }
 
+test "a booking that a supervisor has declined can be handed over, but only once" with test_tabs {
+  play(() => {
+    cast = Cast()
+    id = cast.confirmed("Mario/Rossi", "Maria/Rossi")
+    cast.decline(cast.sue, id, "That is your sister.")
+    expect cast.ann.open_tab("/bookings/{id}")
+      .is_visible("We couldn't change the name to Maria Rossi")
+
+    cast.ask_again(id, "Maria/Rossi")
+    cast.al.send(Server.notes.refer(id, "She has asked again."))
+    expect cast.al.send(Server.notes.refer(id, "Have you seen this?")) fails e
+      and e.message == "This has already been handed to a supervisor."
+    expect cast.al.send(Server.notes.list(id)).map(it => it.text) == ["She has asked again."]
+  })
+}
+
 test "nobody reads or writes the notes on their own booking, even an admin" {
   play(() => {
     (cast, owner) = (Cast(), signed_in(each("ann", "admin")))

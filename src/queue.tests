@@ -67,6 +67,26 @@ test "a flight has only departed once its day is over everywhere, and is urgent 
   })
 }
 
+test "a request whose flight has departed can be decided, but not reworded for that day" {
+  play(() => {
+    cast = Cast()
+    id = flying(cast, "Jon/Lee", "John/Lee", 1)
+    wait(27h + 1m)  // It's 12:01 UTC on March 2.
+    tab = cast.al.open_tab("/desk")
+    expect tab.is_visible("Departed") and tab.is_visible("Not measured")
+
+    traveler = cast.ann.open_tab("/bookings/{id}")
+    traveler.click("Change my request")
+    traveler.type("Anything we should know? (optional)", "Please hurry.")
+    traveler.click("Save changes")
+    expect traveler.is_visible("That date has passed. Enter the date of your next flight.")
+
+    cast.confirm(id)
+    cast.approve(cast.al, id)
+    expect cast.corrected(id)?.full() == "John Lee"
+  })
+}
+
 table Desk     | zone: Str {
   baker_island | "Etc/GMT+12"
   los_angeles  | "America/Los_Angeles"

@@ -131,3 +131,16 @@ test "a form that was opened before the party changed keeps each name with its p
     expect tab.texts(css(".whose")) == ["Passenger 1: Jhon Kim to Jon Kim"]
   })
 }
+
+test "the history calls someone who was asked for, and later removed, a former passenger" {
+  play(() => {
+    cast = Cast()
+    id = cast.ask("Bo/Kim, Jhon/Kim", "Bob/Kim")
+    cast.reword(id, ", John/Kim")
+    cast.confirm_as(id, ", Jhon/Kim")
+    tab = cast.ann.open_tab("/bookings/{id}")
+    expect tab.texts(css(".detail")) == ["Removed Bo Kim", "Former passenger: Bob Kim"]
+    expect tab.texts(css(".timeline li:last-child p"))
+      == ["Asked for Bob Kim", "Former passenger: Bob Kim"]
+  })
+}

@@ -1,6 +1,6 @@
 import test_tabs { css }
 import server/scenarios { becomes_true, wait }
-import ../../src/helpers { Cast }
+import ../../src/helpers { Cast, names_of }
 import ../../src/main { play }
 
 with scenarios, test_tabs
@@ -279,5 +279,55 @@ test "a name that resembles another's isn't called corrections adding up" {
     cast.ask_again(id, "Maria/Rossi")
     tab = cast.al.open_tab("/desk/{id}")
     expect tab.is_visible("Larger change") and tab.count(css(".drift")) == 0
+  })
+}
+
+test "new accents are a spelling fix with no edits, and the ticket reads as before" {
+  play(() => {
+    cast = Cast()
+    id = cast.confirmed("Jose/Muller", "José/Müller")
+    tab = cast.al.open_tab("/desk/{id}")
+    expect tab.is_visible("Small spelling fix") and tab.texts(css(".tally")) == ["0 edits, limit 3"]
+    expect tab.texts(css(".verdict p"))
+      == ["On a ticket this reads as it was first booked. Capitals and accents don't count."]
+    tab.click("Approve")
+
+    traveler = cast.ann.open_tab("/bookings/{id}")
+    expect traveler.is_visible("Your name has been corrected to José Müller")
+    expect traveler.texts(css(".passenger dd")) == ["MULLER/JOSE"]
+  })
+}
+
+test "a name that another passenger was corrected to is called that, and isn't corrected before" {
+  play(() => {
+    cast = Cast()
+    id = cast.confirmed("Jon/Lee, Jan/Lee", "Joan/Lee")
+    cast.approve(cast.al, id)
+    cast.ask_again(id, ", Joan/Lee")
+    expect cast.al.open_tab("/desk/{id}").texts(css(".verdict p"))
+      == ["This resembles passenger 1, Jon Lee, who has been corrected to this name."]
+    expect cast.al.open_tab("/desk").texts(css(".row-link + small")) == ["First booked as Jan Lee"]
+  })
+}
+
+test "a supervisor is asked about just the larger changes that they approve, and may cancel" {
+  play(() => {
+    cast = Cast()
+    id = cast.confirmed("Li/Zhang, Tim/Zhang, Eva/Zang", "Bo/Zhang, Ray/Zhang, Eva/Zhang")
+    (tab, before) = (cast.sue.open_tab("/desk/{id}"), cast.booking(id))
+    tab.click("Approve all")
+    expect tab.is_visible(
+      "Only do so if you're satisfied that each of Bo Zhang, Ray Zhang is the person who was first booked."
+    )
+    tab.click("Cancel")
+    expect cast.booking(id) == before
+
+    tab.click("Passenger 1: Bo Zhang")
+    tab.click("Passenger 2: Ray Zhang")
+    tab.type("Message to the traveler", "Bo and Ray are other people.")
+    tab.click("Approve 1, decline 2")
+    expect not tab.is_visible("Approve a larger change?")
+    expect tab.is_visible("Approved Eva Zhang, and declined the rest.")
+    expect cast.party(id) == names_of("Li/Zhang, Tim/Zhang, Eva/Zhang")
   })
 }
