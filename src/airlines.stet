@@ -6,6 +6,8 @@ import server/backend { Tx, User }
 import ./access
 import ./state { AirlineName, EditLimit, State }
 
+// This is what the page is sent and sends back. It's kept apart from `state.Airline` because every
+// traveler reads the list, so a field that's saved later mustn't reach them by itself.
 pub data Airline { name: AirlineName, limit: EditLimit }
 pub data ListedAirline { key id: Text, details: Airline }
 pub ListedAirline is fields.Fields

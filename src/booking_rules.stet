@@ -1,9 +1,69 @@
-// How a booking may change, whichever mutation changes it. `State.rules` applies these. They're
-// written apart from access.stet, so that one slip can't loosen both.
+// The store's rules for how a booking may change, whichever mutation changes it. They're written
+// apart from access.stet, so that one slip can't loosen both.
+import server/saved_state { Tx }
 import ../share/names { Name, spelled_words }
 import ../share/party { Passenger, has_larger, is_rearranged, name_for, requested }
 import ./records { Booking }
 import ./roles { Role }
+import ./state { State }
+
+pub fn keep(before: State, after: State, edit tx: Tx) {
+  has_airline = after.bookings.all_new_values(
+    before.bookings,
+    it => it.airline_id,
+    id => after.airlines.has(id),
+  )
+  kept_airline = tx.keeps_rule("a booking's airline is listed", has_airline)
+  proved require kept_airline
+
+  kept_identity = tx.keeps_rule(
+    "a booking keeps its traveler and its reference, and a passenger their id and first entry",
+    all_bookings(before, after, tx, keeps_identity),
+  )
+  proved require kept_identity
+
+  kept_original = tx.keeps_rule(
+    "the desk confirms the party, and a correction locks it",
+    all_bookings(before, after, tx, protects_original),
+  )
+  proved require kept_original
+
+  kept_party_revision = tx.keeps_rule(
+    "each change to a party is a new revision of it",
+    all_bookings(before, after, tx, counts_party_changes),
+  )
+  proved require kept_party_revision
+
+  kept_wording = tx.keeps_rule(
+    "only the traveler words a request, and each wording is a new revision",
+    all_bookings(before, after, tx, protects_wording),
+  )
+  proved require kept_wording
+
+  kept_name = tx.keeps_rule(
+    "a name only changes as asked, and a larger change needs a supervisor",
+    all_bookings(before, after, tx, protects_name),
+  )
+  proved require kept_name
+
+  kept_apart = tx.keeps_rule(
+    "only a supervisor gives a passenger a name that another had, has or gets",
+    all_bookings(before, after, tx, keeps_names_apart),
+  )
+  proved require kept_apart
+
+  kept_request = tx.keeps_rule(
+    "a request is closed by its traveler, or by someone who may decide it",
+    all_bookings(before, after, tx, protects_request),
+  )
+  proved require kept_request
+
+  kept_referral = tx.keeps_rule(
+    "only a supervisor's approval of every name ends a referral",
+    all_bookings(before, after, tx, protects_referral),
+  )
+  proved require kept_referral
+}
 
 pub data Change {
   from: Booking,
@@ -14,15 +74,37 @@ pub data Change {
   airline_names: (Text?, Text?),  // before the change, and after it
 }
 
+// Whether each booking that was added or edited passes `rule`. One that was removed never does.
+pub fn all_bookings(before: State, after: State, tx: Tx, rule: fn(Change) -> Bool) -> Bool {
+  after.bookings.all_changes(before.bookings, (id, _, _) => {
+    change_to(before, after, tx, id) is some(change) and rule(change)
+  })
+}
+
+pub fn change_to(before: State, after: State, tx: Tx, id: Str) -> Change? {
+  to = try after.bookings.get(id)
+  from = before.bookings.get(id) else blank(tx.user_id, to)
+  (old_airline, new_airline) =
+    (before.airlines.get(from.airline_id), after.airlines.get(to.airline_id))
+  Change {
+    from,
+    to,
+    user_id: tx.user_id,
+    rank: tx.role,
+    limit: old_airline?.limit,
+    airline_names: (old_airline?.name, new_airline?.name),
+  }
+}
+
 // A new booking is judged as a change to this, so it can't begin confirmed or corrected.
-pub fn blank(user_id: Str, added: Booking) -> Booking {
+fn blank(user_id: Str, added: Booking) -> Booking {
   Booking { reference, airline_id, next_id, .. } = added
   party = added.party.map(it => Passenger { id: it.id, stated: it.stated, booked: it.stated })
   Booking { traveler_id: user_id, reference, airline_id, party, next_id }
 }
 
 // A passenger who joins gets an id that nobody has had, so no requested name can land on them.
-pub fn keeps_identity(change: Change) -> Bool {
+fn keeps_identity(change: Change) -> Bool {
   Change { from, to, .. } = change
   to.traveler_id == from.traveler_id
     and to.reference == from.reference
@@ -33,7 +115,7 @@ pub fn keeps_identity(change: Change) -> Bool {
 }
 
 // So a party that was changed and changed back isn't the one that a decider saw.
-pub fn counts_party_changes(change: Change) -> Bool {
+fn counts_party_changes(change: Change) -> Bool {
   Change { from, to, .. } = change
   if change.keeps_party() { return to.party_revision == from.party_revision }
   to.party_revision > from.party_revision
@@ -57,12 +139,7 @@ pub fn protects_wording(change: Change) -> Bool {
   change.user_id == from.traveler_id and to.revision == from.revision + 1
 }
 
-// By the rule above, a booking's revision is how many wordings it has had.
-pub fn limits_wordings(change: Change) -> Bool {
-  change.to.revision <= max(100, change.from.revision)
-}
-
-pub fn protects_name(change: Change) -> Bool {
+fn protects_name(change: Change) -> Bool {
   Change { from, to, .. } = change
   if to.party == from.party or not (has_correction(from) or has_correction(to)) { return true }
   change.is_decision() and change.is_by_decider() and to.party.all(new => {

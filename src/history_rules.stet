@@ -1,9 +1,61 @@
-// What a booking's history may say about a change to it. `State.rules` applies these. They're
-// written apart from the mutations, so that one slip can't change both the record and its check.
+// The store's rules for what a booking's history may say about a change to it. They're written
+// apart from the mutations, so that one slip can't change both the record and its check.
+import server/saved_state { Tx }
 import ../share/party { Named, Passenger, name_for, requested }
-import ./booking_rules { Change }
+import ./booking_rules { Change, change_to }
 import ./records { Action, Booking, Closing, Confirmation, Request }
 import ./roles { Role }
+import ./state { State }
+
+pub fn keep(before: State, after: State, edit tx: Tx) {
+  (bookings, events) = (after.bookings, after.events)
+  is_recorded = events.all_old_rows(before.events, _ => false)
+    and bookings.all_changes(before.bookings, (id, _, _) => {
+      events.count_under(id) > before.events.count_under(id)
+    })
+
+  kept_history = tx.keeps_rule("each change adds to a history that's never edited", is_recorded)
+  proved require kept_history
+
+  is_signed = events.all_changes(before.events, ((id, number), _, event) => {
+    number == before.events.count_under(id) and event?.by_id == tx.user_id and event?.at == tx.now
+  })
+
+  kept_signature = tx.keeps_rule("a change adds one event, with who made it and when", is_signed)
+  proved require kept_signature
+
+  kept_truth = tx.keeps_rule(
+    "an event says just what happened to its booking",
+    all_events(before, after, tx, (change, action) => tells_the_change(change, action, tx.now)),
+  )
+  proved require kept_truth
+
+  kept_grounds = tx.keeps_rule(
+    "a closing has the names and the measure that it rested on",
+    all_events(before, after, tx, tells_the_grounds),
+  )
+  proved require kept_grounds
+
+  kept_reason = tx.keeps_rule(
+    "a name that's declined has a reason",
+    all_events(before, after, tx, gives_a_reason),
+  )
+  proved require kept_reason
+
+  kept_refusals = tx.keeps_rule(
+    "a booking is marked for good when a supervisor declines a name, and at no other time",
+    all_events(before, after, tx, remembers_refusals),
+  )
+  proved require kept_refusals
+}
+
+// Whether each new event passes `rule`, which is also given what was done to that event's booking.
+fn all_events(before: State, after: State, tx: Tx, rule: fn(Change, Action) -> Bool) -> Bool {
+  after.events.all_changes(before.events, ((id, _), _, new_event) => {
+    event = new_event else return false
+    change_to(before, after, tx, id) is some(change) and rule(change, event.action)
+  })
+}
 
 // Whether `action` is what happened to the booking, and all that happened.
 pub fn tells_the_change(change: Change, action: Action, now: Moment) -> Bool {
@@ -81,7 +133,7 @@ fn tells_the_outcome(change: Change, closing: Closing) -> Bool {
 
 // Whether a closing has the names, the labels, the counts and the limit that the decision rested
 // on.
-pub fn tells_the_grounds(change: Change, action: Action) -> Bool {
+fn tells_the_grounds(change: Change, action: Action) -> Bool {
   :closed(closing) = action else return true
   request = change.from.request else return false
   Booking { party, is_confirmed, .. } = change.from
@@ -93,13 +145,13 @@ pub fn tells_the_grounds(change: Change, action: Action) -> Bool {
   closing.names == requested(party, request.wording.names, limit)
 }
 
-pub fn gives_a_reason(_change: Change, action: Action) -> Bool {
+fn gives_a_reason(_change: Change, action: Action) -> Bool {
   :closed(closing) = action else return true
   closing.outcome is :approved | :withdrawn or not closing.reply.is_blank()
 }
 
 // It goes by the decider's rank at the time, since they may have another later.
-pub fn remembers_refusals(change: Change, action: Action) -> Bool {
+fn remembers_refusals(change: Change, action: Action) -> Bool {
   is_refusal = action is :closed(closing) and closing.outcome is :declined | :partly_approved
   change.to.has_supervisor_refusal
     == (change.from.has_supervisor_refusal

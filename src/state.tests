@@ -1,7 +1,7 @@
 // These tests break each rule in `State.rules` on purpose. The mutations never do, so nothing else
 // would notice if a rule were weakened or removed.
 import time
-import ../share/names { named }
+import ../share/names { Name, named }
 import ../share/party { Passenger, asked_of, name_for, party_of, requested }
 import ./records { Closing, Confirmation, Request, Wording }
 
@@ -321,7 +321,7 @@ test "only a supervisor gives a passenger a name that another had, has or gets" 
   expect may_change("sue", :supervisor, from, approved(from))
 
   // The rule that goes by labels is tested first, so this tries the other by itself.
-  change = Change {
+  change = booking_rules.Change {
     from,
     to: approved(from),
     user_id: "al",

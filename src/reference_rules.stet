@@ -1,4 +1,4 @@
-// What it means that a reference is held once. `State.rules` proves that every change keeps it so.
+// The store's rule that a reference is held once. `State.rules` proves that every change keeps it.
 import ./records { Booking }
 import ./state { State }
 
