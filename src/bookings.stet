@@ -6,9 +6,9 @@ import ../share/flights
 import ../share/names { Name }
 import ../share/party { Named, Passenger }
 import ./access
-import ./closing
-import ./records { Booking, Reference, Request, Wording }
+import ./records { Booking, Closing, Reference, Request, Wording }
 import ./shown { ShownBooking, show }
+import ./stages
 import ./state { State }
 
 const max_bookings = 200      // for an account, open or closed
@@ -111,7 +111,7 @@ export mutation reword(
   claim if succeeds { is_asking(db, id, result) }
 
   booking = access.own_booking(db, user, id)
-  request = closing.still_open(booking)
+  request = booking.still_open()
   wording = change.over(request.wording)
 
   // A new revision stops an approval, so saving the form as it was mustn't make one.
@@ -134,7 +134,10 @@ export mutation withdraw(user: User, edit db: State, edit tx: Tx, id: Text, revi
 
   booking = access.own_booking(db, user, id)
   revision.check_unchanged(booking.revision)
-  closing.withdraw(edit db, tx, id, booking)
+  _ = booking.still_open()
+  names = stages.names_of(db, booking)
+  closing = Closing { outcome: :withdrawn, names, approved: [], reply: "" }
+  db.record(tx, id, Booking { ..booking, request: none }, :closed(closing))
 }
 
 // The store's rules hold an approval to the saved wording. This ties that to what the traveler

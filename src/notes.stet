@@ -4,7 +4,6 @@ import calls
 import server/backend { Tx, User }
 import ./access
 import ./account
-import ./closing
 import ./records { Booking, NoteText }
 import ./state { State }
 
@@ -27,7 +26,7 @@ export mutation add(user: User, edit db: State, edit tx: Tx, id: Text, text: Not
 // Hands a booking to the supervisors, with a note that says why.
 export mutation refer(user: User, edit db: State, edit tx: Tx, id: Text, text: NoteText) {
   booking = access.desk_booking(db, user, id)
-  _ = closing.still_open(booking)
+  _ = booking.still_open()
   if booking.is_referred {
     fail calls.invalid("This has already been handed to a supervisor.")
   }

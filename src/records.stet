@@ -72,6 +72,11 @@ fn are_for(names: [Named], party: [Passenger]) -> Bool {
   })
 }
 
+// The open request, for a call that can't do without one.
+pub fn Booking.still_open(self) -> Request {
+  @request else fail calls.invalid("This request has already been decided or withdrawn.")
+}
+
 // Once anyone's correction is approved, the list and every name first booked are locked.
 pub fn Booking.is_locked(self) -> Bool { @party.any(it => it.corrected is not none) }
 
