@@ -12,7 +12,7 @@ pub data Basis {
   is_confirmed: Bool,
   airline_id: Text,
   limit: Int,
-  is_referred: Bool,
+  is_referred: Bool,  // handed over
 }
 
 pub fn of(db: State, id: Str, booking: Booking) -> Basis {

@@ -58,11 +58,11 @@ pub fn keep(before: State, after: State, edit tx: Tx) {
   )
   proved require kept_request
 
-  kept_referral = tx.keeps_rule(
-    "only a supervisor's approval of every name ends a referral",
-    all_bookings(before, after, tx, protects_referral),
+  kept_handover = tx.keeps_rule(
+    "only a supervisor's approval of every name ends a handover",
+    all_bookings(before, after, tx, protects_handover),
   )
-  proved require kept_referral
+  proved require kept_handover
 }
 
 pub data Change {
@@ -180,7 +180,7 @@ pub fn protects_request(change: Change) -> Bool {
   not is_closed or change.user_id == change.from.traveler_id or change.is_by_decider()
 }
 
-pub fn protects_referral(change: Change) -> Bool {
+pub fn protects_handover(change: Change) -> Bool {
   if change.to.is_referred == change.from.is_referred { return true }
   if change.to.is_referred { return change.is_by(:agent) }
   change.is_by(:supervisor) and change.is_approval()

@@ -1,5 +1,5 @@
 // The desk's screen for one booking. What staff do from it is in the two parts, whose calls are
-// served under this file's name. A handover is in notes.stet.
+// served under this file's name. A handover is in handover.stet.
 part confirming, deciding
 
 import calls { Seen }

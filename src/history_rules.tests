@@ -77,8 +77,8 @@ test "an event can't hide a second change, or tell of one that wasn't made" {
     expect Step { ..step, to: step.from }.broken_rule() == false_event
     expect Step { ..step, from: step.to }.broken_rule() == false_event
     if step.user_id == "sue" and step.action is not :referred {
-      also_referred = Booking { ..step.to, is_referred: true }
-      expect Step { ..step, to: also_referred }.broken_rule() == false_event
+      also_handed_over = Booking { ..step.to, is_referred: true }
+      expect Step { ..step, to: also_handed_over }.broken_rule() == false_event
     }
   }
 
@@ -163,7 +163,7 @@ test "a partial approval says whose names it approved, has a reason and leaves a
   closing = Closing { ..closing_of(from, :partly_approved), approved: [0] }
   expect by_sue(from, to, :closed(closing)).broken_rule() is none
   expect by_sue(from, Booking { ..to, is_referred: false }, :closed(closing)).broken_rule()
-    == "only a supervisor's approval of every name ends a referral"
+    == "only a supervisor's approval of every name ends a handover"
   expect by_sue(from, to, :closed(Closing { ..closing, reply: "" })).broken_rule()
     == "a name that's declined has a reason"
 

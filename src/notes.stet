@@ -1,5 +1,7 @@
-// The desk's notes on a booking. They're in a table of their own, and writing one changes nothing
-// else, so a traveler can't even tell that there are any.
+// The desk's notes on a booking. They're in a table of their own, and `add` changes nothing else,
+// so a traveler can't even tell that it was called. A handover adds a note too.
+part handover
+
 import calls
 import server/backend { Tx, User }
 import ./access
@@ -20,17 +22,5 @@ export mutation add(user: User, edit db: State, edit tx: Tx, id: Text, text: Not
 
   access.check_supervisor(user)
   _ = access.desk_booking(db, user, id)
-  db.add_note(tx, id, text)
-}
-
-// Hands a booking to the supervisors, with a note that says why.
-export mutation refer(user: User, edit db: State, edit tx: Tx, id: Text, text: NoteText) {
-  booking = access.desk_booking(db, user, id)
-  _ = booking.still_open()
-  if booking.is_referred {
-    fail calls.invalid("This has already been handed to a supervisor.")
-  }
-
-  db.record(tx, id, Booking { ..booking, is_referred: true }, :referred)
   db.add_note(tx, id, text)
 }

@@ -50,6 +50,8 @@ pub data Booking {
   is_confirmed: Bool = false,
   request: Request? = none,  // There's no room for a second open request.
   revision: Int = 0,  // This counts the wordings, and doesn't start again with a new request.
+
+  // It has been handed over to the supervisors. Saved data and calls have "refer" for a handover.
   is_referred: Bool = false,
   has_supervisor_refusal: Bool = false,  // A supervisor has declined a name. That's for good.
 }
@@ -109,7 +111,7 @@ pub type Action =
   | reworded(Wording)
   | confirmed(Confirmation)
   | unconfirmed
-  | referred
+  | referred  // handed over
   | closed(Closing)
   | confirmed_with_airline(Confirmation, AirlineChange)
 

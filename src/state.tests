@@ -341,20 +341,20 @@ test "an agent decides a request only if every name in it is simple" {
     == is_simple
 }
 
-test "a referred booking is out of an agent's hands" {
-  referred = Booking { ..confirmed(), is_referred: true }
-  expect may_change("al", :agent, confirmed(), referred)
-  expect not may_change("bo", :traveler, confirmed(), referred)
-  expect not may_change("ann", :admin, confirmed(), referred)
-  expect not may_change("al", :agent, referred, each(confirmed(), approved(referred)))
-  expect not may_change("ann", :traveler, referred, confirmed())
+test "a booking that's handed over is out of an agent's hands" {
+  handed_over = Booking { ..confirmed(), is_referred: true }
+  expect may_change("al", :agent, confirmed(), handed_over)
+  expect not may_change("bo", :traveler, confirmed(), handed_over)
+  expect not may_change("ann", :admin, confirmed(), handed_over)
+  expect not may_change("al", :agent, handed_over, each(confirmed(), approved(handed_over)))
+  expect not may_change("ann", :traveler, handed_over, confirmed())
 }
 
-test "only a supervisor's approval ends a referral" {
-  referred = Booking { ..confirmed(), is_referred: true }
-  expect may_change("sue", :supervisor, referred, approved(confirmed()))
+test "only a supervisor's approval ends a handover" {
+  handed_over = Booking { ..confirmed(), is_referred: true }
+  expect may_change("sue", :supervisor, handed_over, approved(confirmed()))
   declined = Booking { ..confirmed(), request: none }
-  expect not may_change("sue", :admin, referred, each(confirmed(), unconfirmed(), declined))
+  expect not may_change("sue", :admin, handed_over, each(confirmed(), unconfirmed(), declined))
   expect not may_change("sue", :admin, Booking { ..declined, is_referred: true }, declined)
 }
 

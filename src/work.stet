@@ -80,7 +80,7 @@ pub proof fn only_the_desk_works(change: Change, action: Action, now: Moment) {
     and booking_rules.protects_original(change)
     and booking_rules.protects_wording(change)
     and booking_rules.protects_request(change)
-    and booking_rules.protects_referral(change)
+    and booking_rules.protects_handover(change)
   claim action.is_work() == (change.user_id != change.from.traveler_id)
   claim if action.is_work() { change.rank >= Role.agent.rank() }
 }
