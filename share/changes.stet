@@ -1,6 +1,7 @@
 // Tells a typo from another traveler.
 import ./edits { Step, distance }
 import ./names { Name, bare_letters, is_letter, letters, spelled_words, words }
+import ./resemblance { Resemblance }
 
 pub table Label | title: Str {
   swapped_order | "Swapped name order"
@@ -11,12 +12,6 @@ pub table Label | title: Str {
 
 // `edits` is 0 for a swap or a middle name, since no word of the booked name is respelled.
 pub data Measure { label: Label, edits: Int, limit: Int, resembles: Resemblance? = none }
-
-// The other passenger because of whom a name is a larger change, and their name first booked.
-pub data Resemblance { passenger: Int, booked: Name, likeness: Likeness }
-
-// Which of their names it is, or else that it's closer to their name first booked than to its own.
-pub type Likeness = first_booked | current | requested | closer
 
 // The simple cases are the ones that an agent may approve.
 pub fn Measure.is_simple(self) -> Bool { @label is not :larger }

@@ -2,7 +2,8 @@
 // apart from access.stet, so that one slip can't loosen both.
 import server/saved_state { Tx }
 import ../share/names { Name, spelled_words }
-import ../share/party { Passenger, has_larger, is_rearranged, name_for, requested }
+import ../share/party { Passenger, has_larger, name_for, requested }
+import ../share/resemblance { is_rearranged }
 import ./records { Booking }
 import ./roles { Role }
 import ./state { State }

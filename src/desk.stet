@@ -5,7 +5,8 @@ part confirming, deciding
 import calls { Seen }
 import server/backend { Tx, User }
 import ../share/names { Name }
-import ../share/party { Named, Passenger, are_distinct, has_larger, name_for, requested }
+import ../share/party { Named, Passenger, has_larger, name_for, requested }
+import ../share/resemblance { are_distinct }
 import ./access
 import ./basis { Basis }
 import ./booking_rules

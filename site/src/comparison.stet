@@ -1,7 +1,8 @@
 // Two names on a departure board, with the letters that differ lit up, and the count of edits.
-import ../../share/changes { Label, Likeness, Measure, Objection }
+import ../../share/changes { Label, Measure, Objection }
 import ../../share/names { Name }
 import ../../share/party { Passenger }
+import ../../share/resemblance { Likeness }
 import ./passengers
 import ./tiles { Column, Tile }
 import ./wrapping
