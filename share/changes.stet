@@ -217,6 +217,7 @@ proof fn each_loss_is_an_edit(steps: [Step]) {
 
 fn all_words(name: Name) -> List<Text> { words(name.given) + words(name.family) }
 
+// Only a space ends a word here, unlike in `resemblance.has_same_spelled_words`.
 pub fn is_reordered(original: Name, wanted: Name) -> Bool {
   claim result == is_swap(original, wanted)
 

@@ -68,12 +68,14 @@ pub spec fn are_distinct(party: [Passenger], asked: [Named]) -> Bool {
 
 // It has the words of a name that this passenger was first booked with, has now, or is asking for.
 spec fn is_theirs(name: Name, other: Passenger, asked: [Named]) -> Bool {
-  is_rearranged(other.booked, name)
-    or (other.corrected is some(corrected) and is_rearranged(corrected, name))
-    or (name_for(asked, other.id) is some(theirs) and is_rearranged(theirs, name))
+  has_same_spelled_words(other.booked, name)
+    or (other.corrected is some(corrected) and has_same_spelled_words(corrected, name))
+    or (name_for(asked, other.id) is some(theirs) and has_same_spelled_words(theirs, name))
 }
 
-pub spec fn is_rearranged(from: Name, to: Name) -> Bool {
+// The same words in any order, where a hyphen or a period ends a word too. `changes.is_reordered`
+// only splits at spaces, so Wei-Ming/Chen and Ming Wei/Chen pass this test, and aren't a swap.
+pub spec fn has_same_spelled_words(from: Name, to: Name) -> Bool {
   is_permutation(
     spelled_words(from.given) + spelled_words(from.family),
     spelled_words(to.given) + spelled_words(to.family),
@@ -103,6 +105,8 @@ spec fn is_about(found: Resemblance, other: Passenger) -> Bool {
   found.passenger == other.id and found.booked == other.booked
 }
 
+// The first passenger who had, has or asks for a name with the same words. One with that very name
+// comes before those who only have its words.
 fn namesake(others: [Passenger], asked: [Named], wanted: Name) -> Resemblance? {
   claim if result is some(found) {
     any other in others { is_about(found, other) and is_theirs(wanted, other, asked) }
@@ -110,27 +114,64 @@ fn namesake(others: [Passenger], asked: [Named], wanted: Name) -> Resemblance? {
     every other in others { not is_theirs(wanted, other, asked) }
   }
 
-  // Someone with that very name comes before someone who only has its words.
-  first_with(others, asked, name => reads_as(name, wanted))
-    else first_with(others, asked, name => has_same_words(name, wanted))
+  (names, wanted_words) = (names_of(others, asked), words_of(wanted))
+  first = try names.find_where(it => are_same_words(words_of(it.name), wanted_words))
+  chosen = names[first..].first_where(it => needs_no_edits(it.name, wanted)) else names[first]
+  prove names.has(chosen) and has_same_spelled_words(chosen.name, wanted)
+  chosen.whose
 }
 
-// The first passenger who had, has or asks for a name that matches.
-fn first_with(others: [Passenger], asked: [Named], matches: fn(Name) -> Bool) -> Resemblance? {
-  for other in others {
-    if likeness_to(other, asked, matches) is some(likeness) {
-      return Resemblance { passenger: other.id, booked: other.booked, likeness }
+// A name of another passenger's, with what the screen would say of whose it is.
+data TheirName { name: Name, whose: Resemblance }
+
+// Each passenger's name first booked, then any correction, and then any that they're asking for.
+fn names_of(others: [Passenger], asked: [Named]) -> List<TheirName> {
+  claim every it in result {
+    any other in others {
+      is_about(it.whose, other) and is_name_of(it.name, other, asked)
     }
   }
 
-  none
+  claim every other in others {
+    every name: Name {
+      if is_name_of(name, other, asked) {
+        any it in result { it.name == name }
+      }
+    }
+  }
+
+  var names = List<TheirName>()
+  for other in others {
+    names.push(their_name(other, other.booked, :first_booked))
+    if other.corrected is some(name) { names.push(their_name(other, name, :current)) }
+    if name_for(asked, other.id) is some(name) { names.push(their_name(other, name, :requested)) }
+  }
+
+  names
 }
 
-fn likeness_to(other: Passenger, asked: [Named], matches: fn(Name) -> Bool) -> Likeness? {
-  if matches(other.booked) { return :first_booked }
-  if other.corrected is some(corrected) and matches(corrected) { return :current }
-  if name_for(asked, other.id) is some(theirs) and matches(theirs) { return :requested }
-  none
+spec fn is_name_of(name: Name, other: Passenger, asked: [Named]) -> Bool {
+  other.booked == name or other.corrected == name or name_for(asked, other.id) == name
+}
+
+fn their_name(other: Passenger, name: Name, likeness: Likeness) -> TheirName {
+  TheirName { name, whose: Resemblance { passenger: other.id, booked: other.booked, likeness } }
+}
+
+fn words_of(name: Name) -> List<List<u8>> { spelled_words(name.given) + spelled_words(name.family) }
+
+fn are_same_words(words: [List<u8>], others: [List<u8>]) -> Bool {
+  claim result == is_permutation(words, others)
+
+  words.sorted() == others.sorted()
+}
+
+// This only chooses among the names that have the same words, so it never changes a label.
+fn needs_no_edits(name: Name, other: Name) -> Bool {
+  claim if result { has_same_spelled_words(name, other) }
+  claim result == (edits_between(name, other) == 0)
+
+  letters(name.given) == letters(other.given) and letters(name.family) == letters(other.family)
 }
 
 fn closer_passenger(
@@ -153,23 +194,6 @@ fn closer_passenger(
   if edits >= count_edits(own.booked, wanted) { return none }
   if label is :middle_name and edits > near_miss { return none }
   Resemblance { passenger: closest.id, booked: closest.booked, likeness: :closer }
-}
-
-fn has_same_words(name: Name, other: Name) -> Bool {
-  claim result == is_rearranged(name, other)
-
-  sorted_words(name) == sorted_words(other)
-}
-
-fn sorted_words(name: Name) -> List<List<u8>> {
-  (spelled_words(name.given) + spelled_words(name.family)).sorted()
-}
-
-fn reads_as(name: Name, other: Name) -> Bool {
-  claim if result { is_rearranged(name, other) }
-  claim result == (edits_between(name, other) == 0)
-
-  letters(name.given) == letters(other.given) and letters(name.family) == letters(other.family)
 }
 
 proof fn no_edits_means_equal(from: [u8], to: [u8]) {

@@ -3,7 +3,7 @@
 import server/saved_state { Tx }
 import ../share/names { Name, spelled_words }
 import ../share/party { Passenger, has_larger, name_for, requested }
-import ../share/resemblance { is_rearranged }
+import ../share/resemblance { has_same_spelled_words }
 import ./records { Booking }
 import ./roles { Role }
 import ./state { State }
@@ -170,7 +170,7 @@ fn is_unlike(name: Name, other: Passenger) -> Bool {
 
 // The order of the words makes no difference, and nor does which of them are given names.
 fn differ(one: Name, other: Name) -> Bool {
-  claim result == (not is_rearranged(other, one))
+  claim result == (not has_same_spelled_words(other, one))
 
   (spelled_words(one.given) + spelled_words(one.family)).sorted()
     != (spelled_words(other.given) + spelled_words(other.family)).sorted()
