@@ -19,12 +19,9 @@ fn close_three(cast: Cast) {
 
 test "closed requests are listed newest first, with the limit that applied then" with test_tabs {
   play(() => {
-    (cast, tern) = (Cast(), Airline { name: "Tern Air", limit: 3 })
+    cast = Cast()
     close_three(cast)
-    _ = cast.sue.send(Server.airlines.update(cast.tern, Edit.of(tern, Airline {
-      ..tern,
-      limit: 0,
-    })))
+    cast.set_limit(0)
 
     tab = cast.al.open_tab("/closed")
     expect tab.texts(css(".row-link")) == ["Eve Ek", "Bo Zhang", "Zoë Müller"]

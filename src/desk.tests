@@ -186,12 +186,8 @@ test "a lower limit applies to an open request at once" {
   play(() => {
     cast = Cast()
     id = cast.confirmed("Jhon/Smyth", "John/Smith")
-    (seen, tern) = (cast.seen(id), Airline { name: "Tern Air", limit: 3 })
-    _ = cast.sue.send(Server.airlines.update(cast.tern, Edit.of(tern, Airline {
-      ..tern,
-      limit: 1,
-    })))
-
+    seen = cast.seen(id)
+    cast.set_limit(1)
     expect cast.sue.send(Server.desk.decide(seen, [0], "")) fails e
       and e.message.contains("limit has changed")
     expect cast.approve(cast.al, id) fails e and e.kind is :forbidden
@@ -477,8 +473,8 @@ test "a middle name that makes another passenger's name, or nearly, is for a sup
       ("Mary/Smith, Mary Ann/Smith", "Mary Annie/Smith", 6, 3),
     )
 
-    (cast, tern) = (Cast(), Airline { name: "Tern Air", limit: 3 })
-    _ = cast.sue.send(Server.airlines.update(cast.tern, Edit.of(tern, Airline { ..tern, limit })))
+    cast = Cast()
+    cast.set_limit(limit)
     id = cast.confirmed(booked, wanted)
     expect cast.approve(cast.al, id) fails e and e.kind is :forbidden
     expect cast.measure(id) is some(found)

@@ -14,6 +14,8 @@ import ./people { invited }
 import ./records { Wording }
 import ./shown { ShownBooking }
 
+const tern_air = Airline { name: "Tern Air", limit: 3 }
+
 // Ann is a traveler, Al an agent and Sue a supervisor. `tern` is an airline that allows three
 // edits.
 pub data Cast { ann: TestClient, al: TestClient, sue: TestClient, tern: Text }
@@ -23,7 +25,7 @@ pub fn Cast.new() -> Cast {
     ann: joined("ann"),
     al: invited("al", :agent).0,
     sue: invited("sue", :supervisor).0,
-    tern: signed_in("admin").send(Server.airlines.add(Airline { name: "Tern Air", limit: 3 })),
+    tern: signed_in("admin").send(Server.airlines.add(tern_air)),
   }
 }
 
@@ -120,11 +122,14 @@ pub fn Cast.approve(self, by: TestClient, id: Str) {
 
 pub fn Cast.decline(self, by: TestClient, id: Str, reply: Str) { @decide(by, id, [], reply) }
 
+// Changes Tern Air's limit from the three edits that it begins with.
+fn limit_change(limit: Int) -> Edit<Airline> { Edit.of(tern_air, Airline { ..tern_air, limit }) }
+
+pub fn Cast.set_limit(self, limit: Int) {
+  _ = @sue.send(Server.airlines.update(@tern, limit_change(limit)))
+}
+
 // two_worlds can't make up this call's arguments, so a scene has its outsiders send it.
 pub fn try_to_set_limit(outsider: TestClient, airline_id: Str) {
-  tern = Airline { name: "Tern Air", limit: 3 }
-  _ = outsider.post_call(Server.airlines.update(airline_id, Edit.of(tern, Airline {
-    ..tern,
-    limit: 9,
-  })))
+  _ = outsider.post_call(Server.airlines.update(airline_id, limit_change(9)))
 }

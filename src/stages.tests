@@ -4,7 +4,6 @@ import calls { Edit }
 import server/scenarios { TestClient, wait }
 import ../share/names { named }
 import ../share/party { Named }
-import ./airlines { Airline }
 import ./helpers { Cast }
 import ./main { play }
 import ./records { Wording }
@@ -264,8 +263,7 @@ test "the desk and the model agree on a swap that has the words of the other's n
 fn compare(limit: Limit, has_mario: Bool, first: First, steps: [Step]) {
   play(() => {
     cast = Cast()
-    tern = Airline { name: "Tern Air", limit: 3 }
-    _ = cast.sue.send(Server.airlines.update(cast.tern, Edit.of(tern, Airline { ..tern, limit })))
+    cast.set_limit(limit)
     id = cast.ask(if has_mario { "Maria/Larsen, Mario/Larsen" } else { "Maria/Larsen" }, first.text)
     var model = Model { limit, has_mario, request: Names { maria: first } }
     for step in steps {

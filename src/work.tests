@@ -54,9 +54,7 @@ test "the line follows what the desk saves on a booking, through all of its requ
     wait(1m)
     expect line_at(cast.al, "/desk/{id}") == no_work
     wait(1m)
-    tern = Airline { name: "Tern Air", limit: 3 }
-    lower = Edit.of(tern, Airline { ..tern, limit: 2 })
-    _ = cast.sue.send(Server.airlines.update(cast.tern, lower))
+    cast.set_limit(2)
     expect line(cast, id) == no_work
 
     wait(1m)
