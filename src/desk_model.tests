@@ -4,14 +4,15 @@ import calls { Edit }
 import server/scenarios { TestClient, wait }
 import ../share/names { named }
 import ../share/party { Named }
-import ./helpers { Cast }
-import ./main { play }
-import ./records { Wording }
 import ./bookings
 import ./desk { Found, Reservation }
+import ./helpers { Cast }
+import ./main { play }
 import ./notes
-import ./work { Work }
 import ./queue
+import ./records { Wording }
+import ./stages { Stage }
+import ./work { Work }
 
 // Maria is always in the party, and Mario may join or leave.
 type Who = maria | mario
