@@ -30,22 +30,18 @@ test "an agent hands a case over, and reads the note that the supervisor adds" w
   })
 }
 
-test "a booking stays with the supervisors until one of them approves, unless one has declined" {
+test "a booking stays with the supervisors until one of them approves" {
   play(() => {
-    (cast, is_withdrawn) = (Cast(), each(true, false))
+    cast = Cast()
     id = cast.confirmed("Mario/Rossi", "Maria/Rossi")
     cast.al.send(Server.notes.refer(id, "His sister?"))
-    if is_withdrawn { cast.withdraw(id) } else { cast.decline(cast.sue, id, "No.") }
+    cast.withdraw(id)
     cast.ask_again(id, "Maria/Rossi")
     expect cast.approve(cast.al, id) fails e and e.kind is :forbidden
     cast.approve(cast.sue, id)
     cast.ask_again(id, "Maria/Rosi")
     expect not cast.al.send(Server.desk.review(id)).basis.is_referred
-    if is_withdrawn {
-      cast.approve(cast.al, id)
-    } else {
-      expect cast.approve(cast.al, id) fails e and e.kind is :forbidden
-    }
+    expect cast.approve(cast.al, id) succeeds
   })
 }
 

@@ -74,3 +74,18 @@ test "a supervisor's refusal counts before a confirmation too, which an agent ca
     expect cast.approve(cast.al, id) fails e and e.kind is :forbidden
   })
 }
+
+test "a supervisor's refusal outlasts the approval that ends a handover" {
+  play(() => {
+    cast = Cast()
+    id = cast.confirmed("Mario/Rossi", "Maria/Rossi")
+    cast.al.send(Server.notes.refer(id, "His sister?"))
+    cast.decline(cast.sue, id, "No.")
+    cast.ask_again(id, "Maria/Rossi")
+    expect cast.approve(cast.al, id) fails e and e.kind is :forbidden
+    cast.approve(cast.sue, id)
+    cast.ask_again(id, "Maria/Rosi")
+    expect not cast.seen(id).value.is_referred
+    expect cast.approve(cast.al, id) fails e and e.kind is :forbidden
+  })
+}
