@@ -4,10 +4,11 @@ import ../share/names { named }
 import ../share/party { Named, Requested, party_of }
 import ./records { AirlineChange, Closing }
 import ./roles { Role }
-import ./state {
-  approved, asking_for, broken_rule, closing_of, confirmation, confirmed, drifting, false_event,
-  refused, unconfirmed, with_tom,
+import ./sample_bookings {
+  approved, asking_for, closing_of, confirmation, confirmed, drifting, refused, unconfirmed,
+  with_tom,
 }
+import ./state { broken_rule, false_event }
 
 data Step { user_id: Text, role: Role, from: Booking, to: Booking, action: Action }
 
