@@ -1,10 +1,10 @@
 #!/usr/bin/env python3
 # Starts the built server on data that the last build without "Last worked on" saved. Ann has three
 # bookings there. Al confirmed two, and Sue then approved one of those and wrote a note on the other.
-import os, pathlib, sys, tarfile
+import sys
 
 sys.dont_write_bytecode = True
-from largest import Client, server
+from harness import Client, server, use_saved_data
 
 APPROVAL = {"by": "Sue", "at": "2027-01-08T18:22:35.299Z"}
 CONFIRMATION = {"by": "Al", "at": "2027-01-08T18:21:34.296Z"}
@@ -16,9 +16,7 @@ def last_works(rows):
 
 
 def main():
-    with tarfile.open(pathlib.Path(__file__).with_suffix(".tar.gz")) as saved:
-        saved.extractall()
-    os.environ.update(DATA="data", DATA_THERE="1")
+    use_saved_data("before_last_work.tar.gz")
 
     for _start in range(2):
         with server("admin@example.com"):

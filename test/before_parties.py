@@ -1,10 +1,10 @@
 #!/usr/bin/env python3
 # Starts the built server on data that the last build before parties saved. Ann has four bookings
 # there, which Sue handled under a limit of 3. Sue then lowered it to 2, and no mail could be sent.
-import os, pathlib, sys, tarfile, time
+import sys
 
 sys.dont_write_bytecode = True
-from largest import Client, server
+from harness import Client, print_mail_to_log, server, use_saved_data, wait_for_mail
 
 
 def name(text):
@@ -94,17 +94,9 @@ def check_that_it_can_be_used(sue, bookings):
         sue.call("desk/decide", seen=seen(reference), approved=[0], reply="")
 
 
-def wait_for_mail(text):
-    deadline = time.monotonic() + 60
-    while text not in pathlib.Path("server.log").read_text():
-        assert time.monotonic() < deadline, text
-        time.sleep(0.1)
-
-
 def main():
-    with tarfile.open(pathlib.Path(__file__).with_suffix(".tar.gz")) as saved:
-        saved.extractall()
-    os.environ.update(DATA="data", DATA_THERE="1", SMTP="log", MAIL_FROM="app@example.com", SITE_URL="https://app.example")
+    use_saved_data("before_parties.tar.gz")
+    print_mail_to_log()
 
     with server("sue@example.com") as sue:
         ann = Client("ann@example.com")
