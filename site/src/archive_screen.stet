@@ -5,7 +5,7 @@ import ../../src/archive
 import ../../src/records { Outcome }
 import ./layout { Shell }
 import ./request_cells { BookingCell, ChangeCell, NamesCell }
-import ./ticket { OutcomeStatus, outcome_title }
+import ./statuses { OutcomeStatus, outcome_title }
 
 view ArchiveScreen(
   edit search: Text = "",

@@ -7,11 +7,13 @@ import ../../src/bookings
 import ../../src/records { Wording }
 import ../../src/shown { OpenRequest, ShownBooking }
 import ../../src/stages { Stage }
+import ./closings
 import ./history { History }
 import ./layout { Shell }
 import ./passengers
 import ./requested_name { RequestedName }
-import ./ticket { OutcomeStatus, Ticket }
+import ./statuses { OutcomeStatus }
+import ./ticket { Ticket }
 import ./wording_fields { WordingFields, candidates }
 
 view BookingScreen(id: Text) at "/bookings/{id}" in Shell {
@@ -92,7 +94,7 @@ view RewordForm(booking: ShownBooking, wording: Wording, on.close) {
 view Answer(booking: ShownBooking) {
   var is_asking = false
 
-  closing = ticket.last_closing(booking) else return
+  closing = closings.last(booking) else return
 
   if @is_asking {
     <AskAgainForm booking={booking} on.close={@is_asking = false}/>
@@ -110,12 +112,12 @@ view Answer(booking: ShownBooking) {
         }
       </h2>
     } else {
-      <h2>"Your request has been {ticket.outcome_title(closing.outcome).lower_ascii()}"</h2>
+      <h2>"Your request has been {statuses.outcome_title(closing.outcome).lower_ascii()}"</h2>
       <ul class="list">
         for name in closing.names {
           <li>
             <div>{passengers.change(booking.party, name)}</div>
-            <OutcomeStatus outcome={ticket.outcome_for(closing, name.passenger)}/>
+            <OutcomeStatus outcome={closings.outcome_for(closing, name.passenger)}/>
           </li>
         }
       </ul>

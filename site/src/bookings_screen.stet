@@ -7,9 +7,10 @@ import ../../src/airlines
 import ../../src/bookings { NewBooking }
 import ../../src/records { Wording }
 import ./layout { Field, Shell }
+import ./party_rows { AddedHeading, AddPassenger, Row, RowFields }
 import ./passengers
 import ./ticket { Ticket }
-import ./wording_fields { AddedHeading, AddPassenger, Candidate, Row, RowFields, WordingFields }
+import ./wording_fields { Candidate, WordingFields }
 
 view BookingsScreen() at "/bookings" in Shell {
   live mine = await Server.bookings.mine()

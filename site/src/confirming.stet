@@ -8,8 +8,9 @@ import ../../src/airlines
 import ../../src/desk { Found, Reservation, Review }
 import ../../src/shown { ShownBooking }
 import ./comparison { Comparison }
+import ./name_fields { NameFields }
+import ./party_rows { AddedHeading, AddPassenger, Row, RowFields }
 import ./passengers
-import ./wording_fields { AddedHeading, AddPassenger, NameFields, Row, RowFields }
 
 // A Reservation, with a key for each added row, since those can be removed again.
 data Findings { listed: List<Found>, added: List<Row>, airline_id: Text }

@@ -4,8 +4,8 @@ import widgets/relative_time { RelativeTime }
 import ../../share/party { Passenger }
 import ../../src/records { Action, Closing, Wording }
 import ../../src/shown { Entry }
+import ./closings
 import ./passengers
-import ./ticket
 
 pub view History(entries: [Entry], party: [Passenger]) {
   <div class="card stack">
@@ -45,7 +45,7 @@ view Closed(closing: Closing, party: [Passenger]) {
   for name in closing.names {
     if not passengers.is_alone(party, closing.names.map(it => it.passenger)) {
       <p class="detail">
-        "{passengers.change(party, name)}, {ticket.outcome_for(closing, name.passenger).name}"
+        "{passengers.change(party, name)}, {closings.outcome_for(closing, name.passenger).name}"
       </p>
     }
     if name.measure is some(measure) {

@@ -11,7 +11,7 @@ import ../../src/stages { Stage }
 import ../../src/work { Work }
 import ./layout { Shell }
 import ./request_cells { BookingCell, ChangeCell, NamesCell }
-import ./ticket { StageStatus }
+import ./statuses { StageStatus }
 
 table Pile    | title: Str         | stage: Stage? {
   everything  | "All"              | none

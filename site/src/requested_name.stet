@@ -4,7 +4,7 @@ import ../../src/records { Outcome }
 import ../../src/shown { ShownBooking }
 import ./comparison { Comparison, Verdict }
 import ./passengers
-import ./ticket { OutcomeStatus }
+import ./statuses { OutcomeStatus }
 
 pub view RequestedName(booking: ShownBooking, name: Requested, outcome: Outcome? = none) {
   if not passengers.is_alone(booking.party, [name.passenger]) {

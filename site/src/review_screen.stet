@@ -1,6 +1,7 @@
 // One booking on the desk, with all that's needed to decide its request.
 import ../../src/desk { Review }
 import ../../src/notes
+import ./closings
 import ./confirming { ConfirmForm, UndoConfirmation }
 import ./deciding { Decision }
 import ./history { History }
@@ -8,7 +9,8 @@ import ./layout { Shell }
 import ./notes_card { NotesCard }
 import ./passengers
 import ./requested_name { RequestedName }
-import ./ticket { OutcomeStatus, Ticket }
+import ./statuses { OutcomeStatus }
+import ./ticket { Ticket }
 import ./trail { DriftWarning, Trail }
 
 view ReviewScreen(id: Text) at "/desk/{id}" in Shell {
@@ -92,7 +94,7 @@ view Findings(review: Review) {
         />
       }
     </div>
-  } else if ticket.last_closing(booking) is some(closing) {
+  } else if closings.last(booking) is some(closing) {
     <div class="card stack findings">
       <div class="row">
         <h2>"The last request was for {passengers.summary(closing.names.map(it => it.wanted))}"</h2>
@@ -102,7 +104,7 @@ view Findings(review: Review) {
         <RequestedName
           booking={booking}
           name={name}
-          outcome={ticket.outcome_for(closing, name.passenger)}
+          outcome={closings.outcome_for(closing, name.passenger)}
         />
       }
     </div>

@@ -1,10 +1,10 @@
 // A booking, drawn as a boarding pass.
 import locale
 import widgets/relative_time { RelativeTime }
-import ../../src/records { Closing, Outcome }
 import ../../src/shown { ShownBooking }
-import ../../src/stages { Stage }
 import ../../src/work { Work }
+import ./closings
+import ./statuses { OutcomeStatus, StageStatus }
 
 pub view Ticket(booking: ShownBooking, last_work: Work?) {
   <div class="ticket">
@@ -50,7 +50,7 @@ pub view Ticket(booking: ShownBooking, last_work: Work?) {
       <dl><dt>"Booking"</dt><dd class="code">{booking.reference}</dd></dl>
       if booking.request is some(request) {
         <StageStatus stage={request.stage}/>
-      } else if last_closing(booking) is some(closing) {
+      } else if closings.last(booking) is some(closing) {
         <OutcomeStatus outcome={closing.outcome}/>
       }
     </div>
@@ -68,46 +68,4 @@ fn words(name: Str) -> List<Text> {
   }
 
   found
-}
-
-// How each of a booking's earlier requests ended, oldest first.
-pub fn closings(booking: ShownBooking) -> List<Closing> {
-  booking.history.filter_map(entry => if entry.action is :closed(closing) {
-    some(copy closing)
-  } else {
-    none
-  })
-}
-
-pub fn last_closing(booking: ShownBooking) -> Closing? { closings(booking).last() }
-
-pub view StageStatus(stage: Stage) {
-  match stage {
-    :to_confirm => <span class="status">"To be confirmed"</span>
-    :for_agent => <span class="status primary">"With an agent"</span>
-    :for_supervisor => <span class="status warning">"With a supervisor"</span>
-  }
-}
-
-pub table outcome_title(outcome: Outcome) -> Str {
-  :approved        => "Approved"
-  :partly_approved => "Partly approved"
-  :declined        => "Declined"
-  :withdrawn       => "Withdrawn"
-}
-
-pub view OutcomeStatus(outcome: Outcome) {
-  <span
-    class="status"
-    class.success={outcome is :approved}
-    class.warning={outcome is :partly_approved}
-    class.danger={outcome is :declined}
-  >
-    {outcome_title(outcome)}
-  </span>
-}
-
-pub fn outcome_for(closing: Closing, passenger: Int) -> Outcome {
-  if closing.outcome is :withdrawn { return :withdrawn }
-  if closing.approved.has(passenger) { :approved } else { :declined }
 }

@@ -3,9 +3,9 @@ import ../../share/changes { Measure }
 import ../../share/names { Name }
 import ../../share/party { Passenger, Requested }
 import ../../src/shown { ShownBooking }
+import ./closings
 import ./comparison { Tally }
 import ./passengers
-import ./ticket
 
 pub view Trail(booking: ShownBooking) {
   if booking.party.all(it => it.corrected is none) { return }
@@ -20,7 +20,7 @@ pub view Trail(booking: ShownBooking) {
 }
 
 view Stops(booking: ShownBooking, passenger: Passenger) {
-  live corrections = ticket.closings(booking)
+  live corrections = closings.all(booking)
     .filter(closing => closing.approved.has(passenger.id))
     .flat_map(closing => closing.names.filter(it => it.passenger == passenger.id))
 

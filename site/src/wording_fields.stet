@@ -1,40 +1,12 @@
-// The fields that the forms about a name share.
+// The fields of a request: its names, its date and its message.
 import editing { Draft }
-import icons { Icon }
-import ../../share/names { Name, NamePart }
-import ../../share/party { Named, Passenger, max_size }
+import ../../share/names { Name }
+import ../../share/party { Named, Passenger }
 import ../../src/records { Wording }
 import ./comparison { Comparison }
 import ./layout { Field }
+import ./name_fields { NameFields }
 import ./passengers
-
-// A browser that corrected or filled these would change the very spelling that's in question.
-// In a party, `whose` tells one passenger's fields from another's.
-pub view NameFields(
-  which: Str,
-  whose: Text? = none,
-  edit given: Draft<NamePart>,
-  edit family: Draft<NamePart>,
-) {
-  <div class="columns" spellcheck="false">
-    <Field
-      label="{which} given names"
-      aria-label={whose.map(it => "{it}: {which} given names")}
-      autocomplete="off"
-      autocorrect="off"
-      value={edit @given}
-      required
-    />
-    <Field
-      label="{which} family name"
-      aria-label={whose.map(it => "{it}: {which} family name")}
-      autocomplete="off"
-      autocorrect="off"
-      value={edit @family}
-      required
-    />
-  </div>
-}
 
 // Someone whom a request can name. While a booking is being typed, they may have no name yet.
 pub data Candidate { key id: Int, booked: Name?, current: Name? }
@@ -116,39 +88,4 @@ view AskedFields(booked: Name?, whose: Text?, edit asked: Draft<Named>) {
   if booked is some(from) and @asked.name.value() is some(wanted) {
     <Comparison booked={from} wanted={wanted}/>
   }
-}
-
-// The heading of a passenger who has been added to a form, and can be taken off it again.
-pub view AddedHeading(whose: Str, on.remove) {
-  <div class="row whose">
-    <h3>{whose}</h3>
-    <button
-      type="button"
-      class="ghost small end"
-      aria-label="Remove {whose}"
-      on.click={on.remove()}
-    >
-      "Remove"
-    </button>
-  </div>
-}
-
-pub view AddPassenger(party_size: Int, on.add) {
-  if party_size < max_size {
-    <div>
-      <button type="button" on.click={on.add()}><Icon name={icons.plus}/>"Add a passenger"</button>
-    </div>
-  }
-}
-
-// A passenger who's being typed in. The key stays with the row when another is removed.
-pub data Row { key id: Int, name: Name }
-
-pub view RowFields(whose: Text?, edit row: Draft<Row>) {
-  <NameFields
-    which="Booked"
-    whose={whose}
-    given={edit @row.name.given}
-    family={edit @row.name.family}
-  />
 }
