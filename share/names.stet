@@ -30,7 +30,9 @@ pub fn words(part: Str) -> List<Text> {
 pub fn letters(part: Str) -> List<u8> { words(part).join(" ").into_bytes() }
 
 const punctuation = ascii_set(" -'.")
-const word_breaks = ascii_set(" -.")
+
+// What ends a word, for a spelling fix and wherever a screen may break a name.
+pub const word_breaks = ascii_set(" -.")
 
 pub fn is_letter(c: u8) -> Bool { c is 'A'..='Z' }
 

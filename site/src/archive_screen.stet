@@ -22,6 +22,8 @@ view ArchiveScreen(
     page_size: @page_size,
   }
 
+  // This has to match `@query`, but can't use it. An awaited query runs before its view is drawn,
+  // so its arguments can only come from the view's parameters.
   live found = await Server.archive.list(Query {
     search: @search,
     filter: @filter,

@@ -13,21 +13,21 @@ import ./party_rows { AddedHeading, AddPassenger, Row, RowFields }
 import ./passengers
 
 // A Reservation, with a key for each added row, since those can be removed again.
-data Findings { listed: List<Found>, added: List<Row>, airline_id: Text }
+data TypedReservation { listed: List<Found>, added: List<Row>, airline_id: Text }
 
 // Draw this with a key that changes when someone joins or leaves, so that it starts afresh.
 pub view ConfirmForm(booking: ShownBooking, asked: [Named]) {
   live listing = Server.airlines.list()
-  var draft = Draft<Findings>.blank().preset((edit new) => {
+  var draft = Draft<TypedReservation>.blank().preset((edit new) => {
     listed = booking.party.map(it => Found { passenger: it.id, name: it.booked })
-    new.set(Findings { listed, added: [], airline_id: booking.airline_id })
+    new.set(TypedReservation { listed, added: [], airline_id: booking.airline_id })
   })
 
   var rows_made = 0
   live is_alone = booking.party.size + @draft.added.size == 1
 
-  fn confirm(findings: Findings) {
-    Findings { listed, added, airline_id } = findings
+  fn confirm(typed: TypedReservation) {
+    TypedReservation { listed, added, airline_id } = typed
     found = Reservation { listed, added: added.map(it => it.name), airline_id }
     await Server.desk.confirm(booking.id, found)
   }

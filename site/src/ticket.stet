@@ -1,6 +1,7 @@
 // A booking, drawn as a boarding pass.
 import locale
 import widgets/relative_time { RelativeTime }
+import ../../share/names { word_breaks }
 import ../../src/shown { ShownBooking }
 import ../../src/work { Work }
 import ./closings
@@ -57,15 +58,16 @@ pub view Ticket(booking: ShownBooking, last_work: Work?) {
   </div>
 }
 
-const word_ends = ascii_set("/ -.")
-
 // A line may break after each of these. A browser wouldn't break at a slash or a period by itself.
 fn words(name: Str) -> List<Text> {
   var found = List<Text>()
   for i, c in name.bytes {
-    if i == 0 or (word_ends.has(name[i - 1]) and not word_ends.has(c)) { found.push("") }
+    if i == 0 or (ends_word(name[i - 1]) and not ends_word(c)) { found.push("") }
     found[found.size - 1].push(c)
   }
 
   found
 }
+
+// A ticket also has a slash, between the family name and the given names.
+fn ends_word(c: u8) -> Bool { word_breaks.has(c) or c == '/' }

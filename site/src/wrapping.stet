@@ -1,5 +1,5 @@
 // Where a row of the board may break, so that a word of up to 12 letters stays on one line.
-import ../../share/names { is_letter }
+import ../../share/names { is_letter, word_breaks }
 import ./tiles { Column, Tile, stack }
 
 const longest_whole_word = 12  // letters
@@ -62,5 +62,5 @@ fn words_in(row: [Tile]) -> List<List<Tile>> {
 }
 
 fn has_character(tile: Tile) -> Bool { tile.mark is not :gap }
-fn ends_word(tile: Tile) -> Bool { tile.letter is " " | "-" | "." }
+fn ends_word(tile: Tile) -> Bool { tile.letter.bytes.any(c => word_breaks.has(c)) }
 fn letter_count(word: [Tile]) -> Int { word.count(tile => tile.letter.bytes.any(is_letter)) }
