@@ -7,7 +7,7 @@ import ../share/changes { Measure }
 import ../share/party { booked_text, wanted_text }
 import ./access
 import ./account
-import ./records { Booking, Closing, Event, Outcome }
+import ./records { Closing, Event, Outcome }
 import ./state { State }
 
 pub data ClosedRequest {
@@ -41,7 +41,7 @@ fn matches(db: State, key: (Text, Int), words: [Text], outcomes: [Text]) -> Bool
   (event, closing) = closing_at(db, key)
   if not outcomes.is_empty() and not outcomes.has(closing.outcome.name) { return false }
   if words.is_empty() { return true }
-  booking = booking_at(db, key)
+  booking = db.saved_booking(key.0)
   var text = "{booking.reference} {db.airline_of(booking).name} {account.name_of(db, event.by_id)}"
   for name in closing.names {
     text.add(" {name.booked.given} {name.booked.family} {name.wanted.given} {name.wanted.family}")
@@ -51,10 +51,6 @@ fn matches(db: State, key: (Text, Int), words: [Text], outcomes: [Text]) -> Bool
   words.all(word => folded.contains(word))
 }
 
-fn booking_at(db: State, key: (Text, Int)) -> Booking {
-  db.bookings.get(key.0) else panic("a booking is never removed")
-}
-
 fn closing_at(db: State, key: (Text, Int)) -> (Event, Closing) {
   event = db.events.get(key) else panic("an event is never removed")
   :closed(closing) = event.action else panic("only closings are indexed")
@@ -62,7 +58,7 @@ fn closing_at(db: State, key: (Text, Int)) -> (Event, Closing) {
 }
 
 fn describe(db: State, key: (Text, Int)) -> ClosedRequest {
-  booking = booking_at(db, key)
+  booking = db.saved_booking(key.0)
   (event, closing) = closing_at(db, key)
   ClosedRequest {
     booking_id: key.0,

@@ -60,14 +60,10 @@ fn start_next(edit db: State, edit tx: Tx, ended: Notice) {
   unsent = db.unsent_mail.get(id) else panic("a mail stays in its line until it ends")
   if unsent.get(1) is some(next) {
     db.unsent_mail.put(id, unsent[1..].list())
-    add_job(edit tx, id, booking_with(db, id), next)
+    add_job(edit tx, id, db.saved_booking(id), next)
   } else {
     db.unsent_mail.remove(id)
   }
-}
-
-fn booking_with(db: State, id: Str) -> Booking {
-  db.bookings.get(id) else panic("a booking is never removed")
 }
 
 // Sends until the server stops. account_mail.stet logs what's wrong with the settings.
@@ -122,7 +118,7 @@ fn log_given_up(notice: Notice, reason: error.Error) {
 
 fn send(mailer: Mailer, site_url: Href, job: jobs.Job<Notice>) -> error.Verdict<Text> {
   booking_id = job.value.booking_id
-  booking = booking_with(database.state(), booking_id)
+  booking = database.state().saved_booking(booking_id)
   address = address_of(booking.traveler_id)
     else return :give_up(error.other("its traveler has no address that takes mail"), none)
   link: Href = "{site_url}/bookings/{booking_id}"

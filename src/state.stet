@@ -135,6 +135,11 @@ pub spec fn State.differs_only_in_notes(self, other: State) -> Bool {
   identical(State { ..self, notes: other.notes }, other)
 }
 
+// For an id that the server saved itself. One that a caller sent goes through access.stet.
+pub fn State.saved_booking(self, id: Str) -> Booking {
+  @bookings.get(id) else panic("a booking is never removed")
+}
+
 pub fn State.airline_of(self, booking: Booking) -> Airline {
   @airlines.get(booking.airline_id) else panic("a booking's airline is listed")
 }
