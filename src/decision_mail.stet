@@ -9,6 +9,7 @@ import smtp
 import server/backend { Tx }
 import server/jobs
 import server/mail
+import ./earlier { NoticeV1 }
 import ./mail_settings { Mailer }
 import ./records { Booking, Outcome }
 import ./state { database, State }
@@ -16,24 +17,16 @@ import ./state { database, State }
 data Notice {
   booking_id: Text,
   outcome: Outcome,
-  is_in_line: Bool = false,  // An earlier build's isn't in `unsent_mail`.
+  is_in_line: Bool = false,  // This is false in an earlier build's. See the end of this file.
 }
 
 Notice is Json {
   is_saved = true
   version = 2
   fn upgrade(take old: NoticeV1) -> Notice {
-    Notice {
-      booking_id: old.booking_id,
-      outcome: if old.is_approved { :approved } else { :declined },
-    }
+    Notice { booking_id: old.booking_id, outcome: old.outcome() }
   }
 }
-
-// One of these may still be waiting to be sent from before there were parties.
-data NoticeV1 { booking_id: Text, is_approved: Bool }
-
-NoticeV1 is Json
 
 data Notices {}
 
@@ -44,9 +37,9 @@ Notices is jobs.Queue {
 
 // The mail is saved along with the decision, so a crash can't lose it.
 pub fn add(edit db: State, edit tx: Tx, booking_id: Str, booking: Booking, outcome: Outcome) {
-  earlier = db.unsent_mail.get(booking_id) else []
-  db.unsent_mail.put(booking_id, earlier + [outcome])
-  if earlier.is_empty() { add_job(edit tx, booking_id, booking, outcome) }
+  waiting = db.unsent_mail.get(booking_id) else []
+  db.unsent_mail.put(booking_id, waiting + [outcome])
+  if waiting.is_empty() { add_job(edit tx, booking_id, booking, outcome) }
 }
 
 fn add_job(edit tx: Tx, booking_id: Str, booking: Booking, outcome: Outcome) {
@@ -55,7 +48,6 @@ fn add_job(edit tx: Tx, booking_id: Str, booking: Booking, outcome: Outcome) {
 
 // This is saved in the change that removes the job, whether its mail was sent or given up.
 fn start_next(edit db: State, edit tx: Tx, ended: Notice) {
-  if not ended.is_in_line { return }
   id = ended.booking_id
   unsent = db.unsent_mail.get(id) else panic("a mail stays in its line until it ends")
   if unsent.get(1) is some(next) {
@@ -72,8 +64,8 @@ pub fn send_all() {
   Notices {}.run(
     database,
     :one_peer,
-    job => try_to_send(mailer, site_url, job),
-    (db, tx, ended, _) => start_next(edit db, edit tx, ended),
+    job => run_job(mailer, site_url, job),
+    (db, tx, ended, _) => end_job(edit db, edit tx, ended),
 
     // Then one traveler can't take every connection, and no mail overtakes an earlier build's.
     options: jobs.Options { max_concurrent_per_owner: 1 },
@@ -83,14 +75,12 @@ pub fn send_all() {
 // If this fails, it's called again later. A mail that's given up ends as if it had been sent, since
 // the next one would never start if the queue gave the job up.
 fn try_to_send(mailer: Mailer, site_url: Href, job: jobs.Job<Notice>) {
-  // No mail is dropped without a word, unless an earlier build left it and it's out of date.
+  // No mail is dropped without a word.
   claim if succeeds {
     (any mail.try_send_smtp(_, _, _, _, _) returned answer { answer is :done(_) })
       or log_given_up called
-      or (not job.value.is_in_line and is_outdated returned true)
   }
 
-  if is_outdated(database.state(), job.value) { return }
   verdict = send(mailer, site_url, job)
   match verdict {
     :give_up(reason, _) => log_given_up(job.value, reason)
@@ -98,18 +88,6 @@ fn try_to_send(mailer: Mailer, site_url: Href, job: jobs.Job<Notice>) {
       log_given_up(job.value, reason)
     else => jobs.require_sent(verdict)
   }
-}
-
-// Nothing says which mails have overtaken an earlier build's, so it has to give the latest outcome.
-fn is_outdated(db: State, notice: Notice) -> Bool {
-  if notice.is_in_line { return false }
-  for row in db.events.all().under(notice.booking_id).reversed() {
-    if row.value().action is :closed(closing) and closing.outcome is not :withdrawn {
-      return closing.outcome != notice.outcome
-    }
-  }
-
-  panic("a mail is about a decision")
 }
 
 fn log_given_up(notice: Notice, reason: error.Error) {
@@ -136,4 +114,23 @@ fn send(mailer: Mailer, site_url: Href, job: jobs.Job<Notice>) -> error.Verdict<
 fn address_of(traveler_id: Str) -> smtp.Address? {
   traveler = try database.members().get(traveler_id)
   smtp.Address.parse_international(traveler.name)
+}
+
+// ## Mail that an earlier build left waiting
+//
+// A build that kept no order gave each mail a job at once, and didn't put it in `unsent_mail`. So
+// such a job may be out of date, and has no next one to start. Today's pass straight through here.
+
+fn run_job(mailer: Mailer, site_url: Href, job: jobs.Job<Notice>) {
+  claim if succeeds {
+    try_to_send returned _ or (not job.value.is_in_line and earlier.is_outdated_mail returned true)
+  }
+
+  Notice { booking_id, outcome, is_in_line } = job.value
+  if not is_in_line and earlier.is_outdated_mail(database.state(), booking_id, outcome) { return }
+  try_to_send(mailer, site_url, job)
+}
+
+fn end_job(edit db: State, edit tx: Tx, ended: Notice) {
+  if ended.is_in_line { start_next(edit db, edit tx, ended) }
 }

@@ -1,4 +1,5 @@
-// Bookings and events as they were saved before there were parties. Each is read as a party of one.
+// What earlier builds saved, and how it's read today.
+import json { Json }
 import time
 import server/store
 import ../share/changes { Measure }
@@ -8,7 +9,11 @@ import ./records {
   Action, AirlineChange, Booking, Closing, Confirmation, Event, Message, Outcome, Reference,
   Request, Wording,
 }
+import ./state { State }
 
+// ## Bookings and events from before there were parties
+
+// Each is read as a party of one.
 const only_passenger = 0
 
 pub data WordingV1 { name: Name, departs: time.Date, message: Message = "" }
@@ -94,4 +99,27 @@ fn ClosingV1.upgraded(self) -> Closing {
     approved: if outcome is :approved { [only_passenger] } else { [] },
     reply,
   }
+}
+
+// ## Mail that was left waiting
+
+// A decision's mail from before there were parties, when none was partly approved.
+pub data NoticeV1 { booking_id: Text, is_approved: Bool }
+
+pub NoticeV1 is Json
+
+pub fn NoticeV1.outcome(self) -> Outcome {
+  if @is_approved { :approved } else { :declined }
+}
+
+// For a mail from a build that kept no order. Nothing says which mails have overtaken it, so it has
+// to give the outcome of its booking's latest decision.
+pub fn is_outdated_mail(db: State, booking_id: Str, outcome: Outcome) -> Bool {
+  for row in db.events.all().under(booking_id).reversed() {
+    if row.value().action is :closed(closing) and closing.outcome is not :withdrawn {
+      return closing.outcome != outcome
+    }
+  }
+
+  panic("a mail is about a decision")
 }
