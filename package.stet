@@ -1,6 +1,6 @@
 stet 56 sha384:658c0ceddce032c2ec93ad0d6c2df790ca35b82e3f3ce2910de0543e517042ed50e513aa28f6096ac7d51be6bb79e9c1
 
-// All that this program may access. If its code needs more, stet check says what to add.
+// All that this program may access.
 limits src/main.stet
   may listen on ($HOST or 127.0.0.1):($PORT or 8080)
   may connect to $SMTP

@@ -17,9 +17,8 @@ export query me(user: User, db: State) -> Me {
 }
 
 // The page calls this twice: the first call mails a code, and the second brings it. Without that, a
-// stranger could take someone's address, and be given their records by staff who go by it. The
-// function that's passed last runs in the transaction that adds the user. It can refuse them or
-// save rows.
+// stranger could take someone's address, and be given their records by staff who go by it. Their
+// name is saved in the transaction that adds them.
 export mutation join(
   edit session: Session,
   name: UserName,

@@ -4,7 +4,7 @@ import calls
 
 pub type Role = traveler | agent | supervisor | admin
 
-// The gaps are for roles that you add later, since a saved rank can't change its meaning.
+// A saved rank can't change its meaning, so the gaps leave room for a new role.
 pub table Role.rank(self) -> Int {
   :traveler   => 0
   :agent      => 1

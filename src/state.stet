@@ -61,7 +61,7 @@ pub EventIndexes is store.Indexes<(Text, Int), Event> {
 }
 
 pub type State {
-  // By user id. Show these to others, and not email addresses.
+  // By user id. Histories and notes show these, so that they give away no email address.
   pub names: store.Table<Text, UserName> = store.Table(),
   pub airlines: store.Table<Text, Airline> = store.Table(),  // by id
 
@@ -180,7 +180,7 @@ pub const store_options: saved_state.Options = saved_state.Options {
     token_transport: :cookie,
     names: :confirmed_emails,
     // So that an admin who leaves can be removed by another. Any admin can then demote or disable
-    // the rest, so say that in your README.
+    // the rest.
     top_role: Role.admin.rank(),
   },
 }

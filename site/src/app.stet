@@ -1,5 +1,4 @@
-// The page. Each screen is a view with an address. To add one, write it in a file of its own and
-// import that file here.
+// The page. Each screen is a view with an address. It's only drawn if its file is imported here.
 import calls { CallError }
 import router
 import site
@@ -16,7 +15,6 @@ import ./reset_screens
 import ./review_screen
 import ./welcome { Welcome }
 
-// The page's settings, which an ordinary app leaves as they are.
 const config = site.Config {}
 
 view Home() at "/" in Shell {
