@@ -57,10 +57,10 @@ There are none.
 
 ### Bookings and requests
 - A reference is 5 to 15 letters and digits, in either case. It's held while it has an open request, and for as long as it's confirmed. Anyone else who enters it is told that it's held, and nothing more.
-- A traveler lists the whole party as booked, in order. Two passengers may have the same name, also in an agent's confirmation. They're numbered as the party stands now, in the history too.
+- A traveler lists the whole party as booked, in order. Two passengers may have the same name, also in an agent's confirmation. They're numbered as the party stands now, in the history too. A booking that was saved before there were parties is a party of one.
 - A request names one or more passengers, each once and in any order, with one date and one message. It's refused if any of them asks for the name they already have, or is no longer in the party, or if its day is over everywhere on Earth.
 - Each request and each rewording is one wording, however many names it has, and saving the form unchanged is none.
-- A call that would pass an account's or a booking's limit is refused, with the limit and what to do. At or over a limit, what's saved can still be withdrawn, confirmed, handed over and decided. An account with 50 open requests can still reword them, and one with 200 bookings can still ask again on them.
+- A call that would pass an account's or a booking's limit is refused, with the limit and what to do, and changes nothing. At or over a limit, what's saved can still be withdrawn, confirmed, handed over and decided. An account with 50 open requests can still reword them, and one with 200 bookings can still ask again on them.
 
 ### Confirming and deciding
 - An agent confirms the whole party at once. They may put any name right, add passengers at the end, remove anyone who isn't in the open request, and change the airline, even to one with a higher limit. The history says who was added or removed, and names both airlines. A confirmation is refused if someone has joined or left since its form was opened.
